@@ -1,0 +1,110 @@
+// Reads the technicians' CSV file, which has a row for each attempt and a column for each check.
+import csv
+import printf
+import unicode
+import ./attempts { Attempt, Outcome }
+
+pub data Sheet { checks: List<Text>, attempts: List<Attempt> }
+
+pub type Problem =
+  | not_utf8
+  | not_csv(csv.ParseError)
+  | missing_column(name: Text)
+  | repeated_column(name: Text)
+  | unnamed_column(position: Int)
+  | no_checks
+  | blank(line: Size, column: Text)
+  | bad_attempt(line: Size, cell: Text)
+  | bad_outcome(line: Size, check: Text, cell: Text)
+
+pub fn Problem.message(self) -> Text {
+  match self {
+    :not_utf8 => "the input isn't UTF-8 text"
+    :not_csv(error) => "{error}"
+    :missing_column(name) => "the first row has no column named '{name}'"
+    :repeated_column(name) => "the first row has two columns named '{name}'"
+    :unnamed_column(position) => "column {position} has no name"
+    :no_checks => "the first row names no checks"
+    :blank(line, column) => "line {line}: the {column} is blank"
+    :bad_attempt(line, cell) => "line {line}: the attempt is '{cell}', but must be a whole number"
+    :bad_outcome(line, check, cell) =>
+      "line {line}: {check} is '{cell}', but must be pass, fail, skipped or blank"
+  }
+}
+
+// Where each thing is in a row.
+type Columns { laptop: Size, model: Size, attempt: Size, checks: List<Size> }
+
+// Puts a name on one line, with single spaces and nothing that could control a terminal.
+fn tidy(cell: Str) -> Text { printf.replace_control_chars(unicode.words(cell).join(" ")) }
+
+// Two names mean the same thing if they have the same key.
+pub fn name_key(name: Str) -> Text { unicode.name_key(unicode.words(name).join(" ")) }
+
+// Any other word is refused, since guessing could turn a failure into a pass.
+table outcome_named(word: Str) -> Outcome? {
+  "pass" or "passed"           => :passed
+  "fail" or "failed"           => :failed
+  "" or "skipped" or "not run" => :never_ran
+  else                         => none
+}
+
+fn find_columns(headings: [Text]) -> Columns {
+  var positions = Map<Text, Size>()
+  for at, heading in headings {
+    key = name_key(heading)
+    if key.is_empty() { fail Problem.unnamed_column(at + 1) }
+    if positions.has(key) { fail Problem.repeated_column(tidy(heading)) }
+    positions[key] = at
+  }
+
+  laptop = positions.get("laptop") else fail Problem.missing_column("laptop")
+  model = positions.get("model") else fail Problem.missing_column("model")
+  attempt = positions.get("attempt") else fail Problem.missing_column("attempt")
+  checks = positions.values().filter(at => at != laptop and at != model and at != attempt)
+  if checks.is_empty() { fail Problem.no_checks }
+  Columns { laptop, model, attempt, checks }
+}
+
+// `models` has the first spelling of each model so far, which later rows are given too.
+fn read_attempt(reader: csv.Reader, columns: Columns, edit models: Map<Text, Text>) -> Attempt {
+  row = reader.row
+  line = reader.line
+  laptop = name_key(row[columns.laptop])
+  if laptop.is_empty() { fail Problem.blank(line, "laptop") }
+
+  spelling = tidy(row[columns.model])
+  if spelling.is_empty() { fail Problem.blank(line, "model") }
+  model = models.get_or_insert(name_key(spelling), spelling)
+
+  digits = unicode.trim(row[columns.attempt])
+  number = digits.to_u64() else fail Problem.bad_attempt(line, digits)
+
+  var outcomes = List<Outcome>()
+  for at in columns.checks {
+    word = unicode.trim(row[at])
+    outcome = outcome_named(word.lower_ascii())
+      else fail Problem.bad_outcome(line, tidy(reader.names[at]), word)
+    outcomes.push(outcome)
+  }
+
+  Attempt { line, laptop, model, number, outcomes }
+}
+
+fn read_rows(text: Str) -> Sheet {
+  var reader = csv.named_reader(text, csv.guess_separator(text))
+  columns = find_columns(reader.names)
+  var rows = List<Attempt>(), models = Map<Text, Text>()
+  while reader.next() {
+    // A spreadsheet saves an emptied row as a line of separators.
+    if reader.row.all(cell => cell.is_blank()) { continue }
+    rows.push(read_attempt(reader, columns, edit models))
+  }
+
+  Sheet { checks: columns.checks.map(at => tidy(reader.names[at])), attempts: rows }
+}
+
+pub fn parse(input: [u8]) -> Sheet {
+  text = input.utf8() else fail Problem.not_utf8
+  read_rows(text) catch csv.ParseError(error) { fail Problem.not_csv(error) }
+}

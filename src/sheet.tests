@@ -1,0 +1,75 @@
+import tasks
+
+const header = "laptop,model,attempt,Wi-Fi\n"
+
+fn refusal(input: [u8]) -> Text {
+  _ = parse(input) catch problem { return problem.message() }
+  "accepted"
+}
+
+test "columns are found by name, in any order and case" {
+  expect parse("Wi-Fi, Attempt ,MODEL,Camera,Laptop\nfail,2,Slate 11,pass,A1\n") == Sheet {
+    checks: ["Wi-Fi", "Camera"],
+    attempts: [
+      Attempt { line: 2, laptop: "a1", model: "Slate 11", number: 2, outcomes: [:failed, :passed] },
+    ],
+  }
+}
+
+test "a spreadsheet's export is read" {
+  sheet = parse("\u{feff}laptop;model;attempt;\"Wi-Fi,\n5 GHz\"\r\nA1;Slate;1;FAIL\r\n;;;\r\n")
+  expect sheet.checks == ["Wi-Fi, 5 GHz"]
+  expect sheet.attempts.map(attempt => attempt.outcomes) == [[:failed]]
+}
+
+test "each word for an outcome" {
+  words = ["pass", " Passed ", "fail", "FAILED", "", " ", "skipped", "Not run"]
+  sheet = parse(header + words.map(word => "A1,Slate,1,{word}\n").join(""))
+  expect sheet.attempts.map(attempt => attempt.outcomes[0])
+    == [:passed, :passed, :failed, :failed, :never_ran, :never_ran, :never_ran, :never_ran]
+}
+
+test "case and spacing don't make a second laptop or model" {
+  rows = parse(header + "A1,Slate 11,1,pass\n a1 ,SLATE  11,2,pass\n").attempts
+  expect rows[0].laptop == rows[1].laptop
+  expect rows[1].model == "Slate 11"
+}
+
+test "a name can't control the terminal" {
+  expect parse("laptop,model,attempt,a\u{1b}[2J\n").checks == ["a\u{fffd}[2J"]
+}
+
+test "a bad header is refused" {
+  expect refusal("") == "the first row has no column named 'laptop'"
+  expect refusal("laptop,attempt,Wi-Fi\n") == "the first row has no column named 'model'"
+  expect refusal("laptop,model,Wi-Fi\n") == "the first row has no column named 'attempt'"
+  expect refusal("laptop,model,attempt\n") == "the first row names no checks"
+  expect refusal("laptop,model,attempt,,TPM\n") == "column 4 has no name"
+  expect refusal("laptop,model,attempt,tpm,TPM\n") == "the first row has two columns named 'TPM'"
+}
+
+test "a bad row is refused, with its line" {
+  expect refusal(header + ",Slate,1,pass\n") == "line 2: the laptop is blank"
+  expect refusal(header + "A1, ,1,pass\n") == "line 2: the model is blank"
+  expect refusal(header + "A1,Slate,1,pass\n\nA2,Slate,1,ok?\n")
+    == "line 4: Wi-Fi is 'ok?', but must be pass, fail, skipped or blank"
+  expect parse(header + "A1,Slate,1\n") fails :not_csv(csv.ParseError {
+    line: 2,
+    kind: :wrong_cell_count,
+  })
+
+  expect refusal([0xff]) == "the input isn't UTF-8 text"
+}
+
+test "an attempt is a whole number" {
+  cell = each("", "-1", "1.5", "last", "99999999999999999999")
+  expect refusal(header + "A1,Slate,{cell},pass\n")
+    == "line 2: the attempt is '{cell}', but must be a whole number"
+}
+
+test "damaged input is read or refused" (position: u16, new_byte: u8?) {
+  var input = concat([header, "A1,\"Slate, 11\",1,fail\r\nA1,Slate,2,\n"])
+  index = Int(position) % input.size
+  if new_byte is some(byte) { input[index] = byte } else { input.truncate(index) }
+  _ = tasks.isolated(limits: tasks.Limits { cpu: :total(1s) }, () => refusal(input).size)
+}
