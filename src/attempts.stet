@@ -12,3 +12,92 @@ pub data Attempt {
   number: u64,
   outcomes: List<Outcome>,  // one for each check
 }
+
+// Two rows for one laptop that can't both be right, by their lines.
+pub type Conflict = models(Size, Size) | outcomes(Size, Size)
+
+pub fn Conflict.message(self) -> Text {
+  match self {
+    :models(one, other) =>
+      "lines {min(one, other)} and {max(one, other)} give one laptop two models"
+    :outcomes(one, other) =>
+      "lines {min(one, other)} and {max(one, other)} disagree about a laptop's latest attempt"
+  }
+}
+
+spec fn is_latest(candidate: Attempt, attempts: [Attempt]) -> Bool {
+  every other in attempts {
+    other.laptop != candidate.laptop or other.number <= candidate.number
+  }
+}
+
+spec fn contradicts(one: Attempt, other: Attempt) -> Bool {
+  one.laptop == other.laptop
+    and (one.model != other.model
+      or (one.number == other.number and one.outcomes != other.outcomes))
+}
+
+fn highest_numbered(attempts: [Attempt]) -> Map<Text, Attempt> {
+  claim every laptop, kept in result { kept.laptop == laptop and attempts.has(kept) }
+  claim every row in attempts {
+    result.has(row.laptop) and result[row.laptop].number >= row.number
+  }
+
+  var by_laptop = Map<Text, Attempt>()
+  for at, row in attempts {
+    invariant every laptop, kept in by_laptop { kept.laptop == laptop and attempts.has(kept) }
+    invariant every seen in attempts[..at] {
+      by_laptop.has(seen.laptop) and by_laptop[seen.laptop].number >= seen.number
+    }
+
+    if by_laptop.get(row.laptop) is some(kept) and kept.number >= row.number { continue }
+    by_laptop[row.laptop] = row
+  }
+
+  by_laptop
+}
+
+// Returns each laptop's latest attempt. It's taken whole: a check that didn't run in it gets no
+// outcome from an earlier one, since the laptop has been reinstalled since.
+pub fn latest(attempts: [Attempt]) -> List<Attempt> {
+  // Each laptop is there once, as one of its own rows, and has no later row.
+  claim if succeeds {
+    every row in attempts {
+      any kept in result { kept.laptop == row.laptop }
+    }
+  }
+
+  claim if succeeds {
+    every i in 0..result.size {
+      every j in 0..i { result[i].laptop != result[j].laptop }
+    }
+  }
+
+  claim if succeeds {
+    every kept in result { attempts.has(kept) and is_latest(kept, attempts) }
+  }
+
+  // It fails just when a row contradicts a latest one, so the order of the rows decides nothing.
+  claim if succeeds {
+    every kept in result {
+      every row in attempts { not contradicts(row, kept) }
+    }
+  }
+
+  claim if fails {
+    any kept in attempts {
+      is_latest(kept, attempts) and any row in attempts { contradicts(row, kept) }
+    }
+  }
+
+  by_laptop = highest_numbered(attempts)
+  for row in attempts {
+    kept = by_laptop[row.laptop]
+    if row.model != kept.model { fail Conflict.models(row.line, kept.line) }
+    if row.number == kept.number and row.outcomes != kept.outcomes {
+      fail Conflict.outcomes(row.line, kept.line)
+    }
+  }
+
+  by_laptop.values()
+}

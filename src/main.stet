@@ -2,6 +2,7 @@
 import cli
 import io
 import system
+import ./attempts
 import ./sheet
 
 // Charts which laptop setup checks fail together.
@@ -21,7 +22,11 @@ fn run(options: Options) {
   }
 
   results = sheet.parse(input) catch problem { fail Failure.bad_data(problem.message()) }
-  output = "{results.attempts.size.with_noun("attempt", "attempts")}\n"
+  laptops = attempts.latest(results.attempts) catch conflict {
+    fail Failure.bad_data(conflict.message())
+  }
+
+  output = "{laptops.size.with_noun("laptop", "laptops")}\n"
   io.with_stdout(add => add(output)) catch e { fail Failure.write_failed("{e}") }
 }
 

@@ -21,7 +21,7 @@ fn with_tool(scene: fn()) {
 
 test "reads a file or standard input" with scenarios {
   with_tool(() => {
-    expect run_command("in.csv") == CommandResult { stdout: "10 attempts\n" }
+    expect run_command("in.csv") == CommandResult { stdout: "8 laptops\n" }
     expect run_command("-", input: results) == run_command("in.csv")
   })
 }
@@ -30,6 +30,16 @@ test "bad data exits with 1, and a bad command line with 2" with scenarios {
   with_tool(() => {
     expect run_command("-", input: "laptop,model,attempt,TPM\nA1,,1,pass\n")
       == CommandResult { exit_code: 1, stderr: "together: line 2: the model is blank\n" }
+    expect run_command("-", input: "{results}\nB5,Tern,1,pass,pass,pass") == CommandResult {
+      exit_code: 1,
+      stderr: "together: lines 11 and 12 disagree about a laptop's latest attempt\n",
+    }
+
+    expect run_command("-", input: "{results}\nB5,Slate,2,pass,pass,pass") == CommandResult {
+      exit_code: 1,
+      stderr: "together: lines 11 and 12 give one laptop two models\n",
+    }
+
     expect run_command("x")
       == CommandResult { exit_code: 2, stderr: "together: \"x\": no such file or folder\n" }
     expect run_command("").exit_code == 2

@@ -20,7 +20,7 @@ expect_text() {
 
 printf 'laptop,model,attempt,Wi-Fi\nA1,Slate,1,fail\n' > in.csv
 expect_exit 0 "$PROGRAM" in.csv
-expect_text out '1 attempt'
+expect_text out '1 laptop'
 
 expect_exit 2 "$PROGRAM" missing
 expect_text err 'no such file or folder'

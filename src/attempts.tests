@@ -1,0 +1,28 @@
+fn row(line: Size, laptop: Str, number: u64, outcome: Outcome, model: Str = "Slate") -> Attempt {
+  Attempt { line, laptop, model, number, outcomes: [outcome] }
+}
+
+test "the highest attempt number wins, wherever its row is" {
+  rows = [row(2, "a", 9, :failed), row(3, "a", 10, :passed), row(4, "b", 1, :failed)]
+  expect latest(rows) == [rows[1], rows[2]]
+  expect latest(rows.reversed()) == [rows[2], rows[1]]
+  expect latest([]).is_empty()
+}
+
+test "an earlier pass doesn't stand in for a check that never ran" {
+  expect latest([row(2, "a", 1, :passed), row(3, "a", 2, :never_ran)])[0].outcomes == [:never_ran]
+}
+
+test "a repeated row counts once" {
+  expect latest([row(2, "a", 1, :failed), row(3, "a", 1, :failed)]).size == 1
+}
+
+test "two versions of an attempt matter only if it's the latest" {
+  rows = [row(2, "a", 1, :failed), row(3, "a", 1, :passed), row(4, "a", 2, :passed)]
+  expect latest(rows[..2]) fails :outcomes(3, 2)
+  expect latest(rows) == [rows[2]]
+}
+
+test "a laptop with two models may be two laptops, so it's refused" {
+  expect latest([row(2, "a", 1, :failed), row(3, "a", 2, :passed, "Tern")]) fails :models(2, 3)
+}
