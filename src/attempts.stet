@@ -13,6 +13,30 @@ pub data Attempt {
   outcomes: List<Outcome>,  // one for each check
 }
 
+pub type Status = passed | unfinished | failing
+
+pub fn Attempt.status(self) -> Status {
+  claim (result == :passed) == @outcomes.all(outcome => outcome == :passed)
+  claim (result == :failing) == @outcomes.has(:failed)
+
+  if @outcomes.has(:failed) { return :failing }
+  if @outcomes.has(:never_ran) { :unfinished } else { :passed }
+}
+
+// The checks that failed, in order, so that the same failures always give the same list.
+pub fn Attempt.failures(self) -> List<Check> {
+  claim every check in result { check < @outcomes.size and @outcomes[check] == :failed }
+  claim every check in 0..@outcomes.size { @outcomes[check] != :failed or result.has(check) }
+  claim every i in 1..result.size { result[i - 1] < result[i] }
+
+  var checks = List<Check>()
+  for check, outcome in @outcomes {
+    if outcome == :failed { checks.push(check) }
+  }
+
+  checks
+}
+
 // Two rows for one laptop that can't both be right, by their lines.
 pub type Conflict = models(Size, Size) | outcomes(Size, Size)
 

@@ -3,12 +3,17 @@ import cli
 import io
 import system
 import ./attempts
+import ./report
 import ./sheet
+import ./summary
+
+type BarCount = Size where it >= 1, "must be at least 1"
 
 // Charts which laptop setup checks fail together.
 data Options {
   // a CSV file with the columns laptop, model, attempt and one for each check
   file: cli.FileOrDash,
+  top: BarCount = 15,  // how many combinations get a bar of their own
 }
 
 Options is cli.Cli { file as "FILE" }
@@ -26,7 +31,7 @@ fn run(options: Options) {
     fail Failure.bad_data(conflict.message())
   }
 
-  output = "{laptops.size.with_noun("laptop", "laptops")}\n"
+  output = summary.write(report.build(results.checks, laptops, options.top))
   io.with_stdout(add => add(output)) catch e { fail Failure.write_failed("{e}") }
 }
 

@@ -19,9 +19,18 @@ fn with_tool(scene: fn()) {
   scenarios.run(main, autostart: false, files: [("in.csv", results)], scene)
 }
 
-test "reads a file or standard input" with scenarios {
+test "counts the combinations" with scenarios {
+  expected = """
+    8 laptops: 6 failing, 1 with no failure but a check that never ran, 1 passed
+
+    Laptops  Not fully checked  Failures
+          3                  1  Wi-Fi + Camera
+          2                  1  Battery
+          1                  0  1 other combination
+
+    """
   with_tool(() => {
-    expect run_command("in.csv") == CommandResult { stdout: "8 laptops\n" }
+    expect run_command("in.csv --top 2") == CommandResult { stdout: expected }
     expect run_command("-", input: results) == run_command("in.csv")
   })
 }
@@ -42,6 +51,7 @@ test "bad data exits with 1, and a bad command line with 2" with scenarios {
 
     expect run_command("x")
       == CommandResult { exit_code: 2, stderr: "together: \"x\": no such file or folder\n" }
+    expect run_command("in.csv --top 0").exit_code == 2
     expect run_command("").exit_code == 2
     expect run_command("--help").stdout.contains("usage")
   })

@@ -1,0 +1,65 @@
+// Sorts failing laptops into bars, by exactly which checks they failed.
+import ./attempts { Attempt, Check }
+
+// The laptops that failed these checks and no others. Some may have checks that never ran.
+pub data Combination { checks: List<Check>, laptops: List<Attempt> }
+
+// The commonest combinations get a bar each, and the others share one.
+pub data Ranking { bars: List<Combination>, remainder: List<Combination> }
+
+pub fn laptop_count(combinations: [Combination]) -> Int {
+  combinations.sum(combination => combination.laptops.size)
+}
+
+// How many of its laptops may have more wrong with them, since a check never ran.
+pub fn Combination.unchecked_count(self) -> Int {
+  @laptops.count(laptop => laptop.outcomes.has(:never_ran))
+}
+
+spec fn is_partition(combinations: [Combination], failing: [Attempt]) -> Bool {
+  (every laptop in failing {
+    any each in combinations { each.checks == laptop.failures() }
+  })
+    and (every i in 0..combinations.size {
+      every j in 0..i { combinations[i].checks != combinations[j].checks }
+    })
+    and (every each in combinations {
+      each.laptops.size > 0
+        and each.laptops == failing.filter(laptop => laptop.failures() == each.checks)
+    })
+}
+
+fn group(failing: [Attempt]) -> List<Combination> {
+  claim is_partition(result, failing)
+  claim result.sum(each => each.laptops.size) == failing.size
+
+  groups = failing.group_by(laptop => laptop.failures())
+  proof sum_by_groups(failing, laptop => laptop.failures(), groups, _ => 1)
+  groups.entry_list().map(entry => Combination { checks: entry.key, laptops: entry.value })
+}
+
+// Ties go to the combination with fewer checks, and then to the one whose checks come first.
+pub fn rank(laptops: [Attempt], max_bars: Size) -> Ranking {
+  spec failing = laptops.filter(laptop => laptop.outcomes.has(:failed))
+
+  // Each failing laptop is in exactly one combination, which is the one that has its failures.
+  claim is_partition(result.bars + result.remainder, failing)
+  claim laptop_count(result.bars) + laptop_count(result.remainder) == failing.size
+
+  // The bars are the commonest, in order, and there's a remainder only when they run out.
+  claim every i in 1..result.bars.size {
+    result.bars[i - 1].laptops.size >= result.bars[i].laptops.size
+  }
+
+  claim every bar in result.bars {
+    every other in result.remainder { bar.laptops.size >= other.laptops.size }
+  }
+
+  claim result.bars.size == min(max_bars, result.bars.size + result.remainder.size)
+
+  var bars = group(laptops.filter(laptop => laptop.outcomes.has(:failed)))
+  bars.sort_by(each => (each.checks.size, each.checks[..]))
+  bars.sort_by(each => -each.laptops.size)  // This is stable, so ties keep that order.
+  remainder = bars.split_off(min(max_bars, bars.size))
+  Ranking { bars, remainder }
+}

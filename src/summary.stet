@@ -1,0 +1,31 @@
+// The report as plain text.
+import unicode
+import ./combinations
+import ./report { Report }
+
+fn combination_table(report: Report) -> Text {
+  var rows: List<List<Text>> = [["Laptops", "Not fully checked", "Failures"]]
+  for bar in report.ranking.bars {
+    rows.push([
+      bar.laptops.size.with_commas(),
+      bar.unchecked_count().with_commas(),
+      report.name_of(bar),
+    ])
+  }
+
+  remainder = report.ranking.remainder
+  if not remainder.is_empty() {
+    rows.push([
+      combinations.laptop_count(remainder).with_commas(),
+      remainder.sum(each => each.unchecked_count()).with_commas(),
+      report.remainder_name(),
+    ])
+  }
+
+  unicode.format_table(rows, [:right, :right, :left])
+}
+
+pub fn write(report: Report) -> Text {
+  if report.failing == 0 { return "{report.totals()}\n" }
+  "{report.totals()}\n\n{combination_table(report)}"
+}
