@@ -37,6 +37,19 @@ pub fn Attempt.failures(self) -> List<Check> {
   checks
 }
 
+// On how many laptops one check had each outcome.
+pub data Tally { passed: Int, failed: Int, never_ran: Int }
+
+pub fn tally(laptops: [Attempt], check_count: Size) -> List<Tally> {
+  claim result.size == check_count
+
+  List.filled_by(check_count, check => Tally {
+    passed: laptops.count(laptop => laptop.outcomes[check] == :passed),
+    failed: laptops.count(laptop => laptop.outcomes[check] == :failed),
+    never_ran: laptops.count(laptop => laptop.outcomes[check] == :never_ran),
+  })
+}
+
 // Two rows for one laptop that can't both be right, by their lines.
 pub type Conflict = models(Size, Size) | outcomes(Size, Size)
 

@@ -19,7 +19,7 @@ fn with_tool(scene: fn()) {
   scenarios.run(main, autostart: false, files: [("in.csv", results)], scene)
 }
 
-test "counts the combinations" with scenarios {
+test "counts the combinations, and orders the fixes" with scenarios {
   expected = """
     8 laptops: 6 failing, 1 with no failure but a check that never ran, 1 passed
 
@@ -27,6 +27,11 @@ test "counts the combinations" with scenarios {
           3                  1  Wi-Fi + Camera
           2                  1  Battery
           1                  0  1 other combination
+
+    Clears  Still need a check run  Fix, in this order
+         1                       1  Battery
+         1                       0  Camera
+         2                       1  Wi-Fi
 
     """
   with_tool(() => {

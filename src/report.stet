@@ -1,13 +1,16 @@
 // Everything that's found out about the laptops, ready to be drawn or printed.
-import ./attempts { Attempt }
+import ./attempts { Attempt, Tally }
 import ./combinations { Combination, Ranking }
+import ./fixes { Fix }
 
 pub data Report {
   checks: List<Text>,
-  passed: Int,      // laptops on which every check ran and passed
-  unfinished: Int,  // those with no failure, but a check that never ran
+  tallies: List<Tally>,  // one for each check
+  passed: Int,           // laptops on which every check ran and passed
+  unfinished: Int,       // those with no failure, but a check that never ran
   failing: Int,
   ranking: Ranking,
+  plan: List<Fix>,
 }
 
 pub fn build(checks: [Text], laptops: [Attempt], max_bars: Size) -> Report {
@@ -16,13 +19,19 @@ pub fn build(checks: [Text], laptops: [Attempt], max_bars: Size) -> Report {
   claim result.failing
     == combinations.laptop_count(result.ranking.bars)
       + combinations.laptop_count(result.ranking.remainder)
+  claim every i in 0..result.plan.size {
+    fixes.is_best_next(result.plan[i], result.plan[..i], laptops, checks.size)
+  }
 
+  tallies = attempts.tally(laptops, checks.size)
   Report {
     checks,
+    tallies,
     passed: laptops.count(laptop => laptop.status() == :passed),
     unfinished: laptops.count(laptop => laptop.status() == :unfinished),
     failing: laptops.count(laptop => laptop.status() == :failing),
     ranking: combinations.rank(laptops, max_bars),
+    plan: fixes.plan(laptops, tallies),
   }
 }
 
@@ -40,4 +49,9 @@ pub fn Report.name_of(self, combination: Combination) -> Text {
 
 pub fn Report.remainder_name(self) -> Text {
   @ranking.remainder.size.with_noun("other combination", "other combinations")
+}
+
+// The plan without the checks that never failed.
+pub fn Report.needed_fixes(self) -> List<Fix> {
+  @plan.filter(fix => @tallies[fix.check].failed > 0)
 }

@@ -25,7 +25,16 @@ fn combination_table(report: Report) -> Text {
   unicode.format_table(rows, [:right, :right, :left])
 }
 
+fn fix_table(report: Report) -> Text {
+  var rows: List<List<Text>> = [["Clears", "Still need a check run", "Fix, in this order"]]
+  for fix in report.needed_fixes() {
+    rows.push([fix.clears.with_commas(), fix.unchecked.with_commas(), report.checks[fix.check]])
+  }
+
+  unicode.format_table(rows, [:right, :right, :left])
+}
+
 pub fn write(report: Report) -> Text {
   if report.failing == 0 { return "{report.totals()}\n" }
-  "{report.totals()}\n\n{combination_table(report)}"
+  "{report.totals()}\n\n{combination_table(report)}\n{fix_table(report)}"
 }
