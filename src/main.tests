@@ -23,10 +23,10 @@ test "counts the combinations, and orders the fixes" with scenarios {
   expected = """
     8 laptops: 6 failing, 1 with no failure but a check that never ran, 1 passed
 
-    Laptops  Not fully checked  Failures
-          3                  1  Wi-Fi + Camera
-          2                  1  Battery
-          1                  0  1 other combination
+    Laptops  Not fully checked  By chance  Failures
+          3                  1        1.0  Wi-Fi + Camera
+          2                  1        1.0  Battery
+          1                  0             1 other combination
 
     Clears  Still need a check run  Fix, in this order
          1                       1  Battery
@@ -37,6 +37,26 @@ test "counts the combinations, and orders the fixes" with scenarios {
   with_tool(() => {
     expect run_command("in.csv --top 2") == CommandResult { stdout: expected }
     expect run_command("-", input: results) == run_command("in.csv")
+  })
+}
+
+test "a combination above chance is named, even in the remainder" with scenarios {
+  var input = "laptop,model,attempt,Wi-Fi,Camera,Battery\n"
+  for id in 0..200 {
+    outcomes = if id < 5 {
+      "fail,fail,pass"
+    } else if id < 15 {
+      "pass,pass,fail"
+    } else {
+      "pass,pass,pass"
+    }
+
+    input.add("{id},Slate,1,{outcomes}\n")
+  }
+
+  with_tool(() => {
+    expect run_command("-", input).stdout.contains("0.1  Wi-Fi + Camera (above chance)\n")
+    expect run_command("- --top 1", input).stdout.contains("1 other combination, 1 above chance\n")
   })
 }
 

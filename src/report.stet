@@ -1,5 +1,6 @@
 // Everything that's found out about the laptops, ready to be drawn or printed.
 import ./attempts { Attempt, Tally }
+import ./chance { Baseline, Comparison }
 import ./combinations { Combination, Ranking }
 import ./fixes { Fix }
 
@@ -10,6 +11,8 @@ pub data Report {
   unfinished: Int,       // those with no failure, but a check that never ran
   failing: Int,
   ranking: Ranking,
+  comparisons: List<Comparison>,  // one for each bar
+  hidden_highlights: Int,         // combinations in the remainder that are above chance
   plan: List<Fix>,
 }
 
@@ -24,13 +27,17 @@ pub fn build(checks: [Text], laptops: [Attempt], max_bars: Size) -> Report {
   }
 
   tallies = attempts.tally(laptops, checks.size)
+  ranking = combinations.rank(laptops, max_bars)
+  baseline = Baseline(laptops, tallies)
   Report {
     checks,
     tallies,
     passed: laptops.count(laptop => laptop.status() == :passed),
     unfinished: laptops.count(laptop => laptop.status() == :unfinished),
     failing: laptops.count(laptop => laptop.status() == :failing),
-    ranking: combinations.rank(laptops, max_bars),
+    ranking,
+    comparisons: ranking.bars.map(bar => baseline.compare(bar)),
+    hidden_highlights: baseline.count_above_chance(ranking.remainder),
     plan: fixes.plan(laptops, tallies),
   }
 }
@@ -48,7 +55,14 @@ pub fn Report.name_of(self, combination: Combination) -> Text {
 }
 
 pub fn Report.remainder_name(self) -> Text {
-  @ranking.remainder.size.with_noun("other combination", "other combinations")
+  name = @ranking.remainder.size.with_noun("other combination", "other combinations")
+  if @hidden_highlights == 0 { return name }
+  "{name}, {@hidden_highlights.with_commas()} above chance"
+}
+
+pub fn expected_text(comparison: Comparison) -> Text {
+  if comparison.expected < 0.1 { return "<0.1" }
+  comparison.expected.to_fixed(if comparison.expected < 99.95 { 1 } else { 0 })
 }
 
 // The plan without the checks that never failed.

@@ -1,15 +1,18 @@
 // The report as plain text.
 import unicode
 import ./combinations
-import ./report { Report }
+import ./report { Report, expected_text }
 
 fn combination_table(report: Report) -> Text {
-  var rows: List<List<Text>> = [["Laptops", "Not fully checked", "Failures"]]
-  for bar in report.ranking.bars {
+  var rows: List<List<Text>> = [["Laptops", "Not fully checked", "By chance", "Failures"]]
+  for at, bar in report.ranking.bars {
+    comparison = report.comparisons[at]
+    note = if comparison.is_above_chance { " (above chance)" } else { "" }
     rows.push([
       bar.laptops.size.with_commas(),
       bar.unchecked_count().with_commas(),
-      report.name_of(bar),
+      expected_text(comparison),
+      "{report.name_of(bar)}{note}",
     ])
   }
 
@@ -18,11 +21,12 @@ fn combination_table(report: Report) -> Text {
     rows.push([
       combinations.laptop_count(remainder).with_commas(),
       remainder.sum(each => each.unchecked_count()).with_commas(),
+      "",
       report.remainder_name(),
     ])
   }
 
-  unicode.format_table(rows, [:right, :right, :left])
+  unicode.format_table(rows, [:right, :right, :right, :left])
 }
 
 fn fix_table(report: Report) -> Text {

@@ -1,0 +1,81 @@
+import random
+import ./attempts { Outcome }
+import ./fleets { fleet }
+
+fn baseline_of(laptops: [Attempt]) -> Baseline {
+  Baseline(laptops, attempts.tally(laptops, laptops[0].outcomes.size))
+}
+
+fn comparison(words: Str, checks: List<Check>) -> Comparison {
+  laptops = fleet(words)
+  members = laptops.filter(laptop => laptop.failures() == checks)
+  baseline_of(laptops).compare(Combination { checks, laptops: members })
+}
+
+// A hundred laptops on which each of two checks fails 20 times.
+fn overlapping(both: Int) -> Text {
+  "FF ".repeat(both) + "F. .F ".repeat(20 - both) + ".. ".repeat(60 + both)
+}
+
+test "the tail matches sums of exact fractions" {
+  expect ln_binomial_tail(8, 10, 0.5).is_near((56.0 / 1024.0).ln(), 1e-9)
+  expect ln_binomial_tail(10, 10, 0.5).is_near((1.0 / 1024.0).ln(), 1e-9)
+  expect ln_binomial_tail(30, 1000, 0.01).is_near(-15.395395080321, 1e-9)
+  expect ln_binomial_tail(900, 2000, 0.001).is_near(-4845.822795289541, 1e-9)
+}
+
+test "the expected count is for exactly these failures" {
+  // The rates are 1/2, 1/2 and 1/4.
+  expect comparison("FF. F.F .F. ...", [0, 1]).expected.is_near(4.0 * 0.5 * 0.5 * 0.75, 1e-9)
+}
+
+test "a check that never ran doesn't lower its failure rate" {
+  // The second check failed on one of the two laptops that ran it.
+  expect comparison("FF .. F? .?", [0, 1]).expected.is_near(2.0 * 0.5 * 0.5, 1e-9)
+  expect comparison("FF .. F? .?", [0]).expected.is_near(2.0 * 0.5 * 0.5 + 2.0 * 0.5, 1e-9)
+}
+
+test "a highlight begins where luck would do as well less than one time in 20" {
+  // Chance gives 4 on average. It gives 7 or more 10.6% of the time, and 8 or more 4.8%.
+  expect not comparison(overlapping(4), [0, 1]).is_above_chance
+  expect not comparison(overlapping(7), [0, 1]).is_above_chance
+  expect comparison(overlapping(8), [0, 1]).is_above_chance
+}
+
+test "a check that never fails doesn't make a highlight harder, but one that does fail does" {
+  with_third = overlapping(8).replace(" ", ". ")
+  expect comparison(with_third, [0, 1]).is_above_chance
+  expect not comparison(with_third + "..F", [0, 1]).is_above_chance
+}
+
+test "checks that always fail, single failures and pairs of laptops aren't highlighted" {
+  expect comparison("FF ".repeat(50), [0, 1])
+    == Comparison { expected: 50.0, is_above_chance: false }
+  expect not comparison("F. .F ".repeat(100), [0]).is_above_chance
+  expect not comparison("FF FF " + ".. ".repeat(500), [0, 1]).is_above_chance
+  expect comparison("FF FF FF " + ".. ".repeat(500), [0, 1]).is_above_chance
+}
+
+test "independent failures seldom get a highlight" {
+  var rng = random.new(7), alarms = 0
+  for _ in 0..100 {
+    laptops = List.filled_by(400, line => {
+      outcomes = List.filled_by(8, check => {
+        if rng.below(10) == 0 {
+          Outcome.never_ran
+        } else if rng.below(30) <= check {
+          :failed
+        } else {
+          :passed
+        }
+      })
+
+      Attempt { line, laptop: "{line}", model: "Slate", number: 1, outcomes }
+    })
+
+    everything = combinations.rank(laptops, 0).remainder
+    if baseline_of(laptops).count_above_chance(everything) > 0 { alarms += 1 }
+  }
+
+  expect alarms <= 5
+}
