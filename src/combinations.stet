@@ -16,6 +16,17 @@ pub fn Combination.unchecked_count(self) -> Int {
   @laptops.count(laptop => laptop.outcomes.has(:never_ran))
 }
 
+// Returns its commonest model, and how many of its laptops are that model. A tie goes by name.
+pub fn Combination.main_model(self) -> (Text, Int) {
+  var counts = Map<Text, Int>()
+  for laptop in @laptops { counts.increment(laptop.model) }
+
+  entries = counts.entry_list()
+  best = entries.min_by(entry => (-entry.value, entry.key[..]))
+    else panic("a combination has at least one laptop")
+  (best.key, best.value)
+}
+
 spec fn is_partition(combinations: [Combination], failing: [Attempt]) -> Bool {
   (every laptop in failing {
     any each in combinations { each.checks == laptop.failures() }

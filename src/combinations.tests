@@ -27,3 +27,10 @@ test "a check that never ran isn't a failure, but is counted in its bar" {
   expect counts(ranking.bars) == "[0]=2"
   expect ranking.bars[0].unchecked_count() == 1
 }
+
+test "the main model is the commonest, and then the first by name" {
+  var laptops = fleet("F F F")
+  laptops[0].model = "Tern"
+  expect Combination { checks: [0], laptops }.main_model() == ("Slate", 2)
+  expect Combination { checks: [0], laptops: laptops[..2] }.main_model() == ("Slate", 1)
+}

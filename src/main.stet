@@ -2,7 +2,7 @@
 import cli
 import io
 import system
-import ./attempts
+import ./attempts { Attempt }
 import ./report
 import ./sheet
 import ./summary
@@ -14,12 +14,19 @@ data Options {
   // a CSV file with the columns laptop, model, attempt and one for each check
   file: cli.FileOrDash,
   top: BarCount = 15,  // how many combinations get a bar of their own
+  model: Text?,        // count only the laptops of this model
 }
 
-Options is cli.Cli { file as "FILE" }
+Options is cli.Cli { file as "FILE", top as "--top N", model as "--model NAME" }
 
 // Each case holds the message for the user.
 type Failure = bad_data(Text) | read_failed(Text) | write_failed(Text)
+
+fn keep_model(edit laptops: List<Attempt>, model: Str) {
+  wanted = sheet.name_key(model)
+  laptops.retain(laptop => sheet.name_key(laptop.model) == wanted)
+  if laptops.is_empty() { fail Failure.bad_data("no laptop has the model '{model}'") }
+}
 
 fn run(options: Options) {
   input = io.reader_or_stdin(options.file.path()).read_all() catch e {
@@ -27,10 +34,11 @@ fn run(options: Options) {
   }
 
   results = sheet.parse(input) catch problem { fail Failure.bad_data(problem.message()) }
-  laptops = attempts.latest(results.attempts) catch conflict {
+  var laptops = attempts.latest(results.attempts) catch conflict {
     fail Failure.bad_data(conflict.message())
   }
 
+  if options.model is some(model) { keep_model(edit laptops, model) }
   output = summary.write(report.build(results.checks, laptops, options.top))
   io.with_stdout(add => add(output)) catch e { fail Failure.write_failed("{e}") }
 }

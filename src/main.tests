@@ -23,9 +23,9 @@ test "counts the combinations, and orders the fixes" with scenarios {
   expected = """
     8 laptops: 6 failing, 1 with no failure but a check that never ran, 1 passed
 
-    Laptops  Not fully checked  By chance  Failures
-          3                  1        1.0  Wi-Fi + Camera
-          2                  1        1.0  Battery
+    Laptops  Not fully checked  By chance  Failures             Commonest model
+          3                  1        1.0  Wi-Fi + Camera       Slate (3)
+          2                  1        1.0  Battery              Tern (2)
           1                  0             1 other combination
 
     Clears  Still need a check run  Fix, in this order
@@ -55,8 +55,16 @@ test "a combination above chance is named, even in the remainder" with scenarios
   }
 
   with_tool(() => {
-    expect run_command("-", input).stdout.contains("0.1  Wi-Fi + Camera (above chance)\n")
+    expect run_command("-", input).stdout.contains("0.1  Wi-Fi + Camera (above chance)")
     expect run_command("- --top 1", input).stdout.contains("1 other combination, 1 above chance\n")
+  })
+}
+
+test "--model counts one model, which has to exist" with scenarios {
+  with_tool(() => {
+    expect run_command("in.csv --model TERN").stdout.starts_with("5 laptops: 3 failing, 1 with")
+    expect run_command("in.csv --model Wren")
+      == CommandResult { exit_code: 1, stderr: "together: no laptop has the model 'Wren'\n" }
   })
 }
 

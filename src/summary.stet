@@ -4,15 +4,19 @@ import ./combinations
 import ./report { Report, expected_text }
 
 fn combination_table(report: Report) -> Text {
-  var rows: List<List<Text>> = [["Laptops", "Not fully checked", "By chance", "Failures"]]
+  var rows: List<List<Text>> = [
+    ["Laptops", "Not fully checked", "By chance", "Failures", "Commonest model"],
+  ]
   for at, bar in report.ranking.bars {
     comparison = report.comparisons[at]
+    (model, count) = bar.main_model()
     note = if comparison.is_above_chance { " (above chance)" } else { "" }
     rows.push([
       bar.laptops.size.with_commas(),
       bar.unchecked_count().with_commas(),
       expected_text(comparison),
       "{report.name_of(bar)}{note}",
+      "{model} ({count.with_commas()})",
     ])
   }
 
@@ -26,7 +30,7 @@ fn combination_table(report: Report) -> Text {
     ])
   }
 
-  unicode.format_table(rows, [:right, :right, :right, :left])
+  unicode.format_table(rows, [:right, :right, :right, :left, :left])
 }
 
 fn fix_table(report: Report) -> Text {
