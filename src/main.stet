@@ -3,6 +3,7 @@ import cli
 import io
 import system
 import ./attempts { Attempt }
+import ./chart
 import ./report
 import ./sheet
 import ./summary
@@ -15,6 +16,7 @@ data Options {
   file: cli.FileOrDash,
   top: BarCount = 15,  // how many combinations get a bar of their own
   model: Text?,        // count only the laptops of this model
+  text: Bool,          // give the numbers as plain text, in place of the SVG chart
 }
 
 Options is cli.Cli { file as "FILE", top as "--top N", model as "--model NAME" }
@@ -39,7 +41,8 @@ fn run(options: Options) {
   }
 
   if options.model is some(model) { keep_model(edit laptops, model) }
-  output = summary.write(report.build(results.checks, laptops, options.top))
+  findings = report.build(results.checks, laptops, options.top)
+  output = if options.text { summary.write(findings) } else { chart.draw(findings) }
   io.with_stdout(add => add(output)) catch e { fail Failure.write_failed("{e}") }
 }
 

@@ -35,7 +35,7 @@ test "counts the combinations, and orders the fixes" with scenarios {
 
     """
   with_tool(() => {
-    expect run_command("in.csv --top 2") == CommandResult { stdout: expected }
+    expect run_command("in.csv --top 2 --text") == CommandResult { stdout: expected }
     expect run_command("-", input: results) == run_command("in.csv")
   })
 }
@@ -55,14 +55,16 @@ test "a combination above chance is named, even in the remainder" with scenarios
   }
 
   with_tool(() => {
-    expect run_command("-", input).stdout.contains("0.1  Wi-Fi + Camera (above chance)")
-    expect run_command("- --top 1", input).stdout.contains("1 other combination, 1 above chance\n")
+    expect run_command("- --text", input).stdout.contains("0.1  Wi-Fi + Camera (above chance)")
+    expect run_command("- --top 1 --text", input).stdout
+      .contains("1 other combination, 1 above chance\n")
   })
 }
 
 test "--model counts one model, which has to exist" with scenarios {
   with_tool(() => {
-    expect run_command("in.csv --model TERN").stdout.starts_with("5 laptops: 3 failing, 1 with")
+    expect run_command("in.csv --model TERN --text").stdout
+      .starts_with("5 laptops: 3 failing, 1 with")
     expect run_command("in.csv --model Wren")
       == CommandResult { exit_code: 1, stderr: "together: no laptop has the model 'Wren'\n" }
   })

@@ -1,0 +1,199 @@
+// Draws the report as ranked bars over a grid of dots. The grid's rows are in the order of the
+// fixes.
+import markup
+import ./attempts { Check }
+import ./chance { Comparison }
+import ./combinations { Combination }
+import ./layout {
+  Layout, bars_bottom, bars_top, grid_top, margin, model_label, row_height, row_middle, shorten,
+  tally_width,
+}
+import ./report { Report, count_laptops, expected_text }
+import ./svg { Area, Color, Style }
+
+const title = "Which failures come together"
+
+type Mark = failed | passed | unknown
+
+fn mark(bar: Combination, check: Check) -> Mark {
+  require every laptop in bar.laptops { check < laptop.outcomes.size }
+
+  // A dot says "passed" just when the check passed on every laptop in the bar.
+  claim (result == :passed) == bar.laptops.all(laptop => laptop.outcomes[check] == :passed)
+
+  if bar.laptops.all(laptop => laptop.outcomes[check] == :passed) { return :passed }
+  if bar.checks.has(check) { :failed } else { :unknown }
+}
+
+fn draw_mark(mark: Mark, x: F64, y: F64, color: Color) -> Html {
+  match mark {
+    :failed => svg.dot(x, y, 7.5, color)
+    :passed => svg.dot(x, y, 4.0, :faint)
+    :unknown => svg.dashed_ring(x, y)
+  }
+}
+
+fn dots(report: Report, bar: Combination, x: F64, color: Color) -> Html {
+  marks = report.plan.map(fix => mark(bar, fix.check))
+  first = marks.find(:failed) else panic("a combination has a failure")
+  last = marks.find_last_where(each => each == :failed) else panic("a combination has a failure")
+  link = Area {
+    x: x - 1.25,
+    y: row_middle(first),
+    width: 2.5,
+    height: F64(last - first) * row_height,
+  }
+
+  var parts = List<Html>()
+  for row, each in marks { parts.push(draw_mark(each, x, row_middle(row), color)) }
+
+  parts.push(svg.rectangle(link, color))
+  Html.join(parts)
+}
+
+// A bar with its count on top. Its hatched part is the laptops that aren't fully checked.
+fn counted_bar(
+  layout: Layout,
+  x: F64,
+  height: F64,
+  count: Int,
+  unchecked: Int,
+  color: Color,
+) -> Html {
+  width = layout.column_width - 20.0
+  area = Area { x: x - width / 2.0, y: bars_bottom - height, width, height }
+  Html.join([
+    svg.rectangle(area, color),
+    svg.hatched(Area { ..area, height: height * F64(unchecked) / F64(count) }, color),
+    svg.text(x, area.y - 10.0, count.with_commas(), Style { anchor: :middle, is_bold: true }),
+  ])
+}
+
+fn ratio_text(observed: Int, comparison: Comparison) -> Text {
+  ratio = F64(observed) / comparison.expected
+  if ratio >= 99.5 { return ">99×" }
+  "{ratio.to_fixed(if ratio < 1.095 { 2 } else if ratio < 9.95 { 1 } else { 0 })}×"
+}
+
+fn bar_column(report: Report, layout: Layout, column: Size) -> Html {
+  bar = report.ranking.bars[column]
+  comparison = report.comparisons[column]
+  x = layout.column_middle(column)
+  height = layout.bar_height(F64(bar.laptops.size))
+  color: Color = if comparison.is_above_chance { :highlight } else { :bar }
+
+  var parts = List<Html>()
+  if comparison.is_above_chance {
+    band = Area { x: x - 14.0, y: grid_top, width: 28.0, height: layout.grid_bottom - grid_top }
+    style = Style { size: 12.0, color, anchor: :middle, is_bold: true }
+    parts.push(svg.rectangle(band, :glow))
+    parts.push(
+      svg.text(x, bars_bottom - height - 26.0, ratio_text(bar.laptops.size, comparison), style)
+    )
+  }
+
+  by_chance = layout.bar_height(comparison.expected)
+  beside = x + layout.column_width / 2.0 - 9.0
+  parts.push(
+    svg.rectangle(
+      Area { x: beside, y: bars_bottom - by_chance, width: 6.0, height: by_chance },
+      :faint,
+    )
+  )
+  parts.push(counted_bar(layout, x, height, bar.laptops.size, bar.unchecked_count(), color))
+  parts.push(dots(report, bar, x, color))
+  parts.push(svg.slanted_text(x, layout.grid_bottom + 12.0, model_label(bar)))
+
+  (model, _) = bar.main_model()
+  note = if comparison.is_above_chance { " (above chance)" } else { "" }
+  tooltip = "{report.name_of(bar)}{note}: {count_laptops(bar.laptops.size)}, "
+    + "{bar.unchecked_count().with_commas()} not fully checked, "
+    + "{expected_text(comparison)} by chance, most often {model}"
+  svg.group(tooltip, parts)
+}
+
+fn remainder_column(report: Report, layout: Layout) -> Html {
+  remainder = report.ranking.remainder
+  count = combinations.laptop_count(remainder)
+  unchecked = remainder.sum(each => each.unchecked_count())
+  x = layout.column_middle(report.ranking.bars.size)
+  height = layout.bar_height(min(F64(count), layout.full_bar))
+  var parts: List<Html> = [
+    counted_bar(layout, x, height, count, unchecked, :other),
+    svg.text(x, row_middle(0), "Rest", Style { size: 12.0, color: :muted, anchor: :middle }),
+    svg.slanted_text(x, layout.grid_bottom + 12.0, report.remainder_name()),
+  ]
+
+  // Two gaps show that the bar is too tall for the scale.
+  if F64(count) > layout.full_bar {
+    for depth in [40.0, 48.0] {
+      width = layout.column_width - 16.0
+      parts.push(
+        svg.rectangle(Area { x: x - width / 2.0, y: bars_top + depth, width, height: 4.0 }, :paper)
+      )
+    }
+  }
+
+  svg.group(
+    "{report.remainder_name()}: {count_laptops(count)}, {unchecked.with_commas()} not fully checked",
+    parts,
+  )
+}
+
+// A check's name, and a bar of the laptops where it failed or never ran.
+fn check_row(report: Report, layout: Layout, row: Size) -> Html {
+  check = report.plan[row].check
+  tally = report.tallies[check]
+  y = row_middle(row)
+  longest =
+    report.tallies.map(each => each.failed + each.never_ran).max() else panic("there's a check")
+  failed = tally_width * F64(tally.failed) / F64(longest)
+  never_ran = tally_width * F64(tally.never_ran) / F64(longest)
+  left = layout.names_left - 10.0 - tally_width
+  area = Area { x: left, y: y - 7.0, width: failed, height: 14.0 }
+  tooltip = "{report.checks[check]}: {tally.failed.with_commas()} failed, "
+    + "{tally.never_ran.with_commas()} never ran, {tally.passed.with_commas()} passed"
+  svg.group(tooltip, [
+    svg.text(left - 6.0, y, tally.failed.with_commas(), Style { color: :muted, anchor: :end }),
+    svg.rectangle(area, :bar),
+    svg.hatched(Area { ..area, x: left + failed, width: never_ran }, :other),
+    svg.text(layout.names_left, y, shorten(report.checks[check])),
+  ])
+}
+
+fn grid(report: Report, layout: Layout) -> Html {
+  var parts = List<Html>()
+  for row in 0..report.plan.size by 2 {
+    width = layout.width - 2.0 * margin + 16.0
+    y = row_middle(row) - row_height / 2.0
+    parts.push(svg.rectangle(Area { x: margin - 8.0, y, width, height: row_height }, :stripe))
+  }
+
+  for row in 0..report.plan.size { parts.push(check_row(report, layout, row)) }
+
+  caption = Style { size: 12.0, color: :muted, is_bold: true }
+  parts.push(svg.text(margin, grid_top - 14.0, "Laptops failing each check", caption))
+  parts.push(svg.text(margin, layout.grid_bottom + 22.0, "Commonest model in each bar", caption))
+  Html.join(parts)
+}
+
+fn heading(report: Report) -> Html {
+  Html.join([
+    svg.text(margin, 42.0, title, Style { size: 24.0, is_bold: true }),
+    svg.text(margin, 72.0, report.totals(), Style { size: 14.0, color: :muted }),
+  ])
+}
+
+pub fn draw(report: Report) -> Text {
+  if report.failing == 0 {
+    message = svg.text(margin, 116.0, "There are no failures to chart.", Style { size: 16.0 })
+    return svg.document(760.0, 156.0, title, [heading(report), message])
+  }
+
+  layout = Layout(report)
+  var parts: List<Html> = [heading(report), grid(report, layout)]
+  for column in 0..report.ranking.bars.size { parts.push(bar_column(report, layout, column)) }
+
+  if not report.ranking.remainder.is_empty() { parts.push(remainder_column(report, layout)) }
+  svg.document(layout.width, layout.height, title, parts)
+}

@@ -1,0 +1,76 @@
+import ./fleets { fleet }
+
+fn chart_of(words: Str, max_bars: Size = 9, checks: [Text] = ["A", "B", "C"]) -> Text {
+  draw(report.build(checks, fleet(words), max_bars))
+}
+
+// The markup of the group whose tooltip begins like this.
+fn part(chart: Str, tooltip: Str) -> Text {
+  (_, some(rest)) = chart.cut_text("<g><title>{tooltip}") else panic("there's no {tooltip}")
+  rest.cut_text("<g><title>").0
+}
+
+// One attribute of each such element, in order.
+fn attributes(source: Str, element: Str, name: Str) -> List<Text> {
+  source.split_text("<{element}").list()[1..].map(tag => {
+    (_, some(rest)) = tag.cut_text(" {name}=\"") else panic("there's no {name}")
+    copy rest.cut('"').0
+  })
+}
+
+test "bars are to scale, and their hatched part is the laptops that aren't fully checked" {
+  chart = chart_of("F.. F.. F.. F.? .F.")
+
+  // What chance gives, the bar, the two layers of its hatching, and the line between its dots.
+  expect attributes(part(chart, "A: 4 laptops"), "rect", "height")
+    == ["192", "240", "60", "60", "0"]
+  expect attributes(part(chart, "B: 1 laptop"), "rect", "height") == ["12", "60", "0", "0", "0"]
+}
+
+test "a check that never ran on one of a bar's laptops isn't drawn as passed" {
+  column = part(chart_of("F.. F.?"), "A: 2 laptops, 1 not fully checked")
+  expect attributes(column, "circle", "fill") == [Color.bar.hex, Color.faint.hex, Color.paper.hex]
+}
+
+test "dots follow their checks when the rows are reordered" {
+  chart = chart_of("..F ..F F.F")  // The rows are C, A and B.
+  expect attributes(part(chart, "A + C: 1 laptop"), "circle", "r") == ["7.5", "7.5", "4"]
+  expect attributes(part(chart, "C: 2 laptops"), "circle", "cy") == ["402", "430", "458"]
+  expect attributes(part(chart, "C: 3 failed"), "rect", "y")[0] == "395"
+  expect attributes(part(chart, "B: 0 failed"), "rect", "y")[0] == "451"
+}
+
+test "only a combination above chance is highlighted" {
+  chart = chart_of("FF. ..F ".repeat(10) + "... ".repeat(80))
+  expect part(chart, "A + B (above chance): 10 laptops").contains("{Color.highlight.hex}\">11×<")
+  expect not part(chart, "C: 10 laptops").contains(Color.highlight.hex)
+}
+
+test "a remainder that's too tall for the scale is drawn broken" {
+  fits = part(chart_of("F.. F.. .F. ..F", 1), "2 other combinations: 2 laptops")
+  expect attributes(fits, "rect", "height") == ["240", "0", "0"]
+  broken = part(chart_of("F.. .F. ..F", 1), "2 other combinations: 2 laptops")
+  expect attributes(broken, "rect", "height") == ["240", "0", "0", "4", "4"]
+}
+
+test "names can't add markup" {
+  chart = chart_of("F", checks: ["<script>&"])
+  expect chart.contains("&lt;script&gt;&amp;") and not chart.contains("<script")
+}
+
+test "there's a picture even with no failures" {
+  expect chart_of(each("", "... ..?")).contains("There are no failures to chart.")
+}
+
+test "every length is a number" (rows: List<[attempts.Outcome; 3]>, max_bars: Size) {
+  laptops = rows.map(outcomes => attempts.Attempt {
+    line: 2,
+    laptop: "a",
+    model: "Slate",
+    number: 1,
+    outcomes,
+  })
+
+  chart = draw(report.build(["A", "B", "C"], laptops, max_bars)).lower_ascii()
+  expect not chart.contains("nan") and not chart.contains("inf") and not chart.contains("=\"-")
+}

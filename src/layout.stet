@@ -1,0 +1,78 @@
+// Where each part of the chart goes. The bars are above the grid, which has the checks on its left
+// and the fixes on its right.
+import unicode
+import ./combinations
+import ./report { Report }
+import ./svg
+
+pub const margin = 32.0
+pub const bars_top = 136.0
+pub const bars_bottom = 376.0
+pub const grid_top = 388.0
+pub const row_height = 28.0
+pub const tally_width = 110.0
+pub const fixes_width = 320.0
+
+pub data Layout {
+  names_left: F64,
+  grid_left: F64,
+  column_width: F64,
+  fixes_left: F64,
+  grid_bottom: F64,
+  width: F64,
+  height: F64,
+  full_bar: F64,  // how many laptops a bar of full height stands for
+}
+
+// Long names are cut in the picture, and are whole in its tooltips.
+pub fn shorten(name: Str) -> Text { unicode.truncate(name, 32) }
+
+pub fn model_label(bar: combinations.Combination) -> Text {
+  (model, count) = bar.main_model()
+  "{shorten(model)} ({count.with_commas()})"
+}
+
+fn widest(labels: [Text], size: F64) -> F64 {
+  labels.map(label => svg.text_width(label, size)).max() else 0.0
+}
+
+pub fn Layout.new(report: Report) -> Layout {
+  bars = report.ranking.bars
+  var footers = bars.map(bar => model_label(bar))
+  if not report.ranking.remainder.is_empty() { footers.push(report.remainder_name()) }
+
+  count_width = svg.text_width(report.failing.with_commas())
+  names_width = max(widest(report.checks.map(name => shorten(name)), 13.0), 100.0)
+  names_left = margin + count_width + tally_width + 20.0
+  grid_left = names_left + names_width + 12.0
+  column_width = max(count_width + 20.0, 46.0)
+  fixes_left = grid_left + max(F64(footers.size), 3.0) * column_width + 24.0
+  grid_bottom = grid_top + F64(report.checks.size) * row_height
+
+  // The remainder has no say in the scale, or a long tail would flatten every other bar.
+  var full_bar = 1.0
+  for at, bar in bars {
+    full_bar = max(full_bar, max(F64(bar.laptops.size), report.comparisons[at].expected))
+  }
+
+  Layout {
+    names_left,
+    grid_left,
+    column_width,
+    fixes_left,
+    grid_bottom,
+    width: (fixes_left + fixes_width + margin).ceil(),
+    height: (grid_bottom + 14.0 + widest(footers, 12.0) * 0.71 + margin).ceil(),
+    full_bar,
+  }
+}
+
+pub fn Layout.column_middle(self, column: Int) -> F64 {
+  @grid_left + (F64(column) + 0.5) * @column_width
+}
+
+pub fn row_middle(row: Int) -> F64 { grid_top + (F64(row) + 0.5) * row_height }
+
+pub fn Layout.bar_height(self, laptops: F64) -> F64 {
+  laptops / @full_bar * (bars_bottom - bars_top)
+}
