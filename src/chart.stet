@@ -4,6 +4,7 @@ import markup
 import ./attempts { Check }
 import ./chance { Comparison }
 import ./combinations { Combination }
+import ./fix_panel
 import ./layout {
   Layout, bars_bottom, bars_top, grid_top, margin, model_label, row_height, row_middle, shorten,
   tally_width,
@@ -177,6 +178,28 @@ fn grid(report: Report, layout: Layout) -> Html {
   Html.join(parts)
 }
 
+fn legend() -> Html {
+  swatch = Area { x: 0.0, y: 0.0, width: 14.0, height: 14.0 }
+  entries: List<(Html, Text)> = [
+    (svg.rectangle(swatch, :bar), "Laptops with just these failures"),
+    (svg.rectangle(swatch, :highlight), "More common than chance"),
+    (svg.hatched(swatch, :bar), "A check never ran"),
+    (svg.rectangle(Area { ..swatch, x: 4.0, width: 6.0 }, :faint), "What chance would give"),
+    (draw_mark(:failed, 7.0, 7.0, :bar), "Failed"),
+    (draw_mark(:passed, 7.0, 7.0, :bar), "Passed"),
+    (draw_mark(:unknown, 7.0, 7.0, :bar), "Never ran on some or all"),
+  ]
+
+  var parts = List<Html>()
+  for row, (symbol, meaning) in entries {
+    y = bars_top - 10.0 + F64(row) * 24.0
+    parts.push(svg.moved(margin, y - 7.0, symbol))
+    parts.push(svg.text(margin + 24.0, y, meaning, Style { size: 12.0, color: :muted }))
+  }
+
+  Html.join(parts)
+}
+
 fn heading(report: Report) -> Html {
   Html.join([
     svg.text(margin, 42.0, title, Style { size: 24.0, is_bold: true }),
@@ -191,7 +214,12 @@ pub fn draw(report: Report) -> Text {
   }
 
   layout = Layout(report)
-  var parts: List<Html> = [heading(report), grid(report, layout)]
+  var parts: List<Html> = [
+    heading(report),
+    grid(report, layout),
+    legend(),
+    fix_panel.draw(report, layout),
+  ]
   for column in 0..report.ranking.bars.size { parts.push(bar_column(report, layout, column)) }
 
   if not report.ranking.remainder.is_empty() { parts.push(remainder_column(report, layout)) }

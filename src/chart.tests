@@ -53,6 +53,26 @@ test "a remainder that's too tall for the scale is drawn broken" {
   expect attributes(broken, "rect", "height") == ["240", "0", "0", "4", "4"]
 }
 
+test "the next fix is named, and each step begins where the one before it ended" {
+  chart = chart_of("F.. .F. .F. .F? FF.")
+  card = part(chart, "Fix next: B")
+  expect card.contains(">Clears 2 of 5 failing<")
+  expect card.contains(">1 more would still need a check run<")
+
+  // Each has a track, the laptops that it clears, and two layers of hatching.
+  first = part(chart, "Fix 1, B: clears 2 laptops, and 1 more")
+  second = part(chart, "Fix 2, A: clears 2 laptops, and 0 more")
+  expect attributes(first, "rect", "width") == ["150", "60", "30", "30"]
+  expect attributes(second, "rect", "width") == ["150", "60", "0", "0"]
+  starts = attributes(second, "rect", "x").map(x => x.to_float() else panic("x is a number"))
+  expect (starts[1] - starts[0]).is_near(90.0, 0.01)
+  expect not chart.contains("Fix 3")
+}
+
+test "the chart says so when no single fix clears a laptop" {
+  expect part(chart_of("FF. F.?"), "Fix next: A").contains("No single fix clears a laptop yet")
+}
+
 test "names can't add markup" {
   chart = chart_of("F", checks: ["<script>&"])
   expect chart.contains("&lt;script&gt;&amp;") and not chart.contains("<script")

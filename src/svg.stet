@@ -76,6 +76,10 @@ pub fn dashed_ring(x: F64, y: F64) -> Html {
     """
 }
 
+pub fn moved(x: F64, y: F64, shape: Html) -> Html {
+  "<g transform=\"translate({px(x)} {px(y)})\">{shape}</g>\n"
+}
+
 // Parts that show a tooltip, which is also their name for a screen reader.
 pub fn group(tooltip: Str, parts: [Html]) -> Html {
   "<g><title>{tooltip}</title>\n{Html.join(parts)}</g>\n"
