@@ -12,9 +12,13 @@ import ./layout {
 import ./report { Report, count_laptops, expected_text }
 import ./svg { Area, Color, Style }
 
-const title = "Which failures come together"
+fn title(report: Report) -> Text {
+  model = report.only_model else return "Which failures come together"
+  "Which failures come together: {shorten(model)}"
+}
 
-type Mark = failed | passed | unknown
+// `unknown` has the share of the bar's laptops on which the check never ran.
+type Mark = failed | passed | unknown(F64)
 
 fn mark(bar: Combination, check: Check) -> Mark {
   require every laptop in bar.laptops { check < laptop.outcomes.size }
@@ -23,14 +27,17 @@ fn mark(bar: Combination, check: Check) -> Mark {
   claim (result == :passed) == bar.laptops.all(laptop => laptop.outcomes[check] == :passed)
 
   if bar.laptops.all(laptop => laptop.outcomes[check] == :passed) { return :passed }
-  if bar.checks.has(check) { :failed } else { :unknown }
+  if bar.checks.has(check) { return :failed }
+  never_ran = bar.laptops.count(laptop => laptop.outcomes[check] == :never_ran)
+  :unknown(F64(never_ran) / F64(bar.laptops.size))
 }
 
 fn draw_mark(mark: Mark, x: F64, y: F64, color: Color) -> Html {
   match mark {
     :failed => svg.dot(x, y, 7.5, color)
     :passed => svg.dot(x, y, 4.0, :faint)
-    :unknown => svg.dashed_ring(x, y)
+    // In a large fleet most checks were missed somewhere, so faint rings let real gaps stand out.
+    :unknown(share) => svg.dashed_ring(x, y, strength: 0.3 + 0.7 * share.sqrt())
   }
 }
 
@@ -187,7 +194,7 @@ fn legend() -> Html {
     (svg.rectangle(Area { ..swatch, x: 4.0, width: 6.0 }, :faint), "What chance would give"),
     (draw_mark(:failed, 7.0, 7.0, :bar), "Failed"),
     (draw_mark(:passed, 7.0, 7.0, :bar), "Passed"),
-    (draw_mark(:unknown, 7.0, 7.0, :bar), "Never ran on some or all"),
+    (draw_mark(:unknown(1.0), 7.0, 7.0, :bar), "Never ran on some (darker is more)"),
   ]
 
   var parts = List<Html>()
@@ -202,18 +209,18 @@ fn legend() -> Html {
 
 fn heading(report: Report) -> Html {
   Html.join([
-    svg.text(margin, 42.0, title, Style { size: 24.0, is_bold: true }),
+    svg.text(margin, 42.0, title(report), Style { size: 24.0, is_bold: true }),
     svg.text(margin, 72.0, report.totals(), Style { size: 14.0, color: :muted }),
   ])
 }
 
 pub fn draw(report: Report) -> Text {
+  layout = Layout(report)
   if report.failing == 0 {
     message = svg.text(margin, 116.0, "There are no failures to chart.", Style { size: 16.0 })
-    return svg.document(760.0, 156.0, title, [heading(report), message])
+    return svg.document(layout.width, 156.0, title(report), [heading(report), message])
   }
 
-  layout = Layout(report)
   var parts: List<Html> = [
     heading(report),
     grid(report, layout),
@@ -223,5 +230,5 @@ pub fn draw(report: Report) -> Text {
   for column in 0..report.ranking.bars.size { parts.push(bar_column(report, layout, column)) }
 
   if not report.ranking.remainder.is_empty() { parts.push(remainder_column(report, layout)) }
-  svg.document(layout.width, layout.height, title, parts)
+  svg.document(layout.width, layout.height, title(report), parts)
 }

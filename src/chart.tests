@@ -32,6 +32,17 @@ test "a check that never ran on one of a bar's laptops isn't drawn as passed" {
   expect attributes(column, "circle", "fill") == [Color.bar.hex, Color.faint.hex, Color.paper.hex]
 }
 
+test "a ring is darker where more of the bar's laptops missed the check" {
+  column = part(chart_of("F?? F?. F?. F?."), "A: 4 laptops")
+  expect column.contains("stroke-opacity=\"1\"") and column.contains("stroke-opacity=\"0.65\"")
+}
+
+test "a long name keeps its end, and is whole in the tooltip" {
+  name = "Windows management enrollment, second stage"
+  expect part(chart_of("F", checks: [name]), "{name}: 1 failed")
+    .contains(">Windows management en…cond stage<")
+}
+
 test "dots follow their checks when the rows are reordered" {
   chart = chart_of("..F ..F F.F")  // The rows are C, A and B.
   expect attributes(part(chart, "A + C: 1 laptop"), "circle", "r") == ["7.5", "7.5", "4"]

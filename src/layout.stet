@@ -24,8 +24,12 @@ pub data Layout {
   full_bar: F64,  // how many laptops a bar of full height stands for
 }
 
-// Long names are cut in the picture, and are whole in its tooltips.
-pub fn shorten(name: Str) -> Text { unicode.truncate(name, 32) }
+// Long names are cut in the picture, and are whole in its tooltips. The end is kept, since that's
+// often where two of them differ.
+pub fn shorten(name: Str) -> Text {
+  if unicode.display_width(name) <= 32 { return name }
+  unicode.truncate(name, 22) + unicode.truncate_start(name, 10, ellipsis: "")
+}
 
 pub fn model_label(bar: combinations.Combination) -> Text {
   (model, count) = bar.main_model()
@@ -55,13 +59,16 @@ pub fn Layout.new(report: Report) -> Layout {
     full_bar = max(full_bar, max(F64(bar.laptops.size), report.comparisons[at].expected))
   }
 
+  // This leaves room for a title that names the model.
+  title_right = margin + 380.0 + svg.text_width(shorten(report.only_model else ""), 26.0)
+
   Layout {
     names_left,
     grid_left,
     column_width,
     fixes_left,
     grid_bottom,
-    width: (fixes_left + fixes_width + margin).ceil(),
+    width: (max(fixes_left + fixes_width, title_right) + margin).ceil(),
     height: (grid_bottom + 14.0 + widest(footers, 12.0) * 0.71 + margin).ceil(),
     full_bar,
   }

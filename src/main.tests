@@ -65,6 +65,9 @@ test "--model counts one model, which has to exist" with scenarios {
   with_tool(() => {
     expect run_command("in.csv --model TERN --text").stdout
       .starts_with("5 laptops: 3 failing, 1 with")
+    expect run_command("in.csv --model tern").stdout
+      .contains(">Which failures come together: Tern<")
+    expect run_command("in.csv").stdout.contains(">Which failures come together<")
     expect run_command("in.csv --model Wren")
       == CommandResult { exit_code: 1, stderr: "together: no laptop has the model 'Wren'\n" }
   })

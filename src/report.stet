@@ -5,6 +5,7 @@ import ./combinations { Combination, Ranking }
 import ./fixes { Fix }
 
 pub data Report {
+  only_model: Text?,  // none unless every laptop is the same model
   checks: List<Text>,
   tallies: List<Tally>,  // one for each check
   passed: Int,           // laptops on which every check ran and passed
@@ -14,6 +15,11 @@ pub data Report {
   comparisons: List<Comparison>,  // one for each bar
   hidden_highlights: Int,         // combinations in the remainder that are above chance
   plan: List<Fix>,
+}
+
+fn only_model(laptops: [Attempt]) -> Text? {
+  first = try laptops.first()
+  if laptops.all(laptop => laptop.model == first.model) { first.model } else { none }
 }
 
 pub fn build(checks: [Text], laptops: [Attempt], max_bars: Size) -> Report {
@@ -30,6 +36,7 @@ pub fn build(checks: [Text], laptops: [Attempt], max_bars: Size) -> Report {
   ranking = combinations.rank(laptops, max_bars)
   baseline = Baseline(laptops, tallies)
   Report {
+    only_model: only_model(laptops),
     checks,
     tallies,
     passed: laptops.count(laptop => laptop.status() == :passed),

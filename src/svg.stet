@@ -69,9 +69,9 @@ pub fn dot(x: F64, y: F64, radius: F64, color: Color) -> Html {
   "<circle cx=\"{px(x)}\" cy=\"{px(y)}\" r=\"{px(radius)}\" fill=\"{color.hex}\"/>\n"
 }
 
-pub fn dashed_ring(x: F64, y: F64) -> Html {
+pub fn dashed_ring(x: F64, y: F64, strength: F64) -> Html {
   """
-    <circle cx="{px(x)}" cy="{px(y)}" r="6" fill="{Color.paper.hex}" stroke="{Color.muted.hex}" stroke-width="1.4" stroke-dasharray="2.7 2"/>
+    <circle cx="{px(x)}" cy="{px(y)}" r="6" fill="{Color.paper.hex}" stroke="{Color.muted.hex}" stroke-opacity="{px(strength)}" stroke-width="1.4" stroke-dasharray="2.7 2"/>
 
     """
 }
