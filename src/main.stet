@@ -14,15 +14,18 @@ type BarCount = Size where it >= 1, "must be at least 1"
 data Options {
   // a CSV file with the columns laptop, model, attempt and one for each check
   file: cli.FileOrDash,
+  out: cli.File?,      // save to this file, in place of printing
   top: BarCount = 15,  // how many combinations get a bar of their own
   model: Text?,        // count only the laptops of this model
   text: Bool,          // give the numbers as plain text, in place of the SVG chart
 }
 
-Options is cli.Cli { file as "FILE", top as "--top N", model as "--model NAME" }
+Options is cli.Cli {
+  file as "FILE", out as "-o --out", top as "--top N", model as "--model NAME"
+}
 
 // Each case holds the message for the user.
-type Failure = bad_data(Text) | read_failed(Text) | write_failed(Text)
+type Failure = bad_data(Text) | bad_option(Text) | read_failed(Text) | write_failed(Text)
 
 fn keep_model(edit laptops: List<Attempt>, model: Str) {
   wanted = sheet.name_key(model)
@@ -30,7 +33,16 @@ fn keep_model(edit laptops: List<Attempt>, model: Str) {
   if laptops.is_empty() { fail Failure.bad_data("no laptop has the model '{model}'") }
 }
 
+fn would_replace_input(options: Options) -> Bool {
+  input = options.file.path() else return false
+  out = options.out else return false
+  io.is_same_file(input, out.path())
+}
+
 fn run(options: Options) {
+  is_input = would_replace_input(options) catch e { fail Failure.bad_option("{e}") }
+  if is_input { fail Failure.bad_option("--out names the input file") }
+
   input = io.reader_or_stdin(options.file.path()).read_all() catch e {
     fail Failure.read_failed("{e}")
   }
@@ -43,7 +55,9 @@ fn run(options: Options) {
   if options.model is some(model) { keep_model(edit laptops, model) }
   findings = report.build(results.checks, laptops, options.top)
   output = if options.text { summary.write(findings) } else { chart.draw(findings) }
-  io.with_stdout(add => add(output)) catch e { fail Failure.write_failed("{e}") }
+  io.save_or_print(options.out?.path(), add => add(output)) catch e {
+    fail Failure.write_failed("{e}")
+  }
 }
 
 fn report_error(exit_code: u8, message: Str) -> u8 {
@@ -55,7 +69,7 @@ fn main() -> u8 {
   run(options) catch failure {
     return match failure {
       :bad_data(message) => report_error(1, message)
-      :read_failed(message) => report_error(2, message)
+      :bad_option(message) | :read_failed(message) => report_error(2, message)
       :write_failed(message) => report_error(3, message)
     }
   }

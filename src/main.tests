@@ -1,5 +1,7 @@
 // These tests run the real main on a simulated machine.
-import server/scenarios { CommandResult, run_command, start_command }
+import server/scenarios {
+  CommandResult, check_all_or_nothing, read_file, run_command, start_command, write_file,
+}
 
 const results = """
   laptop,model,attempt,Wi-Fi,Camera,Battery
@@ -92,6 +94,32 @@ test "bad data exits with 1, and a bad command line with 2" with scenarios {
     expect run_command("in.csv --top 0").exit_code == 2
     expect run_command("").exit_code == 2
     expect run_command("--help").stdout.contains("usage")
+  })
+}
+
+test "--out saves the chart, and bad data leaves the old one" with scenarios {
+  with_tool(() => {
+    chart = run_command("in.csv").stdout
+    expect run_command("in.csv -o chart.svg") == CommandResult {}
+    expect read_file("chart.svg") == chart
+    expect run_command("- -o chart.svg", input: "nonsense").exit_code == 1
+    expect read_file("chart.svg") == chart
+    expect run_command("in.csv -o missing/chart.svg").exit_code == 3
+  })
+}
+
+test "--out can't replace the input" with scenarios {
+  with_tool(() => {
+    expect run_command("in.csv -o ./in.csv")
+      == CommandResult { exit_code: 2, stderr: "together: --out names the input file\n" }
+    expect read_file("in.csv") == results
+  })
+}
+
+test "whatever fails, the saved chart is the old one or the new one" with scenarios {
+  with_tool(() => {
+    write_file("chart.svg", "old")
+    check_all_or_nothing("in.csv -o chart.svg")
   })
 }
 
