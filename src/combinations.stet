@@ -27,7 +27,8 @@ pub fn Combination.main_model(self) -> (Text, Int) {
   (best.key, best.value)
 }
 
-spec fn is_partition(combinations: [Combination], failing: [Attempt]) -> Bool {
+// Whether each failing laptop is in just one combination, which is the one that has its failures.
+pub spec fn is_partition(combinations: [Combination], failing: [Attempt]) -> Bool {
   (every laptop in failing {
     any each in combinations { each.checks == laptop.failures() }
   })
@@ -53,7 +54,6 @@ fn group(failing: [Attempt]) -> List<Combination> {
 pub fn rank(laptops: [Attempt], max_bars: Size) -> Ranking {
   spec failing = laptops.filter(laptop => laptop.outcomes.has(:failed))
 
-  // Each failing laptop is in exactly one combination, which is the one that has its failures.
   claim is_partition(result.bars + result.remainder, failing)
   claim laptop_count(result.bars) + laptop_count(result.remainder) == failing.size
 

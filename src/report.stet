@@ -28,6 +28,10 @@ pub fn build(checks: [Text], laptops: [Attempt], max_bars: Size) -> Report {
   claim result.failing
     == combinations.laptop_count(result.ranking.bars)
       + combinations.laptop_count(result.ranking.remainder)
+  claim combinations.is_partition(
+    result.ranking.bars + result.ranking.remainder,
+    laptops.filter(laptop => laptop.outcomes.has(:failed)),
+  )
   claim every i in 0..result.plan.size {
     fixes.is_best_next(result.plan[i], result.plan[..i], laptops, checks.size)
   }
