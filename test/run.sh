@@ -21,6 +21,19 @@ expect_text() {
 printf 'laptop,model,attempt,Wi-Fi\nA1,Slate,1,fail\n' > in.csv
 expect_exit 0 "$PROGRAM" in.csv
 expect_text out '1 laptop'
+mv out printed.svg
+
+# The limits in package.stet have to allow saving, and reading and saving in other folders.
+mkdir from to
+mv in.csv from/
+expect_exit 0 "$PROGRAM" from/in.csv -o to/chart.svg
+cmp to/chart.svg printed.svg
+expect_exit 0 "$PROGRAM" - --out to/chart.svg < from/in.csv
+cmp to/chart.svg printed.svg
+
+ln -s from/in.csv link.svg
+expect_exit 2 "$PROGRAM" from/in.csv -o link.svg
+expect_text err '--out names the input file'
 
 expect_exit 2 "$PROGRAM" missing
 expect_text err 'no such file or folder'
