@@ -17,3 +17,27 @@
 4. A fix is credited with clearing a laptop only when no other failure would remain.
 5. No other fix would clear more laptops than the one that's shown as next.
 6. A combination is highlighted only when it's more common than chance would suggest.
+
+## Other rules
+- Case and extra spaces don't matter in headings, laptops and models. A model is shown as it's first
+  spelled.
+- `passed` and `failed` are accepted too, and `skipped` and `not run` mean the same as a blank, in any
+  case. Any other result is refused, as is a blank laptop or model. Only the first mistake is reported.
+- The input is UTF-8. Cells may be separated by commas, semicolons, tabs or bars. Empty rows are skipped.
+- An attempt number is a whole number from 0 up, and numbers may be skipped.
+- A check that's blank in the latest attempt gets no result from an earlier one.
+- A repeated row counts once. Two different rows for a laptop's latest attempt are refused, and so are
+  two models for one laptop, which may be two laptops with one name.
+- A laptop with no failure but a check that never ran is neither passed nor failing. It's only in the
+  totals, and in the hatching beside that check's name.
+- Bars of equal height go by fewer checks, and then by the order of the columns.
+- Fixes that clear as many go by the laptops left with no known failure, then by the most failures,
+  and then by the order of the columns. Each step is the best next one, with no looking ahead.
+- A highlight needs a one-sided binomial test at 5%, which is shared among all the possible
+  combinations of two or more checks that ever failed. `--top` doesn't change what counts as above
+  chance, and the remainder's label says how many of its combinations do.
+- `--model` also takes the failure rates from that model alone. A model that no laptop has is refused.
+- A remainder that's taller than the scale is drawn broken. A name over 32 columns wide loses its
+  middle in the picture, and is whole in the tooltip.
+- With no failures, the picture has the totals and says so.
+- `-o` replaces a file all at once, and refuses the input file.
