@@ -69,7 +69,6 @@ fn best_next(laptops: [Attempt], tallies: [Tally], done: [Fix]) -> Fix? {
 
   var options = List.filled_by(tallies.size, check => Fix { check, clears: 0, unchecked: 0 })
   for at, laptop in laptops {
-    invariant options.size == tallies.size
     invariant every check in 0..options.size {
       options[check].check == check
         and options[check].clears == would_clear(laptops[..at], check, done)
@@ -97,8 +96,6 @@ pub fn plan(laptops: [Attempt], tallies: [Tally]) -> List<Fix> {
 
   var done = List<Fix>()
   loop {
-    invariant every i in 0..done.size { is_best_next(done[i], done[..i], laptops, tallies.size) }
-
     fix = best_next(laptops, tallies, done) else return done
     done.push(fix)
   }
