@@ -51,7 +51,8 @@ fn group(failing: [Attempt]) -> List<Combination> {
 }
 
 // Ties go to the combination with fewer checks, and then to the one whose checks come first.
-pub fn rank(laptops: [Attempt], max_bars: Size) -> Ranking {
+pub fn rank(laptops: [Attempt], max_bars: Int) -> Ranking {
+  require max_bars >= 0
   spec failing = laptops.filter(laptop => laptop.outcomes.has(:failed))
 
   claim is_partition(result.bars + result.remainder, failing)

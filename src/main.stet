@@ -8,7 +8,7 @@ import ./report
 import ./sheet
 import ./summary
 
-type BarCount = Size where it >= 1, "must be at least 1"
+type BarCount = Int where it >= 1
 
 // Charts which laptop setup checks fail together.
 data Options {

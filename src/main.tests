@@ -93,7 +93,9 @@ test "bad data exits with 1, and a bad command line with 2" with scenarios {
       == CommandResult { exit_code: 2, stderr: "together: \"x\": no such file or folder\n" }
     expect run_command("in.csv --top 0").exit_code == 2
     expect run_command("").exit_code == 2
+    expect run_command("--help").stdout.contains("(at least 1) (15 by default)")
     expect run_command("--help").stdout.contains("usage")
+    expect run_command("in.csv --top {Int.max_value()}") == run_command("in.csv")
   })
 }
 

@@ -22,7 +22,8 @@ fn only_model(laptops: [Attempt]) -> Text? {
   if laptops.all(laptop => laptop.model == first.model) { first.model } else { none }
 }
 
-pub fn build(checks: [Text], laptops: [Attempt], max_bars: Size) -> Report {
+pub fn build(checks: [Text], laptops: [Attempt], max_bars: Int) -> Report {
+  require max_bars >= 0
   claim result.passed == laptops.count(laptop => laptop.outcomes.all(each => each == :passed))
   claim result.passed + result.unfinished + result.failing == laptops.size
   claim result.failing
