@@ -52,8 +52,8 @@ table outcome_named(word: Str) -> Outcome? {
 fn find_columns(headings: [Text]) -> Columns {
   var positions = Map<Text, Size>()
   for at, heading in headings {
+    if heading.is_blank() { fail Problem.unnamed_column(at + 1) }
     key = name_key(heading)
-    if key.is_empty() { fail Problem.unnamed_column(at + 1) }
     if positions.has(key) { fail Problem.repeated_column(tidy(heading)) }
     positions[key] = at
   }
@@ -70,11 +70,11 @@ fn find_columns(headings: [Text]) -> Columns {
 fn read_attempt(reader: csv.Reader, columns: Columns, edit models: Map<Text, Text>) -> Attempt {
   row = reader.row
   line = reader.line
+  if row[columns.laptop].is_blank() { fail Problem.blank(line, "laptop") }
   laptop = name_key(row[columns.laptop])
-  if laptop.is_empty() { fail Problem.blank(line, "laptop") }
 
+  if row[columns.model].is_blank() { fail Problem.blank(line, "model") }
   spelling = tidy(row[columns.model])
-  if spelling.is_empty() { fail Problem.blank(line, "model") }
   model = models.get_or_insert(name_key(spelling), spelling)
 
   digits = unicode.trim(row[columns.attempt])

@@ -61,6 +61,13 @@ test "a bad row is refused, with its line" {
   expect refusal([0xff]) == "the input isn't UTF-8 text"
 }
 
+test "a name that only has invisible spaces is blank" {
+  cell = each("\u{200b}", " \u{feff}", "\u{a0}")
+  expect refusal(header + "{cell},Slate,1,fail\n") == "line 2: the laptop is blank"
+  expect refusal(header + "A1,{cell},1,fail\n") == "line 2: the model is blank"
+  expect refusal("laptop,model,attempt,{cell}\n") == "column 4 has no name"
+}
+
 test "an attempt is a whole number" {
   cell = each("", "-1", "1.5", "last", "99999999999999999999")
   expect refusal(header + "A1,Slate,{cell},pass\n")
