@@ -67,9 +67,17 @@ fn find_columns(headings: [Text]) -> Columns {
 }
 
 // `models` has the first spelling of each model so far, which later rows are given too.
-fn read_attempt(reader: csv.Reader, columns: Columns, edit models: Map<Text, Text>) -> Attempt {
-  row = reader.row
-  line = reader.line
+fn read_attempt(
+  row: [Text],
+  line: Size,
+  headings: [Text],
+  columns: Columns,
+  edit models: Map<Text, Text>,
+) -> Attempt {
+  if row.size != headings.size {
+    fail Problem.not_csv(csv.ParseError { line, kind: :wrong_cell_count })
+  }
+
   if row[columns.laptop].is_blank() { fail Problem.blank(line, "laptop") }
   laptop = name_key(row[columns.laptop])
 
@@ -84,24 +92,35 @@ fn read_attempt(reader: csv.Reader, columns: Columns, edit models: Map<Text, Tex
   for at in columns.checks {
     word = unicode.trim(row[at])
     outcome = outcome_named(word.lower_ascii())
-      else fail Problem.bad_outcome(line, tidy(reader.names[at]), word)
+      else fail Problem.bad_outcome(line, tidy(headings[at]), word)
     outcomes.push(outcome)
   }
 
   Attempt { line, laptop, model, number, outcomes }
 }
 
-fn read_rows(text: Str) -> Sheet {
-  var reader = csv.named_reader(text, csv.guess_separator(text))
-  columns = find_columns(reader.names)
-  var rows = List<Attempt>(), models = Map<Text, Text>()
+// Moves to the next row that has anything in it, and returns false if there's none. A spreadsheet
+// saves an emptied row as a line of separators.
+fn next_filled_row(edit reader: csv.Reader) -> Bool {
   while reader.next() {
-    // A spreadsheet saves an emptied row as a line of separators.
-    if reader.row.all(cell => cell.is_blank()) { continue }
-    rows.push(read_attempt(reader, columns, edit models))
+    if not reader.row.all(cell => cell.is_blank()) { return true }
   }
 
-  Sheet { checks: columns.checks.map(at => tidy(reader.names[at])), attempts: rows }
+  false
+}
+
+fn read_rows(text: Str) -> Sheet {
+  var reader = csv.reader(text, csv.guess_separator(text))
+  if not next_filled_row(edit reader) { fail Problem.missing_column("laptop") }
+  headings = reader.row
+  columns = find_columns(headings)
+
+  var rows = List<Attempt>(), models = Map<Text, Text>()
+  while next_filled_row(edit reader) {
+    rows.push(read_attempt(reader.row, reader.line, headings, columns, edit models))
+  }
+
+  Sheet { checks: columns.checks.map(at => tidy(headings[at])), attempts: rows }
 }
 
 pub fn parse(input: [u8]) -> Sheet {

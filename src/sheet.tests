@@ -22,6 +22,13 @@ test "a spreadsheet's export is read" {
   expect sheet.attempts.map(attempt => attempt.outcomes) == [[:failed]]
 }
 
+test "an empty row is skipped, whatever its length and even above the headings" {
+  empty = each("\n", "  \n", ",,\n", ",,,\n", " , ,,,,,\n")
+  sheet = parse("{empty}{header}{empty}A1,Slate,1,fail\n{empty}")
+  expect sheet.checks == ["Wi-Fi"]
+  expect sheet.attempts.map(attempt => (attempt.line, attempt.outcomes)) == [(4, [:failed])]
+}
+
 test "each word for an outcome" {
   words = ["pass", " Passed ", "fail", "FAILED", "", " ", "skipped", "Not run"]
   sheet = parse(header + words.map(word => "A1,Slate,1,{word}\n").join(""))
@@ -46,6 +53,7 @@ test "a bad header is refused" {
   expect refusal("laptop,model,attempt\n") == "the first row names no checks"
   expect refusal("laptop,model,attempt,,TPM\n") == "column 4 has no name"
   expect refusal("laptop,model,attempt,tpm,TPM\n") == "the first row has two columns named 'TPM'"
+  expect refusal("laptop,model,attempt,TPM,TPM\n") == "the first row has two columns named 'TPM'"
 }
 
 test "a bad row is refused, with its line" {
@@ -53,10 +61,9 @@ test "a bad row is refused, with its line" {
   expect refusal(header + "A1, ,1,pass\n") == "line 2: the model is blank"
   expect refusal(header + "A1,Slate,1,pass\n\nA2,Slate,1,ok?\n")
     == "line 4: Wi-Fi is 'ok?', but must be pass, fail, skipped or blank"
-  expect parse(header + "A1,Slate,1\n") fails :not_csv(csv.ParseError {
-    line: 2,
-    kind: :wrong_cell_count,
-  })
+  expect parse(header + each("A1,Slate,1\n", "A1,Slate,1,pass,fail\n")) fails :not_csv(
+    csv.ParseError { line: 2, kind: :wrong_cell_count }
+  )
 
   expect refusal([0xff]) == "the input isn't UTF-8 text"
 }
