@@ -109,8 +109,21 @@ fn next_filled_row(edit reader: csv.Reader) -> Bool {
   false
 }
 
+fn has_laptop_column(text: Str, separator: csv.Separator) -> Bool {
+  var reader = csv.reader(text, separator)
+  has_headings = next_filled_row(edit reader) catch csv.ParseError(_) { false }
+  has_headings and reader.row.any(heading => name_key(heading) == "laptop")
+}
+
+// Commas in names can mislead the guess, so the headings have to bear it out.
+fn separator_of(text: Str) -> csv.Separator {
+  guess = csv.guess_separator(text)
+  candidates: List<csv.Separator> = [guess, ',', ';', '\t', '|']
+  candidates.first_where(separator => has_laptop_column(text, separator)) else guess
+}
+
 fn read_rows(text: Str) -> Sheet {
-  var reader = csv.reader(text, csv.guess_separator(text))
+  var reader = csv.reader(text, separator_of(text))
   if not next_filled_row(edit reader) { fail Problem.missing_column("laptop") }
   headings = reader.row
   columns = find_columns(headings)

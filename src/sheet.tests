@@ -29,6 +29,14 @@ test "an empty row is skipped, whatever its length and even above the headings" 
   expect sheet.attempts.map(attempt => (attempt.line, attempt.outcomes)) == [(4, [:failed])]
 }
 
+test "each separator is found, even if names have many commas" {
+  check = "Ports: USB, HDMI, audio, SD, power"
+  text = "laptop#model#attempt#{check}\nA1#Tern, 14 inch#1#fail\n"
+  sheet = parse(text.replace("#", each(";", "\t", "|")))
+  expect sheet.checks == [check]
+  expect sheet.attempts.map(attempt => attempt.model) == ["Tern, 14 inch"]
+}
+
 test "each word for an outcome" {
   words = ["pass", " Passed ", "fail", "FAILED", "", " ", "skipped", "Not run"]
   sheet = parse(header + words.map(word => "A1,Slate,1,{word}\n").join(""))
