@@ -28,8 +28,8 @@ Options is cli.Cli {
 type Failure = bad_data(Text) | bad_option(Text) | read_failed(Text) | write_failed(Text)
 
 fn keep_model(edit laptops: List<Attempt>, model: Str) {
-  wanted = sheet.name_key(model)
-  laptops.retain(laptop => sheet.name_key(laptop.model) == wanted)
+  wanted = sheet.model_key(model)
+  laptops.retain(laptop => sheet.model_key(laptop.model) == wanted)
   if laptops.is_empty() { fail Failure.bad_data("no laptop has the model '{model}'") }
 }
 

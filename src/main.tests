@@ -75,6 +75,14 @@ test "--model counts one model, which has to exist" with scenarios {
   })
 }
 
+test "--model finds a name that was pasted with a direction mark" with scenarios {
+  input = "laptop,model,attempt,TPM\nA1,Tern\u{200e},1,fail\nA2,Slate,1,pass\n"
+  with_tool(() => {
+    expect run_command("- --text --model {each("Tern\u{200e}", "tern\u{fffd}")}", input).stdout
+      .starts_with("1 laptop: 1 failing")
+  })
+}
+
 test "bad data exits with 1, and a bad command line with 2" with scenarios {
   with_tool(() => {
     expect run_command("-", input: "laptop,model,attempt,TPM\nA1,,1,pass\n")
