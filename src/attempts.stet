@@ -13,6 +13,11 @@ pub data Attempt {
   outcomes: List<Outcome>,  // one for each check
 }
 
+// Whether some check never ran.
+pub spec fn has_gap(laptop: Attempt) -> Bool {
+  any outcome in laptop.outcomes { outcome == :never_ran }
+}
+
 pub type Status = passed | unfinished | failing
 
 pub fn Attempt.status(self) -> Status {

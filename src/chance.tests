@@ -8,8 +8,9 @@ fn baseline_of(laptops: [Attempt]) -> Baseline {
 
 fn comparison(words: Str, checks: List<Check>) -> Comparison {
   laptops = fleet(words)
-  members = laptops.filter(laptop => laptop.failures() == checks)
-  baseline_of(laptops).compare(Combination { checks, laptops: members })
+  everything = combinations.rank(laptops, 0).remainder
+  combination = everything.first_where(each => each.checks == checks) else panic("no such laptop")
+  baseline_of(laptops).compare(combination)
 }
 
 // A hundred laptops on which each of two checks fails 20 times.

@@ -26,6 +26,13 @@ fn mark(bar: Combination, check: Check) -> Mark {
   // A dot says "passed" just when the check passed on every laptop in the bar.
   claim (result == :passed) == bar.laptops.all(laptop => laptop.outcomes[check] == :passed)
 
+  // It says "failed" just when it failed on them all, and no other mark hides a failure.
+  claim (result == :failed) == bar.laptops.all(laptop => laptop.outcomes[check] == :failed)
+  claim (result == :failed) == bar.laptops.any(laptop => laptop.outcomes[check] == :failed)
+
+  // There's a ring just when it never ran on one of them.
+  claim (result is :unknown(_)) == bar.laptops.any(laptop => laptop.outcomes[check] == :never_ran)
+
   if bar.laptops.all(laptop => laptop.outcomes[check] == :passed) { return :passed }
   if bar.checks.has(check) { return :failed }
   never_ran = bar.laptops.count(laptop => laptop.outcomes[check] == :never_ran)
@@ -123,7 +130,7 @@ fn bar_column(report: Report, layout: Layout, column: Size) -> Html {
 fn remainder_column(report: Report, layout: Layout) -> Html {
   remainder = report.ranking.remainder
   count = combinations.laptop_count(remainder)
-  unchecked = remainder.sum(each => each.unchecked_count())
+  unchecked = combinations.unchecked_count(remainder)
   x = layout.column_middle(report.ranking.bars.size)
   height = layout.bar_height(min(F64(count), layout.full_bar))
   var parts: List<Html> = [

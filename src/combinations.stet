@@ -1,8 +1,19 @@
 // Sorts failing laptops into bars, by exactly which checks they failed.
-import ./attempts { Attempt, Check }
+import ./attempts { Attempt, Check, has_gap }
 
 // The laptops that failed these checks and no others. Some may have checks that never ran.
-pub data Combination { checks: List<Check>, laptops: List<Attempt> }
+pub type Combination { pub readonly checks: List<Check>, pub readonly laptops: List<Attempt> }
+  claim @laptops.size > 0
+  claim every laptop in @laptops { has_just_these_failures(laptop, @checks) }
+
+pub spec fn has_just_these_failures(laptop: Attempt, checks: [Check]) -> Bool {
+  (every check in checks {
+    check < laptop.outcomes.size and laptop.outcomes[check] == :failed
+  })
+    and every check in 0..laptop.outcomes.size {
+      laptop.outcomes[check] != :failed or checks.has(check)
+    }
+}
 
 // The commonest combinations get a bar each, and the others share one.
 pub data Ranking { bars: List<Combination>, remainder: List<Combination> }
@@ -13,7 +24,23 @@ pub fn laptop_count(combinations: [Combination]) -> Int {
 
 // How many of its laptops may have more wrong with them, since a check never ran.
 pub fn Combination.unchecked_count(self) -> Int {
+  claim result == @laptops.count(laptop => has_gap(laptop))
+
+  // The others would pass every check if this combination's failures were fixed.
+  claim (result == 0) == every laptop in @laptops {
+    every check in 0..laptop.outcomes.size {
+      laptop.outcomes[check] == :passed or @checks.has(check)
+    }
+  }
+
   @laptops.count(laptop => laptop.outcomes.has(:never_ran))
+}
+
+// The same for several combinations that share a bar.
+pub fn unchecked_count(combinations: [Combination]) -> Int {
+  claim result == combinations.sum(each => each.laptops.count(laptop => has_gap(laptop)))
+
+  combinations.sum(each => each.unchecked_count())
 }
 
 // Returns its commonest model, and how many of its laptops are that model. A tie goes by name.

@@ -24,7 +24,7 @@ fn combination_table(report: Report) -> Text {
   if not remainder.is_empty() {
     rows.push([
       combinations.laptop_count(remainder).with_commas(),
-      remainder.sum(each => each.unchecked_count()).with_commas(),
+      combinations.unchecked_count(remainder).with_commas(),
       "",
       report.remainder_name(),
     ])
