@@ -1,5 +1,5 @@
 // Puts the fixes in order. Fixing a check makes it pass on every laptop where it failed.
-import ./attempts { Attempt, Check, Tally }
+import ./attempts { Attempt, Check, Tally, has_gap }
 
 pub data Fix {
   check: Check,
@@ -25,11 +25,26 @@ pub spec fn would_clear(laptops: [Attempt], next: Int, done: [Fix]) -> Int {
   laptops.count(laptop => is_cleared_by(laptop, next, done))
 }
 
-// Whether `fix` has the right count, and no check would clear more, once `done` are done.
+// Whether `next` is the only failure that the laptop is known to have left, once `done` are done.
+pub spec fn is_last_known_failure(laptop: Attempt, next: Int, done: [Fix]) -> Bool {
+  0 <= next < laptop.outcomes.size
+    and laptop.outcomes[next] == :failed
+    and (every fix in done { fix.check != next })
+    and every check in 0..laptop.outcomes.size {
+      laptop.outcomes[check] != :failed or check == next or any fix in done { fix.check == check }
+    }
+}
+
+pub spec fn would_leave_unchecked(laptops: [Attempt], next: Int, done: [Fix]) -> Int {
+  laptops.count(laptop => is_last_known_failure(laptop, next, done) and has_gap(laptop))
+}
+
+// Whether `fix` has the right counts, and no check would clear more, once `done` are done.
 pub spec fn is_best_next(fix: Fix, done: [Fix], laptops: [Attempt], check_count: Int) -> Bool {
   fix.check < check_count
     and (every earlier in done { earlier.check != fix.check })
     and fix.clears == would_clear(laptops, fix.check, done)
+    and fix.unchecked == would_leave_unchecked(laptops, fix.check, done)
     and every other in 0..check_count { would_clear(laptops, other, done) <= fix.clears }
 }
 
@@ -37,6 +52,10 @@ pub spec fn is_best_next(fix: Fix, done: [Fix], laptops: [Attempt], check_count:
 fn last_failure(laptop: Attempt, done: [Fix]) -> Check? {
   claim every next: Check {
     is_cleared_by(laptop, next, done) == (result == next and not laptop.outcomes.has(:never_ran))
+  }
+
+  claim every next: Check {
+    is_last_known_failure(laptop, next, done) == (result == next)
   }
 
   var found: Check? = none
@@ -72,6 +91,7 @@ fn best_next(laptops: [Attempt], tallies: [Tally], done: [Fix]) -> Fix? {
     invariant every check in 0..options.size {
       options[check].check == check
         and options[check].clears == would_clear(laptops[..at], check, done)
+        and options[check].unchecked == would_leave_unchecked(laptops[..at], check, done)
     }
 
     check = last_failure(laptop, done) else continue
@@ -89,16 +109,46 @@ fn best_next(laptops: [Attempt], tallies: [Tally], done: [Fix]) -> Fix? {
 // Returns a fix for every check, each the best to take after those before it. Any checks that never
 // failed come last.
 pub fn plan(laptops: [Attempt], tallies: [Tally]) -> List<Fix> {
+  require every laptop in laptops { laptop.outcomes.size == tallies.size }
   claim every i in 0..result.size { is_best_next(result[i], result[..i], laptops, tallies.size) }
   claim every check in 0..tallies.size {
     any fix in result { fix.check == check }
   }
 
+  // Between them, the fixes count each failing laptop once: as cleared if every check ran on it,
+  // and otherwise as still needing a check run.
+  claim result.sum(fix => fix.clears)
+    == laptops.count(laptop => laptop.outcomes.has(:failed) and not has_gap(laptop))
+  claim result.sum(fix => fix.unchecked)
+    == laptops.count(laptop => laptop.outcomes.has(:failed) and has_gap(laptop))
+
   var done = List<Fix>()
   loop {
+    invariant done.sum(fix => fix.clears)
+      == laptops.count(laptop => is_mended(laptop, done) and not has_gap(laptop))
+    invariant done.sum(fix => fix.unchecked)
+      == laptops.count(laptop => is_mended(laptop, done) and has_gap(laptop))
+
     fix = best_next(laptops, tallies, done) else return done
+    proof one_more_fix(laptops, done, fix)
     done.push(fix)
   }
+}
+
+// Whether the laptop had a failure, and `done` has a fix for each one.
+spec fn is_mended(laptop: Attempt, done: [Fix]) -> Bool {
+  laptop.outcomes.has(:failed) and every check in 0..laptop.outcomes.size {
+    laptop.outcomes[check] != :failed or any fix in done { fix.check == check }
+  }
+}
+
+proof fn one_more_fix(laptops: [Attempt], done: [Fix], fix: Fix) {
+  claim laptops.count(laptop => is_mended(laptop, done + [fix]) and not has_gap(laptop))
+    == laptops.count(laptop => is_mended(laptop, done) and not has_gap(laptop))
+      + would_clear(laptops, fix.check, done)
+  claim laptops.count(laptop => is_mended(laptop, done + [fix]) and has_gap(laptop))
+    == laptops.count(laptop => is_mended(laptop, done) and has_gap(laptop))
+      + would_leave_unchecked(laptops, fix.check, done)
 }
 
 // No laptop is credited to two of a plan's fixes, and none is credited while a check never ran.
