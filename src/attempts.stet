@@ -45,8 +45,21 @@ pub fn Attempt.failures(self) -> List<Check> {
 // On how many laptops one check had each outcome.
 pub data Tally { passed: Int, failed: Int, never_ran: Int }
 
+pub spec fn count_with_outcome(laptops: [Attempt], check: Int, outcome: Outcome) -> Int {
+  laptops.count(laptop => laptop.outcomes.get(check) == outcome)
+}
+
+pub spec fn are_tallies_of(tallies: [Tally], laptops: [Attempt]) -> Bool {
+  every check, each in tallies {
+    each.passed == count_with_outcome(laptops, check, :passed)
+      and each.failed == count_with_outcome(laptops, check, :failed)
+      and each.never_ran == count_with_outcome(laptops, check, :never_ran)
+  }
+}
+
 pub fn tally(laptops: [Attempt], check_count: Size) -> List<Tally> {
-  claim result.size == check_count
+  require every laptop in laptops { laptop.outcomes.size == check_count }
+  claim result.size == check_count and are_tallies_of(result, laptops)
 
   List.filled_by(check_count, check => Tally {
     passed: laptops.count(laptop => laptop.outcomes[check] == :passed),

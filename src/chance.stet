@@ -98,7 +98,14 @@ fn could_stand_out(combination: Combination) -> Bool {
   combination.checks.size >= 2 and combination.laptops.size >= min_laptops
 }
 
+// Whether the combination would be highlighted if it had a bar.
+pub spec fn Baseline.would_highlight(self, combination: Combination) -> Bool {
+  @compare(combination) returns _ and @compare(combination).is_above_chance
+}
+
 // Skips the forecast where it can, since a remainder may have thousands of rare combinations.
 pub fn Baseline.count_above_chance(self, remainder: [Combination]) -> Int {
+  claim result == remainder.count(each => @would_highlight(each))
+
   remainder.count(each => could_stand_out(each) and @compare(each).is_above_chance)
 }

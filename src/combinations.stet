@@ -77,6 +77,17 @@ fn group(failing: [Attempt]) -> List<Combination> {
   groups.entry_list().map(entry => Combination { checks: entry.key, laptops: entry.value })
 }
 
+// Whether the bars are the commonest, in order, and there's a remainder only when they run out.
+pub spec fn has_commonest_bars(ranking: Ranking, max_bars: Int) -> Bool {
+  (every i in 1..ranking.bars.size {
+    ranking.bars[i - 1].laptops.size >= ranking.bars[i].laptops.size
+  })
+    and (every bar in ranking.bars {
+      every other in ranking.remainder { bar.laptops.size >= other.laptops.size }
+    })
+    and ranking.bars.size == min(max_bars, ranking.bars.size + ranking.remainder.size)
+}
+
 // Ties go to the combination with fewer checks, and then to the one whose checks come first.
 pub fn rank(laptops: [Attempt], max_bars: Int) -> Ranking {
   require max_bars >= 0
@@ -85,16 +96,7 @@ pub fn rank(laptops: [Attempt], max_bars: Int) -> Ranking {
   claim is_partition(result.bars + result.remainder, failing)
   claim laptop_count(result.bars) + laptop_count(result.remainder) == failing.size
 
-  // The bars are the commonest, in order, and there's a remainder only when they run out.
-  claim every i in 1..result.bars.size {
-    result.bars[i - 1].laptops.size >= result.bars[i].laptops.size
-  }
-
-  claim every bar in result.bars {
-    every other in result.remainder { bar.laptops.size >= other.laptops.size }
-  }
-
-  claim result.bars.size == min(max_bars, result.bars.size + result.remainder.size)
+  claim has_commonest_bars(result, max_bars)
 
   var bars = group(laptops.filter(laptop => laptop.outcomes.has(:failed)))
   bars.sort_by(each => (each.checks.size, each.checks[..]))

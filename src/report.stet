@@ -1,5 +1,5 @@
 // Everything that's found out about the laptops, ready to be drawn or printed.
-import ./attempts { Attempt, Tally }
+import ./attempts { Attempt, Tally, has_gap }
 import ./chance { Baseline, Comparison }
 import ./combinations { Combination, Ranking }
 import ./fixes { Fix }
@@ -24,18 +24,50 @@ fn only_model(laptops: [Attempt]) -> Text? {
 
 pub fn build(checks: [Text], laptops: [Attempt], max_bars: Int) -> Report {
   require max_bars >= 0
+  require every laptop in laptops { laptop.outcomes.size == checks.size }
+  spec failing = laptops.filter(laptop => laptop.outcomes.has(:failed))
+  spec bars = result.ranking.bars
+  spec remainder = result.ranking.remainder
+
+  claim result.checks == checks
+  claim result.tallies.size == checks.size and attempts.are_tallies_of(result.tallies, laptops)
   claim result.passed == laptops.count(laptop => laptop.outcomes.all(each => each == :passed))
+  claim result.failing == failing.size
   claim result.passed + result.unfinished + result.failing == laptops.size
+  claim if result.only_model is some(model) {
+    every laptop in laptops { laptop.model == model }
+  }
+
   claim result.failing
     == combinations.laptop_count(result.ranking.bars)
       + combinations.laptop_count(result.ranking.remainder)
-  claim combinations.is_partition(
-    result.ranking.bars + result.ranking.remainder,
-    laptops.filter(laptop => laptop.outcomes.has(:failed)),
-  )
+  claim combinations.is_partition(bars + remainder, failing)
+  claim combinations.has_commonest_bars(result.ranking, max_bars)
+
+  // Each bar has its own comparison, against all the laptops, and the remainder is judged alike.
+  spec chance = Baseline(laptops, result.tallies)
+  claim result.comparisons.size == bars.size
+  claim every i, bar in bars { identical(result.comparisons[i], chance.compare(bar)) }
+  claim result.hidden_highlights == remainder.count(each => chance.would_highlight(each))
+  claim every i, bar in bars {
+    if result.comparisons[i].is_above_chance {
+      F64(bar.laptops.size) >= result.comparisons[i].expected + 1.0
+        and bar.checks.size >= 2
+        and bar.laptops.size >= 3
+    }
+  }
+
+  // The plan has every check, so the grid has a row for each.
+  claim every check in 0..checks.size {
+    any fix in result.plan { fix.check == check }
+  }
+
   claim every i in 0..result.plan.size {
     fixes.is_best_next(result.plan[i], result.plan[..i], laptops, checks.size)
   }
+
+  claim result.plan.sum(fix => fix.clears) == failing.count(laptop => not has_gap(laptop))
+  claim result.plan.sum(fix => fix.unchecked) == failing.count(laptop => has_gap(laptop))
 
   tallies = attempts.tally(laptops, checks.size)
   ranking = combinations.rank(laptops, max_bars)
