@@ -48,6 +48,17 @@ pub spec fn is_best_next(fix: Fix, done: [Fix], laptops: [Attempt], check_count:
     and every other in 0..check_count { would_clear(laptops, other, done) <= fix.clears }
 }
 
+// Whether `fix` wins every tie with a check that's still to be fixed.
+pub spec fn wins_ties(fix: Fix, done: [Fix], laptops: [Attempt], tallies: [Tally]) -> Bool {
+  fix.check < tallies.size and every other, tally in tallies {
+    if (every earlier in done { earlier.check != other })
+        and would_clear(laptops, other, done) == fix.clears {
+      (would_leave_unchecked(laptops, other, done), tally.failed, -other)
+        <= (fix.unchecked, tallies[fix.check].failed, -fix.check)
+    }
+  }
+}
+
 // Returns the one failure that the laptop has left, or none if it has several or none.
 fn last_failure(laptop: Attempt, done: [Fix]) -> Check? {
   claim every next: Check {
@@ -80,6 +91,7 @@ fn last_failure(laptop: Attempt, done: [Fix]) -> Check? {
 // fails most often, and then to the first. Returns none when every check is done.
 fn best_next(laptops: [Attempt], tallies: [Tally], done: [Fix]) -> Fix? {
   claim if result is some(fix) { is_best_next(fix, done, laptops, tallies.size) }
+  claim if result is some(fix) { wins_ties(fix, done, laptops, tallies) }
   claim if result is none {
     every check in 0..tallies.size {
       any fix in done { fix.check == check }
@@ -111,6 +123,7 @@ fn best_next(laptops: [Attempt], tallies: [Tally], done: [Fix]) -> Fix? {
 pub fn plan(laptops: [Attempt], tallies: [Tally]) -> List<Fix> {
   require every laptop in laptops { laptop.outcomes.size == tallies.size }
   claim every i in 0..result.size { is_best_next(result[i], result[..i], laptops, tallies.size) }
+  claim every i in 0..result.size { wins_ties(result[i], result[..i], laptops, tallies) }
   claim every check in 0..tallies.size {
     any fix in result { fix.check == check }
   }

@@ -66,6 +66,20 @@ pub fn build(checks: [Text], laptops: [Attempt], max_bars: Int) -> Report {
     fixes.is_best_next(result.plan[i], result.plan[..i], laptops, checks.size)
   }
 
+  claim every i in 0..result.plan.size {
+    fixes.wins_ties(result.plan[i], result.plan[..i], laptops, result.tallies)
+  }
+
+  // Checks that never failed come last and have no credit, so leaving them out loses no laptop, and
+  // keeps each step level with its check's row.
+  claim every i, fix in result.plan {
+    if result.tallies[fix.check].failed == 0 {
+      fix.clears == 0
+        and fix.unchecked == 0
+        and every later in result.plan[i..] { result.tallies[later.check].failed == 0 }
+    }
+  }
+
   claim result.plan.sum(fix => fix.clears) == failing.count(laptop => not has_gap(laptop))
   claim result.plan.sum(fix => fix.unchecked) == failing.count(laptop => has_gap(laptop))
 
