@@ -1,4 +1,6 @@
 // Reads the technicians' CSV file, which has a row for each attempt and a column for each check.
+part sheet_rules
+
 import csv
 import printf
 import unicode
@@ -53,18 +55,49 @@ table outcome_named(word: Str) -> Outcome? {
 }
 
 fn find_columns(headings: [Text]) -> Columns {
+  claim if succeeds {
+    are_good_headings(headings) and are_columns_of(result, headings)
+  }
+
+  claim if fails { not are_good_headings(headings) }
+
   var positions = Map<Text, Size>()
   for at, heading in headings {
+    invariant positions.size == at
+    invariant every seen in 0..at {
+      not headings[seen].is_blank()
+        and has_key(headings[seen], positions.entry_list()[seen].key)
+        and positions.entry_list()[seen].value == seen
+    }
+
     if heading.is_blank() { fail Problem.unnamed_column(at + 1) }
     key = name_key(heading)
     if positions.has(key) { fail Problem.repeated_column(tidy(heading)) }
     positions[key] = at
   }
 
+  prove positions.values() == range_list(0, headings.size)
+  prove every at, heading in headings {
+    name_key(heading) returns _ and positions.get(name_key(heading)) == at
+  }
+
+  prove every key, at in positions { at < headings.size and has_key(headings[at], key) }
   laptop = positions.get("laptop") else fail Problem.missing_column("laptop")
   model = positions.get("model") else fail Problem.missing_column("model")
   attempt = positions.get("attempt") else fail Problem.missing_column("attempt")
+  prove every at, heading in headings {
+    has_key(heading, "laptop") == (at == laptop)
+      and has_key(heading, "model") == (at == model)
+      and has_key(heading, "attempt") == (at == attempt)
+  }
+
   checks = positions.values().filter(at => at != laptop and at != model and at != attempt)
+  proof filter_same(
+    range_list(0, headings.size),
+    at => at != laptop and at != model and at != attempt,
+    at => is_check(headings[at]),
+  )
+  prove checks == check_columns(headings)
   if checks.is_empty() { fail Problem.no_checks }
   Columns { laptop, model, attempt, checks }
 }
