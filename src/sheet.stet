@@ -110,6 +110,15 @@ fn read_attempt(
   columns: Columns,
   edit models: Map<Text, Text>,
 ) -> Attempt {
+  proved require are_columns_of(columns, headings)
+  proved require every key, spelling in models { has_key(spelling, key) }
+  claim every key, spelling in models { has_key(spelling, key) }
+  claim if succeeds {
+    is_good_row(row, headings) and is_read_from(result, row, headings)
+  }
+
+  claim if fails { not is_good_row(row, headings) }
+
   if row.size != headings.size {
     fail Problem.not_csv(csv.ParseError { line, kind: :wrong_cell_count })
   }
@@ -125,7 +134,10 @@ fn read_attempt(
   number = digits.to_u64() else fail Problem.bad_attempt(line, digits)
 
   var outcomes = List<Outcome>()
-  for at in columns.checks {
+  for check, at in columns.checks {
+    invariant outcomes.size == check
+    invariant every seen in 0..check { means(row[columns.checks[seen]], outcomes[seen]) }
+
     word = unicode.trim(row[at])
     outcome = outcome_named(word.lower_ascii())
       else fail Problem.bad_outcome(line, tidy(headings[at]), word)

@@ -34,3 +34,45 @@ spec fn are_columns_of(columns: Columns, headings: [Text]) -> Bool {
     })
     and columns.checks == check_columns(headings)
 }
+
+// This repeats the words on purpose, so that a slip in `outcome_named` can't change both.
+spec fn means(cell: Str, outcome: Outcome) -> Bool {
+  word = unicode.trim(cell).lower_ascii()
+  match outcome {
+    :passed => word == "pass" or word == "passed"
+    :failed => word == "fail" or word == "failed"
+    :never_ran => word == "" or word == "skipped" or word == "not run"
+  }
+}
+
+// Whether the row has a cell for each heading, and each makes sense there.
+spec fn is_good_row(row: [Text], headings: [Text]) -> Bool {
+  row.size == headings.size and every at, heading in headings {
+    if is_check(heading) {
+      means(row[at], :passed) or means(row[at], :failed) or means(row[at], :never_ran)
+    } else if has_key(heading, "attempt") {
+      unicode.trim(row[at]).to_u64() is not none
+    } else {
+      not row[at].is_blank()
+    }
+  }
+}
+
+// Whether the attempt says just what the row does, with each cell under its own heading.
+spec fn is_read_from(attempt: Attempt, row: [Text], headings: [Text]) -> Bool {
+  checks = check_columns(headings)
+  row.size == headings.size
+    and attempt.outcomes.size == checks.size
+    and (every check, at in checks { means(row[at], attempt.outcomes[check]) })
+    and (every at, heading in headings {
+      if has_key(heading, "laptop") { has_key(row[at], attempt.laptop) }
+    })
+    and (every at, heading in headings {
+      if has_key(heading, "model") {
+        model_key(row[at]) returns _ and has_key(attempt.model, model_key(row[at]))
+      }
+    })
+    and every at, heading in headings {
+      if has_key(heading, "attempt") { unicode.trim(row[at]).to_u64() == attempt.number }
+    }
+}
