@@ -150,7 +150,29 @@ fn read_attempt(
 // Moves to the next row that has anything in it, and returns false if there's none. A spreadsheet
 // saves an emptied row as a line of separators.
 fn next_filled_row(edit reader: csv.Reader) -> Bool {
+  proved require not reader.is_exact() and not reader.has_failed() and reader.names.size == 0
+  proved require reader.max_cells >= 1
+  spec separator = (old reader).separator_byte()
+  spec before = filled_rows((old reader).remaining(), separator)
+  claim reader.separator_byte() == separator and not reader.is_exact() and reader.names.size == 0
+  claim if succeeds {
+    not reader.has_failed() and reader.max_cells == (old reader).max_cells
+  }
+
+  claim if succeeds { result == (before.size > 0) }
+  claim is_well_formed(old reader) == (succeeds and (not result or is_well_formed(reader)))
+  claim if succeeds and result {
+    is_same_row(reader.row, before[0]) and filled_rows(reader.remaining(), separator) == before[1..]
+  }
+
   while reader.next() {
+    invariant reader.separator_byte() == separator
+      and not reader.is_exact()
+      and reader.names.size == 0
+    invariant not reader.has_failed() and reader.max_cells == (old reader).max_cells
+    invariant filled_rows(reader.remaining(), separator) == before
+    invariant is_well_formed(reader) == is_well_formed(old reader)
+
     if not reader.row.all(cell => cell.is_blank()) { return true }
   }
 
@@ -170,21 +192,75 @@ fn separator_of(text: Str) -> csv.Separator {
   candidates.first_where(separator => has_laptop_column(text, separator)) else guess
 }
 
-fn read_rows(text: Str) -> Sheet {
-  var reader = csv.reader(text, separator_of(text))
-  if not next_filled_row(edit reader) { fail Problem.missing_column("laptop") }
-  headings = reader.row
-  columns = find_columns(headings)
-
-  var rows = List<Attempt>(), models = Map<Text, Text>()
-  while next_filled_row(edit reader) {
-    rows.push(read_attempt(reader.row, reader.line, headings, columns, edit models))
+fn read_rows(text: Str, separator: csv.Separator) -> Sheet {
+  claim every rows: List<List<Text>> {
+    if succeeds and are_rows_of(rows, text, separator) {
+      are_good_rows(rows) and is_sheet_of(result, rows)
+    }
   }
 
-  Sheet { checks: columns.checks.map(at => tidy(headings[at])), attempts: rows }
+  spec is_csv = is_well_formed(csv.reader(text, separator))
+  claim if succeeds { is_csv }
+  claim every rows: List<List<Text>> {
+    if is_csv and are_rows_of(rows, text, separator) and are_good_rows(rows) { succeeds }
+  }
+
+  spec cells = filled_rows(csv.without_bom(text, true), separator)
+  var reader = csv.reader(text, separator)
+  if not next_filled_row(edit reader) { fail Problem.missing_column("laptop") }
+  headings = reader.row
+  prove every rows: List<List<Text>> {
+    if are_rows_of(rows, text, separator) { rows[0] == headings }
+  }
+
+  columns = find_columns(headings)
+
+  var found = List<Attempt>(), models = Map<Text, Text>()
+  while next_filled_row(edit reader) {
+    invariant reader.separator_byte() == separator
+      and not reader.is_exact()
+      and reader.names.size == 0
+    invariant not reader.has_failed() and reader.max_cells >= 1 and is_well_formed(reader) == is_csv
+    invariant every key, spelling in models { has_key(spelling, key) }
+    invariant found.size < cells.size
+      and filled_rows(reader.remaining(), separator) == cells[found.size + 1..]
+    invariant every rows: List<List<Text>> {
+      if are_rows_of(rows, text, separator) {
+        rows[0] == headings and every i, attempt in found {
+          is_good_row(rows[i + 1], headings) and is_read_from(attempt, rows[i + 1], headings)
+        }
+      }
+    }
+
+    found.push(read_attempt(reader.row, reader.line, headings, columns, edit models))
+  }
+
+  Sheet { checks: columns.checks.map(at => tidy(headings[at])), attempts: found }
 }
 
 pub fn parse(input: [u8]) -> Sheet {
+  claim if input.utf8() is none { fails }
+  claim if input.utf8() is some(text) {
+    if csv.rows(text, separator_of(text)) fails { fails }
+  }
+
+  claim if input.utf8() is some(text) {
+    if csv.rows(text, separator_of(text)) returns grid {
+      succeeds == are_good_rows(without_empty_rows(grid))
+        and if succeeds { is_sheet_of(result, without_empty_rows(grid)) }
+    }
+  }
+
   text = input.utf8() else fail Problem.not_utf8
-  read_rows(text) catch csv.ParseError(error) { fail Problem.not_csv(error) }
+  separator = separator_of(text)
+  prove if csv.rows(text, separator) returns grid {
+    are_rows_of(without_empty_rows(grid), text, separator)
+  } by {
+    same_rows_are_empty(
+      csv.rows(text, separator),
+      csv.table_of(csv.without_bom(text, true), separator),
+    )
+  }
+
+  read_rows(text, separator) catch csv.ParseError(error) { fail Problem.not_csv(error) }
 }
