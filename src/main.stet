@@ -2,10 +2,8 @@
 import cli
 import io
 import system
-import ./attempts { Attempt }
+import ./analysis
 import ./chart
-import ./report
-import ./sheet
 import ./summary
 
 type BarCount = Int where it >= 1
@@ -27,12 +25,6 @@ Options is cli.Cli {
 // Each case holds the message for the user.
 type Failure = bad_data(Text) | bad_option(Text) | read_failed(Text) | write_failed(Text)
 
-fn keep_model(edit laptops: List<Attempt>, model: Str) {
-  wanted = sheet.model_key(model)
-  laptops.retain(laptop => sheet.model_key(laptop.model) == wanted)
-  if laptops.is_empty() { fail Failure.bad_data("no laptop has the model '{model}'") }
-}
-
 fn would_replace_input(options: Options) -> Bool {
   input = options.file.path() else return false
   out = options.out else return false
@@ -47,13 +39,10 @@ fn run(options: Options) {
     fail Failure.read_failed("{e}")
   }
 
-  results = sheet.parse(input) catch problem { fail Failure.bad_data(problem.message()) }
-  var laptops = attempts.latest(results.attempts) catch conflict {
-    fail Failure.bad_data(conflict.message())
+  findings = analysis.analyze(input, options.model, options.top) catch e {
+    fail Failure.bad_data(e.message)
   }
 
-  if options.model is some(model) { keep_model(edit laptops, model) }
-  findings = report.build(results.checks, laptops, options.top)
   output = if options.text { summary.write(findings) } else { chart.draw(findings) }
   io.save_or_print(options.out?.path(), add => add(output)) catch e {
     fail Failure.write_failed("{e}")

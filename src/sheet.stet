@@ -41,7 +41,7 @@ type Columns { laptop: Size, model: Size, attempt: Size, checks: List<Size> }
 fn tidy(cell: Str) -> Text { printf.replace_control_chars(unicode.words(cell).join(" ")) }
 
 // Two names mean the same thing if they have the same key.
-fn name_key(name: Str) -> Text { unicode.name_key(unicode.words(name).join(" ")) }
+pub fn name_key(name: Str) -> Text { unicode.name_key(unicode.words(name).join(" ")) }
 
 // A model goes by the name that's shown for it, so it can be asked for as shown or as written.
 pub fn model_key(name: Str) -> Text { name_key(tidy(name)) }

@@ -1,7 +1,9 @@
 // What the cells of a file mean, for the claims in sheet.stet. None of this is run.
 part of sheet
 
-spec fn has_key(name: Str, key: [u8]) -> Bool { name_key(name) returns _ and name_key(name) == key }
+pub spec fn has_key(name: Str, key: [u8]) -> Bool {
+  name_key(name) returns _ and name_key(name) == key
+}
 
 spec fn is_check(heading: Str) -> Bool {
   not (has_key(heading, "laptop") or has_key(heading, "model") or has_key(heading, "attempt"))
