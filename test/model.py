@@ -1,7 +1,7 @@
 #!/usr/bin/env python3
 """Compares the built program, $PROGRAM, with a slow and obvious model of SPEC.md.
 
-It tries many small fleets and one of 50,000 laptops, and reads both the text and the SVG.
+It tries many small fleets and two of 50,000 laptops, and reads both the text and the SVG.
 """
 import os
 import random
@@ -9,9 +9,14 @@ import re
 import subprocess
 import xml.etree.ElementTree as ElementTree
 from collections import Counter
-from math import prod
+from decimal import Decimal
+from math import comb, prod
 
 SVG = "{http://www.w3.org/2000/svg}"
+ORANGE, GLOW, BLUE = "#c8500f", "#fbe3d1", "#3d5068"
+
+# How often each case came up, so that a change to the fleets can't leave one untried.
+seen = Counter()
 
 
 def make_fleet(rng, laptop_count, check_count):
@@ -25,6 +30,27 @@ def make_fleet(rng, laptop_count, check_count):
             outcomes = rng.choices(["pass", "fail", ""], weights, k=check_count)
             rows.append((laptop, model, attempt, outcomes))
     rng.shuffle(rows)
+    return checks, rows
+
+
+def make_troubled_fleet(rng, laptop_count, check_count):
+    """The same, with a few faults that each break several checks at once, some of them rare."""
+    checks = [f"<{at}>&" for at in range(check_count)]
+    rates = [rng.choice([0, 0.03, 0.1, 0.3]) for _ in checks]
+    blank_rate = rng.choice([0, 0.01, 0.1])
+    faults = [
+        (rng.sample(range(check_count), rng.randint(2, 3)), rng.choice([0.01, 0.03, 0.08]))
+        for _ in range(rng.randint(1, 3))
+    ]
+    rows = []
+    for laptop in range(laptop_count):
+        broken = {at for affected, rate in faults if rng.random() < rate for at in affected}
+        broken |= {at for at, rate in enumerate(rates) if rng.random() < rate}
+        outcomes = [
+            "" if rng.random() < blank_rate else "fail" if at in broken else "pass"
+            for at in range(check_count)
+        ]
+        rows.append((laptop, rng.choice(["Slate", "Tern"]), 1, outcomes))
     return checks, rows
 
 
@@ -53,15 +79,48 @@ def model_plan(laptops, check_count):
     return plan
 
 
-def model_expected(laptops, failures):
-    """Adds up each laptop's odds of failing just these checks, of those that it ran."""
+def model_chance(laptops, counts):
+    """For each combination, returns what chance would give, and whether its count is above that."""
     columns = [[each for each in column if each] for column in zip(*laptops)]
     rates = [ran.count("fail") / len(ran) if ran else None for ran in columns]
-    return sum(
-        prod(rates[at] if at in failures else 1 - rates[at] for at, ran in enumerate(each) if ran)
-        for each in laptops
-        if all(each[at] for at in failures)
-    )
+    ever_failed = sum("fail" in column for column in columns)
+    fleet = Counter(frozenset(at for at, ran in enumerate(each) if ran) for each in laptops)
+
+    def judge(failures, count):
+        # Each laptop's odds of failing just these checks, of those that it ran.
+        able = [(ran, size) for ran, size in fleet.items() if ran.issuperset(failures)]
+        expected = sum(
+            size * prod(rates[at] if at in failures else 1 - rates[at] for at in ran)
+            for ran, size in able
+        )
+        if len(failures) < 2 or count <= expected:
+            return expected, False
+
+        # Luck does as well unless it gives one of the lower counts.
+        trials = sum(size for _, size in able)
+        rate = Decimal(expected) / trials
+        ways, luck = Decimal(1), Decimal(1)
+        for lower in range(count):
+            luck -= ways * rate**lower * (1 - rate) ** (trials - lower)
+            ways = ways * (trials - lower) / (lower + 1)
+
+        limit = Decimal("0.05") / (ever_failed - 1) / comb(ever_failed, len(failures))
+        if count < 3:
+            seen["unlikely, but too few laptops"] += luck <= limit
+            return expected, False
+        seen["just above chance"] += limit / 2 < luck <= limit
+        seen["not quite above chance"] += limit < luck < limit * 2
+        return expected, luck <= limit
+
+    return {failures: judge(failures, count) for failures, count in counts.items()}
+
+
+def model_remainder_name(remainder, chance):
+    hidden = sum(chance[failures][1] for failures in remainder)
+    seen["several above chance in the remainder"] += hidden > 1
+    seen["none above chance in the remainder"] += hidden == 0
+    name = f"{len(remainder):,} other combination{'s' * (len(remainder) != 1)}"
+    return f"{name}, {hidden:,} above chance" if hidden else name
 
 
 def run(checks, rows, *arguments):
@@ -77,6 +136,10 @@ def table(block):
     return [re.split(r" {2,}", line.strip()) for line in block.splitlines()[1:]]
 
 
+def is_rounded(text, number):
+    return abs(float(text) - number) <= 0.5 / 10 ** len(text.partition(".")[2]) + 1e-9
+
+
 def compare(checks, rows, top):
     laptops = list({row[0]: row[3] for row in sorted(rows, key=lambda row: row[2])}.values())
     failing = [each for each in laptops if "fail" in each]
@@ -86,6 +149,7 @@ def compare(checks, rows, top):
     ranked = sorted(counts, key=lambda failures: (-counts[failures], len(failures), failures))
     columns = [[failures] for failures in ranked[:top]] + ([ranked[top:]] if ranked[top:] else [])
     plan = model_plan(laptops, len(checks))
+    chance = model_chance(laptops, counts)
 
     totals, *tables = run(checks, rows, "--top", str(top), "--text").split("\n\n")
     numbers = [int(number) for number in re.findall(r"\d+", totals.replace(",", ""))]
@@ -113,13 +177,33 @@ def compare(checks, rows, top):
     assert [texts(group)[1:] for group in steps] == [fix[:2] for fix in fixes]
     assert all(bar[0] in texts(group) for bar, group in zip(bars, drawn))
 
+    if ranked[top:]:
+        name = model_remainder_name(ranked[top:], chance)
+        assert bars[-1][2:] == [name]
+        assert name in [text.text for text in drawn[-1].iter(f"{SVG}text")]
+
     for failures, bar, group in zip(ranked[:top], bars, drawn):
-        assert bar[3].removesuffix(" (above chance)") == " + ".join(checks[at] for at in failures)
-        expected = model_expected(laptops, failures)
+        expected, is_above = chance[failures]
+        seen["a highlighted bar"] += is_above
+        name = " + ".join(checks[at] for at in failures) + " (above chance)" * is_above
+        assert bar[3] == name
+        assert group.find(f"{SVG}title").text.startswith(f"{name}: ")
+        fills = {shape.get("fill") for shape in group.iter()}
+        assert fills & {ORANGE, GLOW, BLUE} == ({ORANGE, GLOW} if is_above else {BLUE})
+
+        ratios = [text for text in texts(group) if text.endswith("×")]
+        assert len(ratios) == is_above
+        if is_above:
+            ratio = counts[failures] / expected
+            assert (ratios[0] == ">99×") == (ratio >= 99.5)
+            assert ratio >= 99.5 or is_rounded(ratios[0].removesuffix("×"), ratio)
+            assert ratio >= 99.5 or float(ratios[0].removesuffix("×")) > 1
+            seen["over 99 times as common"] += ratio >= 99.5
+
         if bar[2] == "<0.1":
             assert expected < 0.1 + 1e-9
         else:
-            assert abs(float(bar[2]) - expected) <= (0.05 if "." in bar[2] else 0.5) + 1e-9
+            assert is_rounded(bar[2], expected)
 
         members = [each for each in failing if where(each, "fail") == failures]
         dots = sorted(group.findall(f"{SVG}circle"), key=lambda dot: float(dot.get("cy")))
@@ -134,4 +218,14 @@ for seed in range(200):
     rng = random.Random(seed)
     compare(*make_fleet(rng, rng.randrange(40), rng.randint(1, 5)), top=rng.randint(1, 8))
 
+for seed in range(300):
+    print("troubled seed", seed)
+    rng = random.Random(seed)
+    fleet = make_troubled_fleet(rng, rng.randint(20, 500), rng.randint(3, 6))
+    compare(*fleet, top=rng.randint(1, 12))
+
 compare(*make_fleet(random.Random(1), 50_000, 12), top=15)
+compare(*make_troubled_fleet(random.Random(1), 50_000, 10), top=15)
+
+print(seen)
+assert len(seen) == 7 and min(seen.values()) >= 5, seen
