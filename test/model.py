@@ -14,6 +14,7 @@ from math import comb, prod
 
 SVG = "{http://www.w3.org/2000/svg}"
 ORANGE, GLOW, BLUE = "#c8500f", "#fbe3d1", "#3d5068"
+GREEN, FAINT, GRAY, HATCH = "#13795b", "#cfd5de", "#8793a3", "url(#hatch)"
 
 # How often each case came up, so that a change to the fleets can't leave one untried.
 seen = Counter()
@@ -140,6 +141,65 @@ def is_rounded(text, number):
     return abs(float(text) - number) <= 0.5 / 10 ** len(text.partition(".")[2]) + 1e-9
 
 
+def texts(group):
+    return [text.text for text in group.findall(f"{SVG}text")]
+
+
+def tooltip(group):
+    return group.find(f"{SVG}title").text
+
+
+def laptops_text(count):
+    return f"{count:,} laptop{'s' * (count != 1)}"
+
+
+def assert_length(group, fill, side, expected):
+    """The group's first rectangle of this fill has that width or height."""
+    length = float(group.find(f"{SVG}rect[@fill='{fill}']").get(side))
+    assert abs(length - expected) < 0.006, (tooltip(group), fill, length, expected)
+
+
+def level(group):
+    """How far down the middle of a row's bar is."""
+    bar = group.findall(f"{SVG}rect")[-1]
+    return float(bar.get("y")) + float(bar.get("height")) / 2
+
+
+def compare_check_rows(rows, names, checks, laptops):
+    tallies = [Counter(column) for column in zip(*laptops)]
+    scale = 110 / max(tally["fail"] + tally[""] for tally in tallies)
+    assert sorted(names) == list(range(len(checks)))
+    for at, row in zip(names, rows):
+        failed, never_ran, passed = (tallies[at][each] for each in ("fail", "", "pass"))
+        assert texts(row) == [f"{failed:,}", checks[at]]
+        assert tooltip(row) == (
+            f"{checks[at]}: {failed:,} failed, {never_ran:,} never ran, {passed:,} passed"
+        )
+        assert_length(row, BLUE, "width", failed * scale)
+        assert_length(row, HATCH, "width", never_ran * scale)
+
+
+def compare_fix_panel(card, steps, rows, plan, checks, failing):
+    first, clears, gap = plan[0]
+    failed = sum(each[first] == "fail" for each in failing)
+    assert texts(card)[2:] == [
+        f"Clears {clears:,} of {len(failing):,} failing"
+        if clears
+        else "No single fix clears a laptop yet",
+        f"{gap:,} more would still need a check run"
+        if gap
+        else f"It failed on {laptops_text(failed)} in all",
+    ]
+    for number, ((at, clears, gap), step, row) in enumerate(zip(plan, steps, rows), 1):
+        assert level(step) == level(row)
+        assert tooltip(step) == (
+            f"Fix {number}, {checks[at]}: clears {laptops_text(clears)}, "
+            f"and {gap:,} more would still need a check run"
+        )
+        assert_length(step, GREEN, "width", 150 * clears / len(failing))
+        assert_length(step, HATCH, "width", 150 * gap / len(failing))
+
+
 def compare(checks, rows, top):
     laptops = list({row[0]: row[3] for row in sorted(rows, key=lambda row: row[2])}.values())
     failing = [each for each in laptops if "fail" in each]
@@ -155,6 +215,7 @@ def compare(checks, rows, top):
     numbers = [int(number) for number in re.findall(r"\d+", totals.replace(",", ""))]
     assert numbers == [len(laptops), len(failing), len(laptops) - len(failing) - passed, passed]
     chart = ElementTree.fromstring(run(checks, rows, "--top", str(top)))
+    assert texts(chart)[1] == totals.strip()
     if not failing:
         assert not tables
         return
@@ -168,7 +229,6 @@ def compare(checks, rows, top):
 
     # The picture is read as a person would: a dot belongs to the name that's level with it.
     groups = [group for group in chart.findall(f"{SVG}g") if group.find(f"{SVG}title") is not None]
-    texts = lambda group: [text.text for text in group.findall(f"{SVG}text")]
     names = [checks.index(texts(group)[-1]) for group in groups[: len(checks)]]
     drawn = groups[-len(columns) :]
     assert names[: len(plan)] == [at for at, _, _ in plan]
@@ -176,18 +236,32 @@ def compare(checks, rows, top):
     steps = groups[len(checks) + 1 : -len(columns)]
     assert [texts(group)[1:] for group in steps] == [fix[:2] for fix in fixes]
     assert all(bar[0] in texts(group) for bar, group in zip(bars, drawn))
+    compare_check_rows(groups, names, checks, laptops)
+    compare_fix_panel(groups[len(checks)], steps, groups, plan, checks, failing)
 
+    scale = 240 / max(max(counts[failures], chance[failures][0]) for failures in ranked[:top])
     if ranked[top:]:
         name = model_remainder_name(ranked[top:], chance)
         assert bars[-1][2:] == [name]
         assert name in [text.text for text in drawn[-1].iter(f"{SVG}text")]
+        count, gap = (sum(tally[each] for each in ranked[top:]) for tally in (counts, gaps))
+        assert tooltip(drawn[-1]) == f"{name}: {laptops_text(count)}, {gap:,} not fully checked"
+        height = min(count * scale, 240)
+        assert_length(drawn[-1], GRAY, "height", height)
+        assert_length(drawn[-1], HATCH, "height", height * gap / count)
 
     for failures, bar, group in zip(ranked[:top], bars, drawn):
         expected, is_above = chance[failures]
         seen["a highlighted bar"] += is_above
         name = " + ".join(checks[at] for at in failures) + " (above chance)" * is_above
         assert bar[3] == name
-        assert group.find(f"{SVG}title").text.startswith(f"{name}: ")
+        assert tooltip(group).startswith(
+            f"{name}: {laptops_text(counts[failures])}, {bar[1]} not fully checked, "
+            f"{bar[2]} by chance, "
+        )
+        assert_length(group, ORANGE if is_above else BLUE, "height", counts[failures] * scale)
+        assert_length(group, HATCH, "height", gaps[failures] * scale)
+        assert_length(group, FAINT, "height", expected * scale)
         fills = {shape.get("fill") for shape in group.iter()}
         assert fills & {ORANGE, GLOW, BLUE} == ({ORANGE, GLOW} if is_above else {BLUE})
 
@@ -207,10 +281,14 @@ def compare(checks, rows, top):
 
         members = [each for each in failing if where(each, "fail") == failures]
         dots = sorted(group.findall(f"{SVG}circle"), key=lambda dot: float(dot.get("cy")))
+        assert [float(dot.get("cy")) for dot in dots] == list(map(level, groups[: len(checks)]))
         for at, dot in zip(names, dots, strict=True):
             outcomes = {each[at] for each in members}
             radius = "7.5" if outcomes == {"fail"} else "4" if outcomes == {"pass"} else "6"
             assert dot.get("r") == radius
+            if radius == "6":
+                share = sum(each[at] == "" for each in members) / len(members)
+                assert abs(float(dot.get("stroke-opacity")) - (0.3 + 0.7 * share**0.5)) < 0.006
 
 
 for seed in range(200):
