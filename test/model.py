@@ -3,12 +3,14 @@
 
 It tries many small fleets and two of 50,000 laptops, and reads both the text and the SVG.
 """
+import csv
+import io
 import os
 import random
 import re
 import subprocess
 import xml.etree.ElementTree as ElementTree
-from collections import Counter
+from collections import Counter, defaultdict
 from decimal import Decimal
 from math import comb, prod
 
@@ -124,11 +126,50 @@ def model_remainder_name(remainder, chance):
     return f"{name}, {hidden:,} above chance" if hidden else name
 
 
-def run(checks, rows, *arguments):
+def plain_csv(checks, rows):
     lines = [",".join(["laptop", "model", "attempt", *checks])]
     lines += [",".join([f"L{row[0]}", row[1], str(row[2]), *row[3]]) for row in rows]
+    return "\n".join(lines)
+
+
+def messy_csv(rng, checks, rows):
+    """The same facts, in any of the ways that NOTES.md allows them to be written."""
+    words = {"pass": ["pass", "passed"], "fail": ["fail", "failed"], "": ["", "skipped", "not run"]}
+    places = [rng.randint(0, len(checks) + done) for done in range(3)]
+    order = rng.sample(range(3), 3)
+
+    def respelled(word):
+        case = rng.choice([str, str.upper, str.title])
+        return rng.choice(["", " ", "\u00a0"]) + case(word) + rng.choice(["", "  "])
+
+    def arranged(fixed, cells):
+        for place, at in zip(places, order):
+            cells.insert(place, fixed[at])
+        return cells
+
+    lines = [arranged([respelled(name) for name in ("laptop", "model", "attempt")], checks[:])]
+    shown = set()  # A model is shown as it's first spelled.
+    for laptop, model, attempt, outcomes in rows + rng.sample(rows, len(rows) // 4):
+        spelling = respelled(model) if model in shown else model
+        shown.add(model)
+        fixed = [respelled(f"lap {laptop}"), spelling, rng.choice(["", " ", "0"]) + str(attempt)]
+        lines.append(arranged(fixed, [respelled(rng.choice(words[each])) for each in outcomes]))
+    for _ in range(rng.randint(0, 3)):
+        lines.insert(rng.randint(0, len(lines)), [""] * rng.randint(0, 9))
+
+    out = io.StringIO()
+    csv.writer(
+        out,
+        delimiter=rng.choice(",;\t|"),
+        lineterminator=rng.choice(["\n", "\r\n"]),
+        quoting=rng.choice([csv.QUOTE_MINIMAL, csv.QUOTE_ALL]),
+    ).writerows(lines)
+    return rng.choice(["", "\ufeff"]) + out.getvalue()
+
+
+def run(text, *arguments):
     command = [os.environ["PROGRAM"], "-", *arguments]
-    done = subprocess.run(command, input="\n".join(lines), text=True, capture_output=True)
+    done = subprocess.run(command, input=text, encoding="utf-8", capture_output=True)
     assert (done.returncode, done.stderr) == (0, ""), done
     return done.stdout
 
@@ -200,8 +241,16 @@ def compare_fix_panel(card, steps, rows, plan, checks, failing):
         assert_length(step, HATCH, "width", 150 * gap / len(failing))
 
 
-def compare(checks, rows, top):
-    laptops = list({row[0]: row[3] for row in sorted(rows, key=lambda row: row[2])}.values())
+def compare(checks, rows, top, text=None, only_model=None):
+    text = text or plain_csv(checks, rows)
+    options = ["--top", str(top)] + (["--model", only_model.upper()] if only_model else [])
+    latest = {row[0]: row for row in sorted(rows, key=lambda row: row[2])}.values()
+    latest = [row for row in latest if only_model in (None, row[1])]
+    laptops = [row[3] for row in latest]
+    models = defaultdict(Counter)
+    for _, model, _, outcomes in latest:
+        models[where(outcomes, "fail")][model] += 1
+
     failing = [each for each in laptops if "fail" in each]
     passed = sum(set(each) == {"pass"} for each in laptops)
     counts = Counter(where(each, "fail") for each in failing)
@@ -211,10 +260,10 @@ def compare(checks, rows, top):
     plan = model_plan(laptops, len(checks))
     chance = model_chance(laptops, counts)
 
-    totals, *tables = run(checks, rows, "--top", str(top), "--text").split("\n\n")
+    totals, *tables = run(text, *options, "--text").split("\n\n")
     numbers = [int(number) for number in re.findall(r"\d+", totals.replace(",", ""))]
     assert numbers == [len(laptops), len(failing), len(laptops) - len(failing) - passed, passed]
-    chart = ElementTree.fromstring(run(checks, rows, "--top", str(top)))
+    chart = ElementTree.fromstring(run(text, *options))
     assert texts(chart)[1] == totals.strip()
     if not failing:
         assert not tables
@@ -255,9 +304,11 @@ def compare(checks, rows, top):
         seen["a highlighted bar"] += is_above
         name = " + ".join(checks[at] for at in failures) + " (above chance)" * is_above
         assert bar[3] == name
-        assert tooltip(group).startswith(
+        model, count = min(models[failures].items(), key=lambda item: (-item[1], item[0]))
+        assert bar[4] == group.find(f"{SVG}g/{SVG}text").text == f"{model} ({count:,})"
+        assert tooltip(group) == (
             f"{name}: {laptops_text(counts[failures])}, {bar[1]} not fully checked, "
-            f"{bar[2]} by chance, "
+            f"{bar[2]} by chance, most often {model}"
         )
         assert_length(group, ORANGE if is_above else BLUE, "height", counts[failures] * scale)
         assert_length(group, HATCH, "height", gaps[failures] * scale)
@@ -301,6 +352,15 @@ for seed in range(300):
     rng = random.Random(seed)
     fleet = make_troubled_fleet(rng, rng.randint(20, 500), rng.randint(3, 6))
     compare(*fleet, top=rng.randint(1, 12))
+
+for seed in range(200):
+    print("messy seed", seed)
+    rng = random.Random(seed)
+    make = rng.choice([make_fleet, make_troubled_fleet])
+    checks, rows = make(rng, rng.randint(1, 200), rng.randint(3, 5))
+    checks = [name + rng.choice(["", ", a, b, c, d", ";a", '|"a"']) for name in checks]
+    only_model = rng.choice([None, rows[0][1]])
+    compare(checks, rows, rng.randint(1, 8), messy_csv(rng, checks, rows), only_model)
 
 compare(*make_fleet(random.Random(1), 50_000, 12), top=15)
 compare(*make_troubled_fleet(random.Random(1), 50_000, 10), top=15)
