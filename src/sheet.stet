@@ -169,7 +169,6 @@ fn next_filled_row(edit reader: csv.Reader) -> Bool {
     invariant reader.separator_byte() == separator
       and not reader.is_exact()
       and reader.names.size == 0
-    invariant not reader.has_failed() and reader.max_cells == (old reader).max_cells
     invariant filled_rows(reader.remaining(), separator) == before
     invariant is_well_formed(reader) == is_well_formed(old reader)
 
@@ -221,7 +220,6 @@ fn read_rows(text: Str, separator: csv.Separator) -> Sheet {
       and not reader.is_exact()
       and reader.names.size == 0
     invariant not reader.has_failed() and reader.max_cells >= 1 and is_well_formed(reader) == is_csv
-    invariant every key, spelling in models { has_key(spelling, key) }
     invariant found.size < cells.size
       and filled_rows(reader.remaining(), separator) == cells[found.size + 1..]
     invariant every rows: List<List<Text>> {

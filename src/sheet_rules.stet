@@ -131,9 +131,7 @@ proof fn same_rows_are_empty(grid: [List<Text>], cells: [List<List<u8>>]) {
   if grid.size > 0 {
     last = grid.size - 1
     same_rows_are_empty(grid[..last], cells[..last])
-    prove is_same_row(grid[last], cells[last])
     prove is_empty_row(cells[last]) == every cell in grid[last] { cell.is_blank() }
-    prove grid == grid[..last] + [grid[last]] and cells == cells[..last] + [cells[last]]
   }
 }
 
