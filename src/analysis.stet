@@ -38,12 +38,12 @@ fn laptops_to_chart(rows: [Attempt], model: Text?) -> List<Attempt> {
   laptops
 }
 
-pub fn analyze(input: [u8], model: Text?, max_bars: Int) -> Report {
+pub fn analyze(take input: List<u8>, model: Text?, max_bars: Int) -> Report {
   require max_bars >= 0
 
   // Nothing comes between the steps, so what each one claims holds of the file.
-  claim if sheet.parse(input) fails { fails }
-  claim if sheet.parse(input) returns results {
+  claim if sheet.parse(old input) fails { fails }
+  claim if sheet.parse(old input) returns results {
     if laptops_to_chart(results.attempts, model) returns laptops {
       succeeds and identical(result, report.build(results.checks, laptops, max_bars))
     } else {
@@ -52,5 +52,6 @@ pub fn analyze(input: [u8], model: Text?, max_bars: Int) -> Report {
   }
 
   results = sheet.parse(input) catch problem { fail BadData { message: problem.message() } }
+  drop(input)  // The file's bytes would otherwise be held while the laptops are counted.
   report.build(results.checks, laptops_to_chart(results.attempts, model), max_bars)
 }
