@@ -9,6 +9,8 @@
   have, in a part of that bar that's marked as not fully checked.
 - **What is chance?** Each check failing independently, at its own rate among all the laptops in the
   chart. So failures that share a troubled model count as coming together.
+- **Is a laptop's name the same with an invisible character in it?** `A1` and `A1` with a zero-width
+  space are two laptops today, so an old attempt under one of them would still count.
 
 ## Rules that must always hold
 1. Only a laptop's latest attempt counts, whatever order the rows are in.
@@ -22,8 +24,12 @@
 - Case and extra spaces don't matter in headings, laptops and models. A model is shown as it's first
   spelled.
 - `passed` and `failed` are accepted too, and `skipped` and `not run` mean the same as a blank, in any
-  case. Any other result is refused, as is a blank laptop or model. Only the first mistake is reported.
-- The input is UTF-8. Cells may be separated by commas, semicolons, tabs or bars. Empty rows are skipped.
+  case. Any other result is refused, as is a blank laptop, model or heading, even one that has
+  zero-width spaces. Only the first mistake is reported.
+- A control character or direction mark in a model or a check's name is shown as U+FFFD. `--model`
+  takes the name either as written or as shown.
+- The input is UTF-8. Cells may be separated by commas, semicolons, tabs or bars. Empty rows are skipped,
+  even above the headings. Any other row needs a cell for each heading.
 - An attempt number is a whole number from 0 up, and numbers may be skipped.
 - A check that's blank in the latest attempt gets no result from an earlier one.
 - A repeated row counts once. Two different rows for a laptop's latest attempt are refused, and so are
@@ -33,9 +39,10 @@
 - Bars of equal height go by fewer checks, and then by the order of the columns.
 - Fixes that clear as many go by the laptops left with no known failure, then by the most failures,
   and then by the order of the columns. Each step is the best next one, with no looking ahead.
-- A highlight needs a one-sided binomial test at 5%, which is shared among all the possible
-  combinations of two or more checks that ever failed. `--top` doesn't change what counts as above
-  chance, and the remainder's label says how many of its combinations do.
+- A highlight needs three laptops and a one-sided binomial test at 5%. That's split evenly among the
+  sizes from two checks up, and then among all the possible combinations of that size, of the checks
+  that ever failed. `--top` doesn't change what counts as above chance, and the remainder's label says
+  how many of its combinations do.
 - `--model` also takes the failure rates from that model alone. A model that no laptop has is refused.
 - A remainder that's taller than the scale is drawn broken. A name over 32 columns wide loses its
   middle in the picture, and is whole in the tooltip.

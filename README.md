@@ -38,20 +38,52 @@ A CSV file, or `-` for standard input, with a row for each attempt. Every column
   run is counted separately.
 
 ## What's proved
-These hold for the attempts that were read, and the numbers that are worked out from them.
+The proofs run from the file's bytes to the numbers that are drawn, for any run that finishes. They
+don't rule out a crash.
+
+**Reading** (src/sheet.stet, src/attempts.stet and src/analysis.stet)
+- Each row under the headings becomes one attempt, unless it's empty. Each cell stays with its own
+  heading. A blank result is "never ran", and only `pass` or `passed` is a pass.
+- A UTF-8 CSV file is read just when its headings and cells all make sense.
 - Each laptop is kept once, as its highest-numbered attempt. A row that contradicts that attempt is
   refused.
+- `--model` keeps every laptop of that model and no other, and is refused just when there's none.
+
+These take as given which separator the file has, and which spellings are the same name.
+
+**Counting** (src/report.stet)
 - Each failing laptop is in exactly one bar or the remainder, with just the laptops that have the same
-  failures. The bars are the commonest combinations, in order.
-- A laptop is counted as passed just when every check ran and passed. A dot is marked as passed just
-  when its check passed on every laptop in the bar.
+  failures. The bars are the commonest combinations, in order, and there are as many as `--top` allows.
+- A laptop is counted as passed just when every check ran and passed. The other totals and each
+  check's counts are exact too.
+- "Not fully checked" counts exactly the laptops in a bar or the remainder on which a check never ran.
+- A dot is marked as passed just when its check passed on every laptop in the bar, as failed just when
+  it failed on them all, and with a ring just when it never ran on one.
+
+**Fixes** (src/fixes.stet)
+- The order has every check once. No other fix would clear more at any step, and ties go as NOTES.md
+  says.
 - A fix is credited with exactly the laptops that it leaves with no failure and no check that never
-  ran. None is credited twice, and no other fix would clear more at that step.
+  ran. "Still need a check run" counts exactly the others whose last known failure it mends. Between
+  them, the fixes count each failing laptop once.
+
+**Highlights** (src/chance.stet)
+- Each bar gets its own comparison with chance, among all the laptops in the chart. The remainder's
+  count is of the combinations that would be highlighted if they had a bar.
 - A highlighted combination has at least two checks and three laptops, and is at least one laptop
   above the count that was worked out for chance.
 
+These don't say that the count for chance is right, or that anything is ever highlighted.
+
+## What's checked at run time
+That each laptop has one result for each check, before anything is counted.
+
 ## What's only tested
-Reading the CSV file, `--model`, the count that chance would give, the test for luck, the commonest
-model, ties, the counts for each check and of laptops that still need a check run, saving, and turning
-the numbers into SVG or text. test/model.py compares the built program's text and picture with a
-separate model, on fleets of up to 50,000 laptops.
+- Finding the separator, matching and tidying names, and the wording and line numbers of errors.
+- The count that chance would give, and the test for luck, which together decide the highlights.
+- The commonest model, and the order of bars of equal height.
+- Turning the numbers into SVG or text, passing on the options, exit codes and saving.
+
+test/model.py compares the built program's text and picture with a separate model, on about 700 fleets
+of up to 50,000 laptops. It checks the numbers, the highlights, the bars' lengths and hatching, the dots
+and the tooltips. Some fleets have failures that come together, and some files are written messily.
