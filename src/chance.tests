@@ -36,6 +36,13 @@ test "a check that never ran doesn't lower its failure rate" {
   expect comparison("FF .. F? .?", [0]).expected.is_near(2.0 * 0.5 * 0.5 + 2.0 * 0.5, 1e-9)
 }
 
+test "a check that can't run once another has failed doesn't make failures come together" {
+  // Each check fails half the time, by itself. The third only runs if the first passed.
+  words = "FF? FF? F.? F.? .FF .F. ..F ... ".repeat(100)
+  expect comparison(words, [0, 1]) == Comparison { expected: 200.0, is_above_chance: false }
+  expect comparison(words, [1, 2]) == Comparison { expected: 100.0, is_above_chance: false }
+}
+
 test "a highlight begins where luck would do as well less than one time in 20" {
   // Chance gives 4 on average. It gives 7 or more 10.6% of the time, and 8 or more 4.8%.
   expect not comparison(overlapping(4), [0, 1]).is_above_chance
