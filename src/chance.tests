@@ -64,6 +64,53 @@ test "checks that always fail, single failures and pairs of laptops aren't highl
   expect comparison("FF FF FF " + ".. ".repeat(500), [0, 1]).is_above_chance
 }
 
+type Position = Int where 0 <= it < 4
+type Thirds = Int where 1 <= it <= 2
+
+// A reason why a check may not run.
+type Skip =
+  | unless_passed(check: Position, earlier: Position)
+  | unless_failed(check: Position, earlier: Position)
+  | on_other_model(check: Position)
+
+fn Skip.applies(self, next: Int, so_far: [Outcome], is_other_model: Bool) -> Bool {
+  match self {
+    :unless_passed(check, earlier) =>
+      check == next and earlier < next and so_far[earlier] != :passed
+    :unless_failed(check, earlier) =>
+      check == next and earlier < next and so_far[earlier] != :failed
+    :on_other_model(check) => check == next and is_other_model
+  }
+}
+
+// Each model has a laptop for every way to roll a three-sided die for each check, so the failures
+// are exactly independent.
+fn independent_fleet(failure_rates: [Thirds; 4], skips: [Skip]) -> List<Attempt> {
+  List.filled_by(2 * 81, line => {
+    var outcomes = List<Outcome>()
+    for check, thirds in failure_rates {
+      if skips.any(skip => skip.applies(check, outcomes, is_other_model: line >= 81)) {
+        outcomes.push(:never_ran)
+      } else {
+        outcomes.push(if line / 3.pow(check) % 3 < thirds { :failed } else { :passed })
+      }
+    }
+
+    Attempt { line, laptop: "{line}", model: "Slate", number: 1, outcomes }
+  })
+}
+
+test "exactly independent failures are just what chance gives, whatever is skipped" (
+  failure_rates: [Thirds; 4],
+  skips: [Skip?; 4],
+) {
+  laptops = independent_fleet(failure_rates, skips.filter_map(skip => skip))
+  baseline = baseline_of(laptops)
+  for combination in combinations.rank(laptops, 0).remainder {
+    expect baseline.compare(combination).expected.is_near(F64(combination.laptops.size), 1e-9)
+  }
+}
+
 test "independent failures seldom get a highlight" {
   var rng = random.new(7), alarms = 0
   for _ in 0..100 {
