@@ -7,8 +7,11 @@
   saying yes would treat that check as passed. We say no, and count those laptops separately.
 - **Which bar has a laptop with a check that never ran?** The bar of the failures that it's known to
   have, in a part of that bar that's marked as not fully checked.
-- **What is chance?** Each check failing independently, at its own rate among all the laptops in the
-  chart. So failures that share a troubled model count as coming together.
+- **What is chance?** Each check failing independently, at its own rate, with all the chart's models
+  taken together. So failures that share a troubled model count as coming together.
+- **Does a run ever stop after a number of failures?** Chance allows for a check that only runs if
+  certain others passed or failed, or only on some models. It doesn't allow for "stop at the second
+  failure", which can get unrelated failures highlighted. That would need the order of the checks.
 - **Is a laptop's name the same with an invisible character in it?** `A1` and `A1` with a zero-width
   space are two laptops today, so an old attempt under one of them would still count.
 
@@ -39,6 +42,8 @@
 - Bars of equal height go by fewer checks, and then by the order of the columns.
 - Fixes that clear as many go by the laptops left with no known failure, then by the most failures,
   and then by the order of the columns. Each step is the best next one, with no looking ahead.
+- For a bar's count by chance, the failure rates come from the laptops that ran all of its dotted
+  checks. Other checks have to pass only as far as the bar's own laptops ran them.
 - A highlight needs three laptops and a one-sided binomial test at 5%. That's split evenly among the
   sizes from two checks up, and then among all the possible combinations of that size, of the checks
   that ever failed. `--top` doesn't change what counts as above chance, and the remainder's label says

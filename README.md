@@ -30,8 +30,8 @@ A CSV file, or `-` for standard input, with a row for each attempt. Every column
 ## Reading the chart
 - **A bar** counts the laptops that failed its dotted checks and no others. Its hatched part is those
   on which some check never ran, and a dashed ring shows which check. Hover for the numbers.
-- **The thin gray bar** beside it is what chance would give, if each check failed independently, at
-  its rate among the laptops that ran it.
+- **The thin gray bar** beside it is what chance would give, if each check failed independently. It
+  allows for checks that never ran, as when one can't run because another failed.
 - **An orange bar** is too far above that to be luck, and says how many times as common it is.
 - **The rows are in the order to fix them.** Each is the fix that clears the most laptops, once those
   above it are done. A laptop is cleared when every check would pass, so one that still needs a check
@@ -68,8 +68,8 @@ These take as given which separator the file has, and which spellings are the sa
   them, the fixes count each failing laptop once.
 
 **Highlights** (src/chance.stet)
-- Each bar gets its own comparison with chance, among all the laptops in the chart. The remainder's
-  count is of the combinations that would be highlighted if they had a bar.
+- Each bar gets its own comparison with chance. The remainder's count is of the combinations that
+  would be highlighted if they had a bar.
 - A highlighted combination has at least two checks and three laptops, and is at least one laptop
   above the count that was worked out for chance.
 
@@ -81,6 +81,7 @@ That each laptop has one result for each check, before anything is counted.
 ## What's only tested
 - Finding the separator, matching and tidying names, and the wording and line numbers of errors.
 - The count that chance would give, and the test for luck, which together decide the highlights.
+  On fleets whose failures are exactly independent, that count is tested to equal each bar.
 - The commonest model, and the order of bars of equal height.
 - Turning the numbers into SVG or text, passing on the options, exit codes and saving.
 

@@ -1,5 +1,6 @@
 // Compares a combination with what chance would give, if each check failed independently.
-import ./attempts { Attempt, Check, Tally }
+import bitset { BitSet }
+import ./attempts { Attempt, Check, Outcome, Tally }
 import ./combinations { Combination }
 
 // How often a fleet whose failures really are independent may get any highlight at all.
@@ -8,46 +9,69 @@ const false_alarm_rate = 0.05
 // One or two laptops aren't a pattern, however odd their failures are.
 const min_laptops = 3
 
+// The laptops, by position, on which one check ran, and on which it failed.
+type Results { ran: BitSet, failed: BitSet }
+
 pub type Baseline {
-  // For each check, the share of failures among the laptops where it ran.
-  rates: List<F64>,
-  // How many laptops ran each set of checks.
-  coverage: Map<List<Bool>, Int>,
+  results: List<Results>,  // one for each check
+  laptop_count: Size,
+  failing_checks: Int,  // how many checks ever failed
 }
 
 pub data Comparison { expected: F64, is_above_chance: Bool }
 
 pub fn Baseline.new(laptops: [Attempt], tallies: [Tally]) -> Baseline {
-  var coverage = Map<List<Bool>, Int>()
-  for laptop in laptops {
-    coverage.increment(laptop.outcomes.map(each => each != :never_ran))
+  var results = tallies.map(_ => Results { ran: BitSet(), failed: BitSet() })
+  for at, laptop in laptops {
+    for check, outcome in laptop.outcomes {
+      if outcome != :never_ran { results[check].ran.add(at) }
+      if outcome == :failed { results[check].failed.add(at) }
+    }
   }
 
-  rates = tallies.map(tally => {
-    if tally.failed == 0 { 0.0 } else { F64(tally.failed) / F64(tally.failed + tally.passed) }
-  })
-
-  Baseline { rates, coverage }
+  failing_checks = tallies.count(tally => tally.failed > 0)
+  Baseline { results, laptop_count: laptops.size, failing_checks }
 }
 
-// Returns how many laptops ran all of `checks`, and how many of those chance would make fail just
-// them. A check that never ran on a laptop has no part in that laptop's odds.
-fn Baseline.forecast(self, checks: [Check]) -> (Int, F64) {
-  odds =
-    List.filled_by(@rates.size, at => if checks.has(at) { @rates[at] } else { 1.0 - @rates[at] })
-  var candidates = 0, expected = 0.0
-  for ran, count in @coverage {
-    if not checks.all(check => ran[check]) { continue }
-    var probability = 1.0
-    for check, did_run in ran {
-      if did_run { probability *= odds[check] }
-    }
+fn Baseline.laptops_that_ran(self, checks: [Check]) -> BitSet {
+  var laptops = BitSet().complement(@laptop_count)
+  for check in checks { laptops.retain_all(@results[check].ran) }
 
-    candidates += count
-    expected += F64(count) * probability
+  laptops
+}
+
+// The share of failures, among those of `laptops` that ran the check.
+fn Results.failure_rate(self, laptops: BitSet) -> F64 {
+  failed = @failed.count_shared(laptops)
+  if failed == 0 { 0.0 } else { F64(failed) / F64(@ran.count_shared(laptops)) }
+}
+
+fn odds_of(outcome: Outcome, failure_rate: F64) -> F64 {
+  match outcome {
+    :failed => failure_rate
+    :passed => 1.0 - failure_rate
+    :never_ran => 1.0
+  }
+}
+
+// Returns how many laptops ran all of the combination's checks, and how many of those chance would
+// put in its bar. Whether a check runs often depends on how another went, so the rates come from
+// those laptops alone, and which other checks get to run comes from the bar's own laptops.
+fn Baseline.forecast(self, combination: Combination) -> (Int, F64) {
+  candidates = @laptops_that_ran(combination.checks)
+  rates = @results.map(each => each.failure_rate(candidates))
+
+  // By chance, a laptop whose results have odds of 1 in n turns up once among n candidates.
+  var candidates_needed = 0.0
+  for laptop in combination.laptops {
+    var odds = 1.0
+    for check, outcome in laptop.outcomes { odds *= odds_of(outcome, rates[check]) }
+
+    candidates_needed += 1.0 / odds
   }
 
-  (candidates, expected)
+  count = candidates.count()
+  (count, F64(combination.laptops.size) * F64(count) / candidates_needed)
 }
 
 fn ln_choose(n: Int, k: Int) -> F64 {
@@ -71,8 +95,7 @@ fn ln_binomial_tail(hits: Int, trials: Int, rate: F64) -> F64 {
 // Among many combinations, some are common by luck. So the false alarm rate is split evenly among
 // the possible sizes, and then among all the combinations of this size, whether or not they occur.
 fn Baseline.ln_threshold(self, size: Int) -> F64 {
-  failing_checks = @rates.count(rate => rate > 0.0)
-  (false_alarm_rate / F64(failing_checks - 1)).ln() - ln_choose(failing_checks, size)
+  (false_alarm_rate / F64(@failing_checks - 1)).ln() - ln_choose(@failing_checks, size)
 }
 
 pub fn Baseline.compare(self, combination: Combination) -> Comparison {
@@ -81,12 +104,8 @@ pub fn Baseline.compare(self, combination: Combination) -> Comparison {
     combination.checks.size >= 2 and combination.laptops.size >= 3
   }
 
-  (candidates, expected) = @forecast(combination.checks)
+  (candidates, expected) = @forecast(combination)
   observed = combination.laptops.size
-
-  // Laptops that ran different checks have different odds. From one above the mean, the binomial
-  // tail at their average odds is at least the true tail (Hoeffding, 1956), so it errs on the safe
-  // side.
   is_above_chance = could_stand_out(combination)
     and F64(observed) >= expected + 1.0
     and ln_binomial_tail(observed, candidates, expected / F64(candidates))

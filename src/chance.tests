@@ -33,7 +33,10 @@ test "the expected count is for exactly these failures" {
 test "a check that never ran doesn't lower its failure rate" {
   // The second check failed on one of the two laptops that ran it.
   expect comparison("FF .. F? .?", [0, 1]).expected.is_near(2.0 * 0.5 * 0.5, 1e-9)
-  expect comparison("FF .. F? .?", [0]).expected.is_near(2.0 * 0.5 * 0.5 + 2.0 * 0.5, 1e-9)
+  expect comparison("FF .. F. .F F? .?", [0]).expected.is_near(4.0 * 0.5 * 0.5 + 2.0 * 0.5, 1e-9)
+
+  // The one laptop in this bar didn't run the second check, so it didn't have to pass it.
+  expect comparison("FF .. F? .?", [0]).expected.is_near(4.0 * 0.5, 1e-9)
 }
 
 test "a check that can't run once another has failed doesn't make failures come together" {
@@ -62,6 +65,12 @@ test "checks that always fail, single failures and pairs of laptops aren't highl
   expect not comparison("F. .F ".repeat(100), [0]).is_above_chance
   expect not comparison("FF FF " + ".. ".repeat(500), [0, 1]).is_above_chance
   expect comparison("FF FF FF " + ".. ".repeat(500), [0, 1]).is_above_chance
+}
+
+test "failures that do come together are highlighted, even if they stop another check" {
+  expect comparison("FF? ".repeat(30) + "F.? .F. ..F ".repeat(20) + "... ".repeat(200), [
+    0, 1,
+  ]).is_above_chance
 }
 
 type Position = Int where 0 <= it < 4

@@ -26,8 +26,8 @@ test "counts the combinations, and orders the fixes" with scenarios {
     8 laptops: 6 failing, 1 with no failure but a check that never ran, 1 passed
 
     Laptops  Not fully checked  By chance  Failures             Commonest model
-          3                  1        1.0  Wi-Fi + Camera       Slate (3)
-          2                  1        1.0  Battery              Tern (2)
+          3                  1        1.4  Wi-Fi + Camera       Slate (3)
+          2                  1        1.2  Battery              Tern (2)
           1                  0             1 other combination
 
     Clears  Still need a check run  Fix, in this order

@@ -12,7 +12,10 @@ import subprocess
 import xml.etree.ElementTree as ElementTree
 from collections import Counter, defaultdict
 from decimal import Decimal
+from functools import reduce
 from math import comb, prod
+from operator import and_
+from statistics import harmonic_mean
 
 SVG = "{http://www.w3.org/2000/svg}"
 ORANGE, GLOW, BLUE = "#c8500f", "#fbe3d1", "#3d5068"
@@ -84,23 +87,34 @@ def model_plan(laptops, check_count):
 
 def model_chance(laptops, counts):
     """For each combination, returns what chance would give, and whether its count is above that."""
-    columns = [[each for each in column if each] for column in zip(*laptops)]
-    rates = [ran.count("fail") / len(ran) if ran else None for ran in columns]
+    columns = list(zip(*laptops))
     ever_failed = sum("fail" in column for column in columns)
-    fleet = Counter(frozenset(at for at, ran in enumerate(each) if ran) for each in laptops)
+    bars = defaultdict(list)
+    for each in laptops:
+        bars[where(each, "fail")].append(each)
+
+    # A set of laptops is a number with a bit for each, or the largest fleets would take too long.
+    def having(column, outcomes):
+        return int("".join("01"[each in outcomes] for each in column), 2)
+
+    ran = [having(column, ("pass", "fail")) for column in columns]
+    failed = [having(column, ("fail",)) for column in columns]
 
     def judge(failures, count):
-        # Each laptop's odds of failing just these checks, of those that it ran.
-        able = [(ran, size) for ran, size in fleet.items() if ran.issuperset(failures)]
-        expected = sum(
-            size * prod(rates[at] if at in failures else 1 - rates[at] for at in ran)
-            for ran, size in able
-        )
+        able = reduce(and_, (ran[at] for at in failures))
+        trials = able.bit_count()
+        rates = [
+            (able & failed[at]).bit_count() / (able & ran[at]).bit_count() if able & ran[at] else 0
+            for at in range(len(columns))
+        ]
+
+        # The odds of failing these checks, and of passing the others that the bar's laptops ran.
+        passing = [prod(1 - rates[at] for at in where(each, "pass")) for each in bars[failures]]
+        expected = trials * prod(rates[at] for at in failures) * harmonic_mean(passing)
         if len(failures) < 2 or count <= expected:
             return expected, False
 
         # Luck does as well unless it gives one of the lower counts.
-        trials = sum(size for _, size in able)
         rate = Decimal(expected) / trials
         ways, luck = Decimal(1), Decimal(1)
         for lower in range(count):
