@@ -83,6 +83,16 @@ test "--model finds a name that was pasted with a direction mark" with scenarios
   })
 }
 
+test "an invisible character doesn't make a second laptop or model" with scenarios {
+  // A row that's appended from another file may begin with that file's byte-order mark.
+  input =
+    "laptop,model,attempt,TPM\nA1,Tern,1,fail\n\u{feff}A1,Tern,2,pass\nA2,Tern\u{200e},1,fail\n"
+  with_tool(() => {
+    expect run_command(each("- --text", "- --text --model Tern"), input).stdout
+      .starts_with("2 laptops: 1 failing")
+  })
+}
+
 test "bad data exits with 1, and a bad command line with 2" with scenarios {
   with_tool(() => {
     expect run_command("-", input: "laptop,model,attempt,TPM\nA1,,1,pass\n")
