@@ -50,6 +50,38 @@ test "case and spacing don't make a second laptop or model" {
   expect rows[1].model == "Slate 11"
 }
 
+// Each character that has no shape, and isn't a space.
+fn invisible_chars() -> List<Char> {
+  List.filled_by(0xe1000, code => Char.of(u32(code))).filter_map(char => char).filter(char => {
+    (unicode.is_default_ignorable(char) or unicode.category(char) == :control)
+      and not char.is_space()
+  })
+}
+
+test "no invisible character changes a name, or makes one" {
+  for char in invisible_chars() {
+    for name in ["{char}Tern 14", "Te{char}rn 14", "Tern {char} 14", "Tern 14 {char}"] {
+      rows = parse(header + "Tern 14,Tern 14,1,fail\n{name},{name},2,pass\n").attempts
+      expect (rows[1].laptop, rows[1].model) == (rows[0].laptop, rows[0].model)
+      expect model_key(name) == model_key("Tern 14")
+      expect parse("laptop,model,attempt,Tern 14,{name}\n") fails :repeated_column(_)
+    }
+
+    expect parse("laptop{char},{char}model,attempt,TPM\n").checks == ["TPM"]
+    expect refusal(header + "{char},Slate,1,fail\n") == "line 2: the laptop is blank"
+    expect refusal(header + "A1, {char},1,fail\n") == "line 2: the model is blank"
+    expect refusal("laptop,model,attempt,{char}\n") == "column 4 has no name"
+  }
+}
+
+test "a visible character always makes another name" (char: Char) {
+  if char.is_space() or not unicode.is_printable(char) or unicode.is_default_ignorable(char) {
+    return
+  }
+
+  expect name_key("A1{char}") != name_key("A1")
+}
+
 test "a name can't control the terminal" {
   expect parse("laptop,model,attempt,a\u{1b}[2J\n").checks == ["a\u{fffd}[2J"]
 }
