@@ -12,8 +12,8 @@
 - **Does a run ever stop after a number of failures?** Chance allows for a check that only runs if
   certain others passed or failed, or only on some models. It doesn't allow for "stop at the second
   failure", which can get unrelated failures highlighted. That would need the order of the checks.
-- **Is a laptop's name the same with an invisible character in it?** `A1` and `A1` with a zero-width
-  space are two laptops today, so an old attempt under one of them would still count.
+- **Are `007` and `7` one laptop?** They're two today, as are `A-1` and `A1`. So if a spreadsheet drops
+  the zeros from some rows, an old attempt under the other name still counts.
 
 ## Rules that must always hold
 1. Only a laptop's latest attempt counts, whatever order the rows are in.
@@ -24,13 +24,12 @@
 6. A combination is highlighted only when it's more common than chance would suggest.
 
 ## Other rules
-- Case and extra spaces don't matter in headings, laptops and models. A model is shown as it's first
-  spelled.
+- Case, extra spaces and invisible characters don't matter in headings, laptops and models. A model is
+  shown as it's first spelled.
 - `passed` and `failed` are accepted too, and `skipped` and `not run` mean the same as a blank, in any
   case. Any other result is refused, as is a blank laptop, model or heading, even one that has
-  zero-width spaces. Only the first mistake is reported.
-- A control character or direction mark in a model or a check's name is shown as U+FFFD. `--model`
-  takes the name either as written or as shown.
+  invisible characters. Only the first mistake is reported.
+- A model or a check's name is shown without its control characters and direction marks.
 - The input is UTF-8. Cells may be separated by commas, semicolons, tabs or bars. Empty rows are skipped,
   even above the headings. Any other row needs a cell for each heading.
 - An attempt number is a whole number from 0 up, and numbers may be skipped.

@@ -78,7 +78,7 @@ test "--model counts one model, which has to exist" with scenarios {
 test "--model finds a name that was pasted with a direction mark" with scenarios {
   input = "laptop,model,attempt,TPM\nA1,Tern\u{200e},1,fail\nA2,Slate,1,pass\n"
   with_tool(() => {
-    expect run_command("- --text --model {each("Tern\u{200e}", "tern\u{fffd}")}", input).stdout
+    expect run_command("- --text --model {each("Tern\u{200e}", "tern")}", input).stdout
       .starts_with("1 laptop: 1 failing")
   })
 }

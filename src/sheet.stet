@@ -2,7 +2,6 @@
 part sheet_rules
 
 import csv
-import printf
 import unicode
 import ./attempts { Attempt, Outcome }
 
@@ -37,11 +36,21 @@ pub fn Problem.message(self) -> Text {
 // Where each thing is in a row.
 type Columns { laptop: Size, model: Size, attempt: Size, checks: List<Size> }
 
-// Puts a name on one line, with single spaces and nothing that could control a terminal.
-fn tidy(cell: Str) -> Text { printf.replace_control_chars(unicode.words(cell).join(" ")) }
+// Puts a name on one line, with single spaces, and drops the unwanted characters from its words.
+fn without(name: Str, is_unwanted: fn(Char) -> Bool) -> Text {
+  kept = unicode.split_where(name, char => not char.is_space() and is_unwanted(char)).join("")
+  unicode.words(kept).join(" ")
+}
 
-// Two names mean the same thing if they have the same key.
-pub fn name_key(name: Str) -> Text { unicode.name_key(unicode.words(name).join(" ")) }
+// A name as it's shown, with nothing that could control a terminal.
+fn tidy(cell: Str) -> Text { without(cell, char => char.is_unsafe_to_print()) }
+
+// Two names mean the same thing if they have the same key. It's empty if there's nothing to see.
+pub fn name_key(name: Str) -> Text {
+  unicode.name_key(
+    without(name, char => char.is_unsafe_to_print() or unicode.is_default_ignorable(char))
+  )
+}
 
 // A model goes by the name that's shown for it, so it can be asked for as shown or as written.
 pub fn model_key(name: Str) -> Text { name_key(tidy(name)) }
@@ -65,13 +74,13 @@ fn find_columns(headings: [Text]) -> Columns {
   for at, heading in headings {
     invariant positions.size == at
     invariant every seen in 0..at {
-      not headings[seen].is_blank()
+      not has_key(headings[seen], "")
         and has_key(headings[seen], positions.entry_list()[seen].key)
         and positions.entry_list()[seen].value == seen
     }
 
-    if heading.is_blank() { fail Problem.unnamed_column(at + 1) }
     key = name_key(heading)
+    if key.is_empty() { fail Problem.unnamed_column(at + 1) }
     if positions.has(key) { fail Problem.repeated_column(tidy(heading)) }
     positions[key] = at
   }
@@ -123,10 +132,10 @@ fn read_attempt(
     fail Problem.not_csv(csv.ParseError { line, kind: :wrong_cell_count })
   }
 
-  if row[columns.laptop].is_blank() { fail Problem.blank(line, "laptop") }
   laptop = name_key(row[columns.laptop])
+  if laptop.is_empty() { fail Problem.blank(line, "laptop") }
 
-  if row[columns.model].is_blank() { fail Problem.blank(line, "model") }
+  if name_key(row[columns.model]).is_empty() { fail Problem.blank(line, "model") }
   spelling = tidy(row[columns.model])
   model = models.get_or_insert(name_key(spelling), spelling)
 

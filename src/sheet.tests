@@ -83,7 +83,7 @@ test "a visible character always makes another name" (char: Char) {
 }
 
 test "a name can't control the terminal" {
-  expect parse("laptop,model,attempt,a\u{1b}[2J\n").checks == ["a\u{fffd}[2J"]
+  expect parse("laptop,model,attempt,a\u{1b}[2J\n").checks == ["a[2J"]
 }
 
 test "a bad header is refused" {

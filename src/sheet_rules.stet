@@ -15,7 +15,7 @@ spec fn check_columns(headings: [Text]) -> List<Int> {
 
 // Whether each column has a name of its own, and none that's needed is missing.
 spec fn are_good_headings(headings: [Text]) -> Bool {
-  (every heading in headings { not heading.is_blank() and name_key(heading) returns _ })
+  (every heading in headings { name_key(heading) returns _ and not has_key(heading, "") })
     and (every i in 0..headings.size {
       every j in 0..i { name_key(headings[i]) != name_key(headings[j]) }
     })
@@ -55,7 +55,7 @@ spec fn is_good_row(row: [Text], headings: [Text]) -> Bool {
     } else if has_key(heading, "attempt") {
       unicode.trim(row[at]).to_u64() is not none
     } else {
-      not row[at].is_blank()
+      not has_key(row[at], "")
     }
   }
 }
