@@ -115,6 +115,11 @@ test "a name that only has invisible spaces is blank" {
   expect refusal("laptop,model,attempt,{cell}\n") == "column 4 has no name"
 }
 
+test "two ditto marks don't join their rows into one" {
+  expect refusal(header + "A1,Tern,1,fail\nA2,\",1,fail\nA3,\",1,pass\n")
+    == "line 3: the model has other rows inside it, so look for a stray quote"
+}
+
 test "an attempt is a whole number" {
   cell = each("", "-1", "1.5", "last", "99999999999999999999")
   expect refusal(header + "A1,Slate,{cell},pass\n")
