@@ -120,6 +120,27 @@ test "two ditto marks don't join their rows into one" {
     == "line 3: the model has other rows inside it, so look for a stray quote"
 }
 
+test "wherever two stray quotes are, each line is a laptop or the file is refused" {
+  separator = each(",", ";", "\t", "|")
+  lines = each(
+    "laptop,model,attempt,TPM\nA,T,1,fail\nB,T,1,\nC,T,1,pass\n",
+    "model,attempt,TPM,laptop\r\nT,1,fail,A\r\nT,1,,B\r\nT,1,pass,C\r\n",
+  ).replace(",", separator)
+  first_row = lines.bytes.find('\n') else panic("there are headings")
+  for opening in first_row..lines.size {
+    for closing in opening..=lines.size {
+      input = "{lines[..opening]}\"{lines[opening..closing]}\"{lines[closing..]}"
+      sheet = parse(input) catch _ { continue }
+      expect sheet.attempts.map(attempt => attempt.outcomes) == [[:failed], [:never_ran], [:passed]]
+    }
+  }
+}
+
+test "a name may have a line break and a separator in it" {
+  expect parse(header + "\"A1\n\",\"Tern,\n14 inch\",1,fail\n").attempts
+    == [Attempt { line: 2, laptop: "a1", model: "Tern, 14 inch", number: 1, outcomes: [:failed] }]
+}
+
 test "an attempt is a whole number" {
   cell = each("", "-1", "1.5", "last", "99999999999999999999")
   expect refusal(header + "A1,Slate,{cell},pass\n")
