@@ -32,6 +32,8 @@
 - A model or a check's name is shown without its control characters and direction marks.
 - The input is UTF-8. Cells may be separated by commas, semicolons, tabs or bars. Empty rows are skipped,
   even above the headings. Any other row needs a cell for each heading.
+- A laptop or model with a line break and a whole row's separators in it is refused, since two stray
+  quotes have probably joined some rows.
 - An attempt number is a whole number from 0 up, and numbers may be skipped.
 - A check that's blank in the latest attempt gets no result from an earlier one.
 - A repeated row counts once. Two different rows for a laptop's latest attempt are refused, and so are

@@ -15,6 +15,7 @@ pub type Problem =
   | unnamed_column(position: Int)
   | no_checks
   | blank(line: Size, column: Text)
+  | joined_rows(line: Size, column: Text)
   | bad_attempt(line: Size, cell: Text)
   | bad_outcome(line: Size, check: Text, cell: Text)
 
@@ -27,6 +28,8 @@ pub fn Problem.message(self) -> Text {
     :unnamed_column(position) => "column {position} has no name"
     :no_checks => "the first row names no checks"
     :blank(line, column) => "line {line}: the {column} is blank"
+    :joined_rows(line, column) =>
+      "line {line}: the {column} has other rows inside it, so look for a stray quote"
     :bad_attempt(line, cell) => "line {line}: the attempt is '{cell}', but must be a whole number"
     :bad_outcome(line, check, cell) =>
       "line {line}: {check} is '{cell}', but must be pass, fail, skipped or blank"
@@ -111,6 +114,12 @@ fn find_columns(headings: [Text]) -> Columns {
   Columns { laptop, model, attempt, checks }
 }
 
+// Two stray quotes in one column, such as ditto marks, make one cell of all that's between them.
+// That's valid CSV, but the cell then has a line break and a whole row's separators.
+fn hides_a_row(cell: Str, column_count: Int) -> Bool {
+  cell.has('\n') and cell.bytes.count(byte => byte is ',' | ';' | '\t' | '|') >= column_count - 1
+}
+
 // `models` has the first spelling of each model so far, which later rows are given too.
 fn read_attempt(
   row: [Text],
@@ -132,9 +141,11 @@ fn read_attempt(
     fail Problem.not_csv(csv.ParseError { line, kind: :wrong_cell_count })
   }
 
+  if hides_a_row(row[columns.laptop], row.size) { fail Problem.joined_rows(line, "laptop") }
   laptop = name_key(row[columns.laptop])
   if laptop.is_empty() { fail Problem.blank(line, "laptop") }
 
+  if hides_a_row(row[columns.model], row.size) { fail Problem.joined_rows(line, "model") }
   if name_key(row[columns.model]).is_empty() { fail Problem.blank(line, "model") }
   spelling = tidy(row[columns.model])
   model = models.get_or_insert(name_key(spelling), spelling)

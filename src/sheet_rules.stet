@@ -55,7 +55,7 @@ spec fn is_good_row(row: [Text], headings: [Text]) -> Bool {
     } else if has_key(heading, "attempt") {
       unicode.trim(row[at]).to_u64() is not none
     } else {
-      not has_key(row[at], "")
+      not has_key(row[at], "") and not hides_a_row(row[at], row.size)
     }
   }
 }
