@@ -35,6 +35,9 @@ ln -s from/in.csv link.svg
 expect_exit 2 "$PROGRAM" from/in.csv -o link.svg
 expect_text err '--out names the input file'
 
+expect_exit 2 "$PROGRAM" - -o from/in.csv < from/in.csv
+expect_text err '--out names the input file'
+
 expect_exit 2 "$PROGRAM" missing
 expect_text err 'no such file or folder'
 
