@@ -31,12 +31,19 @@ cmp to/chart.svg printed.svg
 expect_exit 0 "$PROGRAM" - --out to/chart.svg < from/in.csv
 cmp to/chart.svg printed.svg
 
+# However the input is given, and however the output names the same file, the results are kept.
+cp from/in.csv results.csv
 ln -s from/in.csv link.svg
-expect_exit 2 "$PROGRAM" from/in.csv -o link.svg
-expect_text err '--out names the input file'
-
-expect_exit 2 "$PROGRAM" - -o from/in.csv < from/in.csv
-expect_text err '--out names the input file'
+ln -s from linked
+ln from/in.csv hard.svg
+names="from/in.csv to/../from/in.csv link.svg linked/in.csv hard.svg"
+for input in $names /dev/stdin -; do
+  for output in $names; do
+    expect_exit 2 "$PROGRAM" "$input" -o "$output" < from/in.csv
+    expect_text err '--out names the input file'
+    cmp "$output" results.csv
+  done
+done
 
 expect_exit 2 "$PROGRAM" missing
 expect_text err 'no such file or folder'
