@@ -14,6 +14,8 @@
   failure", which can get unrelated failures highlighted. That would need the order of the checks.
 - **Are `007` and `7` one laptop?** They're two today, as are `A-1` and `A1`. So if a spreadsheet drops
   the zeros from some rows, an old attempt under the other name still counts.
+- **Should `-o` refuse to replace any file of results?** It only knows its own input, and can't tell
+  where a pipe comes from. So `cat results.csv | together - -o results.csv` loses the results.
 
 ## Rules that must always hold
 1. Only a laptop's latest attempt counts, whatever order the rows are in.
@@ -53,4 +55,4 @@
 - A remainder that's taller than the scale is drawn broken. A name over 32 columns wide loses its
   middle in the picture, and is whole in the tooltip.
 - With no failures, the picture has the totals and says so.
-- `-o` replaces a file all at once, and refuses the input file.
+- `-o` replaces a file all at once, and refuses the input file, even as `- < FILE`.

@@ -1,7 +1,7 @@
 // The command line, and all input and output.
 import cli
 import io
-import system
+import system { Stdin }
 import ./analysis
 import ./chart
 import ./summary
@@ -26,9 +26,11 @@ Options is cli.Cli {
 type Failure = bad_data(Text) | bad_option(Text) | read_failed(Text) | write_failed(Text)
 
 fn would_replace_input(options: Options) -> Bool {
-  input = options.file.path() else return false
   out = options.out else return false
-  io.is_same_file(input, out.path())
+  if options.file.path() is some(input) { return io.is_same_file(input, out.path()) }
+
+  :ok(redirected) = Stdin.stat_file() else return false
+  io.stat(out.path()) is some(existing) and existing.is_same_file(redirected)
 }
 
 fn run(options: Options) {
