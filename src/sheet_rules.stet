@@ -115,8 +115,17 @@ spec fn are_rows_of(rows: [List<Text>], text: [u8], separator: u8) -> Bool {
   rows.size == cells.size and every i in 0..rows.size { is_same_row(rows[i], cells[i]) }
 }
 
+// The claim lets these cells be passed to ordinary functions, whose strings have a limit.
 spec fn without_empty_rows(grid: [List<Text>]) -> List<List<Text>> {
-  grid.filter(row => any cell in row { not cell.is_blank() })
+  decreases grid.size
+  claim every row in result {
+    every cell in row { cell.size <= Size.max_items() }
+  }
+
+  if grid.size == 0 { return [] }
+  row = grid[grid.size - 1]
+  earlier = without_empty_rows(grid[..grid.size - 1])
+  if any cell in row { not cell.is_blank() } { earlier + [row] } else { earlier }
 }
 
 // The same rows are empty, whether their cells are read as text or as bytes.
