@@ -4,7 +4,9 @@
 - **What do technicians supply?** The spec gives no format. We take a CSV file with a row for each
   attempt and a column for each check, and "latest" means the highest attempt number.
 - **Does a fix clear a laptop on which another check never ran?** No known failure would remain, but
-  saying yes would treat that check as passed. We say no, and count those laptops separately.
+  saying yes would treat that check as passed. We say no, and count those laptops separately. So if a
+  model has no camera and that column is blank, no fix ever clears it, and a fix that clears one laptop
+  comes before one that mends 50 of that model. Should there be a result for "doesn't apply"?
 - **Which bar has a laptop with a check that never ran?** The bar of the failures that it's known to
   have, in a part of that bar that's marked as not fully checked.
 - **What is chance?** Each check failing independently, at its own rate, with all the chart's models

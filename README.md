@@ -49,7 +49,8 @@ don't rule out a crash.
   refused.
 - `--model` keeps every laptop of that model and no other, and is refused just when there's none.
 
-These take as given which separator the file has, and which spellings are the same name.
+These take as given which separator the file has, which spellings are the same name or no name, and
+which names look like rows that stray quotes have joined.
 
 **Counting** (src/report.stet)
 - Each failing laptop is in exactly one bar or the remainder, with just the laptops that have the same
@@ -79,7 +80,8 @@ These don't say that the count for chance is right, or that anything is ever hig
 That each laptop has one result for each check, before anything is counted.
 
 ## What's only tested
-- Finding the separator, matching and tidying names, and the wording and line numbers of errors.
+- Finding the separator and stray quotes, matching and tidying names, and the wording and line numbers
+  of errors.
 - The count that chance would give, and the test for luck, which together decide the highlights.
   On fleets whose failures are exactly independent, that count is tested to equal each bar.
 - The commonest model, and the order of bars of equal height.
