@@ -11,9 +11,10 @@
   have, in a part of that bar that's marked as not fully checked.
 - **What is chance?** Each check failing independently, at its own rate, with all the chart's models
   taken together. So failures that share a troubled model count as coming together.
-- **Does a run ever stop after a number of failures?** Chance allows for a check that only runs if
-  certain others passed or failed, or only on some models. It doesn't allow for "stop at the second
-  failure", which can get unrelated failures highlighted. That would need the order of the checks.
+- **Does a check ever run or not by how many others failed?** Chance allows for a check that only runs
+  if a particular one passed or failed, or only on some models. It doesn't allow for "stop at the
+  second failure" or "run this if anything failed", which often get unrelated failures highlighted.
+  To allow for those, the program would have to be told the rule.
 - **Are `007` and `7` one laptop?** They're two today, as are `A-1` and `A1`. So if a spreadsheet drops
   the zeros from some rows, an old attempt under the other name still counts.
 - **Should `-o` refuse to replace any file of results?** It only knows its own input, and can't tell

@@ -31,7 +31,8 @@ A CSV file, or `-` for standard input, with a row for each attempt. Every column
 - **A bar** counts the laptops that failed its dotted checks and no others. Its hatched part is those
   on which some check never ran, and a dashed ring shows which check. Hover for the numbers.
 - **The thin gray bar** beside it is what chance would give, if each check failed independently. It
-  allows for checks that never ran, as when one can't run because another failed.
+  allows for a check that can't run because another failed, but not for one that runs or not by how
+  many failed (see NOTES.md).
 - **An orange bar** is too far above that to be luck, and says how many times as common it is.
 - **The rows are in the order to fix them.** Each is the fix that clears the most laptops, once those
   above it are done. A laptop is cleared when every check would pass, so one that still needs a check
