@@ -18,6 +18,9 @@ highlights combinations that are more common than chance, and shows which fix to
 It exits with 1 for bad data, 2 for a bad command line or a file that can't be read, and 3 if the
 output can't be written.
 
+`-o` refuses to replace its own input, but replaces any other file. It can't tell where a pipe comes
+from, so `cat results.csv | together - -o results.csv` loses the results.
+
 ## The input
 A CSV file, or `-` for standard input, with a row for each attempt. Every column but `laptop`,
 `model` and `attempt` is a check. A result is `pass` or `fail`, or is blank if the check never ran.
@@ -26,6 +29,9 @@ A CSV file, or `-` for standard input, with a row for each attempt. Every column
     L1001,Slate 11,1,fail,fail,fail
     L1001,Slate 11,2,fail,fail,pass
     L1002,Tern 14,1,pass,,fail
+
+Laptops go by name and not by number, so `007` and `7` are two laptops. If a spreadsheet drops the
+zeros from some rows, an old attempt under the other name still counts.
 
 ## Reading the chart
 - **A bar** counts the laptops that failed its dotted checks and no others. Its hatched part is those
