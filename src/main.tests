@@ -63,6 +63,152 @@ test "a combination above chance is named, even in the remainder" with scenarios
   })
 }
 
+// A file with this many laptops for each row of results.
+fn file_of(checks: Str, groups: [(Size, Str)]) -> Text {
+  var input = "laptop,model,attempt,{checks}\n", id = 0
+  for (count, outcomes) in groups {
+    for _ in 0..count {
+      id += 1
+      input.add("L{id},Slate,1,{outcomes}\n")
+    }
+  }
+
+  input
+}
+
+test "a check that only runs if something failed doesn't make a highlight" with scenarios {
+  input = file_of("Wi-Fi,Camera,Battery,Diagnostics", [
+    (4, "fail,fail,fail,fail"),
+    (4, "fail,fail,fail,pass"),
+    (12, "fail,fail,pass,fail"),
+    (12, "fail,fail,pass,pass"),
+    (12, "fail,pass,fail,fail"),
+    (12, "fail,pass,fail,pass"),
+    (36, "fail,pass,pass,fail"),
+    (36, "fail,pass,pass,pass"),
+    (12, "pass,fail,fail,fail"),
+    (12, "pass,fail,fail,pass"),
+    (36, "pass,fail,pass,fail"),
+    (36, "pass,fail,pass,pass"),
+    (36, "pass,pass,fail,fail"),
+    (36, "pass,pass,fail,pass"),
+    (216, "pass,pass,pass,"),
+  ])
+
+  expected = """
+    512 laptops: 296 failing, 216 with no failure but a check that never ran, 0 passed
+
+    Laptops  Not fully checked  By chance  Failures                                Commonest model
+         36                  0       36.0  Wi-Fi                                   Slate (36)
+         36                  0       36.0  Camera                                  Slate (36)
+         36                  0       36.0  Battery                                 Slate (36)
+         36                  0       20.6  Wi-Fi + Diagnostics                     Slate (36)
+         36                  0       20.6  Camera + Diagnostics                    Slate (36)
+         36                  0       20.6  Battery + Diagnostics                   Slate (36)
+         12                  0       12.0  Wi-Fi + Camera                          Slate (12)
+         12                  0       12.0  Wi-Fi + Battery                         Slate (12)
+         12                  0       12.0  Camera + Battery                        Slate (12)
+         12                  0       15.7  Wi-Fi + Camera + Diagnostics            Slate (12)
+         12                  0       15.7  Wi-Fi + Battery + Diagnostics           Slate (12)
+         12                  0       15.7  Camera + Battery + Diagnostics          Slate (12)
+          4                  0        4.0  Wi-Fi + Camera + Battery                Slate (4)
+          4                  0       12.0  Wi-Fi + Camera + Battery + Diagnostics  Slate (4)
+
+    Clears  Still need a check run  Fix, in this order
+        36                       0  Wi-Fi
+        48                       0  Camera
+        84                       0  Diagnostics
+       128                       0  Battery
+
+    """
+  with_tool(() => {
+    expect run_command("- --text", input) == CommandResult { stdout: expected }
+    expect run_command("- --top 1 --text", input).stdout.contains(" 13 other combinations\n")
+  })
+}
+
+test "stopping at the second failure doesn't make a highlight" with scenarios {
+  input = file_of("Wi-Fi,Camera,Battery,Keyboard", [
+    (128, "fail,fail,,"),
+    (64, "fail,pass,fail,"),
+    (32, "fail,pass,pass,fail"),
+    (32, "fail,pass,pass,pass"),
+    (64, "pass,fail,fail,"),
+    (32, "pass,fail,pass,fail"),
+    (32, "pass,fail,pass,pass"),
+    (32, "pass,pass,fail,fail"),
+    (32, "pass,pass,fail,pass"),
+    (32, "pass,pass,pass,fail"),
+    (32, "pass,pass,pass,pass"),
+  ])
+
+  expected = """
+    512 laptops: 480 failing, 0 with no failure but a check that never ran, 32 passed
+
+    Laptops  Not fully checked  By chance  Failures            Commonest model
+        128                128        128  Wi-Fi + Camera      Slate (128)
+         64                 64       42.7  Wi-Fi + Battery     Slate (64)
+         64                 64       42.7  Camera + Battery    Slate (64)
+         32                  0       32.0  Wi-Fi               Slate (32)
+         32                  0       32.0  Camera              Slate (32)
+         32                  0       42.7  Battery             Slate (32)
+         32                  0       54.0  Keyboard            Slate (32)
+         32                  0       18.0  Wi-Fi + Keyboard    Slate (32)
+         32                  0       18.0  Camera + Keyboard   Slate (32)
+         32                  0       18.0  Battery + Keyboard  Slate (32)
+
+    Clears  Still need a check run  Fix, in this order
+        32                       0  Wi-Fi
+        64                       0  Keyboard
+        64                     128  Camera
+        64                     128  Battery
+
+    """
+  with_tool(() => {
+    expect run_command("- --text", input) == CommandResult { stdout: expected }
+    expect run_command("- --top 1 --text", input).stdout.contains(" 9 other combinations\n")
+  })
+}
+
+test "failures that come together don't get an unrelated pair highlighted" with scenarios {
+  input = file_of("TPM,Encryption,Enrollment,Camera,Battery", [
+    (10, "fail,fail,fail,fail,fail"),
+    (10, "fail,fail,fail,fail,pass"),
+    (10, "fail,fail,fail,pass,fail"),
+    (10, "fail,fail,fail,pass,pass"),
+    (10, "pass,pass,pass,fail,fail"),
+    (10, "pass,pass,pass,fail,pass"),
+    (10, "pass,pass,pass,pass,fail"),
+    (10, "pass,pass,pass,pass,pass"),
+  ])
+
+  expected = """
+    80 laptops: 70 failing, 0 with no failure but a check that never ran, 10 passed
+
+    Laptops  Not fully checked  By chance  Failures                                                         Commonest model
+         10                  0        2.5  Camera                                                           Slate (10)
+         10                  0        2.5  Battery                                                          Slate (10)
+         10                  0        2.5  Camera + Battery                                                 Slate (10)
+         10                  0        2.5  TPM + Encryption + Enrollment (above chance)                     Slate (10)
+         10                  0        2.5  TPM + Encryption + Enrollment + Camera (above chance)            Slate (10)
+         10                  0        2.5  TPM + Encryption + Enrollment + Battery (above chance)           Slate (10)
+         10                  0        2.5  TPM + Encryption + Enrollment + Camera + Battery (above chance)  Slate (10)
+
+    Clears  Still need a check run  Fix, in this order
+        10                       0  Camera
+        20                       0  Battery
+         0                       0  TPM
+         0                       0  Encryption
+        40                       0  Enrollment
+
+    """
+  with_tool(() => {
+    expect run_command("- --text", input) == CommandResult { stdout: expected }
+    expect run_command("- --top 1 --text", input).stdout
+      .contains(" 6 other combinations, 4 above chance\n")
+  })
+}
+
 test "--model counts one model, which has to exist" with scenarios {
   with_tool(() => {
     expect run_command("in.csv --model TERN --text").stdout
