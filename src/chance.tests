@@ -92,16 +92,27 @@ fn Skip.applies(self, next: Int, so_far: [Outcome], is_other_model: Bool) -> Boo
   }
 }
 
-// Each model has a laptop for every way to roll a three-sided die for each check, so the failures
-// are exactly independent.
-fn independent_fleet(failure_rates: [Thirds; 4], skips: [Skip]) -> List<Attempt> {
-  List.filled_by(2 * 81, line => {
+// A check only runs if from `least` to `most` of those before it have failed.
+data Gate { least: Position, most: Position }
+
+// Each model has a laptop for every way to roll four three-sided dice, and each check goes by one
+// of the `dice`. So checks fail exactly independently, unless they share a die.
+fn independent_fleet(
+  failure_rates: [Thirds; 4],
+  skips: [Skip] = [],
+  gates: [Gate?; 4] = [none; 4],
+  dice: [Position; 4] = [0, 1, 2, 3],
+  copies: Size = 1,
+) -> List<Attempt> {
+  List.filled_by(2 * 81 * copies, line => {
     var outcomes = List<Outcome>()
-    for check, thirds in failure_rates {
-      if skips.any(skip => skip.applies(check, outcomes, is_other_model: line >= 81)) {
+    for check, die in dice {
+      failures = outcomes.count(outcome => outcome == :failed)
+      if skips.any(skip => skip.applies(check, outcomes, is_other_model: line >= 81 * copies))
+          or (gates[check] is some(gate) and not (gate.least <= failures <= gate.most)) {
         outcomes.push(:never_ran)
       } else {
-        outcomes.push(if line / 3.pow(check) % 3 < thirds { :failed } else { :passed })
+        outcomes.push(if line / 3.pow(die) % 3 < failure_rates[die] { :failed } else { :passed })
       }
     }
 
@@ -117,6 +128,38 @@ test "exactly independent failures are just what chance gives, whatever is skipp
   baseline = baseline_of(laptops)
   for combination in combinations.rank(laptops, 0).remainder {
     expect baseline.compare(combination).expected.is_near(F64(combination.laptops.size), 1e-9)
+  }
+}
+
+fn highlights(laptops: [Attempt]) -> List<List<Check>> {
+  baseline = baseline_of(laptops)
+  everything = combinations.rank(laptops, 0).remainder
+  found = everything.filter(each => baseline.compare(each).is_above_chance)
+  expect baseline.count_above_chance(everything) == found.size
+  found.map(each => each.checks)
+}
+
+test "exactly independent failures aren't highlighted, even if checks run by how many failed" (
+  failure_rates: [Thirds; 4],
+  skips: [Skip?; 4],
+  gates: [Gate?; 4],
+) {
+  laptops = independent_fleet(failure_rates, skips.filter_map(skip => skip), gates, copies: 10)
+  expect highlights(laptops) == []
+}
+
+test "checks with a shared cause are highlighted, and a combination with none isn't" (
+  failure_rates: [Thirds; 4],
+  dice: [Position; 4],
+) {
+  found = highlights(independent_fleet(failure_rates, dice: dice, copies: 20))
+  for checks in found {
+    expect Set.of(checks.map(check => dice[check])).size < checks.size
+  }
+
+  for die in dice {
+    sharing = List.filled_by(4, check => Check(check)).filter(check => dice[check] == die)
+    expect found.has(sharing) == (sharing.size >= 2)
   }
 }
 

@@ -60,6 +60,17 @@ def make_troubled_fleet(rng, laptop_count, check_count):
     return checks, rows
 
 
+def stop_early(rng, checks, rows):
+    """The same fleet, if checking stopped at some failure, or the last check needed one."""
+    most, least = rng.choice([(2, 0), (3, 0), (len(checks), 1)])
+    for *_, outcomes in rows:
+        for at in range(len(checks)):
+            so_far = outcomes[:at].count("fail")
+            if so_far >= most or (at == len(checks) - 1 and so_far < least):
+                outcomes[at] = ""
+    return checks, rows
+
+
 def where(laptop, outcome):
     return tuple(at for at, each in enumerate(laptop) if each == outcome)
 
@@ -83,6 +94,20 @@ def model_plan(laptops, check_count):
         plan.append((best, *score(best)[:2]))
         fixed.add(best)
     return plan
+
+
+def model_luck(count, trials, expected):
+    """How often luck would give this count or more. It's taken as always, up to the average."""
+    if count <= expected:
+        return 1
+
+    # Luck does as well unless it gives one of the lower counts.
+    rate = Decimal(expected) / trials
+    ways, luck = Decimal(1), Decimal(1)
+    for lower in range(count):
+        luck -= ways * rate**lower * (1 - rate) ** (trials - lower)
+        ways = ways * (trials - lower) / (lower + 1)
+    return luck
 
 
 def model_chance(laptops, counts):
@@ -111,23 +136,27 @@ def model_chance(laptops, counts):
         # The odds of failing these checks, and of passing the others that the bar's laptops ran.
         passing = [prod(1 - rates[at] for at in where(each, "pass")) for each in bars[failures]]
         expected = trials * prod(rates[at] for at in failures) * harmonic_mean(passing)
-        if len(failures) < 2 or count <= expected:
+        if len(failures) < 2:
             return expected, False
 
-        # Luck does as well unless it gives one of the lower counts.
-        rate = Decimal(expected) / trials
-        ways, luck = Decimal(1), Decimal(1)
-        for lower in range(count):
-            luck -= ways * rate**lower * (1 - rate) ** (trials - lower)
-            ways = ways * (trials - lower) / (lower + 1)
-
         limit = Decimal("0.05") / (ever_failed - 1) / comb(ever_failed, len(failures))
+        luck = model_luck(count, trials, expected)
         if count < 3:
             seen["unlikely, but too few laptops"] += luck <= limit
             return expected, False
         seen["just above chance"] += limit / 2 < luck <= limit
         seen["not quite above chance"] += limit < luck < limit * 2
-        return expected, luck <= limit
+        if luck > limit or count < expected + 1:
+            return expected, False
+
+        # Its own checks have to fail together too, whatever else failed.
+        together = reduce(and_, (failed[at] for at in failures)).bit_count()
+        by_chance = trials * prod(rates[at] for at in failures)
+        luck = model_luck(together, trials, by_chance)
+        seen["a tall bar whose checks just fail together"] += limit / 4 < luck <= limit
+        seen["a tall bar whose checks don't quite"] += limit < luck < limit * 4
+        seen["a tall bar whose checks don't at all"] += together <= by_chance
+        return expected, luck <= limit and together >= by_chance + 1
 
     return {failures: judge(failures, count) for failures, count in counts.items()}
 
@@ -367,6 +396,13 @@ for seed in range(300):
     fleet = make_troubled_fleet(rng, rng.randint(20, 500), rng.randint(3, 6))
     compare(*fleet, top=rng.randint(1, 12))
 
+for seed in range(100):
+    print("stopping seed", seed)
+    rng = random.Random(seed)
+    make = rng.choice([make_fleet, make_troubled_fleet])
+    fleet = make(rng, rng.randint(200, 1500), rng.randint(3, 6))
+    compare(*stop_early(rng, *fleet), top=rng.randint(1, 12))
+
 for seed in range(200):
     print("messy seed", seed)
     rng = random.Random(seed)
@@ -380,4 +416,4 @@ compare(*make_fleet(random.Random(1), 50_000, 12), top=15)
 compare(*make_troubled_fleet(random.Random(1), 50_000, 10), top=15)
 
 print(seen)
-assert len(seen) == 7 and min(seen.values()) >= 5, seen
+assert len(seen) == 10 and min(seen.values()) >= 5, seen
