@@ -1,7 +1,12 @@
 # Notes
 
 ## Open questions about the spec
-None.
+- **Do any schools run a check only after two failures?** Three unrelated checks can still be
+  highlighted, if the last runs by how many others failed and those others share a cause. Say that
+  Diagnostics only runs after two failures, and TPM and Encryption fail together. Then among the laptops
+  that ran Diagnostics, Camera and Battery do fail together, so Camera + Battery + Diagnostics passes both
+  comparisons. That happened in 6 of 10 such fleets of 5,000 laptops. "Stop at the third failure" can do
+  it too. We keep to the two comparisons below.
 
 ## Rules that must always hold
 1. Only a laptop's latest attempt counts, whatever order the rows are in.

@@ -37,9 +37,11 @@ zeros from some rows, an old attempt under the other name still counts.
 - **A bar** counts the laptops that failed its dotted checks and no others. Its hatched part is those
   on which some check never ran, and a dashed ring shows which check. Hover for the numbers.
 - **The thin gray bar** beside it is what chance would give, if each check failed independently. It
-  allows for a check that can't run because another failed, but not for one that runs or not by how
-  many failed (see NOTES.md).
-- **An orange bar** is too far above that to be luck, and says how many times as common it is.
+  allows for a check that can't run because another failed. It can be too low where checks run by how
+  many others failed, as when checking stops at the second failure.
+- **An orange bar** is too far above that to be luck, and says how many times as common it is. Its own
+  checks also fail together too often to be luck, among the laptops that ran them all and whatever else
+  those failed. So a bar can be well above its gray one and not be orange.
 - **The rows are in the order to fix them.** Each is the fix that clears the most laptops, once those
   above it are done. A laptop is cleared when every check would pass, so one that still needs a check
   run is counted separately.
@@ -81,7 +83,8 @@ which names look like rows that stray quotes have joined.
 - A highlighted combination has at least two checks and three laptops, and is at least one laptop
   above the count that was worked out for chance.
 
-These don't say that the count for chance is right, or that anything is ever highlighted.
+These don't say that the count for chance is right, that a highlight's own checks fail together, or
+that anything is ever highlighted.
 
 ## What's checked at run time
 That each laptop has one result for each check, before anything is counted.
@@ -89,11 +92,14 @@ That each laptop has one result for each check, before anything is counted.
 ## What's only tested
 - Finding the separator and stray quotes, matching and tidying names, and the wording and line numbers
   of errors.
-- The count that chance would give, and the test for luck, which together decide the highlights.
-  On fleets whose failures are exactly independent, that count is tested to equal each bar.
+- The count that chance would give, whether a combination's own checks fail together, and the test for
+  luck, which between them decide the highlights. On fleets of four checks whose failures are exactly
+  independent, nothing is highlighted, and that count equals each bar unless checks run by how many
+  failed. Where some share a cause and every check runs, no combination of unrelated ones is highlighted.
 - The commonest model, and the order of bars of equal height.
 - Turning the numbers into SVG or text, passing on the options, exit codes and saving.
 
-test/model.py compares the built program's text and picture with a separate model, on about 700 fleets
+test/model.py compares the built program's text and picture with a separate model, on about 800 fleets
 of up to 50,000 laptops. It checks the numbers, the highlights, the bars' lengths and hatching, the dots
-and the tooltips. Some fleets have failures that come together, and some files are written messily.
+and the tooltips. Some fleets have failures that come together, on some the checking stops early, and
+some files are written messily.

@@ -98,6 +98,26 @@ fn Baseline.ln_threshold(self, size: Int) -> F64 {
   (false_alarm_rate / F64(@failing_checks - 1)).ln() - ln_choose(@failing_checks, size)
 }
 
+// Whether `hits` of the `trials` is too far above `expected` to be luck, for this many checks.
+fn Baseline.is_beyond_luck(self, hits: Int, trials: Int, expected: F64, size: Int) -> Bool {
+  F64(hits) >= expected + 1.0
+    and ln_binomial_tail(hits, trials, expected / F64(trials)) <= @ln_threshold(size)
+}
+
+// Whether the checks fail together more often than chance would give, whatever else failed. A bar
+// can't show that alone, since it's also tall if other checks fail together, or were skipped.
+fn Baseline.are_related(self, checks: [Check]) -> Bool {
+  candidates = @laptops_that_ran(checks)
+  trials = candidates.count()
+  var failed_all = copy candidates, expected = F64(trials)
+  for check in checks {
+    failed_all.retain_all(@results[check].failed)
+    expected *= @results[check].failure_rate(candidates)
+  }
+
+  @is_beyond_luck(failed_all.count(), trials, expected, checks.size)
+}
+
 pub fn Baseline.compare(self, combination: Combination) -> Comparison {
   claim if result.is_above_chance { F64(combination.laptops.size) >= result.expected + 1.0 }
   claim if result.is_above_chance {
@@ -105,11 +125,9 @@ pub fn Baseline.compare(self, combination: Combination) -> Comparison {
   }
 
   (candidates, expected) = @forecast(combination)
-  observed = combination.laptops.size
   is_above_chance = could_stand_out(combination)
-    and F64(observed) >= expected + 1.0
-    and ln_binomial_tail(observed, candidates, expected / F64(candidates))
-      <= @ln_threshold(combination.checks.size)
+    and @is_beyond_luck(combination.laptops.size, candidates, expected, combination.checks.size)
+    and @are_related(combination.checks)
   Comparison { expected, is_above_chance }
 }
 
