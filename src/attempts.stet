@@ -3,7 +3,10 @@
 // A check is known by its position among the check columns.
 pub type Check = Size
 
-pub type Outcome = passed | failed | never_ran
+// A check is `not_applicable` if the laptop's model doesn't have it.
+pub type Outcome = passed | failed | never_ran | not_applicable
+
+pub fn Outcome.ran(self) -> Bool { self is :passed | :failed }
 
 pub data Attempt {
   line: Size,  // where it is in the input, for messages
@@ -18,10 +21,15 @@ pub spec fn has_gap(laptop: Attempt) -> Bool {
   any outcome in laptop.outcomes { outcome == :never_ran }
 }
 
+// Whether every check that applies ran and passed.
+pub spec fn has_passed(laptop: Attempt) -> Bool {
+  every outcome in laptop.outcomes { outcome == :passed or outcome == :not_applicable }
+}
+
 pub type Status = passed | unfinished | failing
 
 pub fn Attempt.status(self) -> Status {
-  claim (result == :passed) == @outcomes.all(outcome => outcome == :passed)
+  claim (result == :passed) == has_passed(self)
   claim (result == :failing) == @outcomes.has(:failed)
 
   if @outcomes.has(:failed) { return :failing }
@@ -43,7 +51,7 @@ pub fn Attempt.failures(self) -> List<Check> {
 }
 
 // On how many laptops one check had each outcome.
-pub data Tally { passed: Int, failed: Int, never_ran: Int }
+pub data Tally { passed: Int, failed: Int, never_ran: Int, not_applicable: Int }
 
 pub spec fn count_with_outcome(laptops: [Attempt], check: Int, outcome: Outcome) -> Int {
   laptops.count(laptop => laptop.outcomes.get(check) == outcome)
@@ -54,6 +62,7 @@ pub spec fn are_tallies_of(tallies: [Tally], laptops: [Attempt]) -> Bool {
     each.passed == count_with_outcome(laptops, check, :passed)
       and each.failed == count_with_outcome(laptops, check, :failed)
       and each.never_ran == count_with_outcome(laptops, check, :never_ran)
+      and each.not_applicable == count_with_outcome(laptops, check, :not_applicable)
   }
 }
 
@@ -65,6 +74,7 @@ pub fn tally(laptops: [Attempt], check_count: Size) -> List<Tally> {
     passed: laptops.count(laptop => laptop.outcomes[check] == :passed),
     failed: laptops.count(laptop => laptop.outcomes[check] == :failed),
     never_ran: laptops.count(laptop => laptop.outcomes[check] == :never_ran),
+    not_applicable: laptops.count(laptop => laptop.outcomes[check] == :not_applicable),
   })
 }
 

@@ -24,7 +24,7 @@ pub fn Baseline.new(laptops: [Attempt], tallies: [Tally]) -> Baseline {
   var results = tallies.map(_ => Results { ran: BitSet(), failed: BitSet() })
   for at, laptop in laptops {
     for check, outcome in laptop.outcomes {
-      if outcome != :never_ran { results[check].ran.add(at) }
+      if outcome.ran() { results[check].ran.add(at) }
       if outcome == :failed { results[check].failed.add(at) }
     }
   }
@@ -50,7 +50,7 @@ fn odds_of(outcome: Outcome, failure_rate: F64) -> F64 {
   match outcome {
     :failed => failure_rate
     :passed => 1.0 - failure_rate
-    :never_ran => 1.0
+    :never_ran | :not_applicable => 1.0
   }
 }
 

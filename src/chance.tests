@@ -13,6 +13,10 @@ fn comparison(words: Str, checks: List<Check>) -> Comparison {
   baseline_of(laptops).compare(combination)
 }
 
+fn comparisons(laptops: [Attempt]) -> List<Comparison> {
+  combinations.rank(laptops, 0).remainder.map(each => baseline_of(laptops).compare(each))
+}
+
 // A hundred laptops on which each of two checks fails 20 times.
 fn overlapping(both: Int) -> Text {
   "FF ".repeat(both) + "F. .F ".repeat(20 - both) + ".. ".repeat(60 + both)
@@ -37,6 +41,17 @@ test "a check that never ran doesn't lower its failure rate" {
 
   // The one laptop in this bar didn't run the second check, so it didn't have to pass it.
   expect comparison("FF .. F? .?", [0]).expected.is_near(4.0 * 0.5, 1e-9)
+}
+
+test "for chance, a check that doesn't apply wasn't run" (rows: List<[Outcome; 3]>) {
+  laptops =
+    rows.map(outcomes => Attempt { line: 2, laptop: "a", model: "Slate", number: 1, outcomes })
+  with_blanks = laptops.map(laptop => Attempt {
+    ..laptop,
+    outcomes: laptop.outcomes.map(each => if each == :not_applicable { :never_ran } else { each }),
+  })
+
+  expect comparisons(laptops) == comparisons(with_blanks)
 }
 
 test "a check that can't run once another has failed doesn't make failures come together" {

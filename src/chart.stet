@@ -17,26 +17,32 @@ fn title(report: Report) -> Text {
   "Which failures come together: {shorten(model)}"
 }
 
-// `unknown` has the share of the bar's laptops on which the check never ran.
-type Mark = failed | passed | unknown(F64)
+// `unknown` has the share on which the check never ran, of the bar's laptops that it applies to.
+type Mark = failed | passed | unknown(F64) | not_applicable
 
 fn mark(bar: Combination, check: Check) -> Mark {
   require every laptop in bar.laptops { check < laptop.outcomes.size }
 
-  // A dot says "passed" just when the check passed on every laptop in the bar.
-  claim (result == :passed) == bar.laptops.all(laptop => laptop.outcomes[check] == :passed)
+  // A dot says "passed" just when the check applies to some of the bar, and passed on all of those.
+  claim (result == :passed)
+    == (bar.laptops.any(laptop => laptop.outcomes[check] == :passed)
+      and bar.laptops.all(laptop => laptop.outcomes[check] is :passed | :not_applicable))
 
   // It says "failed" just when it failed on them all, and no other mark hides a failure.
   claim (result == :failed) == bar.laptops.all(laptop => laptop.outcomes[check] == :failed)
   claim (result == :failed) == bar.laptops.any(laptop => laptop.outcomes[check] == :failed)
 
-  // There's a ring just when it never ran on one of them.
+  // There's a ring just when it never ran on one of them, and a dash just when it applies to none.
   claim (result is :unknown(_)) == bar.laptops.any(laptop => laptop.outcomes[check] == :never_ran)
+  claim (result == :not_applicable)
+    == bar.laptops.all(laptop => laptop.outcomes[check] == :not_applicable)
 
-  if bar.laptops.all(laptop => laptop.outcomes[check] == :passed) { return :passed }
   if bar.checks.has(check) { return :failed }
+  if bar.laptops.all(laptop => laptop.outcomes[check] == :not_applicable) { return :not_applicable }
   never_ran = bar.laptops.count(laptop => laptop.outcomes[check] == :never_ran)
-  :unknown(F64(never_ran) / F64(bar.laptops.size))
+  if never_ran == 0 { return :passed }
+  applicable = bar.laptops.count(laptop => laptop.outcomes[check] != :not_applicable)
+  :unknown(F64(never_ran) / F64(applicable))
 }
 
 fn draw_mark(mark: Mark, x: F64, y: F64, color: Color) -> Html {
@@ -45,6 +51,7 @@ fn draw_mark(mark: Mark, x: F64, y: F64, color: Color) -> Html {
     :passed => svg.dot(x, y, 4.0, :faint)
     // In a large fleet most checks were missed somewhere, so faint rings let real gaps stand out.
     :unknown(share) => svg.dashed_ring(x, y, strength: 0.3 + 0.7 * share.sqrt())
+    :not_applicable => svg.dash(x, y)
   }
 }
 

@@ -37,6 +37,21 @@ test "a ring is darker where more of the bar's laptops missed the check" {
   expect column.contains("stroke-opacity=\"1\"") and column.contains("stroke-opacity=\"0.65\"")
 }
 
+test "a check that applies to none of a bar's laptops has a dash, and no hatching" {
+  column = part(chart_of("F-. F-. .F."), "A: 2 laptops, 0 not fully checked")
+  expect attributes(column, "circle", "cy") == ["402", "458"]
+
+  // What chance gives, the bar, its hatching, the dash, and the line between its dots.
+  expect attributes(column, "rect", "height")[1..] == ["240", "0", "0", "2", "0"]
+  expect attributes(column, "rect", "y")[4] == "429"
+}
+
+test "a dot goes by the laptops that its check applies to" {
+  column = part(chart_of("F-- F-- F.? F.. F.. F.."), "A: 6 laptops, 1 not fully checked")
+  expect attributes(column, "circle", "r") == ["7.5", "4", "6"]
+  expect column.contains("stroke-opacity=\"0.65\"")
+}
+
 test "a long name keeps its end, and is whole in the tooltip" {
   name = "Windows management enrollment, second stage"
   expect part(chart_of("F", checks: [name]), "{name}: 1 failed")

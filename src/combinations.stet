@@ -26,10 +26,10 @@ pub fn laptop_count(combinations: [Combination]) -> Int {
 pub fn Combination.unchecked_count(self) -> Int {
   claim result == @laptops.count(laptop => has_gap(laptop))
 
-  // The others would pass every check if this combination's failures were fixed.
+  // The others would pass every check that applies, if this combination's failures were fixed.
   claim (result == 0) == every laptop in @laptops {
     every check in 0..laptop.outcomes.size {
-      laptop.outcomes[check] == :passed or @checks.has(check)
+      laptop.outcomes[check] is :passed | :not_applicable or @checks.has(check)
     }
   }
 

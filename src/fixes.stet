@@ -3,19 +3,20 @@ import ./attempts { Attempt, Check, Tally, has_gap }
 
 pub data Fix {
   check: Check,
-  clears: Int,     // laptops that pass every check after this fix, and didn't before it
+  clears: Int,  // laptops that pass every check that applies after this fix, and didn't before it
   unchecked: Int,  // laptops whose last known failure it mends, but where a check never ran
 }
 
 fn is_fixed(check: Check, done: [Fix]) -> Bool { done.any(fix => fix.check == check) }
 
-// Whether fixing `next` after `done` is what makes the laptop pass every check.
+// Whether fixing `next` after `done` is what makes the laptop pass every check that applies.
 pub spec fn is_cleared_by(laptop: Attempt, next: Int, done: [Fix]) -> Bool {
   0 <= next < laptop.outcomes.size
     and laptop.outcomes[next] == :failed
     and (every fix in done { fix.check != next })
     and every check in 0..laptop.outcomes.size {
       laptop.outcomes[check] == :passed
+        or laptop.outcomes[check] == :not_applicable
         or (laptop.outcomes[check] == :failed
           and (check == next or any fix in done { fix.check == check }))
     }
@@ -128,8 +129,8 @@ pub fn plan(laptops: [Attempt], tallies: [Tally]) -> List<Fix> {
     any fix in result { fix.check == check }
   }
 
-  // Between them, the fixes count each failing laptop once: as cleared if every check ran on it,
-  // and otherwise as still needing a check run.
+  // Between them, the fixes count each failing laptop once: as still needing a check run if one
+  // never ran on it, and otherwise as cleared.
   claim result.sum(fix => fix.clears)
     == laptops.count(laptop => laptop.outcomes.has(:failed) and not has_gap(laptop))
   claim result.sum(fix => fix.unchecked)

@@ -15,6 +15,10 @@ test "a laptop isn't cleared while a check never ran" {
   expect plan_for("F? F? F? .F") == "1:1+0 0:0+3"
 }
 
+test "a check that doesn't apply doesn't keep a laptop from being cleared" {
+  expect plan_for("F-. F-. F-? .F.") == "0:2+1 1:1+0 2:0+0"
+}
+
 test "a fix doesn't stand in for running its check" {
   expect plan_for("F. F. ?F ?.") == "0:2+0 1:0+1"
 }

@@ -1,7 +1,8 @@
 // Short ways to write laptops in tests.
 import ./attempts { Attempt, Outcome }
 
-// Each word is a laptop, with a letter for each check: F failed, . passed and ? never ran.
+// Each word is a laptop, with a letter for each check: F failed, . passed, ? never ran and -
+// doesn't apply.
 pub fn fleet(words: Str) -> List<Attempt> {
   var laptops = List<Attempt>()
   for word in words.words() {
@@ -9,6 +10,7 @@ pub fn fleet(words: Str) -> List<Attempt> {
       'F' => Outcome.failed
       '.' => :passed
       '?' => :never_ran
+      '-' => :not_applicable
       else => panic("not an outcome")
     })
 

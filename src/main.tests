@@ -209,6 +209,63 @@ test "failures that come together don't get an unrelated pair highlighted" with 
   })
 }
 
+test "a model without a check can pass and be cleared" with scenarios {
+  input = """
+    laptop,model,attempt,Wi-Fi,Camera,Battery
+    T1,Tern 14,1,pass,n/a,fail
+    T2,Tern 14,1,pass,n/a,fail
+    T3,Tern 14,1,pass,n/a,fail
+    T4,Tern 14,1,pass,n/a,pass
+    S1,Slate 11,1,fail,pass,pass
+    S2,Slate 11,1,pass,pass,pass
+    S3,Slate 11,1,pass,fail,fail
+    S4,Slate 11,1,pass,pass,pass
+    """
+  expected = """
+    8 laptops: 5 failing, 0 with no failure but a check that never ran, 3 passed
+
+    Laptops  Not fully checked  By chance  Failures          Commonest model
+          3                  0        3.5  Battery           Tern 14 (3)
+          1                  0        0.4  Wi-Fi             Slate 11 (1)
+          1                  0        0.2  Camera + Battery  Slate 11 (1)
+
+    Clears  Still need a check run  Fix, in this order
+         3                       0  Battery
+         1                       0  Wi-Fi
+         1                       0  Camera
+
+    """
+  with_tool(() => {
+    expect run_command("- --text", input) == CommandResult { stdout: expected }
+  })
+}
+
+test "a blank still means never ran, on a model whose other laptops say n/a" with scenarios {
+  input = """
+    laptop,model,attempt,Wi-Fi,Camera,Battery
+    T1,Tern 14,1,fail,fail,fail
+    T1,Tern 14,2,pass,N/A,fail
+    T2,Tern 14,1,pass,,fail
+    T3,Tern 14,1,,n/a,fail
+    T4,Tern 14,1,pass,Not Applicable,pass
+    T5,Tern 14,1,pass,,pass
+    S1,Slate 11,1,fail,pass,pass
+    """
+  expected = """
+    5 laptops: 3 failing, 1 with no failure but a check that never ran, 1 passed
+
+    Laptops  Not fully checked  By chance  Failures  Commonest model
+          3                  2        3.0  Battery   Tern 14 (3)
+
+    Clears  Still need a check run  Fix, in this order
+         1                       2  Battery
+
+    """
+  with_tool(() => {
+    expect run_command("- --text --model 'tern 14'", input) == CommandResult { stdout: expected }
+  })
+}
+
 test "--model counts one model, which has to exist" with scenarios {
   with_tool(() => {
     expect run_command("in.csv --model TERN --text").stdout
@@ -236,6 +293,27 @@ test "an invisible character doesn't make a second laptop or model" with scenari
   with_tool(() => {
     expect run_command(each("- --text", "- --text --model Tern"), input).stdout
       .starts_with("2 laptops: 1 failing")
+  })
+}
+
+test "007 and 7 are two laptops" with scenarios {
+  input = """
+    laptop,model,attempt,Wi-Fi,Enrollment
+    007,Slate 11,1,fail,pass
+    7,Slate 11,2,pass,pass
+    """
+  expected = """
+    2 laptops: 1 failing, 0 with no failure but a check that never ran, 1 passed
+
+    Laptops  Not fully checked  By chance  Failures  Commonest model
+          1                  0        1.0  Wi-Fi     Slate 11 (1)
+
+    Clears  Still need a check run  Fix, in this order
+         1                       0  Wi-Fi
+
+    """
+  with_tool(() => {
+    expect run_command("- --text", input) == CommandResult { stdout: expected }
   })
 }
 

@@ -8,7 +8,7 @@ pub data Report {
   only_model: Text?,  // none unless every laptop is the same model
   checks: List<Text>,
   tallies: List<Tally>,  // one for each check
-  passed: Int,           // laptops on which every check ran and passed
+  passed: Int,           // laptops on which every check that applies ran and passed
   unfinished: Int,       // those with no failure, but a check that never ran
   failing: Int,
   ranking: Ranking,
@@ -31,7 +31,7 @@ pub fn build(checks: [Text], laptops: [Attempt], max_bars: Int) -> Report {
 
   claim result.checks == checks
   claim result.tallies.size == checks.size and attempts.are_tallies_of(result.tallies, laptops)
-  claim result.passed == laptops.count(laptop => laptop.outcomes.all(each => each == :passed))
+  claim result.passed == laptops.count(laptop => attempts.has_passed(laptop))
   claim result.failing == failing.size
   claim result.passed + result.unfinished + result.failing == laptops.size
   claim if result.only_model is some(model) {

@@ -32,7 +32,7 @@ pub fn Problem.message(self) -> Text {
       "line {line}: the {column} has other rows inside it, so look for a stray quote"
     :bad_attempt(line, cell) => "line {line}: the attempt is '{cell}', but must be a whole number"
     :bad_outcome(line, check, cell) =>
-      "line {line}: {check} is '{cell}', but must be pass, fail, skipped or blank"
+      "line {line}: {check} is '{cell}', but must be pass, fail, skipped, n/a or blank"
   }
 }
 
@@ -63,6 +63,7 @@ table outcome_named(word: Str) -> Outcome? {
   "pass" or "passed"           => :passed
   "fail" or "failed"           => :failed
   "" or "skipped" or "not run" => :never_ran
+  "n/a" or "not applicable"    => :not_applicable
   else                         => none
 }
 

@@ -44,6 +44,13 @@ test "each word for an outcome" {
     == [:passed, :passed, :failed, :failed, :never_ran, :never_ran, :never_ran, :never_ran]
 }
 
+test "each word for a check that doesn't apply" {
+  word = each("n/a", " N/A ", "not applicable", "Not Applicable")
+  expect parse("laptop,model,attempt,TPM,Camera\nA1,Slate,1,pass,{word}\n").attempts[0].outcomes
+    == [:passed, :not_applicable]
+  expect parse(header + "A1,Slate,1,{each("na", "-", "none")}\n") fails :bad_outcome(2, _, _)
+}
+
 test "case and spacing don't make a second laptop or model" {
   rows = parse(header + "A1,Slate 11,1,pass\n a1 ,SLATE  11,2,pass\n").attempts
   expect rows[0].laptop == rows[1].laptop
@@ -100,7 +107,7 @@ test "a bad row is refused, with its line" {
   expect refusal(header + ",Slate,1,pass\n") == "line 2: the laptop is blank"
   expect refusal(header + "A1, ,1,pass\n") == "line 2: the model is blank"
   expect refusal(header + "A1,Slate,1,pass\n\nA2,Slate,1,ok?\n")
-    == "line 4: Wi-Fi is 'ok?', but must be pass, fail, skipped or blank"
+    == "line 4: Wi-Fi is 'ok?', but must be pass, fail, skipped, n/a or blank"
   expect parse(header + each("A1,Slate,1\n", "A1,Slate,1,pass,fail\n")) fails :not_csv(
     csv.ParseError { line: 2, kind: :wrong_cell_count }
   )

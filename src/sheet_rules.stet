@@ -44,6 +44,7 @@ spec fn means(cell: Str, outcome: Outcome) -> Bool {
     :passed => word == "pass" or word == "passed"
     :failed => word == "fail" or word == "failed"
     :never_ran => word == "" or word == "skipped" or word == "not run"
+    :not_applicable => word == "n/a" or word == "not applicable"
   }
 }
 
@@ -51,7 +52,10 @@ spec fn means(cell: Str, outcome: Outcome) -> Bool {
 spec fn is_good_row(row: [Text], headings: [Text]) -> Bool {
   row.size == headings.size and every at, heading in headings {
     if is_check(heading) {
-      means(row[at], :passed) or means(row[at], :failed) or means(row[at], :never_ran)
+      means(row[at], :passed)
+        or means(row[at], :failed)
+        or means(row[at], :never_ran)
+        or means(row[at], :not_applicable)
     } else if has_key(heading, "attempt") {
       unicode.trim(row[at]).to_u64() is not none
     } else {

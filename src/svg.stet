@@ -76,6 +76,10 @@ pub fn dashed_ring(x: F64, y: F64, strength: F64) -> Html {
     """
 }
 
+pub fn dash(x: F64, y: F64) -> Html {
+  rectangle(Area { x: x - 5.0, y: y - 1.0, width: 10.0, height: 2.0 }, :other)
+}
+
 pub fn moved(x: F64, y: F64, shape: Html) -> Html {
   "<g transform=\"translate({px(x)} {px(y)})\">{shape}</g>\n"
 }
