@@ -173,8 +173,12 @@ fn check_row(report: Report, layout: Layout, row: Size) -> Html {
   never_ran = tally_width * F64(tally.never_ran) / F64(longest)
   left = layout.names_left - 10.0 - tally_width
   area = Area { x: left, y: y - 7.0, width: failed, height: 14.0 }
-  tooltip = "{report.checks[check]}: {tally.failed.with_commas()} failed, "
+  var tooltip = "{report.checks[check]}: {tally.failed.with_commas()} failed, "
     + "{tally.never_ran.with_commas()} never ran, {tally.passed.with_commas()} passed"
+  if tally.not_applicable > 0 {
+    tooltip.add(", doesn't apply to {tally.not_applicable.with_commas()}")
+  }
+
   svg.group(tooltip, [
     svg.text(left - 6.0, y, tally.failed.with_commas(), Style { color: :muted, anchor: :end }),
     svg.rectangle(area, :bar),
@@ -199,9 +203,13 @@ fn grid(report: Report, layout: Layout) -> Html {
   Html.join(parts)
 }
 
-fn legend() -> Html {
+fn has_dash(report: Report) -> Bool {
+  report.ranking.bars.any(bar => report.plan.any(fix => mark(bar, fix.check) == :not_applicable))
+}
+
+fn legend(report: Report) -> Html {
   swatch = Area { x: 0.0, y: 0.0, width: 14.0, height: 14.0 }
-  entries: List<(Html, Text)> = [
+  var entries: List<(Html, Text)> = [
     (svg.rectangle(swatch, :bar), "Laptops with just these failures"),
     (svg.rectangle(swatch, :highlight), "More common than chance"),
     (svg.hatched(swatch, :bar), "A check never ran"),
@@ -210,6 +218,9 @@ fn legend() -> Html {
     (draw_mark(:passed, 7.0, 7.0, :bar), "Passed"),
     (draw_mark(:unknown(1.0), 7.0, 7.0, :bar), "Never ran on some (darker is more)"),
   ]
+  if has_dash(report) {
+    entries.push((draw_mark(:not_applicable, 7.0, 7.0, :bar), "Doesn't apply"))
+  }
 
   var parts = List<Html>()
   for row, (symbol, meaning) in entries {
@@ -238,7 +249,7 @@ pub fn draw(report: Report) -> Text {
   var parts: List<Html> = [
     heading(report),
     grid(report, layout),
-    legend(),
+    legend(report),
     fix_panel.draw(report, layout),
   ]
   for column in 0..report.ranking.bars.size { parts.push(bar_column(report, layout, column)) }

@@ -52,6 +52,19 @@ test "a dot goes by the laptops that its check applies to" {
   expect column.contains("stroke-opacity=\"0.65\"")
 }
 
+test "the legend explains the dash only if one is drawn" {
+  expect chart_of("F.. F.. .F-").contains(">Doesn&#39;t apply<")
+  expect not chart_of(each("F.. .F?", "F.. F.-", "F.. ..-")).contains("Doesn")
+  expect not chart_of("F.. F.. .F-", max_bars: 1).contains("Doesn")
+}
+
+test "a check's tooltip says on how many it doesn't apply, if any" {
+  chart = chart_of("F-. F-. .F? ...")
+  expect chart.contains(">B: 1 failed, 0 never ran, 1 passed, doesn&#39;t apply to 2<")
+  expect chart.contains(">C: 0 failed, 1 never ran, 3 passed<")
+  expect attributes(part(chart, "B: 1 failed"), "rect", "width")[..3] == ["55", "0", "0"]
+}
+
 test "a long name keeps its end, and is whole in the tooltip" {
   name = "Windows management enrollment, second stage"
   expect part(chart_of("F", checks: [name]), "{name}: 1 failed")
