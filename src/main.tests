@@ -296,6 +296,16 @@ test "an invisible character doesn't make a second laptop or model" with scenari
   })
 }
 
+test "a laptop can't pass with every check n/a" with scenarios {
+  input = "laptop,model,attempt,Wi-Fi,Enrollment\nS1,Slate 11,1,fail,pass\nT1,Tern 14,1,n/a,n/a\n"
+  with_tool(() => {
+    expect run_command("- --text", input) == CommandResult {
+      exit_code: 1,
+      stderr: "together: line 3: every check is n/a, but at least one must apply\n",
+    }
+  })
+}
+
 test "007 and 7 are two laptops" with scenarios {
   input = """
     laptop,model,attempt,Wi-Fi,Enrollment

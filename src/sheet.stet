@@ -18,6 +18,7 @@ pub type Problem =
   | joined_rows(line: Size, column: Text)
   | bad_attempt(line: Size, cell: Text)
   | bad_outcome(line: Size, check: Text, cell: Text)
+  | nothing_applies(line: Size)
 
 pub fn Problem.message(self) -> Text {
   match self {
@@ -33,6 +34,7 @@ pub fn Problem.message(self) -> Text {
     :bad_attempt(line, cell) => "line {line}: the attempt is '{cell}', but must be a whole number"
     :bad_outcome(line, check, cell) =>
       "line {line}: {check} is '{cell}', but must be pass, fail, skipped, n/a or blank"
+    :nothing_applies(line) => "line {line}: every check is n/a, but at least one must apply"
   }
 }
 
@@ -165,6 +167,8 @@ fn read_attempt(
     outcomes.push(outcome)
   }
 
+  // Such a laptop would count as passed, with nothing checked.
+  if outcomes.all(outcome => outcome == :not_applicable) { fail Problem.nothing_applies(line) }
   Attempt { line, laptop, model, number, outcomes }
 }
 

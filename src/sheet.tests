@@ -115,6 +115,14 @@ test "a bad row is refused, with its line" {
   expect refusal([0xff]) == "the input isn't UTF-8 text"
 }
 
+test "a row is refused just when every check is n/a, even in an earlier attempt" {
+  two_checks = "laptop,model,attempt,TPM,Camera\nA1,Slate,2,pass,pass\n"
+  expect refusal(two_checks + "A1,Slate,1,n/a,Not applicable\n")
+    == "line 3: every check is n/a, but at least one must apply"
+  expect parse(header + "A1,Slate,1,n/a\n") fails :nothing_applies(2)
+  expect refusal(two_checks + "A1,Slate,1,n/a,{each("", "pass", "fail")}\n") == "accepted"
+}
+
 test "a name that only has invisible spaces is blank" {
   cell = each("\u{200b}", " \u{feff}", "\u{a0}")
   expect refusal(header + "{cell},Slate,1,fail\n") == "line 2: the laptop is blank"

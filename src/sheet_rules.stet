@@ -49,7 +49,7 @@ spec fn means(cell: Str, outcome: Outcome) -> Bool {
 }
 
 // Whether the row has a cell for each heading, and each makes sense there.
-spec fn is_good_row(row: [Text], headings: [Text]) -> Bool {
+spec fn has_good_cells(row: [Text], headings: [Text]) -> Bool {
   row.size == headings.size and every at, heading in headings {
     if is_check(heading) {
       means(row[at], :passed)
@@ -62,6 +62,12 @@ spec fn is_good_row(row: [Text], headings: [Text]) -> Bool {
       not has_key(row[at], "") and not hides_a_row(row[at], row.size)
     }
   }
+}
+
+// Whether its cells make sense, and some check applies.
+spec fn is_good_row(row: [Text], headings: [Text]) -> Bool {
+  has_good_cells(row, headings)
+    and any at in check_columns(headings) { not means(row[at], :not_applicable) }
 }
 
 // Whether the attempt says just what the row does, with each cell under its own heading.
