@@ -11,7 +11,7 @@ spec fn is_wanted(row: Attempt, model: Text?) -> Bool {
   sheet.model_key(name) returns _ and sheet.has_key(row.model, sheet.model_key(name))
 }
 
-fn laptops_to_chart(rows: [Attempt], model: Text?) -> List<Attempt> {
+fn laptops_to_chart(checks: [Text], rows: [Attempt], model: Text?) -> List<Attempt> {
   claim if succeeds {
     result == attempts.latest(rows).filter(laptop => is_wanted(laptop, model))
   }
@@ -23,12 +23,19 @@ fn laptops_to_chart(rows: [Attempt], model: Text?) -> List<Attempt> {
     }
   }
 
-  claim if attempts.latest(rows) returns _ {
-    succeeds == (model is none or any row in rows { is_wanted(row, model) })
+  // A dispute about n/a is refused whichever model is wanted, and only latest attempts make one.
+  claim if attempts.latest(rows) returns latest {
+    succeeds
+      == (not attempts.has_dispute(latest)
+        and (model is none or any row in rows { is_wanted(row, model) }))
   }
 
   var laptops = attempts.latest(rows) catch conflict {
     fail BadData { message: conflict.message() }
+  }
+
+  if attempts.find_dispute(laptops) is some(dispute) {
+    fail BadData { message: dispute.message(checks) }
   }
 
   name = model else return laptops
@@ -44,7 +51,7 @@ pub fn analyze(take input: List<u8>, model: Text?, max_bars: Int) -> Report {
   // Nothing comes between the steps, so what each one claims holds of the file.
   claim if sheet.parse(old input) fails { fails }
   claim if sheet.parse(old input) returns results {
-    if laptops_to_chart(results.attempts, model) returns laptops {
+    if laptops_to_chart(results.checks, results.attempts, model) returns laptops {
       succeeds and identical(result, report.build(results.checks, laptops, max_bars))
     } else {
       fails
@@ -53,5 +60,5 @@ pub fn analyze(take input: List<u8>, model: Text?, max_bars: Int) -> Report {
 
   results = sheet.parse(input) catch problem { fail BadData { message: problem.message() } }
   drop(input)  // The file's bytes would otherwise be held while the laptops are counted.
-  report.build(results.checks, laptops_to_chart(results.attempts, model), max_bars)
+  report.build(results.checks, laptops_to_chart(results.checks, results.attempts, model), max_bars)
 }

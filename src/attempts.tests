@@ -26,3 +26,15 @@ test "two versions of an attempt matter only if it's the latest" {
 test "a laptop with two models may be two laptops, so it's refused" {
   expect latest([row(2, "a", 1, :failed), row(3, "a", 2, :passed, "Tern")]) fails :models(2, 3)
 }
+
+test "n/a is disputed just by a pass or a fail on the same model, in either order" {
+  outcome = each(Outcome.all)
+  model = each("Slate", "Tern")
+  laptops = [row(2, "a", 1, :not_applicable), row(3, "b", 1, outcome, model)]
+  found = find_dispute(each(laptops[..], laptops.reversed()))
+  if model == "Slate" and outcome is :passed | :failed {
+    expect found == Dispute { check: 0, model, excused_line: 2, ran_line: 3 }
+  } else {
+    expect found is none
+  }
+}

@@ -306,6 +306,34 @@ test "a laptop can't pass with every check n/a" with scenarios {
   })
 }
 
+test "n/a can't excuse a check that the same model ran, whatever --model says" with scenarios {
+  input = """
+    laptop,model,attempt,Wi-Fi,Enrollment
+    S1,Slate 11,1,fail,n/a
+    T1,Tern 14,1,fail,pass
+    S2,Slate 11,1,pass,pass
+    """
+  refusal = CommandResult {
+    exit_code: 1,
+    stderr: "together: lines 2 and 4 disagree about whether Enrollment applies to the model "
+      + "'Slate 11', so leave it blank if it couldn't run\n",
+  }
+
+  with_tool(() => {
+    expect run_command(each("- --text --model 'Tern 14'", "-", "- --model Wren"), input) == refusal
+  })
+}
+
+test "only latest attempts can dispute n/a, however the model is spelled" with scenarios {
+  input = "laptop,model,attempt,TPM,Camera\nA,Tern,1,pass,fail\nB,TERN ,1,pass,n/a\n"
+  with_tool(() => {
+    expect run_command("-", input).stderr
+      .starts_with("together: lines 2 and 3 disagree about whether")
+    retried = each("A,Tern,2,pass,n/a\n", "B,Tern,2,pass,pass\n", "A,Tern,2,pass,\n")
+    expect run_command("-", input + retried).exit_code == 0
+  })
+}
+
 test "007 and 7 are two laptops" with scenarios {
   input = """
     laptop,model,attempt,Wi-Fi,Enrollment
