@@ -1,7 +1,7 @@
 #!/usr/bin/env python3
 """Compares the built program, $PROGRAM, with a slow and obvious model of SPEC.md.
 
-It tries many small fleets and two of 50,000 laptops, and reads both the text and the SVG.
+It tries many small fleets and three of 50,000 laptops, and reads both the text and the SVG.
 """
 import csv
 import io
@@ -69,6 +69,25 @@ def stop_early(rng, checks, rows):
             if so_far >= most or (at == len(checks) - 1 and so_far < least):
                 outcomes[at] = ""
     return checks, rows
+
+
+def lacking_checks(rng, checks, rows):
+    """The same fleet, if each model lacked some checks. A few of those are left blank."""
+    lacks = {
+        model: rng.sample(range(len(checks)), rng.randrange(min(len(checks), 3)))
+        for model in ("Slate", "Tern")
+    }
+    blank_rate = rng.choice([0, 0, 0.1])
+    newest = {row[0]: row[2] for row in latest_rows(rows)}
+    for laptop, model, attempt, outcomes in rows:
+        # Earlier attempts may say anything.
+        for at in lacks[model if attempt == newest[laptop] else rng.choice(list(lacks))]:
+            outcomes[at] = "" if rng.random() < blank_rate else "n/a"
+    return checks, rows
+
+
+def latest_rows(rows):
+    return list({row[0]: row for row in sorted(rows, key=lambda row: row[2])}.values())
 
 
 def where(laptop, outcome):
@@ -178,6 +197,7 @@ def plain_csv(checks, rows):
 def messy_csv(rng, checks, rows):
     """The same facts, in any of the ways that NOTES.md allows them to be written."""
     words = {"pass": ["pass", "passed"], "fail": ["fail", "failed"], "": ["", "skipped", "not run"]}
+    words["n/a"] = ["n/a", "not applicable"]
     places = [rng.randint(0, len(checks) + done) for done in range(3)]
     order = rng.sample(range(3), 3)
 
@@ -210,9 +230,13 @@ def messy_csv(rng, checks, rows):
     return rng.choice(["", "\ufeff"]) + out.getvalue()
 
 
-def run(text, *arguments):
+def try_run(text, *arguments):
     command = [os.environ["PROGRAM"], "-", *arguments]
-    done = subprocess.run(command, input=text, encoding="utf-8", capture_output=True)
+    return subprocess.run(command, input=text, encoding="utf-8", capture_output=True)
+
+
+def run(text, *arguments):
+    done = try_run(text, *arguments)
     assert (done.returncode, done.stderr) == (0, ""), done
     return done.stdout
 
@@ -243,10 +267,16 @@ def assert_length(group, fill, side, expected):
     assert abs(length - expected) < 0.006, (tooltip(group), fill, length, expected)
 
 
+def middle(shape):
+    """How far down the middle of a circle or a rectangle is."""
+    if "cy" in shape.attrib:
+        return float(shape.get("cy"))
+    return float(shape.get("y")) + float(shape.get("height")) / 2
+
+
 def level(group):
-    """How far down the middle of a row's bar is."""
-    bar = group.findall(f"{SVG}rect")[-1]
-    return float(bar.get("y")) + float(bar.get("height")) / 2
+    """The same for a row's bar."""
+    return middle(group.findall(f"{SVG}rect")[-1])
 
 
 def compare_check_rows(rows, names, checks, laptops):
@@ -258,6 +288,7 @@ def compare_check_rows(rows, names, checks, laptops):
         assert texts(row) == [f"{failed:,}", checks[at]]
         assert tooltip(row) == (
             f"{checks[at]}: {failed:,} failed, {never_ran:,} never ran, {passed:,} passed"
+            + (f", doesn't apply to {tallies[at]['n/a']:,}" if tallies[at]["n/a"] else "")
         )
         assert_length(row, BLUE, "width", failed * scale)
         assert_length(row, HATCH, "width", never_ran * scale)
@@ -287,15 +318,14 @@ def compare_fix_panel(card, steps, rows, plan, checks, failing):
 def compare(checks, rows, top, text=None, only_model=None):
     text = text or plain_csv(checks, rows)
     options = ["--top", str(top)] + (["--model", only_model.upper()] if only_model else [])
-    latest = {row[0]: row for row in sorted(rows, key=lambda row: row[2])}.values()
-    latest = [row for row in latest if only_model in (None, row[1])]
+    latest = [row for row in latest_rows(rows) if only_model in (None, row[1])]
     laptops = [row[3] for row in latest]
     models = defaultdict(Counter)
     for _, model, _, outcomes in latest:
         models[where(outcomes, "fail")][model] += 1
 
     failing = [each for each in laptops if "fail" in each]
-    passed = sum(set(each) == {"pass"} for each in laptops)
+    passed = sum(set(each) - {"n/a"} == {"pass"} for each in laptops)
     counts = Counter(where(each, "fail") for each in failing)
     gaps = Counter(where(each, "fail") for each in failing if "" in each)
     ranked = sorted(counts, key=lambda failures: (-counts[failures], len(failures), failures))
@@ -342,6 +372,7 @@ def compare(checks, rows, top, text=None, only_model=None):
         assert_length(drawn[-1], GRAY, "height", height)
         assert_length(drawn[-1], HATCH, "height", height * gap / count)
 
+    has_dash = False
     for failures, bar, group in zip(ranked[:top], bars, drawn):
         expected, is_above = chance[failures]
         seen["a highlighted bar"] += is_above
@@ -374,15 +405,54 @@ def compare(checks, rows, top, text=None, only_model=None):
             assert is_rounded(bar[2], expected)
 
         members = [each for each in failing if where(each, "fail") == failures]
-        dots = sorted(group.findall(f"{SVG}circle"), key=lambda dot: float(dot.get("cy")))
-        assert [float(dot.get("cy")) for dot in dots] == list(map(level, groups[: len(checks)]))
+        dashes = group.findall(f"{SVG}rect[@fill='{GRAY}']")
+        dots = sorted(group.findall(f"{SVG}circle") + dashes, key=middle)
+        assert list(map(middle, dots)) == list(map(level, groups[: len(checks)]))
         for at, dot in zip(names, dots, strict=True):
-            outcomes = {each[at] for each in members}
+            applying = [each[at] for each in members if each[at] != "n/a"]
+            assert (dot in dashes) == (not applying)
+            if not applying:
+                has_dash = True
+                continue
+
+            outcomes = set(applying)
             radius = "7.5" if outcomes == {"fail"} else "4" if outcomes == {"pass"} else "6"
             assert dot.get("r") == radius
             if radius == "6":
-                share = sum(each[at] == "" for each in members) / len(members)
+                share = applying.count("") / len(applying)
+                seen["a ring that applies to part of its bar"] += len(applying) < len(members)
                 assert abs(float(dot.get("stroke-opacity")) - (0.3 + 0.7 * share**0.5)) < 0.006
+
+    assert ("Doesn't apply" in texts(chart)) == has_dash
+    seen["a dash"] += has_dash
+    seen["n/a, but no dash"] += not has_dash and any("n/a" in each for each in laptops)
+
+
+def compare_refusal(checks, rows, only_model):
+    """A file is refused just for a row of n/a alone, or n/a for a check that its model ran."""
+    lines = {(row[0], row[2]): line for line, row in enumerate(rows, 2)}
+    latest = latest_rows(rows)
+    empty = [line for line, row in enumerate(rows, 2) if set(row[3]) == {"n/a"}]
+    disputes = {
+        (*sorted(lines[row[0], row[2]] for row in (one, other)), check, one[1])
+        for one in latest
+        for other in latest
+        for at, check in enumerate(checks)
+        if one[1] == other[1] and one[3][at] == "n/a" and other[3][at] in ("pass", "fail")
+    }
+    if not empty and not disputes:
+        seen["a stray n/a that's allowed"] += 1
+        return compare(checks, rows, 15, only_model=only_model)
+
+    done = try_run(plain_csv(checks, rows), *(["--model", only_model] if only_model else []))
+    assert (done.returncode, done.stdout) == (1, ""), done
+    seen["a row of n/a alone" if empty else "a disputed n/a"] += 1
+    if empty:
+        assert done.stderr.startswith(f"together: line {empty[0]}: every check is n/a"), done
+    else:
+        words = r"lines (\d+) and (\d+) disagree about whether (.*) applies to the model '(.*)',"
+        lower, higher, check, model = re.search(words, done.stderr).groups()
+        assert (int(lower), int(higher), check, model) in disputes, done
 
 
 for seed in range(200):
@@ -412,8 +482,25 @@ for seed in range(200):
     only_model = rng.choice([None, rows[0][1]])
     compare(checks, rows, rng.randint(1, 8), messy_csv(rng, checks, rows), only_model)
 
+for seed in range(200):
+    print("lacking seed", seed)
+    rng = random.Random(seed)
+    make = rng.choice([make_fleet, make_troubled_fleet])
+    checks, rows = lacking_checks(rng, *make(rng, rng.randint(1, 300), rng.randint(3, 5)))
+    only_model = rng.choice([None, None, rows[0][1]])
+    compare(checks, rows, rng.randint(1, 8), messy_csv(rng, checks, rows), only_model)
+
+for seed in range(200):
+    print("stray n/a seed", seed)
+    rng = random.Random(seed)
+    checks, rows = lacking_checks(rng, *make_fleet(rng, rng.randint(1, 8), rng.randint(2, 4)))
+    rng.choice(rows)[3][rng.randrange(len(checks))] = "n/a"
+    compare_refusal(checks, rows, rng.choice([None, rows[0][1]]))
+
 compare(*make_fleet(random.Random(1), 50_000, 12), top=15)
 compare(*make_troubled_fleet(random.Random(1), 50_000, 10), top=15)
+rng = random.Random(1)
+compare(*lacking_checks(rng, *make_troubled_fleet(rng, 50_000, 8)), top=15)
 
 print(seen)
-assert len(seen) == 10 and min(seen.values()) >= 5, seen
+assert len(seen) == 16 and min(seen.values()) >= 5, seen
