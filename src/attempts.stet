@@ -191,10 +191,40 @@ pub spec fn has_dispute(laptops: [Attempt]) -> Bool {
 }
 
 // For each model, the checks that are n/a on any of its laptops, and the position of such a laptop.
-fn excuses(laptops: [Attempt]) -> Map<Text, Map<Check, Size>> {
-  var by_model = Map<Text, Map<Check, Size>>()
+type Excuses = Map<Text, Map<Check, Size>>
+
+spec fn are_real(excuses: Excuses, laptops: [Attempt]) -> Bool {
+  every model, checks in excuses {
+    every check, at in checks {
+      at < laptops.size
+        and laptops[at].model == model
+        and laptops[at].outcomes.get(check) == :not_applicable
+    }
+  }
+}
+
+// Whether there's an excuse for each n/a among the laptop's first `count` checks.
+spec fn covers(excuses: Excuses, laptop: Attempt, count: Int) -> Bool {
+  every check in 0..count {
+    if laptop.outcomes.get(check) == :not_applicable {
+      excuses.has(laptop.model) and excuses[laptop.model].has(check)
+    }
+  }
+}
+
+fn find_excuses(laptops: [Attempt]) -> Excuses {
+  claim are_real(result, laptops)
+  claim every laptop in laptops { covers(result, laptop, laptop.outcomes.size) }
+
+  var by_model: Excuses = Map()
   for at, laptop in laptops {
+    invariant are_real(by_model, laptops)
+    invariant every seen in laptops[..at] { covers(by_model, seen, seen.outcomes.size) }
+
     for check, outcome in laptop.outcomes {
+      invariant are_real(by_model, laptops) and covers(by_model, laptop, check)
+      invariant every seen in laptops[..at] { covers(by_model, seen, seen.outcomes.size) }
+
       if outcome != :not_applicable { continue }
       edit checks = by_model.get_or_insert(laptop.model, Map())
       if not checks.has(check) { checks[check] = at }
@@ -219,7 +249,7 @@ pub fn find_dispute(laptops: [Attempt]) -> Dispute? {
     }
   }
 
-  by_model = excuses(laptops)
+  by_model = find_excuses(laptops)
   for laptop in laptops {
     excused = by_model.get(laptop.model) else continue
     for check, outcome in laptop.outcomes {

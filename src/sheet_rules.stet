@@ -48,26 +48,28 @@ spec fn means(cell: Str, outcome: Outcome) -> Bool {
   }
 }
 
-// Whether the row has a cell for each heading, and each makes sense there.
-spec fn has_good_cells(row: [Text], headings: [Text]) -> Bool {
-  row.size == headings.size and every at, heading in headings {
-    if is_check(heading) {
-      means(row[at], :passed)
-        or means(row[at], :failed)
-        or means(row[at], :never_ran)
-        or means(row[at], :not_applicable)
-    } else if has_key(heading, "attempt") {
-      unicode.trim(row[at]).to_u64() is not none
-    } else {
-      not has_key(row[at], "") and not hides_a_row(row[at], row.size)
-    }
-  }
+spec fn has_applicable_check(row: [Text], headings: [Text]) -> Bool {
+  opaque  // The proof of read_rows is much slower if it looks inside.
+  row.size == headings.size
+    and any at, heading in headings { is_check(heading) and not means(row[at], :not_applicable) }
 }
 
-// Whether its cells make sense, and some check applies.
+// Whether the row has a cell for each heading, each makes sense there, and some check applies.
 spec fn is_good_row(row: [Text], headings: [Text]) -> Bool {
-  has_good_cells(row, headings)
-    and any at in check_columns(headings) { not means(row[at], :not_applicable) }
+  row.size == headings.size
+    and has_applicable_check(row, headings)
+    and every at, heading in headings {
+      if is_check(heading) {
+        means(row[at], :passed)
+          or means(row[at], :failed)
+          or means(row[at], :never_ran)
+          or means(row[at], :not_applicable)
+      } else if has_key(heading, "attempt") {
+        unicode.trim(row[at]).to_u64() is not none
+      } else {
+        not has_key(row[at], "") and not hides_a_row(row[at], row.size)
+      }
+    }
 }
 
 // Whether the attempt says just what the row does, with each cell under its own heading.
