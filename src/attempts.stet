@@ -218,9 +218,6 @@ fn find_excuses(laptops: [Attempt]) -> Excuses {
 
   var by_model: Excuses = Map()
   for at, laptop in laptops {
-    invariant are_real(by_model, laptops)
-    invariant every seen in laptops[..at] { covers(by_model, seen, seen.outcomes.size) }
-
     for check, outcome in laptop.outcomes {
       invariant are_real(by_model, laptops) and covers(by_model, laptop, check)
       invariant every seen in laptops[..at] { covers(by_model, seen, seen.outcomes.size) }
