@@ -28,23 +28,29 @@ A CSV file, or `-` for standard input, with a row for each attempt. Every column
     laptop,model,attempt,Wi-Fi,Camera,Battery
     L1001,Slate 11,1,fail,fail,fail
     L1001,Slate 11,2,fail,fail,pass
-    L1002,Tern 14,1,pass,,fail
+    L1002,Tern 14,1,,n/a,fail
+
+Write `n/a` or `not applicable` for a check that the laptop's model doesn't have. It doesn't keep the
+laptop from passing or being cleared. If a check couldn't run, leave it blank: the file is refused if a
+model's latest attempts have both `n/a` and a pass or a fail for one check, or if a row is all `n/a`.
 
 Laptops go by name and not by number, so `007` and `7` are two laptops. If a spreadsheet drops the
 zeros from some rows, an old attempt under the other name still counts.
 
 ## Reading the chart
 - **A bar** counts the laptops that failed its dotted checks and no others. Its hatched part is those
-  on which some check never ran, and a dashed ring shows which check. Hover for the numbers.
+  on which some check never ran, and a dashed ring shows which check. A dash is a check that applies
+  to none of the bar's laptops. Hover for the numbers.
 - **The thin gray bar** beside it is what chance would give, if each check failed independently. It
   allows for a check that can't run because another failed. It can be too low where checks run by how
   many others failed, as when checking stops at the second failure.
 - **An orange bar** is too far above that to be luck, and says how many times as common it is. Its own
   checks also fail together too often to be luck, among the laptops that ran them all and whatever else
-  those failed. So a bar can be well above its gray one and not be orange.
+  those failed. So a bar can be well above its gray one and not be orange. NOTES.md has a case in
+  which three unrelated checks can still be orange.
 - **The rows are in the order to fix them.** Each is the fix that clears the most laptops, once those
-  above it are done. A laptop is cleared when every check would pass, so one that still needs a check
-  run is counted separately.
+  above it are done. A laptop is cleared when every check that applies would pass, so one that still
+  needs a check run is counted separately.
 
 ## What's proved
 The proofs run from the file's bytes to the numbers that are drawn, for any run that finishes. They
@@ -52,11 +58,15 @@ don't rule out a crash.
 
 **Reading** (src/sheet.stet, src/attempts.stet and src/analysis.stet)
 - Each row under the headings becomes one attempt, unless it's empty. Each cell stays with its own
-  heading. A blank result is "never ran", and only `pass` or `passed` is a pass.
-- A UTF-8 CSV file is read just when its headings and cells all make sense.
+  heading. A blank result is "never ran", only `pass` or `passed` is a pass, and only `n/a` or
+  `not applicable` is a check that doesn't apply.
+- A UTF-8 CSV file is read just when its headings and cells all make sense, and no row is all `n/a`.
 - Each laptop is kept once, as its highest-numbered attempt. A row that contradicts that attempt is
   refused.
+- If a model's latest attempts have both `n/a` and a pass or a fail for one check, the file is refused,
+  whatever `--model` says. The check, the model and the two rows that are found really are such a case.
 - `--model` keeps every laptop of that model and no other, and is refused just when there's none.
+- Nothing else in the data gets a file refused.
 
 These take as given which separator the file has, which spellings are the same name or no name, and
 which names look like rows that stray quotes have joined.
@@ -64,11 +74,12 @@ which names look like rows that stray quotes have joined.
 **Counting** (src/report.stet)
 - Each failing laptop is in exactly one bar or the remainder, with just the laptops that have the same
   failures. The bars are the commonest combinations, in order, and there are as many as `--top` allows.
-- A laptop is counted as passed just when every check ran and passed. The other totals and each
-  check's counts are exact too.
+- A laptop is counted as passed just when every check that applies ran and passed. The other totals
+  and each check's counts are exact too.
 - "Not fully checked" counts exactly the laptops in a bar or the remainder on which a check never ran.
-- A dot is marked as passed just when its check passed on every laptop in the bar, as failed just when
-  it failed on them all, and with a ring just when it never ran on one.
+- A dot is marked as failed just when its check failed on every laptop in the bar, with a ring just when
+  it never ran on one, and with a dash just when it applies to none. It's marked as passed just when it
+  applies to some, and passed on all of those.
 
 **Fixes** (src/fixes.stet)
 - The order has every check once. No other fix would clear more at any step, and ties go as NOTES.md
@@ -90,16 +101,18 @@ that anything is ever highlighted.
 That each laptop has one result for each check, before anything is counted.
 
 ## What's only tested
-- Finding the separator and stray quotes, matching and tidying names, and the wording and line numbers
-  of errors.
+- Finding the separator and stray quotes, matching and tidying names, giving a model one spelling so
+  that `n/a` is compared across all its rows, and the wording and line numbers of errors.
 - The count that chance would give, whether a combination's own checks fail together, and the test for
   luck, which between them decide the highlights. On fleets of four checks whose failures are exactly
   independent, nothing is highlighted, and that count equals each bar unless checks run by how many
   failed. Where some share a cause and every check runs, no combination of unrelated ones is highlighted.
+- That for chance, `n/a` is a check that wasn't run.
 - The commonest model, and the order of bars of equal height.
+- How dark a ring is, and when the legend has the dash.
 - Turning the numbers into SVG or text, passing on the options, exit codes and saving.
 
-test/model.py compares the built program's text and picture with a separate model, on about 800 fleets
-of up to 50,000 laptops. It checks the numbers, the highlights, the bars' lengths and hatching, the dots
-and the tooltips. Some fleets have failures that come together, on some the checking stops early, and
-some files are written messily.
+test/model.py compares the built program's text and picture with a separate model, on about 1,200
+fleets of up to 50,000 laptops. It checks the numbers, the highlights, the bars' lengths and hatching,
+the dots, the tooltips and the refusals of `n/a`. Some fleets have failures that come together, checking
+that stops early or models that lack a check, and some files are written messily.
