@@ -1,22 +1,19 @@
 # Notes
 
 ## Open questions about the spec
-- **Do any schools run a check only after two failures?** Three unrelated checks can still be
-  highlighted, if the last runs by how many others failed and those others share a cause. Say that
-  Diagnostics only runs after two failures, and TPM and Encryption fail together. Then among the laptops
-  that ran Diagnostics, Camera and Battery do fail together, so Camera + Battery + Diagnostics passes both
-  comparisons. That happened in 6 of 10 such fleets of 5,000 laptops. "Stop at the third failure" can do
-  it too. We keep to the two comparisons below.
+None.
 
 ## Rules that must always hold
 1. Only a laptop's latest attempt counts, whatever order the rows are in.
 2. Each failing laptop is counted in exactly one combination bar or the remainder.
 3. A check that never ran is never treated as passed, and `n/a` can't excuse a check that the same
    model's latest attempts ran.
-4. A fix is credited with clearing a laptop only when no other failure would remain.
+4. A laptop is cleared only when every failure is mended by a fix for its model, and every check that
+   applies ran.
 5. No other fix would clear more laptops than the one that's shown as next.
 6. A combination is highlighted only when it's more common than chance would suggest, and its own
    checks fail together more often than chance would give.
+7. The work list has each laptop that hasn't passed exactly once, and agrees with every count in the plan.
 
 ## Other rules
 - Technicians supply a CSV file with a row for each attempt and a column for each check. "Latest" means
@@ -47,8 +44,6 @@
 - A failing laptop with a check that never ran is in the bar of the failures that it's known to have,
   in the hatched part. No fix is credited with clearing it, and it's counted separately.
 - Bars of equal height go by fewer checks, and then by the order of the columns.
-- Fixes that clear as many go by the laptops left with no known failure, then by the most failures,
-  and then by the order of the columns. Each step is the best next one, with no looking ahead.
 - Chance is each check failing independently, at its own rate, with all the charted models taken
   together. So failures that share a troubled model count as coming together.
 - For a bar's count by chance, the failure rates come from the laptops that ran all of its dotted
@@ -66,6 +61,38 @@
 - `n/a` adds no hatching and no ring. A check that applies to none of a bar's laptops gets a dash, and
   only then does the legend have "Doesn't apply". Otherwise the dot, and how dark a ring is, go by the
   laptops that it applies to. A check's tooltip says on how many it doesn't apply, if any.
-- With no failures, the picture has the totals and says so.
-- `-o` replaces a file all at once, and refuses only its own input, even as `- < FILE`. It can't tell
-  where a pipe comes from.
+- With no failures, the text has only the totals. The picture has them too, and says that there are none.
+- `-o` replaces a file all at once, and refuses only the results and the fixes, even as `- < FILE`. It
+  can't tell where a pipe comes from.
+
+### The plan
+- Without `--fixes`, each check is a fix for every model, listed in the order of the columns.
+- Each step is the best next one, with no looking ahead. Fixes that clear as many go by the most "Still
+  need a check run", then by the most remaining failures mended, and then by which is listed first. The
+  plan ends when no fix mends anything more.
+- A check that never ran still needs running, even if a fix lists it.
+- "2 more would still need a check run" loses "more" when the fix clears none, in tooltips too.
+
+### `--fixes`
+- The file is read and its names are matched as the results are, and `-` is standard input. It exits with
+  2 if the results are `-` too. A mistake in the results is reported before one in the fixes.
+- It has just the columns `fix`, `check` and `model`, in any order, and may have no rows. Rows of one fix
+  add up, and it's listed and spelled as in its first row. A model that no laptop has is allowed.
+- Wrong headings, a blank fix, an unknown check, stray quotes or a row without three cells exit with 1,
+  and the message names the file and the line. That holds whatever `--model` says.
+- "Apply to" counts the laptops on which a step mends a remaining failure. An empty plan has no table.
+- "Also consider" names the fix that alone would leave the most failing laptops with no known failure,
+  if that's more than step 1 does. The first listed wins a tie.
+- "No fix for" counts the laptops with a failure that no fix mends, and then each such check, in column
+  order. "Not needed" names the fixes outside the plan, as listed.
+- The grid's rows go by most failures, and then by column. The card names step 1, or says that there's
+  none. The panel names every step with its three counts, and has the three lines above under it.
+
+### `--list`
+- `--model` and `-o` apply, and `--top` changes nothing. With `--text`, it exits with 2.
+- A laptop is spelled as in its latest attempt, without extra spaces or control characters. If that row
+  is repeated, the first gives the spelling and the place.
+- Rows go by step, blanks last, and then as their latest attempts come in the file. If every laptop has
+  passed, there are just the headings.
+- Names are joined with " + " and never shortened, and checks are in column order. Cells are separated by
+  commas and quoted only if they need it, and lines end in LF.

@@ -46,8 +46,12 @@ zeros from some rows, an old attempt under the other name still counts.
   many others failed, as when checking stops at the second failure.
 - **An orange bar** is too far above that to be luck, and says how many times as common it is. Its own
   checks also fail together too often to be luck, among the laptops that ran them all and whatever else
-  those failed. So a bar can be well above its gray one and not be orange. NOTES.md has a case in
-  which three unrelated checks can still be orange.
+  those failed. So a bar can be well above its gray one and not be orange.
+- **The two comparisons have a limit.** Three unrelated checks can still be orange, if the last runs by
+  how many others failed and those others share a cause. Say that Diagnostics only runs after two
+  failures, and TPM and Encryption fail together. Then among the laptops that ran Diagnostics, Camera and
+  Battery do fail together, so Camera + Battery + Diagnostics passes both comparisons. That happened in 6
+  of 10 such fleets of 5,000 laptops. "Stop at the third failure" can do it too.
 - **The rows are in the order to fix them.** Each is the fix that clears the most laptops, once those
   above it are done. A laptop is cleared when every check that applies would pass, so one that still
   needs a check run is counted separately.
