@@ -112,6 +112,13 @@ test "the chart says so when no single fix clears a laptop" {
   expect part(chart_of("FF. F.?"), "Fix next: A").contains("No single fix clears a laptop yet")
 }
 
+test "a fix that clears none doesn't speak of more" {
+  chart = chart_of("F.? F.? FF.")
+  expect part(chart, "Fix next: A").contains(">2 would still need a check run<")
+  expect chart.contains(">Fix 1, A: clears 0 laptops, and 2 would still need a check run<")
+  expect chart.contains(">Fix 2, B: clears 1 laptop, and 0 more would still need a check run<")
+}
+
 test "names can't add markup" {
   chart = chart_of("F", checks: ["<script>&"])
   expect chart.contains("&lt;script&gt;&amp;") and not chart.contains("<script")

@@ -1,5 +1,6 @@
 // The right of the chart: which fix is next, and how many laptops each one clears in turn.
 import markup
+import ./fixes { Fix }
 import ./layout { Layout, bars_top, fixes_width, grid_top, row_middle, shorten }
 import ./report { Report, count_laptops }
 import ./svg { Area, Color, Style }
@@ -8,6 +9,11 @@ import ./svg { Area, Color, Style }
 const track_left = 28.0
 const track_width = 150.0
 const clears_right = 234.0
+
+fn unchecked_text(fix: Fix) -> Text {
+  more = if fix.clears == 0 { "" } else { " more" }
+  "{fix.unchecked.with_commas()}{more} would still need a check run"
+}
 
 fn card(report: Report, layout: Layout) -> Html {
   next = report.plan[0]
@@ -25,7 +31,7 @@ fn card(report: Report, layout: Layout) -> Html {
   note = if next.unchecked == 0 {
     "It failed on {count_laptops(report.tallies[next.check].failed)} in all"
   } else {
-    "{next.unchecked.with_commas()} more would still need a check run"
+    unchecked_text(next)
   }
 
   svg.group("Fix next: {report.checks[next.check]}", [
@@ -51,7 +57,7 @@ fn steps(report: Report, layout: Layout) -> Html {
     color: Color = if row == 0 { :fix } else { :ink }
     style = Style { color, anchor: :end, is_bold: row == 0 }
     tooltip = "Fix {row + 1}, {report.checks[fix.check]}: clears {count_laptops(fix.clears)}, "
-      + "and {fix.unchecked.with_commas()} more would still need a check run"
+      + "and {unchecked_text(fix)}"
     parts.push(svg.group(tooltip, [
       svg.text(left + 18.0, y, "{row + 1}", style),
       svg.rectangle(

@@ -261,6 +261,10 @@ def laptops_text(count):
     return f"{count:,} laptop{'s' * (count != 1)}"
 
 
+def unchecked_text(clears, gap):
+    return f"{gap:,}{' more' * (clears > 0)} would still need a check run"
+
+
 def assert_length(group, fill, side, expected):
     """The group's first rectangle of this fill has that width or height."""
     length = float(group.find(f"{SVG}rect[@fill='{fill}']").get(side))
@@ -301,7 +305,7 @@ def compare_fix_panel(card, steps, rows, plan, checks, failing):
         f"Clears {clears:,} of {len(failing):,} failing"
         if clears
         else "No single fix clears a laptop yet",
-        f"{gap:,} more would still need a check run"
+        unchecked_text(clears, gap)
         if gap
         else f"It failed on {laptops_text(failed)} in all",
     ]
@@ -309,7 +313,7 @@ def compare_fix_panel(card, steps, rows, plan, checks, failing):
         assert level(step) == level(row)
         assert tooltip(step) == (
             f"Fix {number}, {checks[at]}: clears {laptops_text(clears)}, "
-            f"and {gap:,} more would still need a check run"
+            f"and {unchecked_text(clears, gap)}"
         )
         assert_length(step, GREEN, "width", 150 * clears / len(failing))
         assert_length(step, HATCH, "width", 150 * gap / len(failing))
