@@ -56,7 +56,7 @@ fn draw_mark(mark: Mark, x: F64, y: F64, color: Color) -> Html {
 }
 
 fn dots(report: Report, bar: Combination, x: F64, color: Color) -> Html {
-  marks = report.plan.map(fix => mark(bar, fix.check))
+  marks = report.rows.map(check => mark(bar, check))
   first = marks.find(:failed) else panic("a combination has a failure")
   last = marks.find_last_where(each => each == :failed) else panic("a combination has a failure")
   link = Area {
@@ -164,7 +164,7 @@ fn remainder_column(report: Report, layout: Layout) -> Html {
 
 // A check's name, and a bar of the laptops where it failed or never ran.
 fn check_row(report: Report, layout: Layout, row: Size) -> Html {
-  check = report.plan[row].check
+  check = report.rows[row]
   tally = report.tallies[check]
   y = row_middle(row)
   longest =
@@ -189,13 +189,13 @@ fn check_row(report: Report, layout: Layout, row: Size) -> Html {
 
 fn grid(report: Report, layout: Layout) -> Html {
   var parts = List<Html>()
-  for row in 0..report.plan.size by 2 {
+  for row in 0..report.rows.size by 2 {
     width = layout.width - 2.0 * margin + 16.0
     y = row_middle(row) - row_height / 2.0
     parts.push(svg.rectangle(Area { x: margin - 8.0, y, width, height: row_height }, :stripe))
   }
 
-  for row in 0..report.plan.size { parts.push(check_row(report, layout, row)) }
+  for row in 0..report.rows.size { parts.push(check_row(report, layout, row)) }
 
   caption = Style { size: 12.0, color: :muted, is_bold: true }
   parts.push(svg.text(margin, grid_top - 14.0, "Laptops failing each check", caption))
@@ -204,7 +204,7 @@ fn grid(report: Report, layout: Layout) -> Html {
 }
 
 fn has_dash(report: Report) -> Bool {
-  report.ranking.bars.any(bar => report.plan.any(fix => mark(bar, fix.check) == :not_applicable))
+  report.ranking.bars.any(bar => report.rows.any(check => mark(bar, check) == :not_applicable))
 }
 
 fn legend(report: Report) -> Html {

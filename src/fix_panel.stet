@@ -1,6 +1,6 @@
 // The right of the chart: which fix is next, and how many laptops each one clears in turn.
 import markup
-import ./fixes { Fix }
+import ./fixes { Step }
 import ./layout { Layout, bars_top, fixes_width, grid_top, row_middle, shorten }
 import ./report { Report, count_laptops }
 import ./svg { Area, Color, Style }
@@ -10,14 +10,14 @@ const track_left = 28.0
 const track_width = 150.0
 const clears_right = 234.0
 
-fn unchecked_text(fix: Fix) -> Text {
-  more = if fix.clears == 0 { "" } else { " more" }
-  "{fix.unchecked.with_commas()}{more} would still need a check run"
+fn unchecked_text(step: Step) -> Text {
+  more = if step.clears == 0 { "" } else { " more" }
+  "{step.unchecked.with_commas()}{more} would still need a check run"
 }
 
 fn card(report: Report, layout: Layout) -> Html {
   next = report.plan[0]
-  name = shorten(report.checks[next.check])
+  name = shorten(next.fix.name)
   area = Area { x: layout.fixes_left, y: bars_top - 20.0, width: fixes_width, height: 148.0 }
   x = area.x + 20.0
   name_size = min(26.0, (fixes_width - 48.0) / max(svg.text_width(name, 1.0), 1.0))
@@ -29,12 +29,12 @@ fn card(report: Report, layout: Layout) -> Html {
   }
 
   note = if next.unchecked == 0 {
-    "It failed on {count_laptops(report.tallies[next.check].failed)} in all"
+    "It failed on {count_laptops(next.applies_to)} in all"
   } else {
     unchecked_text(next)
   }
 
-  svg.group("Fix next: {report.checks[next.check]}", [
+  svg.group("Fix next: {next.fix.name}", [
     svg.rectangle(area, :fix_glow),
     svg.rectangle(Area { ..area, width: 5.0 }, :fix),
     svg.text(x, area.y + 26.0, "FIX NEXT", Style { size: 12.0, color: :fix, is_bold: true }),
@@ -48,16 +48,16 @@ fn steps(report: Report, layout: Layout) -> Html {
   left = layout.fixes_left
   per_laptop = track_width / F64(report.failing)
   var parts = List<Html>(), x = left + track_left
-  for row, fix in report.needed_fixes() {
+  for row, step in report.plan {
     y = row_middle(row)
-    cleared = Area { x, y: y - 7.0, width: F64(fix.clears) * per_laptop, height: 14.0 }
-    unchecked = Area { ..cleared, x: x + cleared.width, width: F64(fix.unchecked) * per_laptop }
+    cleared = Area { x, y: y - 7.0, width: F64(step.clears) * per_laptop, height: 14.0 }
+    unchecked = Area { ..cleared, x: x + cleared.width, width: F64(step.unchecked) * per_laptop }
     x = unchecked.x + unchecked.width
 
     color: Color = if row == 0 { :fix } else { :ink }
     style = Style { color, anchor: :end, is_bold: row == 0 }
-    tooltip = "Fix {row + 1}, {report.checks[fix.check]}: clears {count_laptops(fix.clears)}, "
-      + "and {unchecked_text(fix)}"
+    tooltip = "Fix {row + 1}, {step.fix.name}: clears {count_laptops(step.clears)}, "
+      + "and {unchecked_text(step)}"
     parts.push(svg.group(tooltip, [
       svg.text(left + 18.0, y, "{row + 1}", style),
       svg.rectangle(
@@ -66,8 +66,8 @@ fn steps(report: Report, layout: Layout) -> Html {
       ),
       svg.rectangle(cleared, :fix),
       svg.hatched(unchecked, :fix),
-      svg.text(left + clears_right, y, fix.clears.with_commas(), style),
-      svg.text(left + fixes_width, y, fix.unchecked.with_commas(), Style {
+      svg.text(left + clears_right, y, step.clears.with_commas(), style),
+      svg.text(left + fixes_width, y, step.unchecked.with_commas(), Style {
         color: :muted,
         anchor: :end,
       }),

@@ -1,176 +1,133 @@
-// Puts the fixes in order. Fixing a check makes it pass on every laptop where it failed.
-import ./attempts { Attempt, Check, Tally, has_gap }
+// Puts the fixes in order. A fix makes its checks pass where they failed, on the models it's for.
+part fixes_rules
 
-pub data Fix {
-  check: Check,
-  clears: Int,  // laptops that pass every check that applies after this fix, and didn't before it
+import ./attempts { Attempt, Check, has_gap }
+
+// One check's failures on one model, or on all if that's none.
+pub data Target { check: Check, model: Text? }
+
+pub data Fix { name: Text, targets: List<Target> }
+
+pub data Step {
+  position: Size,  // where the fix is listed
+  fix: Fix,
+  clears: Int,  // laptops that pass every check that applies after this step, and didn't before it
   unchecked: Int,  // laptops whose last known failure it mends, but where a check never ran
+  applies_to: Int,  // laptops on which it mends a remaining failure
 }
 
-fn is_fixed(check: Check, done: [Fix]) -> Bool { done.any(fix => fix.check == check) }
+// What a fix would do, if it were the next step. `mends` counts failures and not laptops.
+type Score { clears: Int, unchecked: Int, mends: Int }
 
-// Whether fixing `next` after `done` is what makes the laptop pass every check that applies.
-pub spec fn is_cleared_by(laptop: Attempt, next: Int, done: [Fix]) -> Bool {
-  0 <= next < laptop.outcomes.size
-    and laptop.outcomes[next] == :failed
-    and (every fix in done { fix.check != next })
-    and every check in 0..laptop.outcomes.size {
-      laptop.outcomes[check] == :passed
-        or laptop.outcomes[check] == :not_applicable
-        or (laptop.outcomes[check] == :failed
-          and (check == next or any fix in done { fix.check == check }))
-    }
+// The fixes to plan with if the technicians list none.
+pub fn one_for_each(checks: [Text]) -> List<Fix> {
+  claim are_one_for_each(result, checks)
+
+  List.filled_by(checks.size, check => Fix {
+    name: checks[check],
+    targets: [Target { check, model: none }],
+  })
 }
 
-pub spec fn would_clear(laptops: [Attempt], next: Int, done: [Fix]) -> Int {
-  laptops.count(laptop => is_cleared_by(laptop, next, done))
+// Whether the fix would mend the check, if it had failed on this laptop.
+pub fn Fix.covers(self, laptop: Attempt, check: Check) -> Bool {
+  claim result == is_for(self, laptop, check)
+
+  @targets.any(target => {
+    target.check == check and (target.model is none or target.model == laptop.model)
+  })
 }
 
-// Whether `next` is the only failure that the laptop is known to have left, once `done` are done.
-pub spec fn is_last_known_failure(laptop: Attempt, next: Int, done: [Fix]) -> Bool {
-  0 <= next < laptop.outcomes.size
-    and laptop.outcomes[next] == :failed
-    and (every fix in done { fix.check != next })
-    and every check in 0..laptop.outcomes.size {
-      laptop.outcomes[check] != :failed or check == next or any fix in done { fix.check == check }
-    }
+// For each check, the positions of the fixes that list it, so that a failure isn't tried with all.
+fn index_by_check(fixes: [Fix], check_count: Size) -> List<List<Size>> {
+  claim result.size == check_count and is_index_of(result, fixes)
+
+  List.filled_by(check_count, check => fixes_that_list(check, fixes))
 }
 
-pub spec fn would_leave_unchecked(laptops: [Attempt], next: Int, done: [Fix]) -> Int {
-  laptops.count(laptop => is_last_known_failure(laptop, next, done) and has_gap(laptop))
+fn fixes_that_list(check: Check, fixes: [Fix]) -> List<Size> {
+  claim are_positions_for(result, check, fixes)
+
+  var positions = List<Size>()
+  for position, fix in fixes {
+    if fix.targets.any(target => target.check == check) { positions.push(position) }
+  }
+
+  positions
 }
 
-// Whether `fix` has the right counts, and no check would clear more, once `done` are done.
-pub spec fn is_best_next(fix: Fix, done: [Fix], laptops: [Attempt], check_count: Int) -> Bool {
-  fix.check < check_count
-    and (every earlier in done { earlier.check != fix.check })
-    and fix.clears == would_clear(laptops, fix.check, done)
-    and fix.unchecked == would_leave_unchecked(laptops, fix.check, done)
-    and every other in 0..check_count { would_clear(laptops, other, done) <= fix.clears }
-}
+// Adds what each fix would do for one laptop, which has the failures `left`.
+fn add_scores(
+  edit scores: [Score],
+  laptop: Attempt,
+  left: [Check],
+  fixes: [Fix],
+  by_check: [List<Size>],
+) {
+  for at, check in left {
+    for position in by_check[check] {
+      fix = fixes[position]
+      if not fix.covers(laptop, check) { continue }
+      scores[position].mends += 1
 
-// Whether `fix` wins every tie with a check that's still to be fixed.
-pub spec fn wins_ties(fix: Fix, done: [Fix], laptops: [Attempt], tallies: [Tally]) -> Bool {
-  fix.check < tallies.size and every other, tally in tallies {
-    if (every earlier in done { earlier.check != other })
-        and would_clear(laptops, other, done) == fix.clears {
-      (would_leave_unchecked(laptops, other, done), tally.failed, -other)
-        <= (fix.unchecked, tallies[fix.check].failed, -fix.check)
+      // A fix that mends them all mends the first, so that's where the laptop is counted.
+      if at > 0 or not left.all(each => fix.covers(laptop, each)) { continue }
+      if laptop.outcomes.has(:never_ran) {
+        scores[position].unchecked += 1
+      } else {
+        scores[position].clears += 1
+      }
     }
   }
 }
 
-// Returns the one failure that the laptop has left, or none if it has several or none.
-fn last_failure(laptop: Attempt, done: [Fix]) -> Check? {
-  claim every next: Check {
-    is_cleared_by(laptop, next, done) == (result == next and not laptop.outcomes.has(:never_ran))
-  }
-
-  claim every next: Check {
-    is_last_known_failure(laptop, next, done) == (result == next)
-  }
-
-  var found: Check? = none
-  for check, outcome in laptop.outcomes {
-    invariant if found is some(left) {
-      left < check and laptop.outcomes[left] == :failed and not is_fixed(left, done)
-    }
-
-    invariant every seen in 0..check {
-      laptop.outcomes[seen] != :failed or is_fixed(seen, done) or found == seen
-    }
-
-    if outcome != :failed or is_fixed(check, done) { continue }
-    if found is not none { return none }
-    found = check
-  }
-
-  found
+// Takes what the fix mends out of `left`, and returns whether that was anything.
+pub fn Fix.apply(self, laptop: Attempt, edit left: List<Check>) -> Bool {
+  before = left.size
+  left.retain(check => not @covers(laptop, check))
+  left.size < before
 }
 
-// A tie goes to the fix that leaves the most laptops with no known failure, then to the check that
-// fails most often, and then to the first. Returns none when every check is done.
-fn best_next(laptops: [Attempt], tallies: [Tally], done: [Fix]) -> Fix? {
-  claim if result is some(fix) { is_best_next(fix, done, laptops, tallies.size) }
-  claim if result is some(fix) { wins_ties(fix, done, laptops, tallies) }
-  claim if result is none {
-    every check in 0..tallies.size {
-      any fix in done { fix.check == check }
-    }
-  }
+// Takes the best step, or returns none if no fix mends anything. `left` has each laptop's
+// remaining failures.
+fn take_step(
+  laptops: [Attempt],
+  edit left: [List<Check>],
+  fixes: [Fix],
+  by_check: [List<Size>],
+) -> Step? {
+  var scores = List.filled(fixes.size, Score { clears: 0, unchecked: 0, mends: 0 })
+  for at, laptop in laptops { add_scores(edit scores, laptop, left[at], fixes, by_check) }
 
-  var options = List.filled_by(tallies.size, check => Fix { check, clears: 0, unchecked: 0 })
+  position = try scores.find_max_by(score => (score.clears, score.unchecked, score.mends))
+  best = scores[position]
+  if best.mends == 0 { return none }
+
+  fix = fixes[position]
+  var applies_to = 0
   for at, laptop in laptops {
-    invariant every check in 0..options.size {
-      options[check].check == check
-        and options[check].clears == would_clear(laptops[..at], check, done)
-        and options[check].unchecked == would_leave_unchecked(laptops[..at], check, done)
-    }
-
-    check = last_failure(laptop, done) else continue
-    if laptop.outcomes.has(:never_ran) {
-      options[check].unchecked += 1
-    } else {
-      options[check].clears += 1
-    }
+    if fix.apply(laptop, edit left[at]) { applies_to += 1 }
   }
 
-  options.retain(fix => not is_fixed(fix.check, done))
-  options.max_by(fix => (fix.clears, fix.unchecked, tallies[fix.check].failed))
+  Step { position, fix, clears: best.clears, unchecked: best.unchecked, applies_to }
 }
 
-// Returns a fix for every check, each the best to take after those before it. Any checks that never
-// failed come last.
-pub fn plan(laptops: [Attempt], tallies: [Tally]) -> List<Fix> {
-  require every laptop in laptops { laptop.outcomes.size == tallies.size }
-  claim every i in 0..result.size { is_best_next(result[i], result[..i], laptops, tallies.size) }
-  claim every i in 0..result.size { wins_ties(result[i], result[..i], laptops, tallies) }
-  claim every check in 0..tallies.size {
-    any fix in result { fix.check == check }
-  }
+// Each step is the best to take after those before it, until no fix mends anything more.
+pub fn plan(laptops: [Attempt], fixes: [Fix], check_count: Size) -> List<Step> {
+  require every laptop in laptops { laptop.outcomes.size == check_count }
+  claim is_plan(result, laptops, fixes)
 
-  // Between them, the fixes count each failing laptop once: as still needing a check run if one
-  // never ran on it, and otherwise as cleared.
-  claim result.sum(fix => fix.clears)
-    == laptops.count(laptop => laptop.outcomes.has(:failed) and not has_gap(laptop))
-  claim result.sum(fix => fix.unchecked)
-    == laptops.count(laptop => laptop.outcomes.has(:failed) and has_gap(laptop))
+  // Between them, the steps count once each failing laptop that the fixes can mend: as still
+  // needing a check run if one never ran on it, and otherwise as cleared.
+  claim result.sum(step => step.clears)
+    == laptops.count(laptop => can_be_mended(laptop, fixes) and not has_gap(laptop))
+  claim result.sum(step => step.unchecked)
+    == laptops.count(laptop => can_be_mended(laptop, fixes) and has_gap(laptop))
 
-  var done = List<Fix>()
+  by_check = index_by_check(fixes, check_count)
+  var left = laptops.map(laptop => laptop.failures()), done = List<Step>()
   loop {
-    invariant done.sum(fix => fix.clears)
-      == laptops.count(laptop => is_mended(laptop, done) and not has_gap(laptop))
-    invariant done.sum(fix => fix.unchecked)
-      == laptops.count(laptop => is_mended(laptop, done) and has_gap(laptop))
-
-    fix = best_next(laptops, tallies, done) else return done
-    proof one_more_fix(laptops, done, fix)
-    done.push(fix)
+    step = take_step(laptops, edit left, fixes, by_check) else return done
+    done.push(step)
   }
-}
-
-// Whether the laptop had a failure, and `done` has a fix for each one.
-spec fn is_mended(laptop: Attempt, done: [Fix]) -> Bool {
-  laptop.outcomes.has(:failed) and every check in 0..laptop.outcomes.size {
-    laptop.outcomes[check] != :failed or any fix in done { fix.check == check }
-  }
-}
-
-proof fn one_more_fix(laptops: [Attempt], done: [Fix], fix: Fix) {
-  claim laptops.count(laptop => is_mended(laptop, done + [fix]) and not has_gap(laptop))
-    == laptops.count(laptop => is_mended(laptop, done) and not has_gap(laptop))
-      + would_clear(laptops, fix.check, done)
-  claim laptops.count(laptop => is_mended(laptop, done + [fix]) and has_gap(laptop))
-    == laptops.count(laptop => is_mended(laptop, done) and has_gap(laptop))
-      + would_leave_unchecked(laptops, fix.check, done)
-}
-
-// No laptop is credited to two of a plan's fixes, and none is credited while a check never ran.
-pub proof fn credit_is_earned(laptop: Attempt, fixes: [Fix], first: Size, later: Size) {
-  require first < later < fixes.size
-
-  spec by_first = is_cleared_by(laptop, fixes[first].check, fixes[..first])
-  spec by_later = is_cleared_by(laptop, fixes[later].check, fixes[..later])
-  claim not (by_first and by_later)
-  claim if by_first or by_later { not laptop.outcomes.has(:never_ran) }
 }

@@ -1,12 +1,14 @@
-// Short ways to write laptops in tests.
+// Short ways to write laptops and fixes in tests.
 import ./attempts { Attempt, Outcome }
+import ./fixes { Fix, Target }
 
 // Each word is a laptop, with a letter for each check: F failed, . passed, ? never ran and -
-// doesn't apply.
+// doesn't apply. It's a Slate, unless another model follows a slash.
 pub fn fleet(words: Str) -> List<Attempt> {
   var laptops = List<Attempt>()
   for word in words.words() {
-    outcomes: List<Outcome> = word.bytes.map(letter => match letter {
+    (letters, model) = word.cut('/')
+    outcomes: List<Outcome> = letters.bytes.map(letter => match letter {
       'F' => Outcome.failed
       '.' => :passed
       '?' => :never_ran
@@ -15,8 +17,21 @@ pub fn fleet(words: Str) -> List<Attempt> {
     })
 
     line = laptops.size + 2
-    laptops.push(Attempt { line, laptop: "{line}", model: "Slate", number: 1, outcomes })
+    laptops.push(Attempt { line, laptop: "{line}", model: model else "Slate", number: 1, outcomes })
   }
 
   laptops
+}
+
+// Each word is a fix, such as driver=0,1/Tern, which mends check 0 on all models and 1 on Terns.
+pub fn fix_list(words: Str) -> List<Fix> {
+  words.words().map(word => {
+    (name, some(targets)) = word.cut('=') else panic("a fix has no targets")
+    Fix { name, targets: targets.split(',').map(target => target_of(target)) }
+  })
+}
+
+fn target_of(word: Str) -> Target {
+  (digits, model) = word.cut('/')
+  Target { check: digits.to_int() else panic("not a check"), model }
 }

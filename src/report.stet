@@ -1,8 +1,8 @@
 // Everything that's found out about the laptops, ready to be drawn or printed.
-import ./attempts { Attempt, Tally, has_gap }
+import ./attempts { Attempt, Check, Tally, has_gap }
 import ./chance { Baseline, Comparison }
 import ./combinations { Combination, Ranking }
-import ./fixes { Fix }
+import ./fixes { Step }
 
 pub data Report {
   only_model: Text?,  // none unless every laptop is the same model
@@ -14,12 +14,21 @@ pub data Report {
   ranking: Ranking,
   comparisons: List<Comparison>,  // one for each bar
   hidden_highlights: Int,         // combinations in the remainder that are above chance
-  plan: List<Fix>,
+  plan: List<Step>,
+  rows: List<Check>,  // the checks in the order of the grid
 }
 
 fn only_model(laptops: [Attempt]) -> Text? {
   first = try laptops.first()
   if laptops.all(laptop => laptop.model == first.model) { first.model } else { none }
+}
+
+// Each step is level with the check that it mends, and the checks that never failed come last.
+fn rows_by_step(plan: [Step], check_count: Size) -> List<Check> {
+  var rows: List<Check> = plan.map(step => step.position)
+  for check in 0..check_count { rows.push_unique(check) }
+
+  rows
 }
 
 pub fn build(checks: [Text], laptops: [Attempt], max_bars: Int) -> Report {
@@ -57,35 +66,19 @@ pub fn build(checks: [Text], laptops: [Attempt], max_bars: Int) -> Report {
     }
   }
 
-  // The plan has every check, so the grid has a row for each.
-  claim every check in 0..checks.size {
-    any fix in result.plan { fix.check == check }
-  }
+  claim fixes.is_plan(result.plan, laptops, fixes.one_for_each(checks))
+  claim result.plan.sum(step => step.clears) == failing.count(laptop => not has_gap(laptop))
+  claim result.plan.sum(step => step.unchecked) == failing.count(laptop => has_gap(laptop))
 
-  claim every i in 0..result.plan.size {
-    fixes.is_best_next(result.plan[i], result.plan[..i], laptops, checks.size)
-  }
-
-  claim every i in 0..result.plan.size {
-    fixes.wins_ties(result.plan[i], result.plan[..i], laptops, result.tallies)
-  }
-
-  // Checks that never failed come last and have no credit, so leaving them out loses no laptop, and
-  // keeps each step level with its check's row.
-  claim every i, fix in result.plan {
-    if result.tallies[fix.check].failed == 0 {
-      fix.clears == 0
-        and fix.unchecked == 0
-        and every later in result.plan[i..] { result.tallies[later.check].failed == 0 }
-    }
-  }
-
-  claim result.plan.sum(fix => fix.clears) == failing.count(laptop => not has_gap(laptop))
-  claim result.plan.sum(fix => fix.unchecked) == failing.count(laptop => has_gap(laptop))
+  // The grid has one row for each check, and each step is level with its check's row.
+  claim every check in 0..checks.size { result.rows.has(check) }
+  claim every i, check in result.rows { check < checks.size and not result.rows[..i].has(check) }
+  claim every i, step in result.plan { result.rows.get(i) == step.position }
 
   tallies = attempts.tally(laptops, checks.size)
   ranking = combinations.rank(laptops, max_bars)
   baseline = Baseline(laptops, tallies)
+  plan = fixes.plan(laptops, fixes.one_for_each(checks), checks.size)
   Report {
     only_model: only_model(laptops),
     checks,
@@ -96,7 +89,8 @@ pub fn build(checks: [Text], laptops: [Attempt], max_bars: Int) -> Report {
     ranking,
     comparisons: ranking.bars.map(bar => baseline.compare(bar)),
     hidden_highlights: baseline.count_above_chance(ranking.remainder),
-    plan: fixes.plan(laptops, tallies),
+    rows: rows_by_step(plan, checks.size),
+    plan,
   }
 }
 
@@ -121,9 +115,4 @@ pub fn Report.remainder_name(self) -> Text {
 pub fn expected_text(comparison: Comparison) -> Text {
   if comparison.expected < 0.1 { return "<0.1" }
   comparison.expected.to_fixed(if comparison.expected < 99.95 { 1 } else { 0 })
-}
-
-// The plan without the checks that never failed.
-pub fn Report.needed_fixes(self) -> List<Fix> {
-  @plan.filter(fix => @tallies[fix.check].failed > 0)
 }

@@ -35,8 +35,8 @@ fn combination_table(report: Report) -> Text {
 
 fn fix_table(report: Report) -> Text {
   var rows: List<List<Text>> = [["Clears", "Still need a check run", "Fix, in this order"]]
-  for fix in report.needed_fixes() {
-    rows.push([fix.clears.with_commas(), fix.unchecked.with_commas(), report.checks[fix.check]])
+  for step in report.plan {
+    rows.push([step.clears.with_commas(), step.unchecked.with_commas(), step.fix.name])
   }
 
   unicode.format_table(rows, [:right, :right, :left])
