@@ -48,7 +48,7 @@ fn without(name: Str, is_unwanted: fn(Char) -> Bool) -> Text {
 }
 
 // A name as it's shown, with nothing that could control a terminal.
-fn tidy(cell: Str) -> Text { without(cell, char => char.is_unsafe_to_print()) }
+pub fn tidy(cell: Str) -> Text { without(cell, char => char.is_unsafe_to_print()) }
 
 // Two names mean the same thing if they have the same key. It's empty if there's nothing to see.
 pub fn name_key(name: Str) -> Text {
@@ -119,7 +119,7 @@ fn find_columns(headings: [Text]) -> Columns {
 
 // Two stray quotes in one column, such as ditto marks, make one cell of all that's between them.
 // That's valid CSV, but the cell then has a line break and a whole row's separators.
-fn hides_a_row(cell: Str, column_count: Int) -> Bool {
+pub fn hides_a_row(cell: Str, column_count: Int) -> Bool {
   cell.has('\n') and cell.bytes.count(byte => byte is ',' | ';' | '\t' | '|') >= column_count - 1
 }
 
@@ -174,7 +174,7 @@ fn read_attempt(
 
 // Moves to the next row that has anything in it, and returns false if there's none. A spreadsheet
 // saves an emptied row as a line of separators.
-fn next_filled_row(edit reader: csv.Reader) -> Bool {
+pub fn next_filled_row(edit reader: csv.Reader) -> Bool {
   proved require not reader.is_exact() and not reader.has_failed() and reader.names.size == 0
   proved require reader.max_cells >= 1
   spec separator = (old reader).separator_byte()
@@ -203,17 +203,17 @@ fn next_filled_row(edit reader: csv.Reader) -> Bool {
   false
 }
 
-fn has_laptop_column(text: Str, separator: csv.Separator) -> Bool {
+fn has_column(text: Str, separator: csv.Separator, column: Str) -> Bool {
   var reader = csv.reader(text, separator)
   has_headings = next_filled_row(edit reader) catch csv.ParseError(_) { false }
-  has_headings and reader.row.any(heading => name_key(heading) == "laptop")
+  has_headings and reader.row.any(heading => name_key(heading) == column)
 }
 
-// Commas in names can mislead the guess, so the headings have to bear it out.
-fn separator_of(text: Str) -> csv.Separator {
+// Commas in names can mislead the guess, so the headings have to bear it out by having `column`.
+pub fn separator_of(text: Str, column: Str) -> csv.Separator {
   guess = csv.guess_separator(text)
   candidates: List<csv.Separator> = [guess, ',', ';', '\t', '|']
-  candidates.first_where(separator => has_laptop_column(text, separator)) else guess
+  candidates.first_where(separator => has_column(text, separator, column)) else guess
 }
 
 fn read_rows(text: Str, separator: csv.Separator) -> Sheet {
@@ -264,18 +264,18 @@ fn read_rows(text: Str, separator: csv.Separator) -> Sheet {
 pub fn parse(input: [u8]) -> Sheet {
   claim if input.utf8() is none { fails }
   claim if input.utf8() is some(text) {
-    if csv.rows(text, separator_of(text)) fails { fails }
+    if csv.rows(text, separator_of(text, "laptop")) fails { fails }
   }
 
   claim if input.utf8() is some(text) {
-    if csv.rows(text, separator_of(text)) returns grid {
+    if csv.rows(text, separator_of(text, "laptop")) returns grid {
       succeeds == are_good_rows(without_empty_rows(grid))
         and if succeeds { is_sheet_of(result, without_empty_rows(grid)) }
     }
   }
 
   text = input.utf8() else fail Problem.not_utf8
-  separator = separator_of(text)
+  separator = separator_of(text, "laptop")
   prove if csv.rows(text, separator) returns grid {
     are_rows_of(without_empty_rows(grid), text, separator)
   } by {
