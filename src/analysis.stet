@@ -1,9 +1,16 @@
-// Joins the steps from the file's bytes to the report.
+// Joins the steps from the files' bytes to the report.
 import ./attempts { Attempt }
+import ./fix_sheet
+import ./fixes { Fix }
 import ./report { Report }
 import ./sheet
 
 pub data BadData { message: Text }
+
+pub data FixesFile { name: Text, contents: List<u8> }
+
+// What the files say. `listed` is none if there's no file of fixes.
+type Fleet { checks: List<Text>, laptops: List<Attempt>, listed: List<Fix>? }
 
 // Whether the row is of the model that was asked for. Every row is, if none was.
 spec fn is_wanted(row: Attempt, model: Text?) -> Bool {
@@ -45,20 +52,63 @@ fn laptops_to_chart(checks: [Text], rows: [Attempt], model: Text?) -> List<Attem
   laptops
 }
 
-pub fn analyze(take input: List<u8>, model: Text?, max_bars: Int) -> Report {
-  require max_bars >= 0
+fn models_of(laptops: [Attempt]) -> List<Text> {
+  var models = Set<Text>()
+  for laptop in laptops { models.add(laptop.model) }
 
-  // Nothing comes between the steps, so what each one claims holds of the file.
+  models.keys()
+}
+
+fn listed_fixes(fixes_file: FixesFile?, checks: [Text], laptops: [Attempt]) -> List<Fix>? {
+  claim if fixes_file is some(file) {
+    if fix_sheet.parse(file.contents, checks, models_of(laptops)) returns listed {
+      succeeds and result == listed
+    } else {
+      fails
+    }
+  } else {
+    succeeds and result is none
+  }
+
+  file = try fixes_file
+  fix_sheet.parse(file.contents, checks, models_of(laptops)) catch problem {
+    fail BadData { message: "{file.name}: {problem.message()}" }
+  }
+}
+
+fn load(take input: List<u8>, fixes_file: FixesFile?, model: Text?) -> Fleet {
+  // Nothing comes between the steps, so what each one claims holds of the files.
   claim if sheet.parse(old input) fails { fails }
   claim if sheet.parse(old input) returns results {
-    if laptops_to_chart(results.checks, results.attempts, model) returns laptops {
-      succeeds and identical(result, report.build(results.checks, laptops, max_bars))
+    if laptops_to_chart(results.checks, results.attempts, model) returns laptops
+        and listed_fixes(fixes_file, results.checks, laptops) returns listed {
+      succeeds and identical(result, Fleet { checks: results.checks, laptops, listed })
     } else {
       fails
     }
   }
 
   results = sheet.parse(input) catch problem { fail BadData { message: problem.message() } }
-  drop(input)  // The file's bytes would otherwise be held while the laptops are counted.
-  report.build(results.checks, laptops_to_chart(results.checks, results.attempts, model), max_bars)
+  drop(input)  // The file's bytes would otherwise be held while the laptops are copied.
+  laptops = laptops_to_chart(results.checks, results.attempts, model)
+  listed = listed_fixes(fixes_file, results.checks, laptops)
+  Fleet { checks: results.checks, laptops, listed }
+}
+
+pub fn analyze(
+  take input: List<u8>,
+  fixes_file: FixesFile?,
+  model: Text?,
+  max_bars: Int,
+) -> Report {
+  require max_bars >= 0
+  claim if load(old input, fixes_file, model) returns fleet {
+    succeeds
+      and identical(result, report.build(fleet.checks, fleet.laptops, max_bars, fleet.listed))
+  } else {
+    fails
+  }
+
+  fleet = load(input, fixes_file, model)
+  report.build(fleet.checks, fleet.laptops, max_bars, fleet.listed)
 }

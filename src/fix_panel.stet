@@ -15,12 +15,14 @@ fn unchecked_text(step: Step) -> Text {
   "{step.unchecked.with_commas()}{more} would still need a check run"
 }
 
-fn card(report: Report, layout: Layout) -> Html {
-  next = report.plan[0]
-  name = shorten(next.fix.name)
-  area = Area { x: layout.fixes_left, y: bars_top - 20.0, width: fixes_width, height: 148.0 }
-  x = area.x + 20.0
-  name_size = min(26.0, (fixes_width - 48.0) / max(svg.text_width(name, 1.0), 1.0))
+// The card's name, headline and note.
+fn card_lines(report: Report) -> (Text, Text, Text) {
+  next = report.plan.first()
+    else return (
+      "None",
+      "No listed fix mends a failure",
+      "{count_laptops(report.failing)} would still fail",
+    )
 
   headline = if next.clears == 0 {
     "No single fix clears a laptop yet"
@@ -28,13 +30,25 @@ fn card(report: Report, layout: Layout) -> Html {
     "Clears {next.clears.with_commas()} of {report.failing.with_commas()} failing"
   }
 
-  note = if next.unchecked == 0 {
-    "It failed on {count_laptops(next.applies_to)} in all"
-  } else {
+  note = if next.unchecked > 0 {
     unchecked_text(next)
+  } else if report.has_listed_fixes() {
+    "Apply it to {count_laptops(next.applies_to)}"
+  } else {
+    "It failed on {count_laptops(next.applies_to)} in all"
   }
 
-  svg.group("Fix next: {next.fix.name}", [
+  (next.fix.name, headline, note)
+}
+
+fn card(report: Report, layout: Layout) -> Html {
+  (whole_name, headline, note) = card_lines(report)
+  name = shorten(whole_name)
+  area = Area { x: layout.fixes_left, y: bars_top - 20.0, width: fixes_width, height: 148.0 }
+  x = area.x + 20.0
+  name_size = min(26.0, (fixes_width - 48.0) / max(svg.text_width(name, 1.0), 1.0))
+
+  svg.group("Fix next: {whole_name}", [
     svg.rectangle(area, :fix_glow),
     svg.rectangle(Area { ..area, width: 5.0 }, :fix),
     svg.text(x, area.y + 26.0, "FIX NEXT", Style { size: 12.0, color: :fix, is_bold: true }),

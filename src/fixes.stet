@@ -19,10 +19,11 @@ pub data Step {
 // What a fix would do, if it were the next step. `mends` counts failures and not laptops.
 type Score { clears: Int, unchecked: Int, mends: Int }
 
-// The fixes to plan with if the technicians list none.
-pub fn one_for_each(checks: [Text]) -> List<Fix> {
-  claim are_one_for_each(result, checks)
+// The technicians' own fixes if they gave a list, and otherwise one for each check.
+pub fn to_plan_with(listed: List<Fix>?, checks: [Text]) -> List<Fix> {
+  claim if listed is some(own) { result == own } else { are_one_for_each(result, checks) }
 
+  if listed is some(own) { return own }
   List.filled_by(checks.size, check => Fix {
     name: checks[check],
     targets: [Target { check, model: none }],

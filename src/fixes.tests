@@ -4,7 +4,7 @@ import ./fleets { fix_list, fleet }
 fn plan_for(words: Str) -> Text {
   laptops = fleet(words)
   checks = List.filled_by(laptops[0].outcomes.size, check => "{check}")
-  steps = plan(laptops, one_for_each(checks), checks.size)
+  steps = plan(laptops, to_plan_with(none, checks), checks.size)
   steps.map(step => "{step.fix.name}:{step.clears}+{step.unchecked}").join(" ")
 }
 

@@ -2,7 +2,7 @@
 import cli
 import io
 import system { Stdin }
-import ./analysis
+import ./analysis { FixesFile }
 import ./chart
 import ./summary
 
@@ -12,6 +12,8 @@ type BarCount = Int where it >= 1
 data Options {
   // a CSV file with the columns laptop, model, attempt and one for each check
   file: cli.FileOrDash,
+  // plan with the fixes in this CSV file, which has the columns fix, check and model
+  fixes: cli.FileOrDash?,
   out: cli.File?,      // save to this file, in place of printing
   top: BarCount = 15,  // how many combinations get a bar of their own
   model: Text?,        // count only the laptops of this model
@@ -19,29 +21,53 @@ data Options {
 }
 
 Options is cli.Cli {
-  file as "FILE", out as "-o --out", top as "--top N", model as "--model NAME"
+  file as "FILE",
+  fixes as "--fixes FILE",
+  out as "-o --out",
+  top as "--top N",
+  model as "--model NAME"
 }
 
 // Each case holds the message for the user.
 type Failure = bad_data(Text) | bad_option(Text) | read_failed(Text) | write_failed(Text)
 
-fn would_replace_input(options: Options) -> Bool {
-  out = options.out else return false
-  if options.file.path() is some(input) { return io.is_same_file(input, out.path()) }
+fn would_replace(input: cli.FileOrDash, output: cli.File?) -> Bool {
+  out = output else return false
+  if input.path() is some(path) { return io.is_same_file(path, out.path()) }
 
   :ok(redirected) = Stdin.stat_file() else return false
   io.stat(out.path()) is some(existing) and existing.is_same_file(redirected)
 }
 
-fn run(options: Options) {
-  is_input = would_replace_input(options) catch e { fail Failure.bad_option("{e}") }
-  if is_input { fail Failure.bad_option("--out names the input file") }
+// Returns why the options can't go together, if they can't.
+fn clash(options: Options) -> Text? {
+  if would_replace(options.file, options.out) { return "--out names the input file" }
 
-  input = io.reader_or_stdin(options.file.path()).read_all() catch e {
-    fail Failure.read_failed("{e}")
+  fixes = try options.fixes
+  if would_replace(fixes, options.out) { return "--out names the file of fixes" }
+  if options.file.path() is none and fixes.path() is none {
+    return "the results and the fixes can't both be on standard input"
   }
 
-  findings = analysis.analyze(input, options.model, options.top) catch e {
+  none
+}
+
+fn read_all(file: cli.FileOrDash) -> List<u8> {
+  io.reader_or_stdin(file.path()).read_all() catch e { fail Failure.read_failed("{e}") }
+}
+
+fn read_fixes(file: cli.FileOrDash) -> FixesFile {
+  name = if file.path() is none { "standard input" } else { file.text() }
+  FixesFile { name, contents: read_all(file) }
+}
+
+fn run(options: Options) {
+  reason = clash(options) catch e { fail Failure.bad_option("{e}") }
+  if reason is some(message) { fail Failure.bad_option(message) }
+
+  input = read_all(options.file)
+  fixes_file = options.fixes.map(file => read_fixes(file))
+  findings = analysis.analyze(input, fixes_file, options.model, options.top) catch e {
     fail Failure.bad_data(e.message)
   }
 

@@ -1,8 +1,9 @@
 // Everything that's found out about the laptops, ready to be drawn or printed.
+import ./advice { Advice }
 import ./attempts { Attempt, Check, Tally, has_gap }
 import ./chance { Baseline, Comparison }
 import ./combinations { Combination, Ranking }
-import ./fixes { Step }
+import ./fixes { Fix, Step }
 
 pub data Report {
   only_model: Text?,  // none unless every laptop is the same model
@@ -15,6 +16,7 @@ pub data Report {
   comparisons: List<Comparison>,  // one for each bar
   hidden_highlights: Int,         // combinations in the remainder that are above chance
   plan: List<Step>,
+  advice: Advice?,    // none unless the technicians listed their own fixes
   rows: List<Check>,  // the checks in the order of the grid
 }
 
@@ -31,7 +33,18 @@ fn rows_by_step(plan: [Step], check_count: Size) -> List<Check> {
   rows
 }
 
-pub fn build(checks: [Text], laptops: [Attempt], max_bars: Int) -> Report {
+fn rows_by_failures(tallies: [Tally]) -> List<Check> {
+  var rows: List<Check> = List.filled_by(tallies.size, check => check)
+  rows.sort_by(check => -tallies[check].failed)  // This is stable, so ties stay in column order.
+  rows
+}
+
+pub fn build(
+  checks: [Text],
+  laptops: [Attempt],
+  max_bars: Int,
+  listed: List<Fix>? = none,
+) -> Report {
   require max_bars >= 0
   require every laptop in laptops { laptop.outcomes.size == checks.size }
   spec failing = laptops.filter(laptop => laptop.outcomes.has(:failed))
@@ -66,19 +79,34 @@ pub fn build(checks: [Text], laptops: [Attempt], max_bars: Int) -> Report {
     }
   }
 
-  claim fixes.is_plan(result.plan, laptops, fixes.one_for_each(checks))
-  claim result.plan.sum(step => step.clears) == failing.count(laptop => not has_gap(laptop))
-  claim result.plan.sum(step => step.unchecked) == failing.count(laptop => has_gap(laptop))
+  claim fixes.is_plan(result.plan, laptops, fixes.to_plan_with(listed, checks))
+  claim (result.advice is none) == (listed is none)
+  claim if listed is some(own) and result.advice is some(given) {
+    advice.is_right(given, laptops, own, result.plan) and given.stuck_by_check.size == checks.size
+  }
 
-  // The grid has one row for each check, and each step is level with its check's row.
+  // Each failing laptop is cleared, still needs a check run or has a failure with no fix.
+  claim if listed is none {
+    result.plan.sum(step => step.clears) == failing.count(laptop => not has_gap(laptop))
+      and result.plan.sum(step => step.unchecked) == failing.count(laptop => has_gap(laptop))
+  }
+
+  claim if result.advice is some(given) {
+    result.plan.sum(step => step.clears) + result.plan.sum(step => step.unchecked) + given.stuck
+      == result.failing
+  }
+
+  // The grid has one row for each check. If the fixes are the checks, each is level with its row.
   claim every check in 0..checks.size { result.rows.has(check) }
   claim every i, check in result.rows { check < checks.size and not result.rows[..i].has(check) }
-  claim every i, step in result.plan { result.rows.get(i) == step.position }
+  claim if listed is none {
+    every i, step in result.plan { result.rows.get(i) == step.position }
+  }
 
   tallies = attempts.tally(laptops, checks.size)
   ranking = combinations.rank(laptops, max_bars)
   baseline = Baseline(laptops, tallies)
-  plan = fixes.plan(laptops, fixes.one_for_each(checks), checks.size)
+  plan = fixes.plan(laptops, fixes.to_plan_with(listed, checks), checks.size)
   Report {
     only_model: only_model(laptops),
     checks,
@@ -89,7 +117,8 @@ pub fn build(checks: [Text], laptops: [Attempt], max_bars: Int) -> Report {
     ranking,
     comparisons: ranking.bars.map(bar => baseline.compare(bar)),
     hidden_highlights: baseline.count_above_chance(ranking.remainder),
-    rows: rows_by_step(plan, checks.size),
+    advice: listed.map(each => advice.give(laptops, each, plan, checks.size)),
+    rows: if listed is none { rows_by_step(plan, checks.size) } else { rows_by_failures(tallies) },
     plan,
   }
 }
@@ -115,4 +144,12 @@ pub fn Report.remainder_name(self) -> Text {
 pub fn expected_text(comparison: Comparison) -> Text {
   if comparison.expected < 0.1 { return "<0.1" }
   comparison.expected.to_fixed(if comparison.expected < 99.95 { 1 } else { 0 })
+}
+
+pub fn Report.has_listed_fixes(self) -> Bool { @advice is not none }
+
+// The lines that follow the plan. `shown` says how to write the name of a fix or a check.
+pub fn Report.advice_lines(self, shown: fn(Str) -> Text) -> List<Text> {
+  given = @advice else return []
+  given.lines(@checks, shown)
 }

@@ -34,15 +34,33 @@ fn combination_table(report: Report) -> Text {
 }
 
 fn fix_table(report: Report) -> Text {
-  var rows: List<List<Text>> = [["Clears", "Still need a check run", "Fix, in this order"]]
+  var rows: List<List<Text>> = [
+    ["Clears", "Still need a check run", "Apply to", "Fix, in this order"],
+  ]
   for step in report.plan {
-    rows.push([step.clears.with_commas(), step.unchecked.with_commas(), step.fix.name])
+    rows.push([
+      step.clears.with_commas(),
+      step.unchecked.with_commas(),
+      step.applies_to.with_commas(),
+      step.fix.name,
+    ])
   }
 
+  if report.has_listed_fixes() {
+    return unicode.format_table(rows, [:right, :right, :right, :left])
+  }
+
+  for edit row in rows { _ = row.remove(2) }  // "Apply to" is only for listed fixes.
   unicode.format_table(rows, [:right, :right, :left])
 }
 
 pub fn write(report: Report) -> Text {
   if report.failing == 0 { return "{report.totals()}\n" }
-  "{report.totals()}\n\n{combination_table(report)}\n{fix_table(report)}"
+
+  var blocks: List<Text> = ["{report.totals()}\n", combination_table(report)]
+  if not report.plan.is_empty() { blocks.push(fix_table(report)) }
+
+  lines = report.advice_lines(name => name)
+  if not lines.is_empty() { blocks.push(lines.join("\n") + "\n") }
+  blocks.join("\n")
 }

@@ -45,6 +45,19 @@ for input in $names /dev/stdin -; do
   done
 done
 
+# The same goes for the fixes, which the limits also have to allow reading.
+printf 'fix,check,model\nDriver,Wi-Fi,\n' > fixes.csv
+cp fixes.csv from/in.csv
+for input in $names /dev/stdin -; do
+  expect_exit 0 "$PROGRAM" results.csv --fixes "$input" --text < from/in.csv
+  expect_text out Driver
+  for output in $names; do
+    expect_exit 2 "$PROGRAM" results.csv --fixes "$input" -o "$output" < from/in.csv
+    expect_text err '--out names the file of fixes'
+    cmp "$output" fixes.csv
+  done
+done
+
 expect_exit 2 "$PROGRAM" missing
 expect_text err 'no such file or folder'
 
