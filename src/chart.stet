@@ -1,5 +1,5 @@
 // Draws the report as ranked bars over a grid of dots. The grid's rows are in the order of the
-// fixes.
+// fixes, unless the technicians listed their own.
 import markup
 import ./attempts { Check }
 import ./chance { Comparison }
@@ -190,7 +190,7 @@ fn check_row(report: Report, layout: Layout, row: Size) -> Html {
 fn grid(report: Report, layout: Layout) -> Html {
   var parts = List<Html>()
   for row in 0..report.rows.size by 2 {
-    width = layout.width - 2.0 * margin + 16.0
+    width = layout.stripes_right - (margin - 8.0)
     y = row_middle(row) - row_height / 2.0
     parts.push(svg.rectangle(Area { x: margin - 8.0, y, width, height: row_height }, :stripe))
   }

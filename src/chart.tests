@@ -1,7 +1,11 @@
-import ./fleets { fleet }
+import ./fleets { fix_list, fleet }
 
 fn chart_of(words: Str, max_bars: Size = 9, checks: [Text] = ["A", "B", "C"]) -> Text {
   draw(report.build(checks, fleet(words), max_bars))
+}
+
+fn chart_with(fix_words: Str, words: Str) -> Text {
+  draw(report.build(["A", "B", "C"], fleet(words), 9, fix_list(fix_words)))
 }
 
 // The markup of the group whose tooltip begins like this.
@@ -16,6 +20,17 @@ fn attributes(source: Str, element: Str, name: Str) -> List<Text> {
     (_, some(rest)) = tag.cut_text(" {name}=\"") else panic("there's no {name}")
     copy rest.cut('"').0
   })
+}
+
+fn texts(source: Str) -> List<Text> {
+  source.split_text("<text").list()[1..].map(tag => {
+    (_, some(rest)) = tag.cut('>') else panic("the tag isn't closed")
+    copy rest.cut('<').0
+  })
+}
+
+fn numbers(source: Str, element: Str, name: Str) -> List<F64> {
+  attributes(source, element, name).map(value => value.to_float() else panic("not a number"))
 }
 
 test "bars are to scale, and their hatched part is the laptops that aren't fully checked" {
@@ -119,9 +134,67 @@ test "a fix that clears none doesn't speak of more" {
   expect chart.contains(">Fix 2, B: clears 1 laptop, and 0 more would still need a check run<")
 }
 
+test "with listed fixes, the rows go by most failures and then by column" {
+  chart = chart_with("a=0", "F.. .FF .FF")
+  levels =
+    ["B: 2", "C: 2", "A: 1"].map(row => attributes(part(chart, "{row} failed"), "rect", "y")[0])
+  expect levels == ["395", "423", "451"]
+  expect attributes(part(chart, "A: 1 laptop"), "circle", "r") == ["4", "4", "7.5"]
+}
+
+test "the panel names each listed fix with its three counts, and has the advice" {
+  chart = chart_with("a=0 b=1 c=0", "F.. F.F .F? .F?")
+  expect texts(part(chart, "Fix next: a"))[..4]
+    == ["FIX NEXT", "a", "Clears 1 of 4 failing", "Apply it to 2 laptops"]
+  expect texts(part(chart, "Fix 1, a: clears 1 laptop")) == ["1", "a", "1", "0", "2"]
+  expect texts(part(chart, "Fix 2, b: clears 0 laptops, and 2 would")) == ["2", "b", "0", "2", "2"]
+  expect chart.contains(">Apply to<")
+  for line in [
+    "Also consider: b, which alone would leave 2 laptops with no known failure",
+    "No fix for 1 laptop: C (1)",
+    "Not needed: c",
+  ] {
+    expect texts(part(chart, line)).join(" ") == line
+  }
+}
+
+test "the card says so if no listed fix mends anything" {
+  chart = chart_with(each("", "a=0/Wren"), "F.. F..")
+  expect texts(part(chart, "Fix next: None"))
+    == ["FIX NEXT", "None", "No listed fix mends a failure", "2 laptops would still fail"]
+  expect chart.contains(">No fix for 2 laptops: A (2)<") and not chart.contains(">Clears<")
+}
+
+test "the picture grows to hold 40 steps and their advice, whose long names are whole in tooltips" {
+  long = "W".repeat(40)
+  var fix_words = "", words = ".F."
+  for model in 0..40 {
+    fix_words.add("{long}{model}=0/{model} {long}spare{model}=2 ")
+    words.add(" F../{model}")
+  }
+
+  chart = chart_with(fix_words, words)
+  last_step = part(chart, "Fix 40, {long}39:")
+  advice = part(chart, "Not needed: {long}spare0, {long}spare1,")
+  expect texts(last_step)[1] == "{"W".repeat(21)}…WWWWWWWW39"
+  expect texts(advice).join(" ").count("…") == 40
+
+  // Each is under the one before, and the last is inside the picture.
+  levels = numbers(last_step, "text", "y")[..1]
+    + numbers(part(chart, "No fix for 1 laptop"), "text", "y")
+    + numbers(advice, "text", "y")
+    + numbers(chart, "svg", "height")
+  for i in 1..levels.size { expect levels[i] >= levels[i - 1] + 18.0 }
+
+  // A W is 0.944 of the font's size.
+  expect numbers(last_step, "text", "x")[1] + 32.0 * 13.0 * 0.944
+    < numbers(last_step, "rect", "x")[0]
+}
+
 test "names can't add markup" {
   chart = chart_of("F", checks: ["<script>&"])
   expect chart.contains("&lt;script&gt;&amp;") and not chart.contains("<script")
+  expect not chart_with("<script>=0 <script>2=1", "F..").contains("<script")
 }
 
 test "there's a picture even with no failures" {

@@ -1,11 +1,14 @@
 // The right of the chart: which fix is next, and how many laptops each one clears in turn.
 import markup
 import ./fixes { Step }
-import ./layout { Layout, bars_top, fixes_width, grid_top, row_middle, shorten }
+import ./layout {
+  Layout, advice_gap, advice_line_height, bars_top, counts_width, grid_top, name_width, row_height,
+  row_middle, shorten,
+}
 import ./report { Report, count_laptops }
 import ./svg { Area, Color, Style }
 
-// The steps add up to all the failing laptops across this track.
+// The whole track stands for all the failing laptops. The names of listed fixes come before it.
 const track_left = 28.0
 const track_width = 150.0
 const clears_right = 234.0
@@ -44,9 +47,9 @@ fn card_lines(report: Report) -> (Text, Text, Text) {
 fn card(report: Report, layout: Layout) -> Html {
   (whole_name, headline, note) = card_lines(report)
   name = shorten(whole_name)
-  area = Area { x: layout.fixes_left, y: bars_top - 20.0, width: fixes_width, height: 148.0 }
+  area = Area { x: layout.fixes_left, y: bars_top - 20.0, width: layout.fixes_width, height: 148.0 }
   x = area.x + 20.0
-  name_size = min(26.0, (fixes_width - 48.0) / max(svg.text_width(name, 1.0), 1.0))
+  name_size = min(26.0, (area.width - 48.0) / max(name_width(report, name, 1.0), 1.0))
 
   svg.group("Fix next: {whole_name}", [
     svg.rectangle(area, :fix_glow),
@@ -59,7 +62,7 @@ fn card(report: Report, layout: Layout) -> Html {
 }
 
 fn steps(report: Report, layout: Layout) -> Html {
-  left = layout.fixes_left
+  left = layout.fixes_left + layout.fix_names_width
   per_laptop = track_width / F64(report.failing)
   var parts = List<Html>(), x = left + track_left
   for row, step in report.plan {
@@ -70,10 +73,11 @@ fn steps(report: Report, layout: Layout) -> Html {
 
     color: Color = if row == 0 { :fix } else { :ink }
     style = Style { color, anchor: :end, is_bold: row == 0 }
-    tooltip = "Fix {row + 1}, {step.fix.name}: clears {count_laptops(step.clears)}, "
+    muted = Style { color: :muted, anchor: :end }
+    var tooltip = "Fix {row + 1}, {step.fix.name}: clears {count_laptops(step.clears)}, "
       + "and {unchecked_text(step)}"
-    parts.push(svg.group(tooltip, [
-      svg.text(left + 18.0, y, "{row + 1}", style),
+    var shapes: List<Html> = [
+      svg.text(layout.fixes_left + 18.0, y, "{row + 1}", style),
       svg.rectangle(
         Area { x: left + track_left, y: y - 0.5, width: track_width, height: 1.0 },
         :faint,
@@ -81,27 +85,87 @@ fn steps(report: Report, layout: Layout) -> Html {
       svg.rectangle(cleared, :fix),
       svg.hatched(unchecked, :fix),
       svg.text(left + clears_right, y, step.clears.with_commas(), style),
-      svg.text(left + fixes_width, y, step.unchecked.with_commas(), Style {
-        color: :muted,
-        anchor: :end,
-      }),
-    ]))
+      svg.text(left + counts_width, y, step.unchecked.with_commas(), muted),
+    ]
+
+    if report.has_listed_fixes() {
+      name = shorten(step.fix.name)
+      shapes.insert(1, svg.text(layout.fixes_left + track_left, y, name, Style {
+        ..style,
+        anchor: :start,
+      }))
+
+      shapes.push(svg.text(layout.fixes_right(), y, step.applies_to.with_commas(), muted))
+      tooltip.add(". Apply to {count_laptops(step.applies_to)}")
+    }
+
+    parts.push(svg.group(tooltip, shapes))
+  }
+
+  Html.join(parts)
+}
+
+// The stripes behind listed fixes. Otherwise the grid's own stripes run across the panel.
+fn stripes(report: Report, layout: Layout) -> Html {
+  var parts = List<Html>()
+  for row in 0..report.plan.size by 2 {
+    y = row_middle(row) - row_height / 2.0
+    area = Area {
+      x: layout.fixes_left - 8.0,
+      y,
+      width: layout.fixes_width + 16.0,
+      height: row_height,
+    }
+
+    parts.push(svg.rectangle(area, :stripe))
+  }
+
+  Html.join(parts)
+}
+
+fn captions(report: Report, layout: Layout) -> Html {
+  left = layout.fixes_left + layout.fix_names_width
+  y = grid_top - 14.0
+  caption = Style { size: 12.0, color: :muted, is_bold: true }
+  over_numbers = Style { ..caption, anchor: :end }
+  order = if report.has_listed_fixes() { "Fix, in this order" } else { "Fixing each row in turn" }
+  var parts: List<Html> = [
+    svg.text(layout.fixes_left, y, order, caption),
+    svg.text(left + clears_right, y, "Clears", over_numbers),
+    svg.text(left + counts_width, y - 15.0, "Still need", over_numbers),
+    svg.text(left + counts_width, y, "a check run", over_numbers),
+  ]
+
+  if report.has_listed_fixes() {
+    parts.push(svg.text(layout.fixes_right(), y, "Apply to", over_numbers))
+  }
+
+  Html.join(parts)
+}
+
+// Each line has its names whole in a tooltip.
+fn advice(report: Report, layout: Layout) -> Html {
+  var parts = List<Html>(), top = layout.advice_top
+  for at, line in report.advice_lines(name => name) {
+    var rows = List<Html>()
+    for words in layout.advice[at] {
+      rows.push(svg.text(layout.fixes_left, top + advice_line_height / 2.0, words))
+      top += advice_line_height
+    }
+
+    parts.push(svg.group(line, rows))
+    top += advice_gap
   }
 
   Html.join(parts)
 }
 
 pub fn draw(report: Report, layout: Layout) -> Html {
-  left = layout.fixes_left
-  y = grid_top - 14.0
-  caption = Style { size: 12.0, color: :muted, is_bold: true }
-  over_numbers = Style { ..caption, anchor: :end }
-  Html.join([
-    card(report, layout),
-    svg.text(left, y, "Fixing each row in turn", caption),
-    svg.text(left + clears_right, y, "Clears", over_numbers),
-    svg.text(left + fixes_width, y - 15.0, "Still need", over_numbers),
-    svg.text(left + fixes_width, y, "a check run", over_numbers),
-    steps(report, layout),
-  ])
+  var parts: List<Html> = [card(report, layout)]
+  if report.has_listed_fixes() { parts.push(stripes(report, layout)) }
+  if not report.plan.is_empty() { parts.push(captions(report, layout)) }
+
+  parts.push(steps(report, layout))
+  parts.push(advice(report, layout))
+  Html.join(parts)
 }

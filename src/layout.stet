@@ -1,6 +1,7 @@
 // Where each part of the chart goes. The bars are above the grid, which has the checks on its left
 // and the fixes on its right.
 import unicode
+import unicode/wrapping
 import ./combinations
 import ./report { Report }
 import ./svg
@@ -11,13 +12,23 @@ pub const bars_bottom = 376.0
 pub const grid_top = 388.0
 pub const row_height = 28.0
 pub const tally_width = 110.0
-pub const fixes_width = 320.0
+pub const advice_line_height = 18.0
+pub const advice_gap = 8.0
+
+// The panel of fixes is this wide up to "Still need a check run", besides any names.
+pub const counts_width = 320.0
+const apply_to_width = 72.0
 
 pub data Layout {
   names_left: F64,
   grid_left: F64,
   column_width: F64,
+  stripes_right: F64,
   fixes_left: F64,
+  fixes_width: F64,
+  fix_names_width: F64,  // 0 if the fixes are the checks, which the grid's rows name
+  advice_top: F64,
+  advice: List<List<Text>>,  // each line of advice, wrapped to the panel's width
   grid_bottom: F64,
   width: F64,
   height: F64,
@@ -36,8 +47,22 @@ pub fn model_label(bar: combinations.Combination) -> Text {
   "{shorten(model)} ({count.with_commas()})"
 }
 
-fn widest(labels: [Text], size: F64) -> F64 {
-  labels.map(label => svg.text_width(label, size)).max() else 0.0
+// The picture without listed fixes keeps the narrower estimate that it was laid out with.
+pub fn name_width(report: Report, name: Str, size: F64) -> F64 {
+  if report.has_listed_fixes() {
+    svg.max_text_width(name, size)
+  } else {
+    svg.text_width(name, size)
+  }
+}
+
+fn widest(report: Report, labels: [Text], size: F64) -> F64 {
+  labels.map(label => name_width(report, label, size)).max() else 0.0
+}
+
+fn fix_names_width(report: Report) -> F64 {
+  if not report.has_listed_fixes() { return 0.0 }
+  max(widest(report, report.plan.map(step => shorten(step.fix.name)), 13.0), 100.0) + 12.0
 }
 
 pub fn Layout.new(report: Report) -> Layout {
@@ -46,12 +71,24 @@ pub fn Layout.new(report: Report) -> Layout {
   if not report.ranking.remainder.is_empty() { footers.push(report.remainder_name()) }
 
   count_width = svg.text_width(report.failing.with_commas())
-  names_width = max(widest(report.checks.map(name => shorten(name)), 13.0), 100.0)
+  names_width = max(widest(report, report.checks.map(name => shorten(name)), 13.0), 100.0)
   names_left = margin + count_width + tally_width + 20.0
   grid_left = names_left + names_width + 12.0
   column_width = max(count_width + 20.0, 46.0)
   fixes_left = grid_left + max(F64(footers.size), 3.0) * column_width + 24.0
   grid_bottom = grid_top + F64(report.checks.size) * row_height
+
+  fix_names = fix_names_width(report)
+  fixes_width = counts_width
+    + fix_names
+    + if report.has_listed_fixes() { apply_to_width } else { 0.0 }
+  advice = report.advice_lines(name => shorten(name)).map(line => {
+    wrapping.at_spaces(line, fixes_width, word => svg.max_text_width(word))
+  })
+
+  advice_top = grid_top + F64(report.plan.size) * row_height + 14.0
+  fixes_bottom = advice_top + advice.sum(rows => F64(rows.size) * advice_line_height + advice_gap)
+  footers_bottom = grid_bottom + 14.0 + widest(report, footers, 12.0) * 0.71
 
   // The remainder has no say in the scale, or a long tail would flatten every other bar.
   var full_bar = 1.0
@@ -60,16 +97,23 @@ pub fn Layout.new(report: Report) -> Layout {
   }
 
   // This leaves room for a title that names the model.
-  title_right = margin + 380.0 + svg.text_width(shorten(report.only_model else ""), 26.0)
+  title_right = margin + 380.0 + name_width(report, shorten(report.only_model else ""), 26.0)
+  width = (max(fixes_left + fixes_width, title_right) + margin).ceil()
 
   Layout {
     names_left,
     grid_left,
     column_width,
+    // A listed fix doesn't belong to the check beside it, so no stripe joins the two.
+    stripes_right: if report.has_listed_fixes() { fixes_left - 24.0 } else { width - margin + 8.0 },
     fixes_left,
+    fixes_width,
+    fix_names_width: fix_names,
+    advice_top,
+    advice,
     grid_bottom,
-    width: (max(fixes_left + fixes_width, title_right) + margin).ceil(),
-    height: (grid_bottom + 14.0 + widest(footers, 12.0) * 0.71 + margin).ceil(),
+    width,
+    height: (max(footers_bottom, fixes_bottom) + margin).ceil(),
     full_bar,
   }
 }
@@ -77,6 +121,8 @@ pub fn Layout.new(report: Report) -> Layout {
 pub fn Layout.column_middle(self, column: Int) -> F64 {
   @grid_left + (F64(column) + 0.5) * @column_width
 }
+
+pub fn Layout.fixes_right(self) -> F64 { @fixes_left + @fixes_width }
 
 pub fn row_middle(row: Int) -> F64 { grid_top + (F64(row) + 0.5) * row_height }
 

@@ -35,6 +35,13 @@ pub fn text_width(words: Str, size: F64 = 13.0) -> F64 {
   size * (0.58 * F64(unicode.display_width(words)) + 0.16 * F64(capitals))
 }
 
+// A wider estimate, which also holds for bold text and for a name that's all broad letters.
+pub fn max_text_width(words: Str, size: F64 = 13.0) -> F64 {
+  broad = words.char_list()
+    .count(char => char is 'M' | 'W' | 'm' | 'w' | '@' | '%' | '&' or Int(char) > 127)
+  1.07 * text_width(words, size) + 0.42 * size * F64(broad)
+}
+
 // `y` is the middle of the line.
 pub fn text(x: F64, y: F64, words: Str, style: Style = Style {}) -> Html {
   weight = if style.is_bold { 700 } else { 400 }
