@@ -1,9 +1,11 @@
-// Joins the steps from the files' bytes to the report.
+// Joins the steps from the files' bytes to the report, or to the work list.
 import ./attempts { Attempt }
 import ./fix_sheet
-import ./fixes { Fix }
+import ./fixes { Fix, Step }
 import ./report { Report }
 import ./sheet
+import ./work
+import ./work_list
 
 pub data BadData { message: Text }
 
@@ -111,4 +113,24 @@ pub fn analyze(
 
   fleet = load(input, fixes_file, model)
   report.build(fleet.checks, fleet.laptops, max_bars, fleet.listed)
+}
+
+fn Fleet.plan(self) -> List<Step> {
+  claim fixes.is_plan(result, @laptops, fixes.to_plan_with(@listed, @checks))
+
+  fixes.plan(@laptops, fixes.to_plan_with(@listed, @checks), @checks.size)
+}
+
+pub fn list_work(take input: List<u8>, fixes_file: FixesFile?, model: Text?) -> Text {
+  claim if load(old input, fixes_file, model) returns fleet {
+    succeeds
+      and result
+        == work_list.write(work.list(fleet.laptops, fleet.plan()), fleet.checks, fleet.plan())
+  } else {
+    fails
+  }
+
+  fleet = load(input, fixes_file, model)
+  plan = fleet.plan()
+  work_list.write(work.list(fleet.laptops, plan), fleet.checks, plan)
 }

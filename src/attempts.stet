@@ -9,8 +9,9 @@ pub type Outcome = passed | failed | never_ran | not_applicable
 pub fn Outcome.ran(self) -> Bool { self is :passed | :failed }
 
 pub data Attempt {
-  line: Size,  // where it is in the input, for messages
-  laptop: Text,
+  line: Size,      // where it is in the input, for messages
+  laptop: Text,    // its name as it's matched
+  spelling: Text,  // its name as this row has it
   model: Text,
   number: u64,
   outcomes: List<Outcome>,  // one for each check

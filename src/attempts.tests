@@ -1,5 +1,5 @@
 fn row(line: Size, laptop: Str, number: u64, outcome: Outcome, model: Str = "Slate") -> Attempt {
-  Attempt { line, laptop, model, number, outcomes: [outcome] }
+  Attempt { line, laptop, spelling: laptop, model, number, outcomes: [outcome] }
 }
 
 test "the highest attempt number wins, wherever its row is" {

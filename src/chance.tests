@@ -44,8 +44,15 @@ test "a check that never ran doesn't lower its failure rate" {
 }
 
 test "for chance, a check that doesn't apply wasn't run" (rows: List<[Outcome; 3]>) {
-  laptops =
-    rows.map(outcomes => Attempt { line: 2, laptop: "a", model: "Slate", number: 1, outcomes })
+  laptops = rows.map(outcomes => Attempt {
+    line: 2,
+    laptop: "a",
+    spelling: "a",
+    model: "Slate",
+    number: 1,
+    outcomes,
+  })
+
   with_blanks = laptops.map(laptop => Attempt {
     ..laptop,
     outcomes: laptop.outcomes.map(each => if each == :not_applicable { :never_ran } else { each }),
@@ -131,7 +138,7 @@ fn independent_fleet(
       }
     }
 
-    Attempt { line, laptop: "{line}", model: "Slate", number: 1, outcomes }
+    Attempt { line, laptop: "{line}", spelling: "{line}", model: "Slate", number: 1, outcomes }
   })
 }
 
@@ -192,7 +199,7 @@ test "independent failures seldom get a highlight" {
         }
       })
 
-      Attempt { line, laptop: "{line}", model: "Slate", number: 1, outcomes }
+      Attempt { line, laptop: "{line}", spelling: "{line}", model: "Slate", number: 1, outcomes }
     })
 
     everything = combinations.rank(laptops, 0).remainder

@@ -205,6 +205,7 @@ test "every length is a number" (rows: List<[attempts.Outcome; 3]>, max_bars: Si
   laptops = rows.map(outcomes => attempts.Attempt {
     line: 2,
     laptop: "a",
+    spelling: "a",
     model: "Slate",
     number: 1,
     outcomes,

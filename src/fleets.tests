@@ -17,7 +17,14 @@ pub fn fleet(words: Str) -> List<Attempt> {
     })
 
     line = laptops.size + 2
-    laptops.push(Attempt { line, laptop: "{line}", model: model else "Slate", number: 1, outcomes })
+    laptops.push(Attempt {
+      line,
+      laptop: "{line}",
+      spelling: "{line}",
+      model: model else "Slate",
+      number: 1,
+      outcomes,
+    })
   }
 
   laptops

@@ -18,6 +18,7 @@ data Options {
   top: BarCount = 15,  // how many combinations get a bar of their own
   model: Text?,        // count only the laptops of this model
   text: Bool,          // give the numbers as plain text, in place of the SVG chart
+  list: Bool,          // give a CSV list of what each laptop needs, in place of the SVG chart
 }
 
 Options is cli.Cli {
@@ -41,6 +42,7 @@ fn would_replace(input: cli.FileOrDash, output: cli.File?) -> Bool {
 
 // Returns why the options can't go together, if they can't.
 fn clash(options: Options) -> Text? {
+  if options.list and options.text { return "--list and --text can't be used together" }
   if would_replace(options.file, options.out) { return "--out names the input file" }
 
   fixes = try options.fixes
@@ -61,17 +63,20 @@ fn read_fixes(file: cli.FileOrDash) -> FixesFile {
   FixesFile { name, contents: read_all(file) }
 }
 
+fn make_output(options: Options, take input: List<u8>, fixes_file: FixesFile?) -> Text {
+  if options.list { return analysis.list_work(input, fixes_file, options.model) }
+
+  findings = analysis.analyze(input, fixes_file, options.model, options.top)
+  if options.text { summary.write(findings) } else { chart.draw(findings) }
+}
+
 fn run(options: Options) {
   reason = clash(options) catch e { fail Failure.bad_option("{e}") }
   if reason is some(message) { fail Failure.bad_option(message) }
 
   input = read_all(options.file)
   fixes_file = options.fixes.map(file => read_fixes(file))
-  findings = analysis.analyze(input, fixes_file, options.model, options.top) catch e {
-    fail Failure.bad_data(e.message)
-  }
-
-  output = if options.text { summary.write(findings) } else { chart.draw(findings) }
+  output = make_output(options, input, fixes_file) catch e { fail Failure.bad_data(e.message) }
   io.save_or_print(options.out?.path(), add => add(output)) catch e {
     fail Failure.write_failed("{e}")
   }

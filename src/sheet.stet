@@ -169,7 +169,7 @@ fn read_attempt(
 
   // Such a laptop would count as passed, with nothing checked.
   if outcomes.all(outcome => outcome == :not_applicable) { fail Problem.nothing_applies(line) }
-  Attempt { line, laptop, model, number, outcomes }
+  Attempt { line, laptop, spelling: row[columns.laptop], model, number, outcomes }
 }
 
 // Moves to the next row that has anything in it, and returns false if there's none. A spreadsheet

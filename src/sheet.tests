@@ -11,7 +11,14 @@ test "columns are found by name, in any order and case" {
   expect parse("Wi-Fi, Attempt ,MODEL,Camera,Laptop\nfail,2,Slate 11,pass,A1\n") == Sheet {
     checks: ["Wi-Fi", "Camera"],
     attempts: [
-      Attempt { line: 2, laptop: "a1", model: "Slate 11", number: 2, outcomes: [:failed, :passed] },
+      Attempt {
+        line: 2,
+        laptop: "a1",
+        spelling: "A1",
+        model: "Slate 11",
+        number: 2,
+        outcomes: [:failed, :passed],
+      },
     ],
   }
 }
@@ -152,8 +159,16 @@ test "wherever two stray quotes are, each line is a laptop or the file is refuse
 }
 
 test "a name may have a line break and a separator in it" {
-  expect parse(header + "\"A1\n\",\"Tern,\n14 inch\",1,fail\n").attempts
-    == [Attempt { line: 2, laptop: "a1", model: "Tern, 14 inch", number: 1, outcomes: [:failed] }]
+  expect parse(header + "\"A1\n\",\"Tern,\n14 inch\",1,fail\n").attempts == [
+    Attempt {
+      line: 2,
+      laptop: "a1",
+      spelling: "A1\n",
+      model: "Tern, 14 inch",
+      number: 1,
+      outcomes: [:failed],
+    },
+  ]
 }
 
 test "an attempt is a whole number" {

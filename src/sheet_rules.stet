@@ -79,7 +79,9 @@ spec fn is_read_from(attempt: Attempt, row: [Text], headings: [Text]) -> Bool {
     and attempt.outcomes.size == checks.size
     and (every check, at in checks { means(row[at], attempt.outcomes[check]) })
     and (every at, heading in headings {
-      if has_key(heading, "laptop") { has_key(row[at], attempt.laptop) }
+      if has_key(heading, "laptop") {
+        has_key(row[at], attempt.laptop) and attempt.spelling == row[at]
+      }
     })
     and (every at, heading in headings {
       if has_key(heading, "model") {
