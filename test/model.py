@@ -1,7 +1,7 @@
 #!/usr/bin/env python3
 """Compares the built program, $PROGRAM, with a slow and obvious model of SPEC.md.
 
-It tries many small fleets and three of 50,000 laptops, and reads both the text and the SVG.
+It tries many small fleets and four of 50,000 laptops, and reads the text, the SVG and the work list.
 """
 import csv
 import io
@@ -68,6 +68,15 @@ def stop_early(rng, checks, rows):
             so_far = outcomes[:at].count("fail")
             if so_far >= most or (at == len(checks) - 1 and so_far < least):
                 outcomes[at] = ""
+    return checks, rows
+
+
+def blocking_checks(rng, checks, rows):
+    """The same fleet, if one check couldn't run after either of two others failed."""
+    blocked, *causes = rng.sample(range(len(checks)), 3)
+    for *_, outcomes in rows:
+        if any(outcomes[at] == "fail" for at in causes):
+            outcomes[blocked] = ""
     return checks, rows
 
 
@@ -432,6 +441,160 @@ def compare(checks, rows, top, text=None, only_model=None):
     seen["n/a, but no dash"] += not has_dash and any("n/a" in each for each in laptops)
 
 
+def make_fixes(rng, checks, count, models):
+    """Returns shuffled rows of (fix, check, model). They overlap, repeat and name other models."""
+    names = [f"Fix {number}" + rng.choice(["", "", ", <a>", '"']) for number in range(count)]
+    rows = [
+        (name, check, model)
+        for name in names
+        for model in rng.sample(["", "", *models, "Wren"], rng.randint(1, 2))
+        for check in rng.choices(range(len(checks)), k=rng.randint(1, 3))
+    ]
+    rng.shuffle(rows)
+    return rows
+
+
+def save_fixes(rng, checks, rows):
+    """Writes fixes.csv messily, though each fix's first row has the spelling to show."""
+    order, shown = rng.sample(range(3), 3), set()
+    lines = [[rng.choice([str, str.upper])(name) for name in ("fix", "check", "model")]]
+    for fix, check, model in rows:
+        lines.append([f" {fix.upper()}" if fix in shown else fix, f"{checks[check]} ", model.lower()])
+        shown.add(fix)
+    with open("fixes.csv", "w", newline="") as file:
+        writer = csv.writer(file, delimiter=rng.choice(",;\t|"))
+        writer.writerows([line[at] for at in order] for line in lines)
+
+
+def model_own_plan(latest, fix_rows):
+    """Tries each fix on the whole fleet. Returns the steps, what's left and each fix's first try."""
+    fixes = defaultdict(set)
+    for fix, check, model in fix_rows:
+        fixes[fix].add((check, model))
+
+    def kind(row):
+        return row[1], frozenset(where(row[3], "fail")), "" in row[3]
+
+    # Laptops of one kind fare alike, so each kind is tried once.
+    fleet = Counter(map(kind, latest))
+    left = {each: each[1] for each in fleet}
+
+    def attempt(fix):
+        after = {
+            each: {at for at in left[each] if not {(at, ""), (at, each[0])} & fixes[fix]}
+            for each in fleet
+        }
+        helped = {each for each in fleet if after[each] != left[each]}
+        clears = sum(fleet[each] for each in helped if not after[each] and not each[2])
+        gap = sum(fleet[each] for each in helped if not after[each] and each[2])
+        mended = sum(fleet[each] * len(left[each] - after[each]) for each in helped)
+        return (clears, gap, mended), helped, after
+
+    alone = {fix: sum(attempt(fix)[0][:2]) for fix in fixes}
+    steps, applied = [], defaultdict(list)
+    while True:
+        tries = {fix: attempt(fix) for fix in fixes}
+        scores = {fix: each[0] for fix, each in tries.items() if each[1]}
+        if not scores:
+            return steps, alone, [(applied[kind(row)], sorted(left[kind(row)])) for row in latest]
+
+        best = max(scores, key=scores.get)
+        for depth, tie in enumerate(["check runs", "failures mended", "the order listed"], 1):
+            seen[f"a tie as far as {tie}"] += any(
+                fix != best and scores[fix][:depth] == scores[best][:depth] for fix in scores
+            )
+        (clears, gap, _), helped, left = tries[best]
+        steps.append((best, clears, gap, sum(fleet[each] for each in helped)))
+        for each in helped:
+            applied[each].append(len(steps))
+
+
+def model_work_list(checks, latest, steps, fates):
+    rows = []
+    for (laptop, model, _, outcomes), (applied, left) in zip(latest, fates):
+        if set(outcomes) <= {"pass", "n/a"}:
+            continue
+        verdict = "still failing" if left else "needs a check run" if "" in outcomes else "cleared"
+        rows.append([
+            f"L{laptop}",
+            model,
+            applied[-1] if applied and not left else "",
+            verdict,
+            " + ".join(steps[number - 1][0] for number in applied),
+            " + ".join(checks[at] for at in where(outcomes, "")),
+            " + ".join(checks[at] for at in left),
+        ])
+
+    out = io.StringIO()
+    writer = csv.writer(out, lineterminator="\n")
+    writer.writerow(["laptop", "model", "step", "outcome", "apply", "run", "no fix"])
+    writer.writerows(sorted(rows, key=lambda row: row[2] or len(steps) + 1))
+    return out.getvalue()
+
+
+def model_advice(checks, steps, alone, fates):
+    lines = []
+    best = max(alone, key=alone.get, default=None)
+    if steps and alone[best] > sum(steps[0][1:3]):
+        count = laptops_text(alone[best])
+        lines.append(f"Also consider: {best}, which alone would leave {count} with no known failure")
+    if stuck := [left for _, left in fates if left]:
+        counts = sorted(Counter(at for left in stuck for at in left).items())
+        names = ", ".join(f"{checks[at]} ({count:,})" for at, count in counts)
+        lines.append(f"No fix for {laptops_text(len(stuck))}: {names}")
+    if spare := [fix for fix in alone if fix not in [step[0] for step in steps]]:
+        lines.append(f"Not needed: {', '.join(spare)}")
+    for start in ("Also consider", "No fix for", "Not needed"):
+        seen[start] += any(line.startswith(start) for line in lines)
+    return lines
+
+
+def compare_own_fixes(rng, checks, rows, fix_rows, only_model=None):
+    text = plain_csv(checks, rows)
+    options = ["--model", only_model] if only_model else []
+    newest = {(row[0], row[2]) for row in latest_rows(rows)}
+    latest = [row for row in rows if (row[0], row[2]) in newest and only_model in (None, row[1])]
+
+    steps, _, fates = model_own_plan(latest, [(name, at, "") for at, name in enumerate(checks)])
+    assert run(text, *options, "--list") == model_work_list(checks, latest, steps, fates)
+    totals, *plain_tables = run(text, *options, "--text").split("\n\n")
+
+    save_fixes(rng, checks, fix_rows)
+    options += ["--fixes", "fixes.csv"]
+    steps, alone, fates = model_own_plan(latest, fix_rows)
+    assert run(text, *options, "--list") == model_work_list(checks, latest, steps, fates)
+
+    blocks = run(text, *options, "--text").split("\n\n")
+    if not plain_tables:
+        assert blocks == [totals]
+        return
+
+    seen["an empty plan"] += not steps
+    advice = model_advice(checks, steps, alone, fates)
+    counts = [[f"{count:,}" for count in step[1:]] for step in steps]
+    assert blocks[:2] == [totals, plain_tables[0]]
+    assert len(blocks) == 2 + bool(steps) + bool(advice)
+    assert not steps or table(blocks[2]) == [[*each, step[0]] for each, step in zip(counts, steps)]
+    assert not advice or blocks[-1].splitlines() == advice
+
+    chart = ElementTree.fromstring(run(text, *options))
+    groups = [group for group in chart.findall(f"{SVG}g") if group.find(f"{SVG}title") is not None]
+    laptops = [row[3] for row in latest]
+    failed = Counter(at for each in laptops for at in where(each, "fail"))
+    compare_check_rows(groups, sorted(range(len(checks)), key=lambda at: -failed[at]), checks, laptops)
+
+    card, *panel = groups[len(checks) :]
+    assert texts(card)[1] == (steps[0][0] if steps else "None")
+    failing = sum("fail" in each for each in laptops)
+    for number, (step, each, group) in enumerate(zip(steps, counts, panel), 1):
+        assert texts(group) == [str(number), step[0], *each]
+        assert_length(group, GREEN, "width", 150 * step[1] / failing)
+        assert_length(group, HATCH, "width", 150 * step[2] / failing)
+    lines = panel[len(steps) : len(steps) + len(advice)]
+    assert [" ".join(texts(group)) for group in lines] == list(map(tooltip, lines)) == advice
+    assert len(panel) == len(steps) + len(advice) + len(table(blocks[1]))
+
+
 def compare_refusal(checks, rows, only_model):
     """A file is refused just for a row of n/a alone, or n/a for a check that its model ran."""
     lines = {(row[0], row[2]): line for line, row in enumerate(rows, 2)}
@@ -501,10 +664,28 @@ for seed in range(200):
     rng.choice(rows)[3][rng.randrange(len(checks))] = "n/a"
     compare_refusal(checks, rows, rng.choice([None, rows[0][1]]))
 
+for seed in range(300):
+    print("own fixes seed", seed)
+    rng = random.Random(seed)
+    make = rng.choice([make_fleet, make_troubled_fleet])
+    checks, rows = make(rng, rng.randint(1, rng.choice([10, 100])), rng.randint(3, 5))
+    if rng.random() < 0.5:
+        blocking_checks(rng, checks, rows)
+    if rng.random() < 0.3:
+        lacking_checks(rng, checks, rows)
+    fix_rows = make_fixes(rng, checks, rng.randrange(9), ["Slate", "Tern"])
+    compare_own_fixes(rng, checks, rows, fix_rows, rng.choice([None, None, rows[0][1]]))
+
+rng = random.Random(1)
+checks, rows = make_troubled_fleet(rng, 50_000, 8)
+models = [f"Model {number}" for number in range(20)]
+rows = [(laptop, rng.choice(models), *rest) for laptop, _, *rest in rows]
+compare_own_fixes(rng, checks, rows, make_fixes(rng, checks, 40, models))
+
 compare(*make_fleet(random.Random(1), 50_000, 12), top=15)
 compare(*make_troubled_fleet(random.Random(1), 50_000, 10), top=15)
 rng = random.Random(1)
 compare(*lacking_checks(rng, *make_troubled_fleet(rng, 50_000, 8)), top=15)
 
 print(seen)
-assert len(seen) == 16 and min(seen.values()) >= 5, seen
+assert len(seen) == 23 and min(seen.values()) >= 5, seen
