@@ -38,7 +38,7 @@ spec fn is_right_alternative(
     }
 }
 
-spec fn is_stuck(laptop: Attempt, listed: [Fix]) -> Bool {
+pub spec fn is_stuck(laptop: Attempt, listed: [Fix]) -> Bool {
   any check in 0..laptop.outcomes.size { has_no_fix(laptop, check, listed) }
 }
 
@@ -48,10 +48,20 @@ pub spec fn is_right(advice: Advice, laptops: [Attempt], listed: [Fix], plan: [S
     and (every check, count in advice.stuck_by_check {
       count == laptops.count(laptop => has_no_fix(laptop, check, listed))
     })
-    and advice.not_needed
-      == range_list(0, listed.size)
-        .filter(position => every step in plan { step.position != position })
-        .map(position => listed[position].name)
+    and advice.not_needed == names_outside(plan, listed, listed.size)
+}
+
+// The names of those among the first `count` fixes that no step takes, in order.
+spec fn names_outside(plan: [Step], listed: [Fix], count: Int) -> List<Text> {
+  decreases count
+
+  if count <= 0 or count > listed.size { return [] }
+  earlier = names_outside(plan, listed, count - 1)
+  if any step in plan { step.position == count - 1 } {
+    earlier
+  } else {
+    earlier + [listed[count - 1].name]
+  }
 }
 
 fn mends_alone(fix: Fix, laptop: Attempt) -> Bool {
@@ -87,8 +97,12 @@ fn lacks_any_fix(laptop: Attempt, listed: [Fix]) -> Bool {
 }
 
 fn not_needed(listed: [Fix], plan: [Step]) -> List<Text> {
+  claim result == names_outside(plan, listed, listed.size)
+
   var names = List<Text>()
   for position, fix in listed {
+    invariant names == names_outside(plan, listed, position)
+
     if plan.all(step => step.position != position) { names.push(fix.name) }
   }
 
@@ -134,4 +148,13 @@ pub fn Advice.lines(self, checks: [Text], shown: fn(Str) -> Text) -> List<Text> 
   }
 
   lines
+}
+
+pub proof fn each_failing_laptop_counts_once(laptops: [Attempt], listed: [Fix]) {
+  claim laptops.count(
+    laptop => fixes.can_be_mended(laptop, listed) and not attempts.has_gap(laptop)
+  )
+      + laptops.count(laptop => fixes.can_be_mended(laptop, listed) and attempts.has_gap(laptop))
+      + laptops.count(laptop => is_stuck(laptop, listed))
+    == laptops.count(laptop => laptop.outcomes.has(:failed))
 }

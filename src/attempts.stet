@@ -42,6 +42,7 @@ pub fn Attempt.failures(self) -> List<Check> {
   claim every check in result { check < @outcomes.size and @outcomes[check] == :failed }
   claim every check in 0..@outcomes.size { @outcomes[check] != :failed or result.has(check) }
   claim every i in 1..result.size { result[i - 1] < result[i] }
+  claim result == range_list(0, @outcomes.size).filter(check => @outcomes[check] == :failed)
 
   var checks = List<Check>()
   for check, outcome in @outcomes {

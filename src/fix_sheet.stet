@@ -29,6 +29,13 @@ type Columns { fix: Size, check: Size, model: Size }
 type Entry { name: Text, key: Text, target: Target }
 
 fn find_columns(headings: [Text]) -> Columns? {
+  claim if result is some(columns) {
+    headings.size == 3
+      and has_key(headings[columns.fix], "fix")
+      and has_key(headings[columns.check], "check")
+      and has_key(headings[columns.model], "model")
+  }
+
   if headings.size != 3 { return none }
   Columns {
     fix: try headings.find_where(heading => name_key(heading) == "fix"),
@@ -50,6 +57,22 @@ fn read_entry(
   check_keys: [Text],
   spellings: Map<Text, Text>,
 ) -> Entry {
+  proved require every key, spelling in spellings { has_key(spelling, key) }
+  claim if succeeds {
+    has_key(row[columns.fix], result.key)
+      and not result.key.is_empty()
+      and has_key(row[columns.check], check_keys[result.target.check])
+  }
+
+  // A row that names a model never becomes a fix for another, or for all.
+  claim if succeeds {
+    if result.target.model is some(model) {
+      has_key(model, sheet.model_key(row[columns.model]))
+    } else {
+      has_key(row[columns.model], "")
+    }
+  }
+
   if row.size != 3 {
     fail Problem.not_csv(csv.ParseError { line, kind: :wrong_cell_count })
   }
@@ -82,6 +105,19 @@ fn read_entries(text: Str, checks: [Text], models: [Text]) -> List<Entry> {
 
 // Rows of one fix add up, and the first gives its spelling and its place.
 fn gather(entries: [Entry]) -> List<Fix> {
+  // A fix mends nothing that no row gives it, and no row is lost.
+  claim every fix in result {
+    any first in entries {
+      fix.name == first.name
+        and fix.targets
+          == entries.filter(entry => entry.key == first.key).map(entry => entry.target)
+    }
+  }
+
+  claim every entry in entries {
+    any fix in result { fix.targets.has(entry.target) }
+  }
+
   entries
     .group_by(entry => entry.key)
     .values()

@@ -65,8 +65,26 @@ fn add_scores(
   fixes: [Fix],
   by_check: [List<Size>],
 ) {
+  proved require is_index_of(by_check, fixes) and scores.size == fixes.size
+  claim every i, fix in fixes {
+    is_added(scores[i], (old scores)[i], fix, laptop, left, left.size)
+  }
+
   for at, check in left {
-    for position in by_check[check] {
+    invariant every i, fix in fixes { is_added(scores[i], (old scores)[i], fix, laptop, left, at) }
+
+    for tried, position in by_check[check] {
+      invariant every i, fix in fixes {
+        is_added(
+          scores[i],
+          (old scores)[i],
+          fix,
+          laptop,
+          left,
+          if by_check[check][..tried].has(i) { at + 1 } else { at },
+        )
+      }
+
       fix = fixes[position]
       if not fix.covers(laptop, check) { continue }
       scores[position].mends += 1
@@ -84,33 +102,101 @@ fn add_scores(
 
 // Takes what the fix mends out of `left`, and returns whether that was anything.
 pub fn Fix.apply(self, laptop: Attempt, edit left: List<Check>) -> Bool {
+  claim left == (old left).filter(check => not is_for(self, laptop, check))
+  claim result == any check in old left { is_for(self, laptop, check) }
+
   before = left.size
   left.retain(check => not @covers(laptop, check))
   left.size < before
 }
 
-// Takes the best step, or returns none if no fix mends anything. `left` has each laptop's
-// remaining failures.
+// `left` has each laptop's remaining failures, once `done` are done.
+fn score_each(
+  laptops: [Attempt],
+  left: [List<Check>],
+  fixes: [Fix],
+  by_check: [List<Size>],
+  done: ProofOnly<List<Step>>,
+) -> List<Score> {
+  proved require is_index_of(by_check, fixes) and are_left(left, laptops, done)
+  claim result.size == fixes.size
+  claim every i, fix in fixes { is_score_of(result[i], fix, laptops, done) }
+
+  var scores = List.filled(fixes.size, Score { clears: 0, unchecked: 0, mends: 0 })
+  for at, laptop in laptops {
+    invariant scores.size == fixes.size
+    invariant every i, fix in fixes { is_score_of(scores[i], fix, laptops[..at], done) }
+
+    spec before = scores
+    add_scores(edit scores, laptop, left[at], fixes, by_check)
+    prove every i, fix in fixes { is_score_of(scores[i], fix, laptops[..at + 1], done) } by {
+      one_more_laptop(scores[i], before[i], fix, laptops, at, left[at], done)
+    }
+  }
+
+  scores
+}
+
+// Applies the fix to every laptop, and returns on how many it mended something.
+fn apply_to_all(
+  fix: Fix,
+  laptops: [Attempt],
+  edit left: [List<Check>],
+  done: ProofOnly<List<Step>>,
+) -> Int {
+  proved require are_left(left, laptops, done)
+  claim result == would_help(laptops, fix, done)
+  claim every i, laptop in laptops {
+    left[i] == (old left)[i].filter(check => not is_for(fix, laptop, check))
+  }
+
+  var helped = 0
+  for at, laptop in laptops {
+    invariant helped == would_help(laptops[..at], fix, done)
+    invariant every i in 0..at {
+      left[i] == (old left)[i].filter(check => not is_for(fix, laptops[i], check))
+    }
+
+    invariant every i in at..left.size { left[i] == (old left)[i] }
+
+    proof what_is_left(laptop, fix, done)
+    if fix.apply(laptop, edit left[at]) { helped += 1 }
+  }
+
+  helped
+}
+
+// Takes the best step after `done`, or returns none if no fix mends anything.
 fn take_step(
   laptops: [Attempt],
   edit left: [List<Check>],
   fixes: [Fix],
   by_check: [List<Size>],
+  done: ProofOnly<List<Step>>,
 ) -> Step? {
-  var scores = List.filled(fixes.size, Score { clears: 0, unchecked: 0, mends: 0 })
-  for at, laptop in laptops { add_scores(edit scores, laptop, left[at], fixes, by_check) }
+  proved require is_index_of(by_check, fixes) and are_left(left, laptops, done)
+  claim if result is some(step) { is_best_next(step, done, laptops, fixes) }
+  claim if result is some(step) { wins_ties(step, done, laptops, fixes) }
+  claim if result is some(step) { are_left(left, laptops, done + [step]) }
+  claim if result is none { is_complete(done, laptops, fixes) }
+
+  scores = score_each(laptops, left, fixes, by_check, done)
+  prove every fix in fixes { counts_are_consistent(laptops, fix, done) } by {
+    compare_counts(laptops, fix, done)
+  }
 
   position = try scores.find_max_by(score => (score.clears, score.unchecked, score.mends))
   best = scores[position]
   if best.mends == 0 { return none }
 
   fix = fixes[position]
-  var applies_to = 0
-  for at, laptop in laptops {
-    if fix.apply(laptop, edit left[at]) { applies_to += 1 }
+  applies_to = apply_to_all(fix, laptops, edit left, done)
+  step = Step { position, fix, clears: best.clears, unchecked: best.unchecked, applies_to }
+  prove every i, laptop in laptops { left[i] == failures_left(laptop, done + [step]) } by {
+    one_more_step(laptop, done, step)
   }
 
-  Step { position, fix, clears: best.clears, unchecked: best.unchecked, applies_to }
+  step
 }
 
 // Each step is the best to take after those before it, until no fix mends anything more.
@@ -127,8 +213,26 @@ pub fn plan(laptops: [Attempt], fixes: [Fix], check_count: Size) -> List<Step> {
 
   by_check = index_by_check(fixes, check_count)
   var left = laptops.map(laptop => laptop.failures()), done = List<Step>()
+  prove every laptop in laptops { laptop.failures() == failures_left(laptop, done) } by {
+    none_done(laptop)
+  }
+
   loop {
-    step = take_step(laptops, edit left, fixes, by_check) else return done
+    invariant are_left(left, laptops, done)
+    invariant every i in 0..done.size { is_best_next(done[i], done[..i], laptops, fixes) }
+    invariant every i in 0..done.size { wins_ties(done[i], done[..i], laptops, fixes) }
+    invariant done.sum(step => step.clears)
+      == laptops.count(laptop => is_mended(laptop, done) and not has_gap(laptop))
+    invariant done.sum(step => step.unchecked)
+      == laptops.count(laptop => is_mended(laptop, done) and has_gap(laptop))
+
+    step = take_step(laptops, edit left, fixes, by_check, proof_only(done)) else {
+      proof plan_leaves_no_fix(done, laptops, fixes)
+      prove every laptop in laptops { is_mended(laptop, done) == can_be_mended(laptop, fixes) }
+      return done
+    }
+
+    proof one_more_fix(laptops, done, step)
     done.push(step)
   }
 }

@@ -140,3 +140,162 @@ pub proof fn credit_is_earned(laptop: Attempt, steps: [Step], first: Size, later
   claim not (by_first and by_later)
   claim if by_first or by_later { not laptop.outcomes.has(:never_ran) }
 }
+
+spec fn are_left(left: [List<Check>], laptops: [Attempt], done: [Step]) -> Bool {
+  left.size == laptops.size
+    and every i, laptop in laptops { left[i] == failures_left(laptop, done) }
+}
+
+spec fn is_score_of(score: Score, fix: Fix, laptops: [Attempt], done: [Step]) -> Bool {
+  score.clears == would_clear(laptops, fix, done)
+    and score.unchecked == would_leave_unchecked(laptops, fix, done)
+    and score.mends == would_mend(laptops, fix, done)
+}
+
+// Whether `score` is `before`, and what the fix does for the first `count` of the failures `left`.
+spec fn is_added(
+  score: Score,
+  before: Score,
+  fix: Fix,
+  laptop: Attempt,
+  left: [Check],
+  count: Int,
+) -> Bool {
+  finishes = count > 0 and every check in left { is_for(fix, laptop, check) }
+  0 <= count <= left.size
+    and score.mends == before.mends + left[..count].count(check => is_for(fix, laptop, check))
+    and score.clears == before.clears + Int(finishes and not has_gap(laptop))
+    and score.unchecked == before.unchecked + Int(finishes and has_gap(laptop))
+}
+
+// What a fix does for a laptop, in terms of the list of its remaining failures.
+pub proof fn what_is_left(laptop: Attempt, fix: Fix, done: [Step]) {
+  spec left = failures_left(laptop, done)
+  claim has_failure_left(laptop, done) == (left.size > 0)
+  claim is_helped_by(laptop, fix, done) == any check in left { is_for(fix, laptop, check) }
+  claim is_finished_by(laptop, fix, done)
+    == (left.size > 0 and every check in left { is_for(fix, laptop, check) })
+  claim is_cleared_by(laptop, fix, done)
+    == (is_finished_by(laptop, fix, done) and not has_gap(laptop))
+
+  prove every check in 0..laptop.outcomes.size { left.has(check) == is_left(laptop, check, done) }
+}
+
+pub proof fn is_listed_if_left(laptop: Attempt, check: Int, done: [Step]) {
+  claim failures_left(laptop, done).has(check) == is_left(laptop, check, done)
+
+  if 0 <= check < laptop.outcomes.size { prove range_list(0, laptop.outcomes.size)[check] == check }
+}
+
+pub proof fn none_done(laptop: Attempt) {
+  claim failures_left(laptop, [])
+    == range_list(0, laptop.outcomes.size).filter(check => laptop.outcomes[check] == :failed)
+}
+
+pub proof fn one_more_step(laptop: Attempt, done: [Step], step: Step) {
+  claim failures_left(laptop, done + [step])
+    == failures_left(laptop, done).filter(check => not is_for(step.fix, laptop, check))
+
+  filter_twice(
+    range_list(0, laptop.outcomes.size),
+    check => is_left(laptop, check, done),
+    check => not is_for(step.fix, laptop, check),
+    check => is_left(laptop, check, done + [step]),
+  )
+}
+
+proof fn filter_twice(
+  checks: [Int],
+  first: fn(Int) -> Bool,
+  second: fn(Int) -> Bool,
+  both: fn(Int) -> Bool,
+) {
+  require every check in checks { both(check) == (first(check) and second(check)) }
+  claim checks.filter(both) == checks.filter(first).filter(second)
+
+  if checks.size > 0 { filter_twice(checks[..checks.size - 1], first, second, both) }
+}
+
+proof fn one_more_laptop(
+  score: Score,
+  before: Score,
+  fix: Fix,
+  laptops: [Attempt],
+  at: Int,
+  left: [Check],
+  done: [Step],
+) {
+  require 0 <= at < laptops.size and left == failures_left(laptops[at], done)
+  require is_score_of(before, fix, laptops[..at], done)
+  require is_added(score, before, fix, laptops[at], left, left.size)
+  claim is_score_of(score, fix, laptops[..at + 1], done)
+
+  what_is_left(laptops[at], fix, done)
+}
+
+// A fix mends a failure just if it helps a laptop, and it can't finish one that it doesn't help.
+spec fn counts_are_consistent(laptops: [Attempt], fix: Fix, done: [Step]) -> Bool {
+  would_mend(laptops, fix, done) >= 0
+    and (would_mend(laptops, fix, done) > 0) == (would_help(laptops, fix, done) > 0)
+    and would_clear(laptops, fix, done) + would_leave_unchecked(laptops, fix, done)
+      <= would_help(laptops, fix, done)
+}
+
+proof fn compare_counts(laptops: [Attempt], fix: Fix, done: [Step]) {
+  claim counts_are_consistent(laptops, fix, done)
+
+  if laptops.size > 0 {
+    compare_counts(laptops[..laptops.size - 1], fix, done)
+    what_is_left(laptops[laptops.size - 1], fix, done)
+  }
+}
+
+// Whether the laptop had a failure, and `done` has mended each one.
+spec fn is_mended(laptop: Attempt, done: [Step]) -> Bool {
+  laptop.outcomes.has(:failed) and not has_failure_left(laptop, done)
+}
+
+proof fn one_more_fix(laptops: [Attempt], done: [Step], step: Step) {
+  claim laptops.count(laptop => is_mended(laptop, done + [step]) and not has_gap(laptop))
+    == laptops.count(laptop => is_mended(laptop, done) and not has_gap(laptop))
+      + would_clear(laptops, step.fix, done)
+  claim laptops.count(laptop => is_mended(laptop, done + [step]) and has_gap(laptop))
+    == laptops.count(laptop => is_mended(laptop, done) and has_gap(laptop))
+      + would_leave_unchecked(laptops, step.fix, done)
+}
+
+// What a whole plan leaves is just the failures that have no fix.
+pub proof fn plan_leaves_no_fix(steps: [Step], laptops: [Attempt], fixes: [Fix]) {
+  require is_plan(steps, laptops, fixes)
+  claim every laptop in laptops {
+    every check in 0..laptop.outcomes.size {
+      is_left(laptop, check, steps) == has_no_fix(laptop, check, fixes)
+    }
+  }
+}
+
+// With a fix for each check, every failure has one.
+pub proof fn one_for_each_mends_all(laptops: [Attempt], fixes: [Fix], checks: [Text]) {
+  require are_one_for_each(fixes, checks)
+  require every laptop in laptops { laptop.outcomes.size == checks.size }
+
+  spec failing = laptops.filter(laptop => laptop.outcomes.has(:failed))
+  claim laptops.count(laptop => can_be_mended(laptop, fixes) and not has_gap(laptop))
+    == failing.count(laptop => not has_gap(laptop))
+  claim laptops.count(laptop => can_be_mended(laptop, fixes) and has_gap(laptop))
+    == failing.count(laptop => has_gap(laptop))
+
+  prove every laptop in laptops {
+    every check in 0..checks.size { is_for(fixes[check], laptop, check) }
+  }
+
+  prove every laptop in laptops { can_be_mended(laptop, fixes) == laptop.outcomes.has(:failed) }
+}
+
+// A fix that has been taken has nothing left to mend.
+pub proof fn no_fix_is_taken_twice(steps: [Step], laptops: [Attempt], fixes: [Fix]) {
+  require is_plan(steps, laptops, fixes)
+  claim every i in 0..steps.size {
+    every j in 0..i { steps[j].position != steps[i].position }
+  }
+}

@@ -25,8 +25,21 @@ fn only_model(laptops: [Attempt]) -> Text? {
   if laptops.all(laptop => laptop.model == first.model) { first.model } else { none }
 }
 
+spec fn has_each_check_once(rows: [Check], check_count: Int) -> Bool {
+  (every check in 0..check_count { rows.has(check) }) and every i, check in rows {
+    check < check_count and every j in 0..i { rows[j] != check }
+  }
+}
+
 // Each step is level with the check that it mends, and the checks that never failed come last.
 fn rows_by_step(plan: [Step], check_count: Size) -> List<Check> {
+  proved require every i, step in plan {
+    step.position < check_count and every j in 0..i { plan[j].position != step.position }
+  }
+
+  claim has_each_check_once(result, check_count)
+  claim every i, step in plan { result.get(i) == step.position }
+
   var rows: List<Check> = plan.map(step => step.position)
   for check in 0..check_count { rows.push_unique(check) }
 
@@ -34,6 +47,8 @@ fn rows_by_step(plan: [Step], check_count: Size) -> List<Check> {
 }
 
 fn rows_by_failures(tallies: [Tally]) -> List<Check> {
+  claim has_each_check_once(result, tallies.size)
+
   var rows: List<Check> = List.filled_by(tallies.size, check => check)
   rows.sort_by(check => -tallies[check].failed)  // This is stable, so ties stay in column order.
   rows
@@ -97,8 +112,7 @@ pub fn build(
   }
 
   // The grid has one row for each check. If the fixes are the checks, each is level with its row.
-  claim every check in 0..checks.size { result.rows.has(check) }
-  claim every i, check in result.rows { check < checks.size and not result.rows[..i].has(check) }
+  claim has_each_check_once(result.rows, checks.size)
   claim if listed is none {
     every i, step in result.plan { result.rows.get(i) == step.position }
   }
@@ -106,7 +120,17 @@ pub fn build(
   tallies = attempts.tally(laptops, checks.size)
   ranking = combinations.rank(laptops, max_bars)
   baseline = Baseline(laptops, tallies)
-  plan = fixes.plan(laptops, fixes.to_plan_with(listed, checks), checks.size)
+  candidates = fixes.to_plan_with(listed, checks)
+  plan = fixes.plan(laptops, candidates, checks.size)
+  proof fixes.no_fix_is_taken_twice(plan, laptops, candidates)
+  proof advice.each_failing_laptop_counts_once(laptops, candidates)
+  prove if listed is none {
+    plan.sum(step => step.clears) == failing.count(laptop => not has_gap(laptop))
+      and plan.sum(step => step.unchecked) == failing.count(laptop => has_gap(laptop))
+  } by {
+    fixes.one_for_each_mends_all(laptops, candidates, checks)
+  }
+
   Report {
     only_model: only_model(laptops),
     checks,
