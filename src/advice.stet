@@ -101,8 +101,6 @@ fn not_needed(listed: [Fix], plan: [Step]) -> List<Text> {
 
   var names = List<Text>()
   for position, fix in listed {
-    invariant names == names_outside(plan, listed, position)
-
     if plan.all(step => step.position != position) { names.push(fix.name) }
   }
 

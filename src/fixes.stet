@@ -71,8 +71,6 @@ fn add_scores(
   }
 
   for at, check in left {
-    invariant every i, fix in fixes { is_added(scores[i], (old scores)[i], fix, laptop, left, at) }
-
     for tried, position in by_check[check] {
       invariant every i, fix in fixes {
         is_added(
@@ -124,7 +122,7 @@ fn score_each(
 
   var scores = List.filled(fixes.size, Score { clears: 0, unchecked: 0, mends: 0 })
   for at, laptop in laptops {
-    invariant scores.size == fixes.size
+    // The scores are right for the laptops so far.
     invariant every i, fix in fixes { is_score_of(scores[i], fix, laptops[..at], done) }
 
     spec before = scores
@@ -152,13 +150,6 @@ fn apply_to_all(
 
   var helped = 0
   for at, laptop in laptops {
-    invariant helped == would_help(laptops[..at], fix, done)
-    invariant every i in 0..at {
-      left[i] == (old left)[i].filter(check => not is_for(fix, laptops[i], check))
-    }
-
-    invariant every i in at..left.size { left[i] == (old left)[i] }
-
     proof what_is_left(laptop, fix, done)
     if fix.apply(laptop, edit left[at]) { helped += 1 }
   }

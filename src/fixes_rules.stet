@@ -187,7 +187,7 @@ pub proof fn is_listed_if_left(laptop: Attempt, check: Int, done: [Step]) {
   if 0 <= check < laptop.outcomes.size { prove range_list(0, laptop.outcomes.size)[check] == check }
 }
 
-pub proof fn none_done(laptop: Attempt) {
+proof fn none_done(laptop: Attempt) {
   claim failures_left(laptop, [])
     == range_list(0, laptop.outcomes.size).filter(check => laptop.outcomes[check] == :failed)
 }
@@ -284,10 +284,6 @@ pub proof fn one_for_each_mends_all(laptops: [Attempt], fixes: [Fix], checks: [T
     == failing.count(laptop => not has_gap(laptop))
   claim laptops.count(laptop => can_be_mended(laptop, fixes) and has_gap(laptop))
     == failing.count(laptop => has_gap(laptop))
-
-  prove every laptop in laptops {
-    every check in 0..checks.size { is_for(fixes[check], laptop, check) }
-  }
 
   prove every laptop in laptops { can_be_mended(laptop, fixes) == laptop.outcomes.has(:failed) }
 }

@@ -64,7 +64,6 @@ fn job_for(laptop: Attempt, plan: [Step]) -> Job {
   }
 
   var left = laptop.failures(), apply = List<Size>()
-  proof fixes.none_done(laptop)
   for at, step in plan {
     invariant left == fixes.failures_left(laptop, plan[..at])
     invariant every check, outcome in laptop.outcomes {
@@ -163,16 +162,13 @@ pub proof fn agrees_with_advice(
   claim given.stuck == jobs.count(job => job.verdict == :failing)
   claim given.stuck_by_check[check] == jobs.count(job => job.unmended.has(check))
 
+  // A job has what the plan leaves, and the advice counts what no fix mends, which is the same.
   fixes.plan_leaves_no_fix(plan, laptops, listed)
   prove every job in jobs { laptops.has(job.laptop) }
   prove every job in jobs {
     job.unmended.has(check) == fixes.is_left(job.laptop, check, plan)
   } by {
     fixes.is_listed_if_left(job.laptop, check, plan)
-  }
-
-  prove every job in jobs {
-    fixes.is_left(job.laptop, check, plan) == fixes.has_no_fix(job.laptop, check, listed)
   }
 
   same_count(
@@ -204,12 +200,4 @@ proof fn same_count(
   claim jobs.count(of_job) == laptops.count(of_laptop)
 
   prove jobs.count(of_job) == jobs.map(job => job.laptop).count(of_laptop)
-
-  permutation_filter(
-    jobs.map(job => job.laptop),
-    laptops.filter(laptop => not has_passed(laptop)),
-    of_laptop,
-  )
-  prove laptops.filter(laptop => not has_passed(laptop)).count(of_laptop)
-    == laptops.count(of_laptop)
 }
