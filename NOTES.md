@@ -87,6 +87,8 @@ None.
   order. "Not needed" names the fixes outside the plan, as listed.
 - The grid's rows go by most failures, and then by column. The card names step 1, or says that there's
   none. The panel names every step with its three counts, and has the three lines above under it.
+- If step 1 leaves no check to run, the card says how many laptops to apply it to. Long names of fixes lose
+  their middle in the picture, as other names do, and are whole in the tooltips and the text.
 
 ### `--list`
 - `--model` and `-o` apply, and `--top` changes nothing. With `--text`, it exits with 2.

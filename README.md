@@ -2,11 +2,13 @@
 
 `together` charts laptop setup checks. It keeps each laptop's latest attempt, and draws an SVG with a
 ranked bar for each exact combination of failures, over a grid of dots that names the checks. It
-highlights combinations that are more common than chance, and shows which fix to take next.
+highlights combinations that are more common than chance, and shows which fix to take next. It can also
+list which laptop needs what.
 
     stet build -o tmp/together
     tmp/together examples/summer.csv -o tmp/chart.svg
     tmp/together examples/summer.csv --model "Tern 14" --top 5 --text
+    tmp/together examples/summer.csv --fixes examples/fixes.csv --list -o tmp/work.csv
 
 | Option | Meaning |
 |-|-|
@@ -14,12 +16,14 @@ highlights combinations that are more common than chance, and shows which fix to
 | `--top N` | Give N combinations a bar, and put the rest in the remainder. The default is 15. |
 | `--model NAME` | Count only the laptops of one model. |
 | `--text` | Give the numbers as plain text, in place of the chart. |
+| `--fixes FILE` | Plan with the fixes in FILE, in place of one for each check. |
+| `--list` | Give a CSV work list, in place of the chart. It can't go with `--text`. |
 
 It exits with 1 for bad data, 2 for a bad command line or a file that can't be read, and 3 if the
 output can't be written.
 
-`-o` refuses to replace its own input, but replaces any other file. It can't tell where a pipe comes
-from, so `cat results.csv | together - -o results.csv` loses the results.
+`-o` refuses to replace the results or the fixes, but replaces any other file. It can't tell where a pipe
+comes from, so `cat results.csv | together - -o results.csv` loses the results.
 
 ## The input
 A CSV file, or `-` for standard input, with a row for each attempt. Every column but `laptop`,
@@ -36,6 +40,38 @@ model's latest attempts have both `n/a` and a pass or a fail for one check, or i
 
 Laptops go by name and not by number, so `007` and `7` are two laptops. If a spreadsheet drops the
 zeros from some rows, an old attempt under the other name still counts.
+
+## Your own fixes
+`--fixes` takes a CSV file with just these three columns. In each row, a fix mends one check's failures
+on one model, or on all if that's blank. Rows of one fix add up, and fixes may overlap.
+
+    fix,check,model
+    Tern driver,Wi-Fi,Tern 14
+    Tern driver,Bluetooth,Tern 14
+    New battery,Battery,
+
+The plan then has only these fixes. "Apply to" counts the laptops on which a step mends a remaining
+failure. Up to three lines follow it:
+- **Also consider** names a fix that alone would leave more laptops with no known failure than step 1
+  does. It isn't first because some of those would still need a check run.
+- **No fix for** counts the laptops with a failure that no fix mends, and then each such check.
+- **Not needed** names the fixes outside the plan. A misspelled model isn't refused, so look here and
+  under "No fix for" if a fix does less than you expect.
+
+## The work list
+`--list` gives a row for each laptop that hasn't passed, in the order of the plan's steps.
+
+| Column | Meaning |
+|-|-|
+| `laptop`, `model` | Its names. |
+| `step` | Which step mends its last failure. It's blank if it has no failure, or one remains. |
+| `outcome` | Once the whole plan is done: `still failing`, `needs a check run` or `cleared`. |
+| `apply` | The fixes that it needs, in order. |
+| `run` | Its checks that never ran. |
+| `no fix` | Its failures that nothing mends. |
+
+Names aren't marked for a spreadsheet, which may show `007` as 7, or take a name that begins with `=`
+for a formula. Import the columns as text to avoid that.
 
 ## Reading the chart
 - **A bar** counts the laptops that failed its dotted checks and no others. Its hatched part is those
@@ -55,10 +91,11 @@ zeros from some rows, an old attempt under the other name still counts.
 - **The rows are in the order to fix them.** Each is the fix that clears the most laptops, once those
   above it are done. A laptop is cleared when every check that applies would pass, so one that still
   needs a check run is counted separately.
+- **With `--fixes`,** the rows go by most failures, and the panel on the right names the steps.
 
 ## What's proved
-The proofs run from the file's bytes to the numbers that are drawn, for any run that finishes. They
-don't rule out a crash.
+The proofs run from the bytes of the results to the numbers that are drawn or listed, for any run that
+finishes. They don't rule out a crash. Reading the file of fixes is only partly proved.
 
 **Reading** (src/sheet.stet, src/attempts.stet and src/analysis.stet)
 - Each row under the headings becomes one attempt, unless it's empty. Each cell stays with its own
@@ -75,6 +112,10 @@ don't rule out a crash.
 These take as given which separator the file has, which spellings are the same name or no name, and
 which names look like rows that stray quotes have joined.
 
+**Reading the fixes** (src/fix_sheet.stet)
+- A row that's accepted is for the model that it names, and for all only if that's blank.
+- A fix mends just what its rows say, and no row that was read is lost.
+
 **Counting** (src/report.stet)
 - Each failing laptop is in exactly one bar or the remainder, with just the laptops that have the same
   failures. The bars are the commonest combinations, in order, and there are as many as `--top` allows.
@@ -85,12 +126,22 @@ which names look like rows that stray quotes have joined.
   it never ran on one, and with a dash just when it applies to none. It's marked as passed just when it
   applies to some, and passed on all of those.
 
-**Fixes** (src/fixes.stet)
-- The order has every check once. No other fix would clear more at any step, and ties go as NOTES.md
-  says.
-- A fix is credited with exactly the laptops that it leaves with no failure and no check that never
-  ran. "Still need a check run" counts exactly the others whose last known failure it mends. Between
-  them, the fixes count each failing laptop once.
+**The plan** (src/fixes.stet and src/advice.stet)
+- Each step is one of the fixes, and mends something. No other fix would clear more at any step, ties go
+  as NOTES.md says, and the plan ends just when no fix mends anything more.
+- A step clears exactly the laptops that it leaves with every failure mended by a fix for their model,
+  and no check that never ran. "Still need a check run" counts exactly the others whose last known
+  failure it mends. "Apply to" is exact too.
+- Those first two counts and "No fix for" count each failing laptop once between them. Without
+  `--fixes`, every failure has a fix.
+- "Also consider", "No fix for" and "Not needed" have the fixes and the counts that NOTES.md says.
+- The grid has one row for each check. Without `--fixes`, each step is level with its check's row.
+
+**The work list** (src/work.stet)
+- It has each laptop that hasn't passed exactly once, by step and then by its line in the file.
+- Its `step`, `outcome`, `apply` and `no fix` follow the plan. A laptop is `cleared` only if every check
+  that applies ran, and each failure is mended by a fix for its model in its own `apply`.
+- Counting its rows gives each step's three counts, and those of "No fix for".
 
 **Highlights** (src/chance.stet)
 - Each bar gets its own comparison with chance. The remainder's count is of the combinations that
@@ -112,11 +163,15 @@ That each laptop has one result for each check, before anything is counted.
   independent, nothing is highlighted, and that count equals each bar unless checks run by how many
   failed. Where some share a cause and every check runs, no combination of unrelated ones is highlighted.
 - That for chance, `n/a` is a check that wasn't run.
-- The commonest model, and the order of bars of equal height.
+- In the file of fixes: that every row is read, which rows are refused, finding a row's check among the
+  results' checks, giving its model the laptops' spelling, and each fix's spelling and place in the list.
+- The commonest model, the order of bars of equal height, and the order of the rows with `--fixes`.
+- The work list's `run` column, and tidying its names.
 - How dark a ring is, and when the legend has the dash.
-- Turning the numbers into SVG or text, passing on the options, exit codes and saving.
+- Turning the numbers into SVG, text or CSV, the picture's layout, passing on the options, exit codes and saving.
 
-test/model.py compares the built program's text and picture with a separate model, on about 1,200
+test/model.py compares the built program's text and picture with a separate model, on about 1,500
 fleets of up to 50,000 laptops. It checks the numbers, the highlights, the bars' lengths and hatching,
 the dots, the tooltips and the refusals of `n/a`. Some fleets have failures that come together, checking
-that stops early or models that lack a check, and some files are written messily.
+that stops early or models that lack a check, and some files are written messily. On 300 of them it
+checks the plan with a file of fixes, the lines after it and the whole work list.
