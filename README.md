@@ -168,7 +168,8 @@ That each laptop has one result for each check, before anything is counted.
 - The commonest model, the order of bars of equal height, and the order of the rows with `--fixes`.
 - The work list's `run` column, and tidying its names.
 - How dark a ring is, and when the legend has the dash.
-- Turning the numbers into SVG, text or CSV, the picture's layout, passing on the options, exit codes and saving.
+- Turning the numbers into SVG, text or CSV, the picture's layout, passing on the options, exit codes
+  and saving.
 
 test/model.py compares the built program's text and picture with a separate model, on about 1,500
 fleets of up to 50,000 laptops. It checks the numbers, the highlights, the bars' lengths and hatching,
