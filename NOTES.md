@@ -1,7 +1,10 @@
 # Notes
 
 ## Open questions about the spec
-None.
+- Can a laptop's attempts name different schools? The ticket doesn't say. It's taken to have moved, and is
+  at the school of its latest attempt, or at none if that's blank. So if two schools each have their own
+  "Cart 1" of one model, only the one with the higher attempt counts. Refusing the file, as for two
+  models, would catch that, but would also refuse every laptop that has moved.
 
 ## Rules that must always hold
 1. Only a laptop's latest attempt counts, whatever order the rows are in.
@@ -14,6 +17,8 @@ None.
 6. A combination is highlighted only when it's more common than chance would suggest, and its own
    checks fail together more often than chance would give.
 7. The work list has each laptop that hasn't passed exactly once, and agrees with every count in the plan.
+8. A school's chart, plan and work list count all of its laptops and no others.
+9. Results with no `school` column give the same text and work list as before there were schools.
 
 ## Other rules
 - Technicians supply a CSV file with a row for each attempt and a column for each check. "Latest" means
@@ -65,6 +70,17 @@ None.
 - `-o` replaces a file all at once, and refuses only the results and the fixes, even as `- < FILE`. It
   can't tell where a pipe comes from.
 
+### Schools
+- Schools are matched as models are, and shown as they're first spelled in the file. A cell with only
+  spaces or invisible characters is blank, and a blank `--school` matches no laptop.
+- Two rows for a laptop's latest attempt that differ in their school are refused, even if one is blank.
+  So is a school with other rows inside it, as a model is.
+- The whole file is checked whatever `--school` says, so `n/a` at one school can't excuse a check that
+  the same model ran at another.
+- If `--school` and `--model` leave no laptop, the message names both.
+- The title names a school only with `--school`, and never shortens it. If its laptops are all one model,
+  it reads "Tern 14 at North High".
+
 ### The plan
 - Without `--fixes`, each check is a fix for every model, listed in the order of the columns.
 - Each step is the best next one, with no looking ahead. Fixes that clear as many go by the most "Still
@@ -87,11 +103,13 @@ None.
   order. "Not needed" names the fixes outside the plan, as listed.
 - The grid's rows go by most failures, and then by column. The card names step 1, or says that there's
   none. The panel names every step with its three counts, and has the three lines above under it.
+- The card, the steps and those lines are in a tinted frame, apart from the grid. The steps have no
+  stripes, and none is level with a row of the grid.
 - If step 1 leaves no check to run, the card says how many laptops to apply it to. Long names of fixes lose
   their middle in the picture, as other names do, and are whole in the tooltips and the text.
 
 ### `--list`
-- `--model` and `-o` apply, and `--top` changes nothing. With `--text`, it exits with 2.
+- `--model`, `--school` and `-o` apply, and `--top` changes nothing. With `--text`, it exits with 2.
 - A laptop is spelled as in its latest attempt, without extra spaces or control characters. If that row
   is repeated, the first gives the spelling and the place.
 - Rows go by step, blanks last, and then as their latest attempts come in the file. If every laptop has
