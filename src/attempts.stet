@@ -13,6 +13,7 @@ pub data Attempt {
   laptop: Text,    // its name as it's matched
   spelling: Text,  // its name as this row has it
   model: Text,
+  school: Text? = none,  // none if it's blank, or there's no such column
   number: u64,
   outcomes: List<Outcome>,  // one for each check
 }
@@ -81,7 +82,7 @@ pub fn tally(laptops: [Attempt], check_count: Size) -> List<Tally> {
 }
 
 // Two rows for one laptop that can't both be right, by their lines.
-pub type Conflict = models(Size, Size) | outcomes(Size, Size)
+pub type Conflict = models(Size, Size) | outcomes(Size, Size) | schools(Size, Size)
 
 pub fn Conflict.message(self) -> Text {
   match self {
@@ -89,6 +90,8 @@ pub fn Conflict.message(self) -> Text {
       "lines {min(one, other)} and {max(one, other)} give one laptop two models"
     :outcomes(one, other) =>
       "lines {min(one, other)} and {max(one, other)} disagree about a laptop's latest attempt"
+    :schools(one, other) =>
+      "lines {min(one, other)} and {max(one, other)} disagree about a laptop's school"
   }
 }
 
@@ -101,7 +104,8 @@ spec fn is_latest(candidate: Attempt, attempts: [Attempt]) -> Bool {
 spec fn contradicts(one: Attempt, other: Attempt) -> Bool {
   one.laptop == other.laptop
     and (one.model != other.model
-      or (one.number == other.number and one.outcomes != other.outcomes))
+      or (one.number == other.number
+        and (one.outcomes != other.outcomes or one.school != other.school)))
 }
 
 fn highest_numbered(attempts: [Attempt]) -> Map<Text, Attempt> {
@@ -125,7 +129,8 @@ fn highest_numbered(attempts: [Attempt]) -> Map<Text, Attempt> {
 }
 
 // Returns each laptop's latest attempt. It's taken whole: a check that didn't run in it gets no
-// outcome from an earlier one, since the laptop has been reinstalled since.
+// outcome from an earlier one, since the laptop has been reinstalled since. Nor does it get an
+// earlier one's school, since it may have moved.
 pub fn latest(attempts: [Attempt]) -> List<Attempt> {
   // Each laptop is there once, as one of its own rows, and has no later row.
   claim if succeeds {
@@ -161,9 +166,9 @@ pub fn latest(attempts: [Attempt]) -> List<Attempt> {
   for row in attempts {
     kept = by_laptop[row.laptop]
     if row.model != kept.model { fail Conflict.models(row.line, kept.line) }
-    if row.number == kept.number and row.outcomes != kept.outcomes {
-      fail Conflict.outcomes(row.line, kept.line)
-    }
+    if row.number != kept.number { continue }
+    if row.outcomes != kept.outcomes { fail Conflict.outcomes(row.line, kept.line) }
+    if row.school != kept.school { fail Conflict.schools(row.line, kept.line) }
   }
 
   by_laptop.values()

@@ -27,6 +27,22 @@ test "a laptop with two models may be two laptops, so it's refused" {
   expect latest([row(2, "a", 1, :failed), row(3, "a", 2, :passed, "Tern")]) fails :models(2, 3)
 }
 
+fn row_at(school: Text?, line: Size, number: u64) -> Attempt {
+  Attempt { ..row(line, "a", number, :failed), school }
+}
+
+test "a laptop is at its latest attempt's school, even if that's blank" {
+  rows = [row_at("Oak", 2, 1), row_at(each<Text?>("Elm", none), 3, 2)]
+  expect latest(each(rows[..], rows.reversed())) == [rows[1]]
+}
+
+test "two schools for an attempt matter only if it's the latest" {
+  rows = [row_at("Oak", 2, 1), row_at(each<Text?>("Elm", none), 3, 1), row_at("Oak", 4, 2)]
+  expect latest(rows[..2]) fails :schools(3, 2)
+  expect latest(rows[..2].reversed()) fails :schools(2, 3)
+  expect latest(rows) == [rows[2]]
+}
+
 test "n/a is disputed just by a pass or a fail on the same model, in either order" {
   outcome = each(Outcome.all)
   model = each("Slate", "Tern")

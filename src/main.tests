@@ -653,3 +653,44 @@ test "--list and --text don't go together" with scenarios {
     }
   })
 }
+
+const district = """
+  laptop,School,model,attempt,Wi-Fi,Bluetooth,Battery
+  L1,North High,Tern 14,1,fail,fail,fail
+  L2,"Oak, Lower",Slate 11,1,pass,pass,fail
+  L3,north  high,Tern 14,1,fail,fail,pass
+  L4,"Oak, Lower",Slate 11,1,pass,pass,fail
+  L5,,Slate 11,1,pass,pass,fail
+  L1,North High,Tern 14,2,fail,fail,pass
+  L6,NORTH HIGH,Slate 11,1,pass,pass,fail
+  L7,North High,Tern 14,1,fail,,pass
+  L8,North High,Slate 11,1,pass,pass,pass
+  L9,"Oak, Lower",Slate 11,1,pass,,pass
+  L10,North High,Slate 11,1,pass,pass,pass
+  L11,North High,Tern 14,1,pass,pass,pass
+  """
+
+test "the district counts every laptop, even with a blank school" with scenarios {
+  expected = """
+    11 laptops: 7 failing, 1 with no failure but a check that never ran, 3 passed
+
+    Laptops  Not fully checked  By chance  Failures           Commonest model
+          4                  0        2.3  Battery            Slate 11 (4)
+          2                  0        0.2  Wi-Fi + Bluetooth  Tern 14 (2)
+          1                  1        1.9  Wi-Fi              Tern 14 (1)
+
+    Clears  Still need a check run  Fix, in this order
+         4                       0  Battery
+         0                       1  Wi-Fi
+         2                       0  Bluetooth
+
+    """
+  with_tool(() => {
+    expect run_command("- --text", input: district) == CommandResult { stdout: expected }
+    expect run_command("- --text", input: "{district}\nL5,Elm,Slate 11,1,pass,pass,fail")
+      == CommandResult {
+        exit_code: 1,
+        stderr: "together: lines 6 and 14 disagree about a laptop's school\n",
+      }
+  })
+}

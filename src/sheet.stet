@@ -5,7 +5,7 @@ import csv
 import unicode
 import ./attempts { Attempt, Outcome }
 
-pub data Sheet { checks: List<Text>, attempts: List<Attempt> }
+pub data Sheet { checks: List<Text>, has_school_column: Bool = false, attempts: List<Attempt> }
 
 pub type Problem =
   | not_utf8
@@ -39,7 +39,7 @@ pub fn Problem.message(self) -> Text {
 }
 
 // Where each thing is in a row.
-type Columns { laptop: Size, model: Size, attempt: Size, checks: List<Size> }
+type Columns { laptop: Size, model: Size, attempt: Size, school: Size?, checks: List<Size> }
 
 // Puts a name on one line, with single spaces, and drops the unwanted characters from its words.
 fn without(name: Str, is_unwanted: fn(Char) -> Bool) -> Text {
@@ -57,7 +57,7 @@ pub fn name_key(name: Str) -> Text {
   )
 }
 
-// A model goes by the name that's shown for it, so it can be asked for as shown or as written.
+// A model or a school goes by the name that's shown, so it can be asked for as shown or as written.
 pub fn model_key(name: Str) -> Text { name_key(tidy(name)) }
 
 // Any other word is refused, since guessing could turn a failure into a pass.
@@ -100,21 +100,24 @@ fn find_columns(headings: [Text]) -> Columns {
   laptop = positions.get("laptop") else fail Problem.missing_column("laptop")
   model = positions.get("model") else fail Problem.missing_column("model")
   attempt = positions.get("attempt") else fail Problem.missing_column("attempt")
+  school: Size? = positions.get("school")
   prove every at, heading in headings {
     has_key(heading, "laptop") == (at == laptop)
       and has_key(heading, "model") == (at == model)
       and has_key(heading, "attempt") == (at == attempt)
+      and has_key(heading, "school") == (at == school)
   }
 
-  checks = positions.values().filter(at => at != laptop and at != model and at != attempt)
+  checks =
+    positions.values().filter(at => at != laptop and at != model and at != attempt and at != school)
   proof filter_same(
     range_list(0, headings.size),
-    at => at != laptop and at != model and at != attempt,
+    at => at != laptop and at != model and at != attempt and at != school,
     at => is_check(headings[at]),
   )
   prove checks == check_columns(headings)
   if checks.is_empty() { fail Problem.no_checks }
-  Columns { laptop, model, attempt, checks }
+  Columns { laptop, model, attempt, school, checks }
 }
 
 // Two stray quotes in one column, such as ditto marks, make one cell of all that's between them.
@@ -123,17 +126,26 @@ pub fn hides_a_row(cell: Str, column_count: Int) -> Bool {
   cell.has('\n') and cell.bytes.count(byte => byte is ',' | ';' | '\t' | '|') >= column_count - 1
 }
 
-// `models` has the first spelling of each model so far, which later rows are given too.
+// Returns the name as it was first spelled. `spellings` has each name so far, by its key.
+fn first_spelling(cell: Str, edit spellings: Map<Text, Text>) -> Text {
+  proved require are_spellings(spellings)
+  claim are_spellings(spellings) and is_spelling_of(result, cell)
+
+  spelling = tidy(cell)
+  spellings.get_or_insert(name_key(spelling), spelling)
+}
+
 fn read_attempt(
   row: [Text],
   line: Size,
   headings: [Text],
   columns: Columns,
   edit models: Map<Text, Text>,
+  edit schools: Map<Text, Text>,
 ) -> Attempt {
   proved require are_columns_of(columns, headings)
-  proved require every key, spelling in models { has_key(spelling, key) }
-  claim every key, spelling in models { has_key(spelling, key) }
+  proved require are_spellings(models) and are_spellings(schools)
+  claim are_spellings(models) and are_spellings(schools)
   claim if succeeds {
     is_good_row(row, headings) and is_read_from(result, row, headings)
   }
@@ -150,8 +162,13 @@ fn read_attempt(
 
   if hides_a_row(row[columns.model], row.size) { fail Problem.joined_rows(line, "model") }
   if name_key(row[columns.model]).is_empty() { fail Problem.blank(line, "model") }
-  spelling = tidy(row[columns.model])
-  model = models.get_or_insert(name_key(spelling), spelling)
+  model = first_spelling(row[columns.model], edit models)
+
+  var school: Text? = none
+  if columns.school is some(at) {
+    if hides_a_row(row[at], row.size) { fail Problem.joined_rows(line, "school") }
+    if not name_key(row[at]).is_empty() { school = first_spelling(row[at], edit schools) }
+  }
 
   digits = unicode.trim(row[columns.attempt])
   number = digits.to_u64() else fail Problem.bad_attempt(line, digits)
@@ -169,7 +186,7 @@ fn read_attempt(
 
   // Such a laptop would count as passed, with nothing checked.
   if outcomes.all(outcome => outcome == :not_applicable) { fail Problem.nothing_applies(line) }
-  Attempt { line, laptop, spelling: row[columns.laptop], model, number, outcomes }
+  Attempt { line, laptop, spelling: row[columns.laptop], model, school, number, outcomes }
 }
 
 // Moves to the next row that has anything in it, and returns false if there's none. A spreadsheet
@@ -239,7 +256,7 @@ fn read_rows(text: Str, separator: csv.Separator) -> Sheet {
 
   columns = find_columns(headings)
 
-  var found = List<Attempt>(), models = Map<Text, Text>()
+  var found = List<Attempt>(), models = Map<Text, Text>(), schools = Map<Text, Text>()
   while next_filled_row(edit reader) {
     invariant reader.separator_byte() == separator
       and not reader.is_exact()
@@ -255,10 +272,14 @@ fn read_rows(text: Str, separator: csv.Separator) -> Sheet {
       }
     }
 
-    found.push(read_attempt(reader.row, reader.line, headings, columns, edit models))
+    found.push(read_attempt(reader.row, reader.line, headings, columns, edit models, edit schools))
   }
 
-  Sheet { checks: columns.checks.map(at => tidy(headings[at])), attempts: found }
+  Sheet {
+    checks: columns.checks.map(at => tidy(headings[at])),
+    has_school_column: columns.school is not none,
+    attempts: found,
+  }
 }
 
 pub fn parse(input: [u8]) -> Sheet {

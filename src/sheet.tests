@@ -64,6 +64,28 @@ test "case and spacing don't make a second laptop or model" {
   expect rows[1].model == "Slate 11"
 }
 
+test "one school column may be anywhere, and isn't a check" {
+  at = each(0..=4)
+  var headings: List<Text> = ["laptop", "model", "attempt", "TPM"]
+  var cells: List<Text> = ["A1", "Slate", "1", "fail"]
+  headings.insert(at, " SCHOOL")
+  cells.insert(at, "Oak")
+  sheet = parse("{headings.join(",")}\n{cells.join(",")}\n")
+  expect sheet.has_school_column and sheet.checks == ["TPM"]
+  expect sheet.attempts.map(attempt => (attempt.school, attempt.outcomes)) == [("Oak", [:failed])]
+
+  expect refusal("laptop,model,attempt,school\n") == "the first row names no checks"
+  expect refusal("school,laptop,model,attempt,TPM,School\n")
+    == "the first row has two columns named 'School'"
+}
+
+test "a school is shown as it's first spelled, even if a model has its name, and may be blank" {
+  cells = [" Tern  high\u{1b}", "TERN\u{200b} HIGH", "Oak", "", " ", "\u{200b}"]
+  lines = cells.map(cell => "A1,Tern High,1,pass,{cell}\n")
+  expect parse("laptop,model,attempt,TPM,school\n" + lines.join("")).attempts.map(row => row.school)
+    == ["Tern high", "Tern high", "Oak", none, none, none]
+}
+
 // Each character that has no shape, and isn't a space.
 fn invisible_chars() -> List<Char> {
   List.filled_by(0xe1000, code => Char.of(u32(code))).filter_map(char => char).filter(char => {
@@ -140,6 +162,8 @@ test "a name that only has invisible spaces is blank" {
 test "two ditto marks don't join their rows into one" {
   expect refusal(header + "A1,Tern,1,fail\nA2,\",1,fail\nA3,\",1,pass\n")
     == "line 3: the model has other rows inside it, so look for a stray quote"
+  expect refusal("laptop,school,model,attempt,TPM\nA2,\",Tern,1,fail\nA3,\",Tern,1,pass\n")
+    == "line 2: the school has other rows inside it, so look for a stray quote"
 }
 
 test "wherever two stray quotes are, each line is a laptop or the file is refused" {
@@ -147,6 +171,8 @@ test "wherever two stray quotes are, each line is a laptop or the file is refuse
   lines = each(
     "laptop,model,attempt,TPM\nA,T,1,fail\nB,T,1,\nC,T,1,pass\n",
     "model,attempt,TPM,laptop\r\nT,1,fail,A\r\nT,1,,B\r\nT,1,pass,C\r\n",
+    "school,laptop,model,attempt,TPM\nN,A,T,1,fail\n,B,T,1,\nN,C,T,1,pass\n",
+    "laptop,model,attempt,TPM,school\nA,T,1,fail,N\nB,T,1,,\nC,T,1,pass,N\n",
   ).replace(",", separator)
   first_row = lines.bytes.find('\n') else panic("there are headings")
   for opening in first_row..lines.size {

@@ -5,8 +5,20 @@ pub spec fn has_key(name: Str, key: [u8]) -> Bool {
   name_key(name) returns _ and name_key(name) == key
 }
 
+spec fn are_spellings(spellings: Map<Text, Text>) -> Bool {
+  every key, spelling in spellings { has_key(spelling, key) }
+}
+
+// Whether `name` is a way to write the model or the school that's in the cell.
+pub spec fn is_spelling_of(name: Str, cell: Str) -> Bool {
+  model_key(cell) returns _ and has_key(name, model_key(cell))
+}
+
 spec fn is_check(heading: Str) -> Bool {
-  not (has_key(heading, "laptop") or has_key(heading, "model") or has_key(heading, "attempt"))
+  not (has_key(heading, "laptop")
+    or has_key(heading, "model")
+    or has_key(heading, "attempt")
+    or has_key(heading, "school"))
 }
 
 spec fn check_columns(headings: [Text]) -> List<Int> {
@@ -29,10 +41,12 @@ spec fn are_columns_of(columns: Columns, headings: [Text]) -> Bool {
   columns.laptop < headings.size
     and columns.model < headings.size
     and columns.attempt < headings.size
+    and (if columns.school is some(at) { at < headings.size })
     and (every at, heading in headings {
       has_key(heading, "laptop") == (at == columns.laptop)
         and has_key(heading, "model") == (at == columns.model)
         and has_key(heading, "attempt") == (at == columns.attempt)
+        and has_key(heading, "school") == (at == columns.school)
     })
     and columns.checks == check_columns(headings)
 }
@@ -66,10 +80,22 @@ spec fn is_good_row(row: [Text], headings: [Text]) -> Bool {
           or means(row[at], :not_applicable)
       } else if has_key(heading, "attempt") {
         unicode.trim(row[at]).to_u64() is not none
+      } else if has_key(heading, "school") {
+        not hides_a_row(row[at], row.size)
       } else {
         not has_key(row[at], "") and not hides_a_row(row[at], row.size)
       }
     }
+}
+
+spec fn has_school_heading(headings: [Text]) -> Bool {
+  any heading in headings { has_key(heading, "school") }
+}
+
+// There's no school just when the cell is blank.
+spec fn is_school_in(school: Text?, cell: Str) -> Bool {
+  name = school else return has_key(cell, "")
+  not has_key(cell, "") and is_spelling_of(name, cell)
 }
 
 // Whether the attempt says just what the row does, with each cell under its own heading.
@@ -84,9 +110,11 @@ spec fn is_read_from(attempt: Attempt, row: [Text], headings: [Text]) -> Bool {
       }
     })
     and (every at, heading in headings {
-      if has_key(heading, "model") {
-        model_key(row[at]) returns _ and has_key(attempt.model, model_key(row[at]))
-      }
+      if has_key(heading, "model") { is_spelling_of(attempt.model, row[at]) }
+    })
+    and (attempt.school is none or has_school_heading(headings))
+    and (every at, heading in headings {
+      if has_key(heading, "school") { is_school_in(attempt.school, row[at]) }
     })
     and every at, heading in headings {
       if has_key(heading, "attempt") { unicode.trim(row[at]).to_u64() == attempt.number }
@@ -117,6 +145,7 @@ spec fn are_good_rows(rows: [List<Text>]) -> Bool {
 // Whether the sheet has a check for each check's heading, and an attempt for each later row.
 spec fn is_sheet_of(sheet: Sheet, rows: [List<Text>]) -> Bool {
   rows.size == sheet.attempts.size + 1
+    and sheet.has_school_column == has_school_heading(rows[0])
     and sheet.checks.size == check_columns(rows[0]).size
     and (every check, at in check_columns(rows[0]) {
       tidy(rows[0][at]) returns _ and sheet.checks[check] == tidy(rows[0][at])
