@@ -12,7 +12,12 @@ pub data BadData { message: Text }
 pub data FixesFile { name: Text, contents: List<u8> }
 
 // What the files say. `listed` is none if there's no file of fixes.
-type Fleet { checks: List<Text>, laptops: List<Attempt>, listed: List<Fix>? }
+type Fleet {
+  checks: List<Text>,
+  has_school_column: Bool,
+  laptops: List<Attempt>,
+  listed: List<Fix>?,
+}
 
 // Whether the row is of the model that was asked for. Every row is, if none was.
 spec fn is_wanted(row: Attempt, model: Text?) -> Bool {
@@ -84,7 +89,12 @@ fn load(take input: List<u8>, fixes_file: FixesFile?, model: Text?) -> Fleet {
   claim if sheet.parse(old input) returns results {
     if laptops_to_chart(results.checks, results.attempts, model) returns laptops
         and listed_fixes(fixes_file, results.checks, laptops) returns listed {
-      succeeds and identical(result, Fleet { checks: results.checks, laptops, listed })
+      succeeds and identical(result, Fleet {
+        checks: results.checks,
+        has_school_column: results.has_school_column,
+        laptops,
+        listed,
+      })
     } else {
       fails
     }
@@ -94,7 +104,7 @@ fn load(take input: List<u8>, fixes_file: FixesFile?, model: Text?) -> Fleet {
   drop(input)  // The file's bytes would otherwise be held while the laptops are copied.
   laptops = laptops_to_chart(results.checks, results.attempts, model)
   listed = listed_fixes(fixes_file, results.checks, laptops)
-  Fleet { checks: results.checks, laptops, listed }
+  Fleet { checks: results.checks, has_school_column: results.has_school_column, laptops, listed }
 }
 
 pub fn analyze(
@@ -124,13 +134,17 @@ fn Fleet.plan(self) -> List<Step> {
 pub fn list_work(take input: List<u8>, fixes_file: FixesFile?, model: Text?) -> Text {
   claim if load(old input, fixes_file, model) returns fleet {
     succeeds
-      and result
-        == work_list.write(work.list(fleet.laptops, fleet.plan()), fleet.checks, fleet.plan())
+      and result == work_list.write(
+        work.list(fleet.laptops, fleet.plan()),
+        fleet.checks,
+        fleet.plan(),
+        fleet.has_school_column,
+      )
   } else {
     fails
   }
 
   fleet = load(input, fixes_file, model)
   plan = fleet.plan()
-  work_list.write(work.list(fleet.laptops, plan), fleet.checks, plan)
+  work_list.write(work.list(fleet.laptops, plan), fleet.checks, plan, fleet.has_school_column)
 }

@@ -694,3 +694,40 @@ test "the district counts every laptop, even with a blank school" with scenarios
       }
   })
 }
+
+const district_fixes = """
+  fix,check,model
+  New battery,Battery,
+  Tern driver,Wi-Fi,Tern 14
+  Tern driver,Bluetooth,Tern 14
+  """
+
+test "the work list says where each laptop is" with scenarios {
+  expected = """
+    laptop,model,school,step,outcome,apply,run,no fix
+    L2,Slate 11,"Oak, Lower",1,cleared,New battery,,
+    L4,Slate 11,"Oak, Lower",1,cleared,New battery,,
+    L5,Slate 11,,1,cleared,New battery,,
+    L6,Slate 11,North High,1,cleared,New battery,,
+    L3,Tern 14,North High,2,cleared,Tern driver,,
+    L1,Tern 14,North High,2,cleared,Tern driver,,
+    L7,Tern 14,North High,2,needs a check run,Tern driver,Bluetooth,
+    L9,Slate 11,"Oak, Lower",,needs a check run,,Bluetooth,
+
+    """
+  with_tool(() => {
+    write_file("fixes.csv", district_fixes)
+    expect run_command("- --fixes fixes.csv --list", input: district)
+      == CommandResult { stdout: expected }
+  })
+}
+
+test "the work list has the school column even if no laptop has a school" with scenarios {
+  input = "laptop,model,attempt,TPM,school\n"
+  headings = "laptop,model,school,step,outcome,apply,run,no fix\n"
+  with_tool(() => {
+    expect run_command("- --list", input).stdout == headings
+    expect run_command("- --list", input + "A,Tern,1,fail,\n").stdout
+      == "{headings}A,Tern,,1,cleared,TPM,,\n"
+  })
+}

@@ -16,10 +16,14 @@ fn never_run(laptop: Attempt, checks: [Text]) -> List<Text> {
   names
 }
 
-fn cells(job: Job, checks: [Text], plan: [Step]) -> List<Text> {
+fn names_of(laptop: Attempt, has_school_column: Bool) -> List<Text> {
+  var names: List<Text> = [sheet.tidy(laptop.spelling), laptop.model]
+  if has_school_column { names.push(laptop.school else "") }
+  names
+}
+
+fn work_of(job: Job, checks: [Text], plan: [Step]) -> List<Text> {
   [
-    sheet.tidy(job.laptop.spelling),
-    job.laptop.model,
     job.last_step.map(step => "{step + 1}") else "",
     job.verdict.words,
     joined(job.apply.map(step => plan[step].fix.name)),
@@ -28,10 +32,16 @@ fn cells(job: Job, checks: [Text], plan: [Step]) -> List<Text> {
   ]
 }
 
-pub fn write(jobs: [Job], checks: [Text], plan: [Step]) -> Text {
+pub fn write(jobs: [Job], checks: [Text], plan: [Step], has_school_column: Bool) -> Text {
+  var headings: List<Text> = ["laptop", "model"]
+  if has_school_column { headings.push("school") }
+  headings.append(["step", "outcome", "apply", "run", "no fix"])
+
   var writer = csv.Writer.for_programs(',', line_ending: :lf)
-  writer.write_row(["laptop", "model", "step", "outcome", "apply", "run", "no fix"])
-  for job in jobs { writer.write_row(cells(job, checks, plan)) }
+  writer.write_row(headings)
+  for job in jobs {
+    writer.write_row(names_of(job.laptop, has_school_column) + work_of(job, checks, plan))
+  }
 
   writer.take_text()
 }
