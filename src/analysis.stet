@@ -3,13 +3,16 @@ import ./attempts { Attempt }
 import ./fix_sheet
 import ./fixes { Fix, Step }
 import ./report { Report }
-import ./sheet
+import ./sheet { Sheet }
 import ./work
 import ./work_list
 
 pub data BadData { message: Text }
 
 pub data FixesFile { name: Text, contents: List<u8> }
+
+// Which laptops to count, by the names that were asked for. None means any.
+pub data Selection { model: Text?, school: Text? }
 
 // What the files say. `listed` is none if there's no file of fixes.
 type Fleet {
@@ -19,43 +22,80 @@ type Fleet {
   listed: List<Fix>?,
 }
 
-// Whether the row is of the model that was asked for. Every row is, if none was.
-spec fn is_wanted(row: Attempt, model: Text?) -> Bool {
-  name = model else return true
-  sheet.model_key(name) returns _ and sheet.has_key(row.model, sheet.model_key(name))
+// Whether the row is of the model and at the school that were asked for, if any.
+spec fn is_wanted(row: Attempt, selection: Selection) -> Bool {
+  (if selection.model is some(name) { sheet.is_spelling_of(row.model, name) })
+    and if selection.school is some(name) {
+      row.school is some(school) and sheet.is_spelling_of(school, name)
+    }
 }
 
-fn laptops_to_chart(checks: [Text], rows: [Attempt], model: Text?) -> List<Attempt> {
-  claim if succeeds {
-    result == attempts.latest(rows).filter(laptop => is_wanted(laptop, model))
+fn keep_selected(edit laptops: List<Attempt>, selection: Selection) {
+  claim laptops == (old laptops).filter(laptop => is_wanted(laptop, selection))
+
+  if selection.model is some(name) {
+    wanted = sheet.model_key(name)
+    laptops.retain(laptop => sheet.name_key(laptop.model) == wanted)
   }
 
-  // No laptop of that model is left out, and no other is let in.
+  if selection.school is some(name) {
+    wanted = sheet.model_key(name)
+    laptops.retain(laptop => laptop.school is some(school) and sheet.name_key(school) == wanted)
+  }
+}
+
+// What to say if no laptop is selected. A file with no rows is fine, if nothing was asked for.
+fn Selection.no_match_message(self) -> Text? {
+  match (@model, @school) {
+    (some(model), some(school)) => "no laptop at the school '{school}' has the model '{model}'"
+    (some(model), none) => "no laptop has the model '{model}'"
+    (none, some(school)) => "no laptop is at the school '{school}'"
+    (none, none) => none
+  }
+}
+
+fn laptops_to_chart(results: Sheet, selection: Selection) -> List<Attempt> {
+  spec rows = results.attempts
+  claim if succeeds {
+    result == attempts.latest(rows).filter(laptop => is_wanted(laptop, selection))
+  }
+
+  // No laptop of that model and school is left out, and no other is let in. Any of its rows gives
+  // its model, but only the latest gives its school.
   claim if succeeds {
     every row in rows {
-      is_wanted(row, model) == any kept in result { kept.laptop == row.laptop }
+      if selection.school is none or attempts.is_latest(row, rows) {
+        is_wanted(row, selection) == any kept in result { kept.laptop == row.laptop }
+      }
     }
   }
 
-  // A dispute about n/a is refused whichever model is wanted, and only latest attempts make one.
+  // A dispute about n/a is refused whatever is selected, and only latest attempts make one.
   claim if attempts.latest(rows) returns latest {
     succeeds
       == (not attempts.has_dispute(latest)
-        and (model is none or any row in rows { is_wanted(row, model) }))
+        and (selection.school is none or results.has_school_column)
+        and ((selection.model is none and selection.school is none)
+          or any laptop in latest { is_wanted(laptop, selection) }))
   }
 
-  var laptops = attempts.latest(rows) catch conflict {
+  if selection.school is not none and not results.has_school_column {
+    fail BadData { message: "the 'school' column is missing, so --school can't be used" }
+  }
+
+  var laptops = attempts.latest(results.attempts) catch conflict {
     fail BadData { message: conflict.message() }
   }
 
   if attempts.find_dispute(laptops) is some(dispute) {
-    fail BadData { message: dispute.message(checks) }
+    fail BadData { message: dispute.message(results.checks) }
   }
 
-  name = model else return laptops
-  wanted = sheet.model_key(name)
-  laptops.retain(laptop => sheet.name_key(laptop.model) == wanted)
-  if laptops.is_empty() { fail BadData { message: "no laptop has the model '{name}'" } }
+  keep_selected(edit laptops, selection)
+  if laptops.is_empty() and selection.no_match_message() is some(message) {
+    fail BadData { message }
+  }
+
   laptops
 }
 
@@ -83,11 +123,11 @@ fn listed_fixes(fixes_file: FixesFile?, checks: [Text], laptops: [Attempt]) -> L
   }
 }
 
-fn load(take input: List<u8>, fixes_file: FixesFile?, model: Text?) -> Fleet {
+fn load(take input: List<u8>, fixes_file: FixesFile?, selection: Selection) -> Fleet {
   // Nothing comes between the steps, so what each one claims holds of the files.
   claim if sheet.parse(old input) fails { fails }
   claim if sheet.parse(old input) returns results {
-    if laptops_to_chart(results.checks, results.attempts, model) returns laptops
+    if laptops_to_chart(results, selection) returns laptops
         and listed_fixes(fixes_file, results.checks, laptops) returns listed {
       succeeds and identical(result, Fleet {
         checks: results.checks,
@@ -102,7 +142,7 @@ fn load(take input: List<u8>, fixes_file: FixesFile?, model: Text?) -> Fleet {
 
   results = sheet.parse(input) catch problem { fail BadData { message: problem.message() } }
   drop(input)  // The file's bytes would otherwise be held while the laptops are copied.
-  laptops = laptops_to_chart(results.checks, results.attempts, model)
+  laptops = laptops_to_chart(results, selection)
   listed = listed_fixes(fixes_file, results.checks, laptops)
   Fleet { checks: results.checks, has_school_column: results.has_school_column, laptops, listed }
 }
@@ -110,18 +150,18 @@ fn load(take input: List<u8>, fixes_file: FixesFile?, model: Text?) -> Fleet {
 pub fn analyze(
   take input: List<u8>,
   fixes_file: FixesFile?,
-  model: Text?,
+  selection: Selection,
   max_bars: Int,
 ) -> Report {
   require max_bars >= 0
-  claim if load(old input, fixes_file, model) returns fleet {
+  claim if load(old input, fixes_file, selection) returns fleet {
     succeeds
       and identical(result, report.build(fleet.checks, fleet.laptops, max_bars, fleet.listed))
   } else {
     fails
   }
 
-  fleet = load(input, fixes_file, model)
+  fleet = load(input, fixes_file, selection)
   report.build(fleet.checks, fleet.laptops, max_bars, fleet.listed)
 }
 
@@ -131,8 +171,8 @@ fn Fleet.plan(self) -> List<Step> {
   fixes.plan(@laptops, fixes.to_plan_with(@listed, @checks), @checks.size)
 }
 
-pub fn list_work(take input: List<u8>, fixes_file: FixesFile?, model: Text?) -> Text {
-  claim if load(old input, fixes_file, model) returns fleet {
+pub fn list_work(take input: List<u8>, fixes_file: FixesFile?, selection: Selection) -> Text {
+  claim if load(old input, fixes_file, selection) returns fleet {
     succeeds
       and result == work_list.write(
         work.list(fleet.laptops, fleet.plan()),
@@ -144,7 +184,7 @@ pub fn list_work(take input: List<u8>, fixes_file: FixesFile?, model: Text?) -> 
     fails
   }
 
-  fleet = load(input, fixes_file, model)
+  fleet = load(input, fixes_file, selection)
   plan = fleet.plan()
   work_list.write(work.list(fleet.laptops, plan), fleet.checks, plan, fleet.has_school_column)
 }

@@ -95,7 +95,7 @@ pub fn Conflict.message(self) -> Text {
   }
 }
 
-spec fn is_latest(candidate: Attempt, attempts: [Attempt]) -> Bool {
+pub spec fn is_latest(candidate: Attempt, attempts: [Attempt]) -> Bool {
   every other in attempts {
     other.laptop != candidate.laptop or other.number <= candidate.number
   }

@@ -2,7 +2,7 @@
 import cli
 import io
 import system { Stdin }
-import ./analysis { FixesFile }
+import ./analysis { FixesFile, Selection }
 import ./chart
 import ./summary
 
@@ -17,6 +17,7 @@ data Options {
   out: cli.File?,      // save to this file, in place of printing
   top: BarCount = 15,  // how many combinations get a bar of their own
   model: Text?,        // count only the laptops of this model
+  school: Text?,       // count only the laptops of this school
   text: Bool,          // give the numbers as plain text, in place of the SVG chart
   list: Bool,          // give a CSV list of what each laptop needs, in place of the SVG chart
 }
@@ -26,7 +27,8 @@ Options is cli.Cli {
   fixes as "--fixes FILE",
   out as "-o --out",
   top as "--top N",
-  model as "--model NAME"
+  model as "--model NAME",
+  school as "--school NAME"
 }
 
 // Each case holds the message for the user.
@@ -64,9 +66,10 @@ fn read_fixes(file: cli.FileOrDash) -> FixesFile {
 }
 
 fn make_output(options: Options, take input: List<u8>, fixes_file: FixesFile?) -> Text {
-  if options.list { return analysis.list_work(input, fixes_file, options.model) }
+  selection = Selection { model: options.model, school: options.school }
+  if options.list { return analysis.list_work(input, fixes_file, selection) }
 
-  findings = analysis.analyze(input, fixes_file, options.model, options.top)
+  findings = analysis.analyze(input, fixes_file, selection, options.top)
   if options.text { summary.write(findings) } else { chart.draw(findings) }
 }
 

@@ -731,3 +731,97 @@ test "the work list has the school column even if no laptop has a school" with s
       == "{headings}A,Tern,,1,cleared,TPM,,\n"
   })
 }
+
+test "--school counts one school's laptops, however it's spelled" with scenarios {
+  expected = """
+    7 laptops: 4 failing, 0 with no failure but a check that never ran, 3 passed
+
+    Laptops  Not fully checked  By chance  Failures           Commonest model
+          2                  0        0.6  Wi-Fi + Bluetooth  Tern 14 (2)
+          1                  1        2.6  Wi-Fi              Tern 14 (1)
+          1                  0        0.4  Battery            Slate 11 (1)
+
+    Clears  Still need a check run  Fix, in this order
+         1                       0  Battery
+         0                       1  Wi-Fi
+         2                       0  Bluetooth
+
+    """
+  with_tool(() => {
+    school = each("north high", " NORTH  High\u{200e}")
+    expect run_command("- --school '{school}' --text", input: district)
+      == CommandResult { stdout: expected }
+  })
+}
+
+test "--school goes with --fixes, --list and --model" with scenarios {
+  own_plan = """
+    laptop,model,school,step,outcome,apply,run,no fix
+    L3,Tern 14,North High,1,cleared,Tern driver,,
+    L1,Tern 14,North High,1,cleared,Tern driver,,
+    L7,Tern 14,North High,1,needs a check run,Tern driver,Bluetooth,
+    L6,Slate 11,North High,2,cleared,New battery,,
+
+    """
+  one_model = """
+    laptop,model,school,step,outcome,apply,run,no fix
+    L6,Slate 11,North High,1,cleared,Battery,,
+
+    """
+  with_tool(() => {
+    write_file("fixes.csv", district_fixes)
+    expect run_command("- --school 'North High' --fixes fixes.csv --list", input: district)
+      == CommandResult { stdout: own_plan }
+    expect run_command("- --school 'North High' --model 'Slate 11' --list", input: district)
+      == CommandResult { stdout: one_model }
+  })
+}
+
+fn refused(message: Str) -> CommandResult {
+  CommandResult { exit_code: 1, stderr: "together: {message}\n" }
+}
+
+test "--school needs the column, and a laptop that's left" with scenarios {
+  with_tool(() => {
+    expect run_command("- --school 'Elm Middle' --text", input: district)
+      == refused("no laptop is at the school 'Elm Middle'")
+    expect run_command("- --school 'Oak, Lower' --model 'Tern 14' --text", input: district)
+      == refused("no laptop at the school 'Oak, Lower' has the model 'Tern 14'")
+    expect run_command("- --school Elm --model Wren", input: district)
+      == refused("no laptop at the school 'Elm' has the model 'Wren'")
+    expect run_command("- --school '' --list", input: district)
+      == refused("no laptop is at the school ''")
+
+    input = "laptop,model,attempt,Wi-Fi\nL1,Tern 14,1,fail\n"
+    expect run_command("- --school 'North High' --text", input)
+      == refused("the 'school' column is missing, so --school can't be used")
+  })
+}
+
+test "a laptop that has moved counts only at its latest school" with scenarios {
+  input = """
+    laptop,school,model,attempt,TPM
+    A,Oak,Tern,1,fail
+    A,Elm,Tern,2,pass
+    B,oak,Tern,2,fail
+    B,Ash,Tern,1,pass
+    C,Oak,Tern,1,fail
+    C,,Tern,2,fail
+    """
+  with_tool(() => {
+    expect run_command("- --school Oak --list", input).stdout.lines()[1..]
+      == ["B,Tern,Oak,1,cleared,TPM,,"]
+    expect run_command("- --school Elm --text", input).stdout.starts_with("1 laptop: 0 failing")
+    expect run_command("- --school Ash", input) == refused("no laptop is at the school 'Ash'")
+  })
+}
+
+test "n/a can't excuse a check that the same model ran at another school" with scenarios {
+  input = "laptop,school,model,attempt,TPM,Camera\nA,Oak,Tern,1,pass,n/a\nB,Elm,Tern,1,pass,fail\n"
+  with_tool(() => {
+    expect run_command("- --school Oak", input) == refused(
+      "lines 2 and 3 disagree about whether Camera applies to the model 'Tern', "
+        + "so leave it blank if it couldn't run"
+    )
+  })
+}
