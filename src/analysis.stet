@@ -147,6 +147,11 @@ fn load(take input: List<u8>, fixes_file: FixesFile?, selection: Selection) -> F
   Fleet { checks: results.checks, has_school_column: results.has_school_column, laptops, listed }
 }
 
+// The school that was asked for, as the file spells it.
+fn Fleet.school(self, selection: Selection) -> Text? {
+  if selection.school is none { none } else { @laptops[0].school }
+}
+
 pub fn analyze(
   take input: List<u8>,
   fixes_file: FixesFile?,
@@ -156,13 +161,16 @@ pub fn analyze(
   require max_bars >= 0
   claim if load(old input, fixes_file, selection) returns fleet {
     succeeds
-      and identical(result, report.build(fleet.checks, fleet.laptops, max_bars, fleet.listed))
+      and identical(
+        result,
+        report.build(fleet.checks, fleet.laptops, max_bars, fleet.listed, fleet.school(selection)),
+      )
   } else {
     fails
   }
 
   fleet = load(input, fixes_file, selection)
-  report.build(fleet.checks, fleet.laptops, max_bars, fleet.listed)
+  report.build(fleet.checks, fleet.laptops, max_bars, fleet.listed, fleet.school(selection))
 }
 
 fn Fleet.plan(self) -> List<Step> {

@@ -7,15 +7,10 @@ import ./combinations { Combination }
 import ./fix_panel
 import ./layout {
   Layout, bars_bottom, bars_top, grid_top, margin, model_label, row_height, row_middle, shorten,
-  tally_width,
+  tally_width, title,
 }
 import ./report { Report, count_laptops, expected_text }
 import ./svg { Area, Color, Style }
-
-fn title(report: Report) -> Text {
-  model = report.only_model else return "Which failures come together"
-  "Which failures come together: {shorten(model)}"
-}
 
 // `unknown` has the share on which the check never ran, of the bar's laptops that it applies to.
 type Mark = failed | passed | unknown(F64) | not_applicable

@@ -191,10 +191,18 @@ test "the picture grows to hold 40 steps and their advice, whose long names are 
     < numbers(last_step, "rect", "x")[0]
 }
 
+test "the picture grows to hold a school's whole name, even with no failures" {
+  school = "W".repeat(80)
+  chart = draw(report.build(["A"], fleet(each("F F/Tern", ". ./Tern")), 9, school: school))
+  expect texts(chart)[0] == "Which failures come together: {school}"
+  expect numbers(chart, "svg", "width")[0] > 380.0 + 80.0 * 24.0 * 0.944
+}
+
 test "names can't add markup" {
   chart = chart_of("F", checks: ["<script>&"])
   expect chart.contains("&lt;script&gt;&amp;") and not chart.contains("<script")
   expect not chart_with("<script>=0 <script>2=1", "F..").contains("<script")
+  expect not draw(report.build(["A"], fleet("F"), 9, school: "<script>")).contains("<script")
 }
 
 test "there's a picture even with no failures" {

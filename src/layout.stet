@@ -42,6 +42,18 @@ pub fn shorten(name: Str) -> Text {
   unicode.truncate(name, 22) + unicode.truncate_start(name, 10, ellipsis: "")
 }
 
+// A school's name is never cut, since nothing else in the picture has it.
+pub fn title(report: Report) -> Text {
+  subject = match (report.only_model, report.school) {
+    (some(model), some(school)) => ": {shorten(model)} at {school}"
+    (some(model), none) => ": {shorten(model)}"
+    (none, some(school)) => ": {school}"
+    (none, none) => ""
+  }
+
+  "Which failures come together{subject}"
+}
+
 pub fn model_label(bar: combinations.Combination) -> Text {
   (model, count) = bar.main_model()
   "{shorten(model)} ({count.with_commas()})"
@@ -58,6 +70,11 @@ pub fn name_width(report: Report, name: Str, size: F64) -> F64 {
 
 fn widest(report: Report, labels: [Text], size: F64) -> F64 {
   labels.map(label => name_width(report, label, size)).max() else 0.0
+}
+
+fn title_right(report: Report) -> F64 {
+  if report.school is not none { return margin + svg.max_text_width(title(report), 24.0) }
+  margin + 380.0 + name_width(report, shorten(report.only_model else ""), 26.0)
 }
 
 fn fix_names_width(report: Report) -> F64 {
@@ -96,9 +113,7 @@ pub fn Layout.new(report: Report) -> Layout {
     full_bar = max(full_bar, max(F64(bar.laptops.size), report.comparisons[at].expected))
   }
 
-  // This leaves room for a title that names the model.
-  title_right = margin + 380.0 + name_width(report, shorten(report.only_model else ""), 26.0)
-  width = (max(fixes_left + fixes_width, title_right) + margin).ceil()
+  width = (max(fixes_left + fixes_width, title_right(report)) + margin).ceil()
 
   Layout {
     names_left,

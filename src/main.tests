@@ -825,3 +825,13 @@ test "n/a can't excuse a check that the same model ran at another school" with s
     )
   })
 }
+
+test "the title names the school that was asked for, as the file spells it" with scenarios {
+  with_tool(() => {
+    expect run_command("- --school 'NORTH HIGH'", input: district).stdout
+      .contains(">Which failures come together: North High</text>")
+    expect run_command("- --school 'north high' --model 'tern 14'", input: district).stdout
+      .contains(">Which failures come together: Tern 14 at North High</text>")
+    expect run_command("-", input: district).stdout.contains(">Which failures come together</text>")
+  })
+}

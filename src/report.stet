@@ -7,6 +7,7 @@ import ./fixes { Fix, Step }
 
 pub data Report {
   only_model: Text?,  // none unless every laptop is the same model
+  school: Text?,      // none unless one was asked for
   checks: List<Text>,
   tallies: List<Tally>,  // one for each check
   passed: Int,           // laptops on which every check that applies ran and passed
@@ -59,6 +60,7 @@ pub fn build(
   laptops: [Attempt],
   max_bars: Int,
   listed: List<Fix>? = none,
+  school: Text? = none,
 ) -> Report {
   require max_bars >= 0
   require every laptop in laptops { laptop.outcomes.size == checks.size }
@@ -66,7 +68,7 @@ pub fn build(
   spec bars = result.ranking.bars
   spec remainder = result.ranking.remainder
 
-  claim result.checks == checks
+  claim result.checks == checks and result.school == school
   claim result.tallies.size == checks.size and attempts.are_tallies_of(result.tallies, laptops)
   claim result.passed == laptops.count(laptop => attempts.has_passed(laptop))
   claim result.failing == failing.size
@@ -133,6 +135,7 @@ pub fn build(
 
   Report {
     only_model: only_model(laptops),
+    school,
     checks,
     tallies,
     passed: laptops.count(laptop => laptop.status() == :passed),
