@@ -158,6 +158,55 @@ test "the panel names each listed fix with its three counts, and has the advice"
   }
 }
 
+// The rectangles of one color, in order.
+fn areas(source: Str, color: Color) -> List<Area> {
+  source.lines()
+    .filter(line => line.starts_with("<rect") and line.contains("fill=\"{color.hex}\""))
+    .map(line => Area {
+      x: numbers(line, "rect", "x")[0],
+      y: numbers(line, "rect", "y")[0],
+      width: numbers(line, "rect", "width")[0],
+      height: numbers(line, "rect", "height")[0],
+    })
+}
+
+test "listed fixes are in a frame that no stripe reaches, and no step is level with a row" {
+  count = each(1, 6, 40)
+  unmended = each("", ".F.")
+  var fix_words = "", words = ""
+  for model in 0..count {
+    fix_words.add("fix{model}=0/{model} ")
+    words.add("F../{model} ")
+  }
+
+  chart = chart_with(fix_words, words + unmended)
+  [frame] = areas(chart, :fix_paper) else panic("there's one frame")
+  stripes = areas(chart, :stripe)
+  expect stripes.size == 2 and stripes.all(stripe => stripe.x + stripe.width < frame.x - 30.0)
+  expect frame.x + frame.width < numbers(chart, "svg", "width")[0]
+  expect frame.y + frame.height < numbers(chart, "svg", "height")[0]
+
+  rows = ["A", "B", "C"].map(check => numbers(part(chart, "{check}: "), "text", "y")[0])
+  steps = List.filled_by(count, step => part(chart, "Fix {step + 1}, "))
+  for step in steps {
+    expect rows.all(y => (y - numbers(step, "text", "y")[0]).abs() > 13.0)
+  }
+
+  var inside = [part(chart, "Fix next")] + steps
+  if not unmended.is_empty() { inside.push(part(chart, "No fix for")) }
+  for group in inside {
+    expect numbers(group, "text", "x").all(x => frame.x < x < frame.x + frame.width)
+    expect numbers(group, "text", "y").all(y => frame.y < y < frame.y + frame.height - 8.0)
+  }
+}
+
+test "without listed fixes there's no frame, and the stripes lead from each check to its step" {
+  chart = chart_of("F.. .F.")
+  right = numbers(part(chart, "Fix 1, "), "text", "x").max() else panic("a step has text")
+  expect areas(chart, :fix_paper).is_empty()
+  expect areas(chart, :stripe).map(stripe => stripe.x + stripe.width > right) == [true, true]
+}
+
 test "the card says so if no listed fix mends anything" {
   chart = chart_with(each("", "a=0/Wren"), "F.. F..")
   expect texts(part(chart, "Fix next: None"))

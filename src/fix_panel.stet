@@ -2,8 +2,7 @@
 import markup
 import ./fixes { Step }
 import ./layout {
-  Layout, advice_gap, advice_line_height, bars_top, counts_width, grid_top, name_width, row_height,
-  row_middle, shorten,
+  Layout, advice_gap, advice_line_height, card_top, counts_width, name_width, shorten,
 }
 import ./report { Report, count_laptops }
 import ./svg { Area, Color, Style }
@@ -47,7 +46,7 @@ fn card_lines(report: Report) -> (Text, Text, Text) {
 fn card(report: Report, layout: Layout) -> Html {
   (whole_name, headline, note) = card_lines(report)
   name = shorten(whole_name)
-  area = Area { x: layout.fixes_left, y: bars_top - 20.0, width: layout.fixes_width, height: 148.0 }
+  area = Area { x: layout.fixes_left, y: card_top, width: layout.fixes_width, height: 148.0 }
   x = area.x + 20.0
   name_size = min(26.0, (area.width - 48.0) / max(name_width(report, name, 1.0), 1.0))
 
@@ -66,7 +65,7 @@ fn steps(report: Report, layout: Layout) -> Html {
   per_laptop = track_width / F64(report.failing)
   var parts = List<Html>(), x = left + track_left
   for row, step in report.plan {
-    y = row_middle(row)
+    y = layout.step_middle(row)
     cleared = Area { x, y: y - 7.0, width: F64(step.clears) * per_laptop, height: 14.0 }
     unchecked = Area { ..cleared, x: x + cleared.width, width: F64(step.unchecked) * per_laptop }
     x = unchecked.x + unchecked.width
@@ -105,27 +104,9 @@ fn steps(report: Report, layout: Layout) -> Html {
   Html.join(parts)
 }
 
-// The stripes behind listed fixes. Otherwise the grid's own stripes run across the panel.
-fn stripes(report: Report, layout: Layout) -> Html {
-  var parts = List<Html>()
-  for row in 0..report.plan.size by 2 {
-    y = row_middle(row) - row_height / 2.0
-    area = Area {
-      x: layout.fixes_left - 8.0,
-      y,
-      width: layout.fixes_width + 16.0,
-      height: row_height,
-    }
-
-    parts.push(svg.rectangle(area, :stripe))
-  }
-
-  Html.join(parts)
-}
-
 fn captions(report: Report, layout: Layout) -> Html {
   left = layout.fixes_left + layout.fix_names_width
-  y = grid_top - 14.0
+  y = layout.steps_top - 14.0
   caption = Style { size: 12.0, color: :muted, is_bold: true }
   over_numbers = Style { ..caption, anchor: :end }
   order = if report.has_listed_fixes() { "Fix, in this order" } else { "Fixing each row in turn" }
@@ -161,8 +142,10 @@ fn advice(report: Report, layout: Layout) -> Html {
 }
 
 pub fn draw(report: Report, layout: Layout) -> Html {
-  var parts: List<Html> = [card(report, layout)]
-  if report.has_listed_fixes() { parts.push(stripes(report, layout)) }
+  var parts = List<Html>()
+  if layout.frame is some(area) { parts.push(svg.framed(area, :fix_paper, edge: :fix_edge)) }
+
+  parts.push(card(report, layout))
   if not report.plan.is_empty() { parts.push(captions(report, layout)) }
 
   parts.push(steps(report, layout))

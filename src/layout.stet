@@ -4,10 +4,11 @@ import unicode
 import unicode/wrapping
 import ./combinations
 import ./report { Report }
-import ./svg
+import ./svg { Area }
 
 pub const margin = 32.0
 pub const bars_top = 136.0
+pub const card_top = bars_top - 20.0
 pub const bars_bottom = 376.0
 pub const grid_top = 388.0
 pub const row_height = 28.0
@@ -19,6 +20,12 @@ pub const advice_gap = 8.0
 pub const counts_width = 320.0
 const apply_to_width = 72.0
 
+// A listed fix doesn't belong to any row of the grid. So those fixes are in a frame, and begin just
+// under the card, where the half row keeps every step from being level with a check.
+const frame_gap = 40.0
+const frame_padding = 20.0
+const listed_steps_top = grid_top - 2.5 * row_height
+
 pub data Layout {
   names_left: F64,
   grid_left: F64,
@@ -27,6 +34,8 @@ pub data Layout {
   fixes_left: F64,
   fixes_width: F64,
   fix_names_width: F64,  // 0 if the fixes are the checks, which the grid's rows name
+  frame: Area?,          // around the panel, if the fixes are listed
+  steps_top: F64,
   advice_top: F64,
   advice: List<List<Text>>,  // each line of advice, wrapped to the panel's width
   grid_bottom: F64,
@@ -92,19 +101,29 @@ pub fn Layout.new(report: Report) -> Layout {
   names_left = margin + count_width + tally_width + 20.0
   grid_left = names_left + names_width + 12.0
   column_width = max(count_width + 20.0, 46.0)
-  fixes_left = grid_left + max(F64(footers.size), 3.0) * column_width + 24.0
+  grid_right = grid_left + max(F64(footers.size), 3.0) * column_width
   grid_bottom = grid_top + F64(report.checks.size) * row_height
 
+  is_framed = report.has_listed_fixes()
+  padding = if is_framed { frame_padding } else { 0.0 }
+  fixes_left = grid_right + padding + if is_framed { frame_gap } else { 24.0 }
   fix_names = fix_names_width(report)
-  fixes_width = counts_width
-    + fix_names
-    + if report.has_listed_fixes() { apply_to_width } else { 0.0 }
+  fixes_width = counts_width + fix_names + if is_framed { apply_to_width } else { 0.0 }
   advice = report.advice_lines(name => shorten(name)).map(line => {
     wrapping.at_spaces(line, fixes_width, word => svg.max_text_width(word))
   })
 
-  advice_top = grid_top + F64(report.plan.size) * row_height + 14.0
+  steps_top = if is_framed { listed_steps_top } else { grid_top }
+  advice_top = steps_top + F64(report.plan.size) * row_height + 14.0
   fixes_bottom = advice_top + advice.sum(rows => F64(rows.size) * advice_line_height + advice_gap)
+  panel_bottom = fixes_bottom + padding / 2.0  // The last line has a gap of its own.
+  panel = Area {
+    x: fixes_left - padding,
+    y: card_top - padding,
+    width: fixes_width + 2.0 * padding,
+    height: panel_bottom - (card_top - padding),
+  }
+
   footers_bottom = grid_bottom + 14.0 + widest(report, footers, 12.0) * 0.71
 
   // The remainder has no say in the scale, or a long tail would flatten every other bar.
@@ -113,22 +132,23 @@ pub fn Layout.new(report: Report) -> Layout {
     full_bar = max(full_bar, max(F64(bar.laptops.size), report.comparisons[at].expected))
   }
 
-  width = (max(fixes_left + fixes_width, title_right(report)) + margin).ceil()
+  width = (max(panel.x + panel.width, title_right(report)) + margin).ceil()
 
   Layout {
     names_left,
     grid_left,
     column_width,
-    // A listed fix doesn't belong to the check beside it, so no stripe joins the two.
-    stripes_right: if report.has_listed_fixes() { fixes_left - 24.0 } else { width - margin + 8.0 },
+    stripes_right: if is_framed { grid_right } else { width - margin + 8.0 },
     fixes_left,
     fixes_width,
     fix_names_width: fix_names,
+    frame: if is_framed { panel } else { none },
+    steps_top,
     advice_top,
     advice,
     grid_bottom,
     width,
-    height: (max(footers_bottom, fixes_bottom) + margin).ceil(),
+    height: (max(footers_bottom, panel_bottom) + margin).ceil(),
     full_bar,
   }
 }
@@ -138,6 +158,8 @@ pub fn Layout.column_middle(self, column: Int) -> F64 {
 }
 
 pub fn Layout.fixes_right(self) -> F64 { @fixes_left + @fixes_width }
+
+pub fn Layout.step_middle(self, step: Int) -> F64 { @steps_top + (F64(step) + 0.5) * row_height }
 
 pub fn row_middle(row: Int) -> F64 { grid_top + (F64(row) + 0.5) * row_height }
 

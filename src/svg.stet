@@ -10,6 +10,8 @@ pub table Color | hex: Str {
   glow          | "#fbe3d1"
   fix           | "#13795b"
   fix_glow      | "#dff2ea"
+  fix_paper     | "#f5fbf8"
+  fix_edge      | "#8fc3b0"
   other         | "#8793a3"
   faint         | "#cfd5de"
   stripe        | "#f3f5f8"
@@ -60,6 +62,13 @@ pub fn slanted_text(x: F64, y: F64, words: Str) -> Html {
 pub fn rectangle(area: Area, color: Color) -> Html {
   """
     <rect x="{px(area.x)}" y="{px(area.y)}" width="{px(area.width)}" height="{px(area.height)}" fill="{color.hex}"/>
+
+    """
+}
+
+pub fn framed(area: Area, color: Color, edge: Color) -> Html {
+  """
+    <rect x="{px(area.x)}" y="{px(area.y)}" width="{px(area.width)}" height="{px(area.height)}" rx="8" fill="{color.hex}" stroke="{edge.hex}" stroke-width="1.5"/>
 
     """
 }
