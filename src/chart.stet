@@ -7,10 +7,15 @@ import ./combinations { Combination }
 import ./fix_panel
 import ./layout {
   Layout, bars_bottom, bars_top, grid_top, margin, model_label, row_height, row_middle, shorten,
-  tally_width, title,
+  subject, tally_width,
 }
 import ./report { Report, count_laptops, expected_text }
 import ./svg { Area, Color, Style }
+
+fn title(report: Report) -> Text {
+  words = subject(report) else return "Which failures come together"
+  "Which failures come together: {words}"
+}
 
 // `unknown` has the share on which the check never ran, of the bar's laptops that it applies to.
 type Mark = failed | passed | unknown(F64) | not_applicable

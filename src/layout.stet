@@ -51,16 +51,12 @@ pub fn shorten(name: Str) -> Text {
   unicode.truncate(name, 22) + unicode.truncate_start(name, 10, ellipsis: "")
 }
 
-// A school's name is never cut, since nothing else in the picture has it.
-pub fn title(report: Report) -> Text {
-  subject = match (report.only_model, report.school) {
-    (some(model), some(school)) => ": {shorten(model)} at {school}"
-    (some(model), none) => ": {shorten(model)}"
-    (none, some(school)) => ": {school}"
-    (none, none) => ""
-  }
-
-  "Which failures come together{subject}"
+// What the title says is charted. A school's name is never cut, since nothing else in the picture
+// has it.
+pub fn subject(report: Report) -> Text? {
+  model = report.only_model else return report.school
+  school = report.school else return shorten(model)
+  "{shorten(model)} at {school}"
 }
 
 pub fn model_label(bar: combinations.Combination) -> Text {
@@ -81,9 +77,13 @@ fn widest(report: Report, labels: [Text], size: F64) -> F64 {
   labels.map(label => name_width(report, label, size)).max() else 0.0
 }
 
-fn title_right(report: Report) -> F64 {
-  if report.school is not none { return margin + svg.max_text_width(title(report), 24.0) }
-  margin + 380.0 + name_width(report, shorten(report.only_model else ""), 26.0)
+fn subject_width(report: Report) -> F64 {
+  words = subject(report) else return 0.0
+  if report.school is none {
+    name_width(report, words, 26.0)
+  } else {
+    svg.max_text_width(words, 24.0)
+  }
 }
 
 fn fix_names_width(report: Report) -> F64 {
@@ -132,7 +132,9 @@ pub fn Layout.new(report: Report) -> Layout {
     full_bar = max(full_bar, max(F64(bar.laptops.size), report.comparisons[at].expected))
   }
 
-  width = (max(panel.x + panel.width, title_right(report)) + margin).ceil()
+  // This leaves room for a title that names the model or the school.
+  title_right = margin + 380.0 + subject_width(report)
+  width = (max(panel.x + panel.width, title_right) + margin).ceil()
 
   Layout {
     names_left,

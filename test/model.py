@@ -1,7 +1,7 @@
 #!/usr/bin/env python3
 """Compares the built program, $PROGRAM, with a slow and obvious model of SPEC.md.
 
-It tries many small fleets and four of 50,000 laptops, and reads the text, the SVG and the work list.
+It tries many small fleets and five of 50,000 laptops, and reads the text, the SVG and the work list.
 """
 import csv
 import io
@@ -509,7 +509,8 @@ def model_own_plan(latest, fix_rows):
             applied[each].append(len(steps))
 
 
-def model_work_list(checks, latest, steps, fates):
+def model_work_list(checks, latest, steps, fates, schools=None):
+    """`schools` has each laptop's school, if the results have that column."""
     rows = []
     for (laptop, model, _, outcomes), (applied, left) in zip(latest, fates):
         if set(outcomes) <= {"pass", "n/a"}:
@@ -518,6 +519,7 @@ def model_work_list(checks, latest, steps, fates):
         rows.append([
             f"L{laptop}",
             model,
+            *([] if schools is None else [schools[laptop]]),
             applied[-1] if applied and not left else "",
             verdict,
             " + ".join(steps[number - 1][0] for number in applied),
@@ -527,8 +529,9 @@ def model_work_list(checks, latest, steps, fates):
 
     out = io.StringIO()
     writer = csv.writer(out, lineterminator="\n")
-    writer.writerow(["laptop", "model", "step", "outcome", "apply", "run", "no fix"])
-    writer.writerows(sorted(rows, key=lambda row: row[2] or len(steps) + 1))
+    names = ["laptop", "model"] + ["school"] * (schools is not None)
+    writer.writerow([*names, "step", "outcome", "apply", "run", "no fix"])
+    writer.writerows(sorted(rows, key=lambda row: row[len(names)] or len(steps) + 1))
     return out.getvalue()
 
 
@@ -622,6 +625,73 @@ def compare_refusal(checks, rows, only_model):
         assert (int(lower), int(higher), check, model) in disputes, done
 
 
+def district_csv(rng, checks, rows, schools):
+    """The results with a school for each row, in any column. Its first row has the spelling to show."""
+    place, shown = rng.randint(0, len(checks) + 3), set()
+    lines = [["laptop", "model", "attempt", *checks]]
+    lines[0].insert(place, rng.choice(["school", " School"]))
+    for (laptop, model, attempt, outcomes), school in zip(rows, schools):
+        lines.append([f"L{laptop}", model, attempt, *outcomes])
+        respelled = rng.choice([school, f" {school.upper()}\u200b", school.replace(" ", "  ")])
+        lines[-1].insert(place, respelled if school in shown else school)
+        shown.add(school)
+
+    out = io.StringIO()
+    csv.writer(out, delimiter=rng.choice(",;\t|")).writerows(lines)
+    return out.getvalue()
+
+
+def drawn_under_title(chart):
+    """The tag, attributes and text of all that follows a picture's title."""
+    shapes = list(chart.iter())
+    start = shapes.index(chart.find(f"{SVG}text")) + 1
+    return [(shape.tag, shape.attrib, shape.text) for shape in shapes[start:]]
+
+
+def compare_school(rng, checks, rows, only_school, only_model):
+    """A school gets what it would from a file of just its own laptops, without the column."""
+    names = ["North High", "Oak, Lower", "<Elm>", ""]
+    homes = {row[0]: rng.choice(names) for row in rows}
+    newest = {(row[0], row[2]) for row in latest_rows(rows)}
+    schools = [homes[row[0]] if (row[0], row[2]) in newest else rng.choice(names) for row in rows]
+    text = district_csv(rng, checks, rows, schools)
+    options = ["--school", only_school.lower()] if only_school else []
+    options += ["--model", only_model] if only_model else []
+    latest = [
+        row
+        for row in rows
+        if (row[0], row[2]) in newest
+        and only_school in (None, homes[row[0]])
+        and only_model in (None, row[1])
+    ]
+    seen["a laptop that has left the school"] += any(
+        school == only_school != homes[row[0]] for row, school in zip(rows, schools)
+    )
+    if not latest:
+        seen["no laptop left at the school"] += 1
+        done = try_run(text, *options)
+        assert (done.returncode, done.stdout) == (1, "") and only_school.lower() in done.stderr, done
+        return
+
+    compare(checks, latest, 15)
+    own_text = plain_csv(checks, latest)
+    models = {row[1] for row in latest}
+    subject = " at ".join([*models] * (len(models) == 1) + [only_school] * bool(only_school))
+    own_fixes = make_fixes(rng, checks, rng.randrange(6), ["Slate", "Tern"])
+    save_fixes(rng, checks, own_fixes)
+    one_each = [(name, at, "") for at, name in enumerate(checks)]
+    for fix_rows, more in (one_each, []), (own_fixes, ["--fixes", "fixes.csv"]):
+        steps, _, fates = model_own_plan(latest, fix_rows)
+        work = model_work_list(checks, latest, steps, fates, homes)
+        assert run(text, *options, *more, "--list") == work
+        assert run(text, *options, *more, "--text") == run(own_text, *more, "--text")
+
+        chart = ElementTree.fromstring(run(text, *options, *more))
+        own_chart = ElementTree.fromstring(run(own_text, *more))
+        assert texts(chart)[0] == "Which failures come together" + f": {subject}" * bool(subject)
+        assert drawn_under_title(chart) == drawn_under_title(own_chart)
+
+
 for seed in range(200):
     print("seed", seed)
     rng = random.Random(seed)
@@ -676,6 +746,17 @@ for seed in range(300):
     fix_rows = make_fixes(rng, checks, rng.randrange(9), ["Slate", "Tern"])
     compare_own_fixes(rng, checks, rows, fix_rows, rng.choice([None, None, rows[0][1]]))
 
+for seed in range(200):
+    print("school seed", seed)
+    rng = random.Random(seed)
+    make = rng.choice([make_fleet, make_troubled_fleet])
+    checks, rows = make(rng, rng.randint(1, rng.choice([10, 300])), rng.randint(3, 5))
+    only_school = rng.choice([None, "North High", "Oak, Lower", "<Elm>"])
+    compare_school(rng, checks, rows, only_school, rng.choice([None, None, rows[0][1]]))
+
+rng = random.Random(1)
+compare_school(rng, *make_fleet(rng, 50_000, 6), "North High", None)
+
 rng = random.Random(1)
 checks, rows = make_troubled_fleet(rng, 50_000, 8)
 models = [f"Model {number}" for number in range(20)]
@@ -688,4 +769,4 @@ rng = random.Random(1)
 compare(*lacking_checks(rng, *make_troubled_fleet(rng, 50_000, 8)), top=15)
 
 print(seen)
-assert len(seen) == 23 and min(seen.values()) >= 5, seen
+assert len(seen) == 25 and min(seen.values()) >= 5, seen
