@@ -33,15 +33,13 @@ spec fn is_wanted(row: Attempt, selection: Selection) -> Bool {
 fn keep_selected(edit laptops: List<Attempt>, selection: Selection) {
   claim laptops == (old laptops).filter(laptop => is_wanted(laptop, selection))
 
-  if selection.model is some(name) {
-    wanted = sheet.model_key(name)
-    laptops.retain(laptop => sheet.name_key(laptop.model) == wanted)
-  }
-
-  if selection.school is some(name) {
-    wanted = sheet.model_key(name)
-    laptops.retain(laptop => laptop.school is some(school) and sheet.name_key(school) == wanted)
-  }
+  model_key = selection.model.map(name => sheet.model_key(name))
+  school_key = selection.school.map(name => sheet.model_key(name))
+  laptops.retain(laptop => {
+    (model_key is none or sheet.name_key(laptop.model) == model_key)
+      and (school_key is none
+        or (laptop.school is some(school) and sheet.name_key(school) == school_key))
+  })
 }
 
 // What to say if no laptop is selected. A file with no rows is fine, if nothing was asked for.

@@ -111,7 +111,7 @@ fn find_columns(headings: [Text]) -> Columns {
   checks =
     positions.values().filter(at => at != laptop and at != model and at != attempt and at != school)
   proof filter_same(
-    range_list(0, headings.size),
+    positions.values(),
     at => at != laptop and at != model and at != attempt and at != school,
     at => is_check(headings[at]),
   )
@@ -255,6 +255,7 @@ fn read_rows(text: Str, separator: csv.Separator) -> Sheet {
   }
 
   columns = find_columns(headings)
+  prove (columns.school is not none) == has_school_heading(headings)
 
   var found = List<Attempt>(), models = Map<Text, Text>(), schools = Map<Text, Text>()
   while next_filled_row(edit reader) {
