@@ -15,6 +15,7 @@ list which laptop needs what.
 | `-o FILE` | Save to FILE, in place of printing. |
 | `--top N` | Give N combinations a bar, and put the rest in the remainder. The default is 15. |
 | `--model NAME` | Count only the laptops of one model. |
+| `--school NAME` | Count only the laptops of one school, and name it in the title. With `--model`, both apply. |
 | `--text` | Give the numbers as plain text, in place of the chart. |
 | `--fixes FILE` | Plan with the fixes in FILE, in place of one for each check. |
 | `--list` | Give a CSV work list, in place of the chart. It can't go with `--text`. |
@@ -27,7 +28,8 @@ comes from, so `cat results.csv | together - -o results.csv` loses the results.
 
 ## The input
 A CSV file, or `-` for standard input, with a row for each attempt. Every column but `laptop`,
-`model` and `attempt` is a check. A result is `pass` or `fail`, or is blank if the check never ran.
+`model`, `attempt` and `school` is a check. A result is `pass` or `fail`, or is blank if the check never
+ran.
 
     laptop,model,attempt,Wi-Fi,Camera,Battery
     L1001,Slate 11,1,fail,fail,fail
@@ -40,6 +42,20 @@ model's latest attempts have both `n/a` and a pass or a fail for one check, or i
 
 Laptops go by name and not by number, so `007` and `7` are two laptops. If a spreadsheet drops the
 zeros from some rows, an old attempt under the other name still counts.
+
+## One school at a time
+The results may have one `school` column, anywhere. Case and extra spaces don't matter in a school's
+name. A laptop is at the school in its latest attempt. If that's blank, it counts for the district but
+for no school.
+
+    laptop,school,model,attempt,Wi-Fi,Battery
+    L1001,North High,Slate 11,1,fail,pass
+    L1002,,Tern 14,1,pass,fail
+
+`--school "North High"` counts only that school's laptops, in the totals, the bars, chance, the plan and
+the work list. It exits with 1 if the column is missing or no laptop is left. The whole file is still
+checked, so a mistake in another school's rows gets it refused. A laptop's name has to be its own across
+the district: two schools' "Cart 1" are taken for one laptop.
 
 ## Your own fixes
 `--fixes` takes a CSV file with just these three columns. In each row, a fix mends one check's failures
@@ -64,6 +80,7 @@ failure. Up to three lines follow it:
 | Column | Meaning |
 |-|-|
 | `laptop`, `model` | Its names. |
+| `school` | Where it is. This column is there only if the results have it. |
 | `step` | Which step mends its last failure. It's blank if it has no failure, or one remains. |
 | `outcome` | Once the whole plan is done: `still failing`, `needs a check run` or `cleared`. |
 | `apply` | The fixes that it needs, in order. |
@@ -91,7 +108,8 @@ for a formula. Import the columns as text to avoid that.
 - **The rows are in the order to fix them.** Each is the fix that clears the most laptops, once those
   above it are done. A laptop is cleared when every check that applies would pass, so one that still
   needs a check run is counted separately.
-- **With `--fixes`,** the rows go by most failures, and the panel on the right names the steps.
+- **With `--fixes`,** the rows go by most failures, and the framed panel on the right names the steps. A
+  step has nothing to do with the row beside it.
 
 ## What's proved
 The proofs run from the bytes of the results to the numbers that are drawn or listed, for any run that
@@ -100,13 +118,17 @@ finishes. They don't rule out a crash. Reading the file of fixes is only partly 
 **Reading** (src/sheet.stet, src/attempts.stet and src/analysis.stet)
 - Each row under the headings becomes one attempt, unless it's empty. Each cell stays with its own
   heading. A blank result is "never ran", only `pass` or `passed` is a pass, and only `n/a` or
-  `not applicable` is a check that doesn't apply.
+  `not applicable` is a check that doesn't apply. The `school` column isn't a check, and a row has no
+  school just when that's blank or missing.
 - A UTF-8 CSV file is read just when its headings and cells all make sense, and no row is all `n/a`.
 - Each laptop is kept once, as its highest-numbered attempt. A row that contradicts that attempt is
-  refused.
+  refused, as is a second version of it with another school.
 - If a model's latest attempts have both `n/a` and a pass or a fail for one check, the file is refused,
-  whatever `--model` says. The check, the model and the two rows that are found really are such a case.
-- `--model` keeps every laptop of that model and no other, and is refused just when there's none.
+  whatever `--model` and `--school` say. The check, the model and the two rows that are found really
+  are such a case.
+- `--model` and `--school` keep every laptop whose latest attempt has that model and that school, and no
+  other. The chart, the plan and the work list are made from just those. They're refused just when no
+  laptop is left, or `--school` has no column.
 - Nothing else in the data gets a file refused.
 
 These take as given which separator the file has, which spellings are the same name or no name, and
@@ -158,6 +180,8 @@ That each laptop has one result for each check, before anything is counted.
 ## What's only tested
 - Finding the separator and stray quotes, matching and tidying names, giving a model one spelling so
   that `n/a` is compared across all its rows, and the wording and line numbers of errors.
+- Giving a school one spelling, and naming it in the title.
+- That results with no `school` column give the same text and work list as they did before.
 - The count that chance would give, whether a combination's own checks fail together, and the test for
   luck, which between them decide the highlights. On fleets of four checks whose failures are exactly
   independent, nothing is highlighted, and that count equals each bar unless checks run by how many
@@ -166,13 +190,14 @@ That each laptop has one result for each check, before anything is counted.
 - In the file of fixes: that every row is read, which rows are refused, finding a row's check among the
   results' checks, giving its model the laptops' spelling, and each fix's spelling and place in the list.
 - The commonest model, the order of bars of equal height, and the order of the rows with `--fixes`.
-- The work list's `run` column, and tidying its names.
+- The work list's `run` and `school` columns, and tidying its names.
 - How dark a ring is, and when the legend has the dash.
 - Turning the numbers into SVG, text or CSV, the picture's layout, passing on the options, exit codes
   and saving.
 
-test/model.py compares the built program's text and picture with a separate model, on about 1,500
+test/model.py compares the built program's text and picture with a separate model, on about 1,700
 fleets of up to 50,000 laptops. It checks the numbers, the highlights, the bars' lengths and hatching,
 the dots, the tooltips and the refusals of `n/a`. Some fleets have failures that come together, checking
 that stops early or models that lack a check, and some files are written messily. On 300 of them it
-checks the plan with a file of fixes, the lines after it and the whole work list.
+checks the plan with a file of fixes, the lines after it and the whole work list. On 200 it checks that
+a school gets the same text, picture and work as from a file of just its own laptops.
