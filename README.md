@@ -112,31 +112,33 @@ for a formula. Import the columns as text to avoid that.
   step has nothing to do with the row beside it.
 
 ## What's proved
-The proofs run from the bytes of the results to the numbers that are drawn or listed, for any run that
-finishes. They don't rule out a crash. Reading the file of fixes is only partly proved.
+The proofs run from the bytes of the results to the counts, the plan and the work list, for any run that
+finishes. They don't rule out a crash, and they stop short of drawing or printing the answers. Chance and
+reading the file of fixes are only partly proved.
 
-**Reading** (src/sheet.stet, src/attempts.stet and src/analysis.stet)
+Every rule below relies on names being matched rightly, which is only tested: which names are blank, which
+are the same, and that each model and school gets one spelling in all its rows and fixes.
+
+**Reading the results** (src/sheet.stet, src/attempts.stet and src/analysis.stet)
 - Each row under the headings becomes one attempt, unless it's empty. Each cell stays with its own
   heading. A blank result is "never ran", only `pass` or `passed` is a pass, and only `n/a` or
   `not applicable` is a check that doesn't apply. The `school` column isn't a check, and a row has no
   school just when that's blank or missing.
 - A UTF-8 CSV file is read just when its headings and cells all make sense, and no row is all `n/a`.
-- Each laptop is kept once, as its highest-numbered attempt. A row that contradicts that attempt is
-  refused, as is a second version of it with another school.
+- Each laptop is kept once, as its highest-numbered attempt. The file is refused if a laptop has two
+  models, or if two rows for that attempt differ in their results or their school.
 - If a model's latest attempts have both `n/a` and a pass or a fail for one check, the file is refused,
-  whatever `--model` and `--school` say. The check, the model and the two rows that are found really
-  are such a case.
+  whatever `--model` and `--school` say. The two rows that it finds really do disagree about that check.
 - `--model` and `--school` keep every laptop whose latest attempt has that model and that school, and no
-  other. The chart, the plan and the work list are made from just those. They're refused just when no
-  laptop is left, or `--school` has no column.
-- Nothing else in the data gets a file refused.
+  other. The chart, the plan and the work list are made from just those. The two options are refused
+  just when no laptop is left, or `--school` has no column.
+- Nothing else in the results gets them refused.
 
-These take as given which separator the file has, which spellings are the same name or no name, and
-which names look like rows that stray quotes have joined.
+Finding the separator, and spotting rows that stray quotes have joined, are only tested.
 
 **Reading the fixes** (src/fix_sheet.stet)
 - A row that's accepted is for the model that it names, and for all only if that's blank.
-- A fix mends just what its rows say, and no row that was read is lost.
+- A fix mends just what was read from its rows. That every fix in the file reaches the plan is only tested.
 
 **Counting** (src/report.stet)
 - Each failing laptop is in exactly one bar or the remainder, with just the laptops that have the same
@@ -154,13 +156,14 @@ which names look like rows that stray quotes have joined.
 - A step clears exactly the laptops that it leaves with every failure mended by a fix for their model,
   and no check that never ran. "Still need a check run" counts exactly the others whose last known
   failure it mends. "Apply to" is exact too.
-- Those first two counts and "No fix for" count each failing laptop once between them. Without
+- Each failing laptop is counted once among "Clears", "Still need a check run" and "No fix for". Without
   `--fixes`, every failure has a fix.
 - "Also consider", "No fix for" and "Not needed" have the fixes and the counts that NOTES.md says.
-- The grid has one row for each check. Without `--fixes`, each step is level with its check's row.
+- The grid has one row for each check. Without `--fixes`, the rows are in the order of the steps.
 
 **The work list** (src/work.stet)
-- It has each laptop that hasn't passed exactly once, by step and then by its line in the file.
+- It has each laptop that hasn't passed exactly once, in the order of the steps. That a step's laptops
+  keep the file's order is only tested.
 - Its `step`, `outcome`, `apply` and `no fix` follow the plan. A laptop is `cleared` only if every check
   that applies ran, and each failure is mended by a fix for its model in its own `apply`.
 - Counting its rows gives each step's three counts, and those of "No fix for".
@@ -179,16 +182,18 @@ That each laptop has one result for each check, before anything is counted.
 
 ## What's only tested
 - Finding the separator and stray quotes, matching and tidying names, giving a model one spelling so
-  that `n/a` is compared across all its rows, and the wording and line numbers of errors.
+  that `n/a` is compared across all its rows, each row's line number, and the wording of errors.
 - Giving a school one spelling, and naming it in the title.
 - That results with no `school` column give the same text and work list as they did before.
 - The count that chance would give, whether a combination's own checks fail together, and the test for
   luck, which between them decide the highlights. On fleets of four checks whose failures are exactly
   independent, nothing is highlighted, and that count equals each bar unless checks run by how many
-  failed. Where some share a cause and every check runs, no combination of unrelated ones is highlighted.
+  failed. Where some share a cause and every check runs, no combination of unrelated ones is highlighted,
+  though an unrelated check can be highlighted along with a related pair.
 - That for chance, `n/a` is a check that wasn't run.
-- In the file of fixes: that every row is read, which rows are refused, finding a row's check among the
-  results' checks, giving its model the laptops' spelling, and each fix's spelling and place in the list.
+- In the file of fixes: that every row is read and every fix is kept, which rows are refused, finding a
+  row's check among the results' checks, giving its model the laptops' spelling or all models if it's
+  blank, and each fix's spelling and place in the list.
 - The commonest model, the order of bars of equal height, and the order of the rows with `--fixes`.
 - The work list's `run` and `school` columns, and tidying its names.
 - How dark a ring is, and when the legend has the dash.
