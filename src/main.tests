@@ -63,13 +63,14 @@ test "a combination above chance is named, even in the remainder" with scenarios
   })
 }
 
-// A file with this many laptops for each row of results.
+// A file with this many laptops for each row of results. They're Terns if it has n/a, or else
+// Slates.
 fn file_of(checks: Str, groups: [(Size, Str)]) -> Text {
   var input = "laptop,model,attempt,{checks}\n", id = 0
   for (count, outcomes) in groups {
     for _ in 0..count {
       id += 1
-      input.add("L{id},Slate,1,{outcomes}\n")
+      input.add("L{id},{if outcomes.contains("n/a") { "Tern" } else { "Slate" }},1,{outcomes}\n")
     }
   }
 
@@ -206,6 +207,85 @@ test "failures that come together don't get an unrelated pair highlighted" with 
     expect run_command("- --text", input) == CommandResult { stdout: expected }
     expect run_command("- --top 1 --text", input).stdout
       .contains(" 6 other combinations, 4 above chance\n")
+  })
+}
+
+test "a check that fails on all of one model doesn't add to another's chance" with scenarios {
+  input = file_of("Camera,Stylus", [
+    (720, "pass,fail"),
+    (180, "fail,fail"),
+    (80, "pass,n/a"),
+    (20, "fail,n/a"),
+  ])
+
+  expected = """
+    1,000 laptops: 920 failing, 0 with no failure but a check that never ran, 80 passed
+
+    Laptops  Not fully checked  By chance  Failures         Commonest model
+        720                  0        720  Stylus           Slate (720)
+        180                  0        180  Camera + Stylus  Slate (180)
+         20                  0       20.0  Camera           Tern (20)
+
+    Clears  Still need a check run  Fix, in this order
+       720                       0  Stylus
+       200                       0  Camera
+
+    """
+  with_tool(() => {
+    expect run_command("- --text", input) == CommandResult { stdout: expected }
+
+    // 100 Terns and one Slate would get past Stylus, and a fifth of them would fail Camera.
+    one_passes = input.replace("L900,Slate,1,fail,fail", "L900,Slate,1,fail,pass")
+    expect run_command("- --text", one_passes).stdout.contains(" 20.2  Camera  ")
+  })
+}
+
+test "a check that fails on all of one model doesn't hide a pair on another" with scenarios {
+  input = file_of("Wi-Fi,Bluetooth,Stylus", [
+    (810, "pass,pass,fail"),
+    (90, "fail,fail,fail"),
+    (90, "pass,pass,n/a"),
+    (10, "fail,fail,n/a"),
+  ])
+
+  expected = """
+    1,000 laptops: 910 failing, 0 with no failure but a check that never ran, 90 passed
+
+    Laptops  Not fully checked  By chance  Failures                                   Commonest model
+        810                  0        729  Stylus                                     Slate (810)
+         90                  0        9.0  Wi-Fi + Bluetooth + Stylus (above chance)  Slate (90)
+         10                  0        1.0  Wi-Fi + Bluetooth (above chance)           Tern (10)
+
+    Clears  Still need a check run  Fix, in this order
+       810                       0  Stylus
+         0                       0  Wi-Fi
+       100                       0  Bluetooth
+
+    """
+  with_tool(() => {
+    expect run_command("- --text", input) == CommandResult { stdout: expected }
+  })
+}
+
+test "a check that fails wherever it isn't blank doesn't add to another's chance" with scenarios {
+  input =
+    file_of("Stylus,Camera", [(72, "fail,pass"), (18, "fail,fail"), (8, ",pass"), (2, ",fail")])
+
+  expected = """
+    100 laptops: 92 failing, 8 with no failure but a check that never ran, 0 passed
+
+    Laptops  Not fully checked  By chance  Failures         Commonest model
+         72                  0       72.0  Stylus           Slate (72)
+         18                  0       18.0  Stylus + Camera  Slate (18)
+          2                  2        2.0  Camera           Slate (2)
+
+    Clears  Still need a check run  Fix, in this order
+        72                       0  Stylus
+        18                       2  Camera
+
+    """
+  with_tool(() => {
+    expect run_command("- --text", input) == CommandResult { stdout: expected }
   })
 }
 
