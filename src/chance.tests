@@ -97,6 +97,7 @@ test "failures that do come together are highlighted, even if they stop another 
 
 type Position = Int where 0 <= it < 4
 type Thirds = Int where 1 <= it <= 2
+type Quarters = Int where 0 <= it <= 4
 
 // A reason why a check may not run.
 type Skip =
@@ -117,28 +118,36 @@ fn Skip.applies(self, next: Int, so_far: [Outcome], is_other_model: Bool) -> Boo
 // A check only runs if from `least` to `most` of those before it have failed.
 data Gate { least: Position, most: Position }
 
-// Each model has a laptop for every way to roll four three-sided dice, and each check goes by one
-// of the `dice`. So checks fail exactly independently, unless they share a die.
+// Each model has a laptop for every way to roll four dice, and each check fails on some sides of
+// one of the `dice`. So checks fail exactly independently, unless they share a die. The other model
+// is only told apart by its name if it's given one.
 fn independent_fleet(
-  failure_rates: [Thirds; 4],
+  failure_rates: [Int],
   skips: [Skip] = [],
   gates: [Gate?; 4] = [none; 4],
   dice: [Position; 4] = [0, 1, 2, 3],
   copies: Size = 1,
+  sides: Size = 3,
+  other_model: Str = "Slate",
 ) -> List<Attempt> {
-  List.filled_by(2 * 81 * copies, line => {
+  per_model = sides.pow(4) * copies
+  List.filled_by(2 * per_model, line => {
+    is_other_model = line >= per_model
     var outcomes = List<Outcome>()
     for check, die in dice {
       failures = outcomes.count(outcome => outcome == :failed)
-      if skips.any(skip => skip.applies(check, outcomes, is_other_model: line >= 81 * copies))
+      if skips.any(skip => skip.applies(check, outcomes, is_other_model))
           or (gates[check] is some(gate) and not (gate.least <= failures <= gate.most)) {
         outcomes.push(:never_ran)
       } else {
-        outcomes.push(if line / 3.pow(die) % 3 < failure_rates[die] { :failed } else { :passed })
+        outcomes.push(
+          if line / sides.pow(die) % sides < failure_rates[die] { :failed } else { :passed }
+        )
       }
     }
 
-    Attempt { line, laptop: "{line}", spelling: "{line}", model: "Slate", number: 1, outcomes }
+    model = if is_other_model { other_model } else { "Slate" }
+    Attempt { line, laptop: "{line}", spelling: "{line}", model, number: 1, outcomes }
   })
 }
 
@@ -150,6 +159,74 @@ test "exactly independent failures are just what chance gives, whatever is skipp
   baseline = baseline_of(laptops)
   for combination in combinations.rank(laptops, 0).remainder {
     expect baseline.compare(combination).expected.is_near(F64(combination.laptops.size), 1e-9)
+  }
+}
+
+test "exactly independent failures are just what chance gives, however often a check fails" (
+  failure_rates: [Quarters; 4],
+  skips: [Skip?; 4],
+  is_named: Bool,
+) {
+  laptops = independent_fleet(
+    failure_rates,
+    skips.filter_map(skip => skip),
+    sides: 4,
+    other_model: if is_named { "Tern" } else { "Slate" },
+  )
+  baseline = baseline_of(laptops)
+  for combination in combinations.rank(laptops, 0).remainder {
+    expect baseline.compare(combination).expected.is_near(F64(combination.laptops.size), 1e-9)
+  }
+}
+
+fn drawn(edit rng: random.Rng, percent_failing: Int) -> Outcome {
+  if rng.below(100) < percent_failing { :failed } else { :passed }
+}
+
+// Of 1,000 laptops, the first 100 don't run the last check. The second needs the first to pass.
+fn fleet_with_stylus(seed: u64, percent_failing: Int, other_model: Str) -> List<Attempt> {
+  var rng = random.new(seed)
+  List.filled_by(1000, line => {
+    first = drawn(edit rng, 20)
+    outcomes: List<Outcome> = [
+      first,
+      if first == :passed { drawn(edit rng, 20) } else { :never_ran },
+      drawn(edit rng, 5),
+      if line < 100 { :never_ran } else { drawn(edit rng, percent_failing) },
+    ]
+    model = if line < 100 { other_model } else { "Slate" }
+    Attempt { line, laptop: "{line}", spelling: "{line}", model, number: 1, outcomes }
+  })
+}
+
+test "a check that nearly always fails leaves the others near what their rates give" {
+  percent_failing = each(80, 95, 99, 100)
+  other_model = each("Tern", "Slate")
+  for seed in 0..40 {
+    laptops = fleet_with_stylus(u64(seed), percent_failing, other_model)
+    tallies = attempts.tally(laptops, 4)
+    [first, second, third, _] = tallies.map(
+      each => F64(each.failed) / F64(each.failed + each.passed)
+    ) else panic("there are four checks")
+
+    // These many laptops get past the last check, so only they can fail another alone.
+    past = 1000.0 - F64(tallies[3].failed)
+    for combination in combinations.rank(laptops, 0).remainder {
+      right = match combination.checks {
+        [0] => past * first * (1.0 - third)
+        [2] => past * (1.0 - first) * (1.0 - second) * third
+        [0, 2] => past * first * third
+        else => continue
+      }
+
+      expected = baseline_of(laptops).compare(combination).expected
+      if other_model == "Tern" {
+        expect expected.is_near(right, 1e-9)
+      } else {
+        // Nothing says why the check is blank, so by luck it may seem to wait on another.
+        expect right / 1.5 < expected < right * 1.5
+      }
+    }
   }
 }
 
