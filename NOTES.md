@@ -18,7 +18,10 @@
    checks fail together more often than chance would give.
 7. The work list has each laptop that hasn't passed exactly once, and agrees with every count in the plan.
 8. A school's chart, plan and work list count all of its laptops and no others.
-9. Results with no `school` column give the same text and work list as before there were schools.
+9. Results with no `school` column give the same text and work list as before there were schools, apart
+   from what later tickets changed for all results.
+10. When failures are exactly independent, and which checks run depends on no result, each gray bar equals
+    its bar, however often a check fails.
 
 ## Other rules
 - Technicians supply a CSV file with a row for each attempt and a column for each check. "Latest" means
@@ -52,7 +55,12 @@
 - Chance is each check failing independently, at its own rate, with all the charted models taken
   together. So failures that share a troubled model count as coming together.
 - For a bar's count by chance, the failure rates come from the laptops that ran all of its dotted
-  checks. Other checks have to pass only as far as the bar's own laptops ran them.
+  checks. Other checks have to pass only as far as the bar's own laptops ran them, unless they're hurdles.
+- A hurdle is a check that only some of those laptops ran, and that failed on over two thirds of them. It
+  has to pass on each laptop that ran it. If it waits on other checks, only the laptops that match the bar
+  in those show how often it runs, and a hurdle that another waits on goes by its real results.
+- A hurdle waits on a check if it always or never ran with one of that check's results, but not so with the
+  other, or if the two are linked by over three standard deviations. Models that never ran it don't count.
 - A highlight needs three laptops, and two counts that are above chance. One is the bar's own. The other
   is of the laptops that failed all of its checks, whatever else they failed, against the product of
   those checks' failure rates among the laptops that ran them all.

@@ -95,8 +95,14 @@ for a formula. Import the columns as text to avoid that.
   on which some check never ran, and a dashed ring shows which check. A dash is a check that applies
   to none of the bar's laptops. Hover for the numbers.
 - **The thin gray bar** beside it is what chance would give, if each check failed independently. It
-  allows for a check that can't run because another failed. It can be too low where checks run by how
-  many others failed, as when checking stops at the second failure.
+  allows for a check that can't run because another failed, and for one that fails nearly wherever it
+  runs. It can be off where checks run by how many others failed, as when checking stops at the second
+  failure, or where what a check waits on differs from model to model.
+- **A blank doesn't say why a check didn't run,** so the gray bar goes by a rule. A check is taken to be
+  skipped as it was on the bar's own laptops. But if it fails over two thirds of the time, it's taken to run
+  just where it did, unless its blanks go with another check's result. With few laptops, that link can be
+  missed or be luck. A small bar's gray one can also be too tall if several checks skip the same laptops,
+  and each fails just under two thirds of the time.
 - **An orange bar** is too far above that to be luck, and says how many times as common it is. Its own
   checks also fail together too often to be luck, among the laptops that ran them all and whatever else
   those failed. So a bar can be well above its gray one and not be orange.
@@ -187,9 +193,10 @@ That each laptop has one result for each check, before anything is counted.
 - That results with no `school` column give the same text and work list as they did before.
 - The count that chance would give, whether a combination's own checks fail together, and the test for
   luck, which between them decide the highlights. On fleets of four checks whose failures are exactly
-  independent, nothing is highlighted, and that count equals each bar unless checks run by how many
-  failed. Where some share a cause and every check runs, no combination of unrelated ones is highlighted,
-  though an unrelated check can be highlighted along with a related pair.
+  independent, nothing is highlighted, and that count equals each bar, however often a check fails, unless
+  checks run by how many failed. Where some share a cause and every check runs, no combination of unrelated
+  ones is highlighted, though an unrelated check can be highlighted along with a related pair. On random
+  fleets where one check fails 80% to 100% of the time, the others' counts are near what their rates give.
 - That for chance, `n/a` is a check that wasn't run.
 - In the file of fixes: that every row is read and every fix is kept, which rows are refused, finding a
   row's check among the results' checks, giving its model the laptops' spelling or all models if it's
@@ -200,9 +207,10 @@ That each laptop has one result for each check, before anything is counted.
 - Turning the numbers into SVG, text or CSV, the picture's layout, passing on the options, exit codes
   and saving.
 
-test/model.py compares the built program's text and picture with a separate model, on about 1,700
+test/model.py compares the built program's text and picture with a separate model, on about 1,900
 fleets of up to 50,000 laptops. It checks the numbers, the highlights, the bars' lengths and hatching,
 the dots, the tooltips and the refusals of `n/a`. Some fleets have failures that come together, checking
-that stops early or models that lack a check, and some files are written messily. On 300 of them it
-checks the plan with a file of fixes, the lines after it and the whole work list. On 200 it checks that
-a school gets the same text, picture and work as from a file of just its own laptops.
+that stops early, a check that nearly always fails or models that lack one, and some files are written
+messily. For chance it follows the same rule as the program. On 300 fleets it checks the plan with a file
+of fixes, the lines after it and the whole work list. On 200 it checks that a school gets the same text,
+picture and work as from a file of just its own laptops.

@@ -9,8 +9,12 @@ const false_alarm_rate = 0.05
 // One or two laptops aren't a pattern, however odd their failures are.
 const min_laptops = 3
 
-// The laptops, by position, on which one check ran, and on which it failed.
-type Results { ran: BitSet, failed: BitSet }
+// How many standard deviations show that a check waits on another, if it doesn't always do so.
+const waiting_deviations = 3.0
+
+// The laptops, by position, on which one check ran and on which it failed. Those that `could_run`
+// it are of a model that ran it somewhere.
+type Results { ran: BitSet, failed: BitSet, could_run: BitSet }
 
 pub type Baseline {
   results: List<Results>,  // one for each check
@@ -21,12 +25,20 @@ pub type Baseline {
 pub data Comparison { expected: F64, is_above_chance: Bool }
 
 pub fn Baseline.new(laptops: [Attempt], tallies: [Tally]) -> Baseline {
-  var results = tallies.map(_ => Results { ran: BitSet(), failed: BitSet() })
+  var results = tallies.map(_ => Results { ran: BitSet(), failed: BitSet(), could_run: BitSet() })
+  var checks_by_model = Map<Text, BitSet>()
   for at, laptop in laptops {
+    edit model_ran = checks_by_model.get_or_insert(laptop.model, BitSet())
     for check, outcome in laptop.outcomes {
-      if outcome.ran() { results[check].ran.add(at) }
+      if not outcome.ran() { continue }
+      model_ran.add(check)
+      results[check].ran.add(at)
       if outcome == :failed { results[check].failed.add(at) }
     }
+  }
+
+  for at, laptop in laptops {
+    for check in checks_by_model[laptop.model].iter() { results[check].could_run.add(at) }
   }
 
   failing_checks = tallies.count(tally => tally.failed > 0)
@@ -46,6 +58,80 @@ fn Results.failure_rate(self, laptops: BitSet) -> F64 {
   if failed == 0 { 0.0 } else { F64(failed) / F64(@ran.count_shared(laptops)) }
 }
 
+// A check is a hurdle if only some of `laptops` ran it, and it failed on over two thirds of those.
+fn Results.is_hurdle(self, laptops: BitSet) -> Bool {
+  not @ran.has_all(laptops) and 3 * @failed.count_shared(laptops) > 2 * @ran.count_shared(laptops)
+}
+
+// Whether this check's running goes with the other's result, among those of `laptops` that could
+// run it: one result settles whether it runs, or the link is too strong to be luck (chi-square).
+fn Results.waits_on(self, other: Results, laptops: BitSet) -> Bool {
+  var tried = copy laptops
+  tried.retain_all(@could_run)
+  tried.retain_all(other.ran)
+  total = F64(tried.count())
+  failed = F64(other.failed.count_shared(tried))
+  tried.retain_all(@ran)
+  ran = F64(tried.count())
+  both = F64(other.failed.count_shared(tried))
+
+  spread = ran * (total - ran) * failed * (total - failed)
+  if spread == 0.0 { return false }
+
+  is_settled = [both, ran - both, failed - both, total - ran - failed + both].has(0.0)
+  is_settled or total * (both * total - ran * failed).powi(2) > waiting_deviations.powi(2) * spread
+}
+
+// The share of the candidates that would fail no hurdle, if they failed just the `dotted` checks
+// besides. Few that ran a hurdle get into the bar, so its own laptops can't show how many would.
+fn Baseline.share_past(
+  self,
+  hurdles: [Check],
+  candidates: BitSet,
+  dotted: [Check],
+  rates: [F64],
+) -> F64 {
+  if hurdles.is_empty() { return 1.0 }
+
+  // Where a hurdle waits on a check, only laptops that match the bar in that check show if it runs.
+  is_awaited =
+    @results.map(other => hurdles.any(hurdle => @results[hurdle].waits_on(other, candidates)))
+  var matching = copy candidates, to_pass = List<Check>()
+  for check, results in @results {
+    if not is_awaited[check] or hurdles.has(check) { continue }
+    if dotted.has(check) {
+      matching.retain_all(results.failed)
+    } else {
+      matching.remove_all(results.failed)
+      to_pass.push(check)
+    }
+  }
+
+  var total = 0.0, past = 0.0
+  for at in matching.iter() {
+    // Requiring a pass has thinned out the laptops that ran the check, so thin the others as much.
+    var weight = 1.0
+    for check in to_pass {
+      if not @results[check].ran.has(at) { weight *= 1.0 - rates[check] }
+    }
+
+    total += weight
+
+    // An awaited hurdle goes by its real result, since that decided what else ran on this laptop.
+    for check in hurdles {
+      if not is_awaited[check] {
+        if @results[check].ran.has(at) { weight *= 1.0 - rates[check] }
+      } else if @results[check].failed.has(at) {
+        weight = 0.0
+      }
+    }
+
+    past += weight
+  }
+
+  past / total
+}
+
 fn odds_of(outcome: Outcome, failure_rate: F64) -> F64 {
   match outcome {
     :failed => failure_rate
@@ -56,12 +142,18 @@ fn odds_of(outcome: Outcome, failure_rate: F64) -> F64 {
 
 // Returns how many laptops ran all of the combination's checks, and how many of those chance would
 // put in its bar. Whether a check runs often depends on how another went, so the rates come from
-// those laptops alone, and which other checks get to run comes from the bar's own laptops.
+// those laptops alone, and which other checks get to run comes from the bar's own laptops, apart
+// from the hurdles.
 fn Baseline.forecast(self, combination: Combination) -> (Int, F64) {
   candidates = @laptops_that_ran(combination.checks)
-  rates = @results.map(each => each.failure_rate(candidates))
+  var rates = @results.map(each => each.failure_rate(candidates))
+  hurdles = List
+    .filled_by(@results.size, check => Check(check))
+    .filter(check => @results[check].is_hurdle(candidates))
+  share_past = @share_past(hurdles, candidates, combination.checks, rates)
+  for check in hurdles { rates[check] = 0.0 }  // None fails among the candidates that get past.
 
-  // By chance, a laptop whose results have odds of 1 in n turns up once among n candidates.
+  // By chance, a laptop whose results have odds of 1 in n turns up once among n such candidates.
   var candidates_needed = 0.0
   for laptop in combination.laptops {
     var odds = 1.0
@@ -71,7 +163,7 @@ fn Baseline.forecast(self, combination: Combination) -> (Int, F64) {
   }
 
   count = candidates.count()
-  (count, F64(combination.laptops.size) * F64(count) / candidates_needed)
+  (count, F64(combination.laptops.size) * F64(count) * share_past / candidates_needed)
 }
 
 fn ln_choose(n: Int, k: Int) -> F64 {
@@ -144,5 +236,7 @@ pub spec fn Baseline.would_highlight(self, combination: Combination) -> Bool {
 pub fn Baseline.count_above_chance(self, remainder: [Combination]) -> Int {
   claim result == remainder.count(each => @would_highlight(each))
 
-  remainder.count(each => could_stand_out(each) and @compare(each).is_above_chance)
+  remainder.count(each => {
+    could_stand_out(each) and @are_related(each.checks) and @compare(each).is_above_chance
+  })
 }

@@ -12,6 +12,7 @@ import subprocess
 import xml.etree.ElementTree as ElementTree
 from collections import Counter, defaultdict
 from decimal import Decimal
+from fractions import Fraction
 from functools import reduce
 from math import comb, prod
 from operator import and_
@@ -20,6 +21,7 @@ from statistics import harmonic_mean
 SVG = "{http://www.w3.org/2000/svg}"
 ORANGE, GLOW, BLUE = "#c8500f", "#fbe3d1", "#3d5068"
 GREEN, FAINT, GRAY, HATCH = "#13795b", "#cfd5de", "#8793a3", "url(#hatch)"
+RAN = ("pass", "fail")
 
 # How often each case came up, so that a change to the fleets can't leave one untried.
 seen = Counter()
@@ -95,6 +97,16 @@ def lacking_checks(rng, checks, rows):
     return checks, rows
 
 
+def missing_drivers(rng, checks, rows):
+    """The same fleet, if some checks failed nearly wherever they ran."""
+    for at in rng.sample(range(len(checks)), rng.randint(1, 2)):
+        rate = rng.choice([0.7, 0.95, 1])
+        for *_, outcomes in rows:
+            if outcomes[at] and rng.random() < rate:
+                outcomes[at] = "fail"
+    return checks, rows
+
+
 def latest_rows(rows):
     return list({row[0]: row for row in sorted(rows, key=lambda row: row[2])}.values())
 
@@ -138,8 +150,54 @@ def model_luck(count, trials, expected):
     return luck
 
 
-def model_chance(laptops, counts):
+def model_waits(fleet, hurdle, other):
+    """Whether the hurdle's running goes with the other's result. `fleet` counts each row of results."""
+    cells = Counter()
+    for each, count in fleet.items():
+        if each[other] in RAN:
+            cells[each[hurdle] in RAN, each[other]] += count
+    ran = {side: sum(cells[side, result] for result in RAN) for side in (True, False)}
+    results = {result: cells[True, result] + cells[False, result] for result in RAN}
+    if 0 in [*ran.values(), *results.values()]:
+        return False
+    if len(cells) < 4:
+        seen["a hurdle that always waits"] += 1
+        return True
+
+    even = {cell: Fraction(ran[cell[0]] * results[cell[1]], cells.total()) for cell in cells}
+    waits = sum((cells[cell] - even[cell]) ** 2 / even[cell] for cell in cells) > 3**2
+    seen["a hurdle that mostly waits"] += waits
+    return waits
+
+
+def model_share_past(kinds, failures, hurdles, rates):
+    """The share that would fail no hurdle. `kinds` counts each pair of a model and its results."""
+    able = {kind: n for kind, n in kinds.items() if all(kind[1][at] in RAN for at in failures)}
+    awaited = set()
+    for hurdle in hurdles:
+        models = {model for model, each in kinds if each[hurdle] in RAN}
+        fleet = Counter()
+        for (model, each), count in able.items():
+            if model in models:
+                fleet[each] += count
+        awaited |= {at for at in range(len(rates)) if model_waits(fleet, hurdle, at)}
+    seen["a hurdle that doesn't wait"] += not awaited
+    seen["a hurdle that waits on a hurdle"] += bool(awaited & hurdles)
+
+    total = past = 0
+    for (_, each), count in able.items():
+        if all((each[at] == "fail") == (at in failures) for at in awaited - hurdles):
+            stands_for = count / prod(1 - rates[at] for at in awaited - hurdles if each[at] == "pass")
+            odds = [each[at] == "pass" if at in awaited else 1 - rates[at] for at in range(len(each))]
+            total += stands_for
+            past += stands_for * prod(odds[at] for at in hurdles if each[at] in RAN)
+    return past / total
+
+
+def model_chance(latest, counts):
     """For each combination, returns what chance would give, and whether its count is above that."""
+    laptops = [row[3] for row in latest]
+    kinds = Counter((row[1], tuple(row[3])) for row in latest)
     columns = list(zip(*laptops))
     ever_failed = sum("fail" in column for column in columns)
     bars = defaultdict(list)
@@ -150,7 +208,7 @@ def model_chance(laptops, counts):
     def having(column, outcomes):
         return int("".join("01"[each in outcomes] for each in column), 2)
 
-    ran = [having(column, ("pass", "fail")) for column in columns]
+    ran = [having(column, RAN) for column in columns]
     failed = [having(column, ("fail",)) for column in columns]
 
     def judge(failures, count):
@@ -161,9 +219,16 @@ def model_chance(laptops, counts):
             for at in range(len(columns))
         ]
 
+        hurdles = {at for at, rate in enumerate(rates) if rate > 2 / 3 and able & ~ran[at]}
+
         # The odds of failing these checks, and of passing the others that the bar's laptops ran.
-        passing = [prod(1 - rates[at] for at in where(each, "pass")) for each in bars[failures]]
+        passing = [
+            prod(1 - rates[at] for at in where(each, "pass") if at not in hurdles)
+            for each in bars[failures]
+        ]
         expected = trials * prod(rates[at] for at in failures) * harmonic_mean(passing)
+        if hurdles:
+            expected *= model_share_past(kinds, failures, hurdles, rates)
         if len(failures) < 2:
             return expected, False
 
@@ -344,7 +409,7 @@ def compare(checks, rows, top, text=None, only_model=None):
     ranked = sorted(counts, key=lambda failures: (-counts[failures], len(failures), failures))
     columns = [[failures] for failures in ranked[:top]] + ([ranked[top:]] if ranked[top:] else [])
     plan = model_plan(laptops, len(checks))
-    chance = model_chance(laptops, counts)
+    chance = model_chance(latest, counts)
 
     totals, *tables = run(text, *options, "--text").split("\n\n")
     numbers = [int(number) for number in re.findall(r"\d+", totals.replace(",", ""))]
@@ -728,6 +793,14 @@ for seed in range(200):
     compare(checks, rows, rng.randint(1, 8), messy_csv(rng, checks, rows), only_model)
 
 for seed in range(200):
+    print("missing driver seed", seed)
+    rng = random.Random(seed)
+    fleet = missing_drivers(rng, *make_troubled_fleet(rng, rng.randint(5, 500), rng.randint(3, 5)))
+    for change in rng.sample([stop_early, blocking_checks], rng.randint(0, 1)) + [lacking_checks]:
+        change(rng, *fleet)
+    compare(*fleet, top=rng.randint(1, 12))
+
+for seed in range(200):
     print("stray n/a seed", seed)
     rng = random.Random(seed)
     checks, rows = lacking_checks(rng, *make_fleet(rng, rng.randint(1, 8), rng.randint(2, 4)))
@@ -769,4 +842,4 @@ rng = random.Random(1)
 compare(*lacking_checks(rng, *make_troubled_fleet(rng, 50_000, 8)), top=15)
 
 print(seen)
-assert len(seen) == 25 and min(seen.values()) >= 5, seen
+assert len(seen) == 29 and min(seen.values()) >= 5, seen
