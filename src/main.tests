@@ -896,6 +896,20 @@ test "a laptop that has moved counts only at its latest school" with scenarios {
   })
 }
 
+test "one school's laptop can't hide another's of the same name" with scenarios {
+  input = """
+    laptop,school,model,attempt,Wi-Fi
+    Cart 1,North,Tern,1,fail
+    Cart 2,North,Tern,1,pass
+    Cart 1,Oak,Tern,1,fail
+    Cart 1,Oak,Tern,2,pass
+    """
+  with_tool(() => {
+    expect run_command(each("- --school North --list", "-"), input)
+      == refused("lines 2 and 4 disagree about a laptop's school")
+  })
+}
+
 test "n/a can't excuse a check that the same model ran at another school" with scenarios {
   input = "laptop,school,model,attempt,TPM,Camera\nA,Oak,Tern,1,pass,n/a\nB,Elm,Tern,1,pass,fail\n"
   with_tool(() => {
