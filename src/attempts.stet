@@ -108,6 +108,15 @@ spec fn contradicts(one: Attempt, other: Attempt) -> Bool {
         and (one.outcomes != other.outcomes or one.school != other.school)))
 }
 
+// Whether some attempt is at two schools, so that one name may stand for two laptops.
+spec fn has_school_clash(attempts: [Attempt]) -> Bool {
+  any one in attempts {
+    any other in attempts {
+      one.laptop == other.laptop and one.number == other.number and one.school != other.school
+    }
+  }
+}
+
 fn highest_numbered(attempts: [Attempt]) -> Map<Text, Attempt> {
   claim every laptop, kept in result { kept.laptop == laptop and attempts.has(kept) }
   claim every row in attempts {
@@ -149,7 +158,9 @@ pub fn latest(attempts: [Attempt]) -> List<Attempt> {
     every kept in result { attempts.has(kept) and is_latest(kept, attempts) }
   }
 
-  // It fails just when a row contradicts a latest one, so the order of the rows decides nothing.
+  // It fails just when a row contradicts a latest one, or any attempt is at two schools. So the
+  // order of the rows decides nothing.
+  claim if succeeds { not has_school_clash(attempts) }
   claim if succeeds {
     every kept in result {
       every row in attempts { not contradicts(row, kept) }
@@ -157,7 +168,7 @@ pub fn latest(attempts: [Attempt]) -> List<Attempt> {
   }
 
   claim if fails {
-    any kept in attempts {
+    has_school_clash(attempts) or any kept in attempts {
       is_latest(kept, attempts) and any row in attempts { contradicts(row, kept) }
     }
   }
