@@ -1,10 +1,7 @@
 # Notes
 
 ## Open questions about the spec
-- Can a laptop's attempts name different schools? The ticket doesn't say. It's taken to have moved, and is
-  at the school of its latest attempt, or at none if that's blank. So if two schools each have their own
-  "Cart 1" of one model, only the one with the higher attempt counts. Refusing the file, as for two
-  models, would catch that, but would also refuse every laptop that has moved.
+None.
 
 ## Rules that must always hold
 1. Only a laptop's latest attempt counts, whatever order the rows are in.
@@ -81,8 +78,8 @@
 ### Schools
 - Schools are matched as models are, and shown as they're first spelled in the file. A cell with only
   spaces or invisible characters is blank, and a blank `--school` matches no laptop.
-- Two rows for a laptop's latest attempt that differ in their school are refused, even if one is blank.
-  So is a school with other rows inside it, as a model is.
+- Two rows for any one attempt of a laptop that differ in their school are refused, even if one is blank.
+  The message names both lines. A school with other rows inside it is refused too, as a model is.
 - The whole file is checked whatever `--school` says, so `n/a` at one school can't excuse a check that
   the same model ran at another.
 - If `--school` and `--model` leave no laptop, the message names both.

@@ -54,8 +54,10 @@ for no school.
 
 `--school "North High"` counts only that school's laptops, in the totals, the bars, chance, the plan and
 the work list. It exits with 1 if the column is missing or no laptop is left. The whole file is still
-checked, so a mistake in another school's rows gets it refused. A laptop's name has to be its own across
-the district: two schools' "Cart 1" are taken for one laptop.
+checked, so a mistake in another school's rows gets it refused.
+
+A laptop's name has to be its own across the district. If two schools' "Cart 1" have an attempt number in
+common, the file is refused. Otherwise they're taken for one laptop that has moved.
 
 ## Your own fixes
 `--fixes` takes a CSV file with just these three columns. In each row, a fix mends one check's failures
@@ -132,7 +134,8 @@ are the same, and that each model and school gets one spelling in all its rows a
   school just when that's blank or missing.
 - A UTF-8 CSV file is read just when its headings and cells all make sense, and no row is all `n/a`.
 - Each laptop is kept once, as its highest-numbered attempt. The file is refused if a laptop has two
-  models, or if two rows for that attempt differ in their results or their school.
+  models, if two rows for that attempt differ in their results, or if two rows for any one attempt differ
+  in their school.
 - If a model's latest attempts have both `n/a` and a pass or a fail for one check, the file is refused,
   whatever `--model` and `--school` say. The two rows that it finds really do disagree about that check.
 - `--model` and `--school` keep every laptop whose latest attempt has that model and that school, and no

@@ -174,12 +174,25 @@ pub fn latest(attempts: [Attempt]) -> List<Attempt> {
   }
 
   by_laptop = highest_numbered(attempts)
-  for row in attempts {
+  var first_rows = Map<(Str, u64), Size>()  // the position of each attempt's first row
+  for at, row in attempts {
+    invariant every key, first in first_rows {
+      first < at and attempts[first].laptop == key.0 and attempts[first].number == key.1
+    }
+
+    invariant every seen in attempts[..at] {
+      first_rows.get((seen.laptop, seen.number)) is some(first)
+        and attempts[first].school == seen.school
+    }
+
     kept = by_laptop[row.laptop]
     if row.model != kept.model { fail Conflict.models(row.line, kept.line) }
-    if row.number != kept.number { continue }
-    if row.outcomes != kept.outcomes { fail Conflict.outcomes(row.line, kept.line) }
-    if row.school != kept.school { fail Conflict.schools(row.line, kept.line) }
+    if row.number == kept.number and row.outcomes != kept.outcomes {
+      fail Conflict.outcomes(row.line, kept.line)
+    }
+
+    first = attempts[first_rows.get_or_insert((row.laptop, row.number), at)]
+    if row.school != first.school { fail Conflict.schools(row.line, first.line) }
   }
 
   by_laptop.values()

@@ -36,11 +36,12 @@ test "a laptop is at its latest attempt's school, even if that's blank" {
   expect latest(each(rows[..], rows.reversed())) == [rows[1]]
 }
 
-test "two schools for an attempt matter only if it's the latest" {
+test "two schools for an attempt are refused, even if it isn't the latest" {
   rows = [row_at("Oak", 2, 1), row_at(each<Text?>("Elm", none), 3, 1), row_at("Oak", 4, 2)]
   expect latest(rows[..2]) fails :schools(3, 2)
   expect latest(rows[..2].reversed()) fails :schools(2, 3)
-  expect latest(rows) == [rows[2]]
+  expect latest(rows) fails :schools(3, 2)
+  expect latest(rows.reversed()) fails :schools(2, 3)
 }
 
 test "n/a is disputed just by a pass or a fail on the same model, in either order" {
