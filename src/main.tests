@@ -896,6 +896,39 @@ test "a laptop that has moved counts only at its latest school" with scenarios {
   })
 }
 
+test "a retry with no school stays on its school's list" with scenarios {
+  input = """
+    laptop,school,model,attempt,Wi-Fi,Battery
+    L1,,Tern,2,fail,pass
+    L1,North,Tern,1,fail,fail
+    L2,North,Tern,1,fail,pass
+    L2,,Tern,3,pass,fail
+    L2,Oak,Tern,2,fail,fail
+    L3,,Tern,1,fail,pass
+    L4,Oak,Tern,1,fail,fail
+    L4,North,Tern,2,fail,
+    L5,North,Tern,1,pass,pass
+    """
+  at_north = """
+    laptop,model,school,step,outcome,apply,run,no fix
+    L1,Tern,North,1,cleared,Wi-Fi,,
+    L4,Tern,North,1,needs a check run,Wi-Fi,Battery,
+
+    """
+  everywhere = """
+    laptop,model,school,step,outcome,apply,run,no fix
+    L1,Tern,North,1,cleared,Wi-Fi,,
+    L3,Tern,,1,cleared,Wi-Fi,,
+    L4,Tern,North,1,needs a check run,Wi-Fi,Battery,
+    L2,Tern,Oak,2,cleared,Battery,,
+
+    """
+  with_tool(() => {
+    expect run_command("- --school North --list", input) == CommandResult { stdout: at_north }
+    expect run_command("- --list", input) == CommandResult { stdout: everywhere }
+  })
+}
+
 test "one school's laptop can't hide another's of the same name" with scenarios {
   input = """
     laptop,school,model,attempt,Wi-Fi
