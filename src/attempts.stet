@@ -101,6 +101,13 @@ pub spec fn is_latest(candidate: Attempt, attempts: [Attempt]) -> Bool {
   }
 }
 
+// Whether this row says where its laptop is: it names a school, and no later attempt does.
+pub spec fn gives_school(row: Attempt, attempts: [Attempt]) -> Bool {
+  row.school is not none and every other in attempts {
+    other.laptop != row.laptop or other.number <= row.number or other.school is none
+  }
+}
+
 spec fn contradicts(one: Attempt, other: Attempt) -> Bool {
   one.laptop == other.laptop
     and (one.model != other.model
@@ -156,6 +163,19 @@ pub fn latest(attempts: [Attempt]) -> List<Attempt> {
 
   claim if succeeds {
     every kept in result { attempts.has(kept) and is_latest(kept, attempts) }
+  }
+
+  // It's at the last school that its attempts name, and at none only if they name none.
+  claim if succeeds {
+    every kept in result {
+      if kept.school is none {
+        every row in attempts { row.laptop != kept.laptop or row.school is none }
+      } else {
+        any row in attempts {
+          row.laptop == kept.laptop and row.school == kept.school and gives_school(row, attempts)
+        }
+      }
+    }
   }
 
   // It fails just when a row contradicts a latest one, or any attempt is at two schools. So the
