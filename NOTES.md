@@ -4,7 +4,7 @@
 None.
 
 ## Rules that must always hold
-1. Only a laptop's latest attempt counts, whatever order the rows are in.
+1. A laptop's results come only from its latest attempt, whatever order the rows are in.
 2. Each failing laptop is counted in exactly one combination bar or the remainder.
 3. A check that never ran is never treated as passed, and `n/a` can't excuse a check that the same
    model's latest attempts ran.

@@ -45,8 +45,8 @@ zeros from some rows, an old attempt under the other name still counts.
 
 ## One school at a time
 The results may have one `school` column, anywhere. Case and extra spaces don't matter in a school's
-name. A laptop is at the school in its latest attempt. If that's blank, it counts for the district but
-for no school.
+name. A laptop is at the school of its highest-numbered attempt that names one, so a retry may leave it
+blank. If no attempt names one, it counts for the district but for no school.
 
     laptop,school,model,attempt,Wi-Fi,Battery
     L1001,North High,Slate 11,1,fail,pass
@@ -133,12 +133,13 @@ are the same, and that each model and school gets one spelling in all its rows a
   `not applicable` is a check that doesn't apply. The `school` column isn't a check, and a row has no
   school just when that's blank or missing.
 - A UTF-8 CSV file is read just when its headings and cells all make sense, and no row is all `n/a`.
-- Each laptop is kept once, as its highest-numbered attempt. The file is refused if a laptop has two
-  models, if two rows for that attempt differ in their results, or if two rows for any one attempt differ
-  in their school.
+- Each laptop is kept once, with the results of its highest-numbered attempt. It's at the school of the
+  highest-numbered attempt that names one, and at none only if none does.
+- The file is refused if a laptop has two models, if two rows for its latest attempt differ in their
+  results, or if two rows for any one attempt differ in their school.
 - If a model's latest attempts have both `n/a` and a pass or a fail for one check, the file is refused,
   whatever `--model` and `--school` say. The two rows that it finds really do disagree about that check.
-- `--model` and `--school` keep every laptop whose latest attempt has that model and that school, and no
+- `--model` and `--school` keep every laptop that's of that model and at that school, and no
   other. The chart, the plan and the work list are made from just those. The two options are refused
   just when no laptop is left, or `--school` has no column.
 - Nothing else in the results gets them refused.

@@ -59,11 +59,20 @@ fn laptops_to_chart(results: Sheet, selection: Selection) -> List<Attempt> {
   }
 
   // No laptop of that model and school is left out, and no other is let in. Any of its rows gives
-  // its model, but only the latest gives its school.
+  // its model, but only the last that names a school gives that.
   claim if succeeds {
     every row in rows {
-      if selection.school is none or attempts.is_latest(row, rows) {
+      if selection.school is none or attempts.gives_school(row, rows) {
         is_wanted(row, selection) == any kept in result { kept.laptop == row.laptop }
+      }
+    }
+  }
+
+  // A laptop that never names a school is at none.
+  claim if succeeds and selection.school is not none {
+    every kept in result {
+      any row in rows {
+        row.laptop == kept.laptop and attempts.gives_school(row, rows)
       }
     }
   }

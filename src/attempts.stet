@@ -95,7 +95,7 @@ pub fn Conflict.message(self) -> Text {
   }
 }
 
-pub spec fn is_latest(candidate: Attempt, attempts: [Attempt]) -> Bool {
+spec fn is_latest(candidate: Attempt, attempts: [Attempt]) -> Bool {
   every other in attempts {
     other.laptop != candidate.laptop or other.number <= candidate.number
   }
@@ -111,8 +111,7 @@ pub spec fn gives_school(row: Attempt, attempts: [Attempt]) -> Bool {
 spec fn contradicts(one: Attempt, other: Attempt) -> Bool {
   one.laptop == other.laptop
     and (one.model != other.model
-      or (one.number == other.number
-        and (one.outcomes != other.outcomes or one.school != other.school)))
+      or (one.number == other.number and one.outcomes != other.outcomes))
 }
 
 // Whether some attempt is at two schools, so that one name may stand for two laptops.
@@ -124,31 +123,43 @@ spec fn has_school_clash(attempts: [Attempt]) -> Bool {
   }
 }
 
-fn highest_numbered(attempts: [Attempt]) -> Map<Text, Attempt> {
-  claim every laptop, kept in result { kept.laptop == laptop and attempts.has(kept) }
-  claim every row in attempts {
-    result.has(row.laptop) and result[row.laptop].number >= row.number
+// For each laptop, the position of the highest-numbered of its rows that `counts`, if any does.
+fn highest_numbered(attempts: [Attempt], counts: fn(Attempt) -> Bool) -> Map<Str, Size> {
+  claim every laptop, at in result {
+    at < attempts.size and attempts[at].laptop == laptop and counts(attempts[at])
   }
 
-  var by_laptop = Map<Text, Attempt>()
+  claim every row in attempts {
+    if counts(row) {
+      result.get(row.laptop) is some(at) and attempts[at].number >= row.number
+    }
+  }
+
+  var by_laptop = Map<Str, Size>()
   for at, row in attempts {
-    invariant every laptop, kept in by_laptop { kept.laptop == laptop and attempts.has(kept) }
-    invariant every seen in attempts[..at] {
-      by_laptop.has(seen.laptop) and by_laptop[seen.laptop].number >= seen.number
+    invariant every laptop, kept in by_laptop {
+      kept < at and attempts[kept].laptop == laptop and counts(attempts[kept])
     }
 
-    if by_laptop.get(row.laptop) is some(kept) and kept.number >= row.number { continue }
-    by_laptop[row.laptop] = row
+    invariant every seen in attempts[..at] {
+      if counts(seen) {
+        by_laptop.get(seen.laptop) is some(kept) and attempts[kept].number >= seen.number
+      }
+    }
+
+    if not counts(row) { continue }
+    edit kept = by_laptop.get_or_insert(row.laptop, at)
+    if row.number > attempts[kept].number { kept = at }
   }
 
   by_laptop
 }
 
-// Returns each laptop's latest attempt. It's taken whole: a check that didn't run in it gets no
-// outcome from an earlier one, since the laptop has been reinstalled since. Nor does it get an
-// earlier one's school, since it may have moved.
+// Returns each laptop's latest attempt. A check that didn't run in it gets no outcome from an
+// earlier one, since the laptop has been reinstalled since. But a blank school does come from an
+// earlier one, since technicians often leave it out of a retry.
 pub fn latest(attempts: [Attempt]) -> List<Attempt> {
-  // Each laptop is there once, as one of its own rows, and has no later row.
+  // Each laptop is there once, as one of its own rows apart from the school, and has no later row.
   claim if succeeds {
     every row in attempts {
       any kept in result { kept.laptop == row.laptop }
@@ -162,7 +173,10 @@ pub fn latest(attempts: [Attempt]) -> List<Attempt> {
   }
 
   claim if succeeds {
-    every kept in result { attempts.has(kept) and is_latest(kept, attempts) }
+    every kept in result {
+      is_latest(kept, attempts)
+        and any row in attempts { kept == Attempt { ..row, school: kept.school } }
+    }
   }
 
   // It's at the last school that its attempts name, and at none only if they name none.
@@ -193,7 +207,7 @@ pub fn latest(attempts: [Attempt]) -> List<Attempt> {
     }
   }
 
-  by_laptop = highest_numbered(attempts)
+  by_laptop = highest_numbered(attempts, _ => true)
   var first_rows = Map<(Str, u64), Size>()  // the position of each attempt's first row
   for at, row in attempts {
     invariant every key, first in first_rows {
@@ -205,7 +219,11 @@ pub fn latest(attempts: [Attempt]) -> List<Attempt> {
         and attempts[first].school == seen.school
     }
 
-    kept = by_laptop[row.laptop]
+    invariant every seen in attempts[..at] {
+      not contradicts(seen, attempts[by_laptop[seen.laptop]])
+    }
+
+    kept = attempts[by_laptop[row.laptop]]
     if row.model != kept.model { fail Conflict.models(row.line, kept.line) }
     if row.number == kept.number and row.outcomes != kept.outcomes {
       fail Conflict.outcomes(row.line, kept.line)
@@ -215,7 +233,11 @@ pub fn latest(attempts: [Attempt]) -> List<Attempt> {
     if row.school != first.school { fail Conflict.schools(row.line, first.line) }
   }
 
-  by_laptop.values()
+  with_school = highest_numbered(attempts, row => row.school is not none)
+  by_laptop.map((laptop, at) => Attempt {
+    ..attempts[at],
+    school: if with_school.get(laptop) is some(named) { attempts[named].school } else { none },
+  })
 }
 
 // A model's check that's n/a on one line, and ran on another.

@@ -31,9 +31,11 @@ fn row_at(school: Text?, line: Size, number: u64) -> Attempt {
   Attempt { ..row(line, "a", number, :failed), school }
 }
 
-test "a laptop is at its latest attempt's school, even if that's blank" {
-  rows = [row_at("Oak", 2, 1), row_at(each<Text?>("Elm", none), 3, 2)]
-  expect latest(each(rows[..], rows.reversed())) == [rows[1]]
+test "a laptop is at the last school that it names, and at none only if it names none" {
+  schools = List.filled_by(3, _ => each<Text?>("Oak", "Elm", none))
+  rows = List.filled_by(3, at => row_at(schools[at], at + 2, u64(at)))
+  expect latest(each(rows[..], rows.reversed(), rows[1..] + rows[..1]))
+    == [Attempt { ..rows[2], school: schools[2] else schools[1] else schools[0] }]
 }
 
 test "two schools for an attempt are refused, even if it isn't the latest" {

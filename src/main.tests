@@ -890,7 +890,7 @@ test "a laptop that has moved counts only at its latest school" with scenarios {
     """
   with_tool(() => {
     expect run_command("- --school Oak --list", input).stdout.lines()[1..]
-      == ["B,Tern,Oak,1,cleared,TPM,,"]
+      == ["B,Tern,Oak,1,cleared,TPM,,", "C,Tern,Oak,1,cleared,TPM,,"]
     expect run_command("- --school Elm --text", input).stdout.starts_with("1 laptop: 0 failing")
     expect run_command("- --school Ash", input) == refused("no laptop is at the school 'Ash'")
   })

@@ -716,9 +716,11 @@ def drawn_under_title(chart):
 def compare_school(rng, checks, rows, only_school, only_model):
     """A school gets what it would from a file of just its own laptops, without the column."""
     names = ["North High", "Oak, Lower", "<Elm>", ""]
-    homes = {row[0]: rng.choice(names) for row in rows}
+    schools = [rng.choice(names) for _ in rows]
+    homes = {}
+    for row, school in sorted(zip(rows, schools), key=lambda pair: pair[0][2]):
+        homes[row[0]] = school or homes.get(row[0], "")
     newest = {(row[0], row[2]) for row in latest_rows(rows)}
-    schools = [homes[row[0]] if (row[0], row[2]) in newest else rng.choice(names) for row in rows]
     text = district_csv(rng, checks, rows, schools)
     options = ["--school", only_school.lower()] if only_school else []
     options += ["--model", only_model] if only_model else []
@@ -731,6 +733,10 @@ def compare_school(rng, checks, rows, only_school, only_model):
     ]
     seen["a laptop that has left the school"] += any(
         school == only_school != homes[row[0]] for row, school in zip(rows, schools)
+    )
+    seen["a retry with no school"] += any(
+        (row[0], row[2]) in newest and not school and homes[row[0]] == only_school
+        for row, school in zip(rows, schools)
     )
     if not latest:
         seen["no laptop left at the school"] += 1
@@ -842,4 +848,4 @@ rng = random.Random(1)
 compare(*lacking_checks(rng, *make_troubled_fleet(rng, 50_000, 8)), top=15)
 
 print(seen)
-assert len(seen) == 29 and min(seen.values()) >= 5, seen
+assert len(seen) == 30 and min(seen.values()) >= 5, seen
