@@ -943,6 +943,50 @@ test "one school's laptop can't hide another's of the same name" with scenarios 
   })
 }
 
+test "a curly apostrophe or a dash doesn't make a second name" with scenarios {
+  input = """
+    laptop,school,model,attempt,Wi-Fi,Battery
+    A-1,St. Mary's,Tern-14,1,fail,fail
+    A-2,St. Mary’s,Tern–14,1,fail,pass
+    A–1,St. Mary’s,Tern-14,2,pass,fail
+    A1,St. Mary's,Tern-14,1,fail,pass
+    A-3,St. Marys,Tern-14,1,fail,pass
+    A-4,St. Mary‘s,Tern‑14,1,pass,pass
+    """
+  listed = """
+    fix,check,model
+    Vendor's driver,Wi–Fi,Tern—14
+    New battery,Battery,
+    Vendor’s driver,Wi-Fi,Slate
+    """
+  work = """
+    laptop,model,school,step,outcome,apply,run,no fix
+    A-2,Tern-14,St. Mary's,1,cleared,Vendor's driver,,
+    A1,Tern-14,St. Mary's,1,cleared,Vendor's driver,,
+    A–1,Tern-14,St. Mary's,2,cleared,New battery,,
+
+    """
+  text = """
+    4 laptops: 3 failing, 0 with no failure but a check that never ran, 1 passed
+
+    Laptops  Not fully checked  By chance  Failures  Commonest model
+          2                  0        1.5  Wi-Fi     Tern-14 (2)
+          1                  0        0.5  Battery   Tern-14 (1)
+
+    Clears  Still need a check run  Apply to  Fix, in this order
+         2                       0         2  Vendor's driver
+         1                       0         1  New battery
+
+    """
+  with_tool(() => {
+    write_file("fixes.csv", listed)
+    expect run_command("- --school \"St. Mary's\" --fixes fixes.csv --list", input)
+      == CommandResult { stdout: work }
+    expect run_command("- --school 'st. mary’s' --model Tern−14 --fixes fixes.csv --text", input)
+      == CommandResult { stdout: text }
+  })
+}
+
 test "n/a can't excuse a check that the same model ran at another school" with scenarios {
   input = "laptop,school,model,attempt,TPM,Camera\nA,Oak,Tern,1,pass,n/a\nB,Elm,Tern,1,pass,fail\n"
   with_tool(() => {
