@@ -118,6 +118,33 @@ test "a visible character always makes another name" (char: Char) {
   expect name_key("A1{char}") != name_key("A1")
 }
 
+// Every way to write an apostrophe, and then a hyphen.
+const marks: List<Text> = ["'‘’", "-\u{2010}\u{2011}\u{2012}\u{2013}\u{2014}\u{2015}\u{2212}"]
+
+test "each apostrophe or dash matches the others in every kind of name, which keeps its spelling" {
+  same = each(marks).char_list()
+  one = "É{each(same)}a"
+  other = "É{each(same)}a"
+  rows = "{one},{one},{one},1,fail\n{other},{other},{other},2,pass\n"
+  sheet = parse("laptop,model,school,attempt,{one}\n{rows}")
+  [first, second] = sheet.attempts else panic("there are two rows")
+  expect (second.laptop, second.spelling) == (first.laptop, other)
+  expect (second.model, second.school, sheet.checks) == (one, one, [one])
+  expect model_key(one) == model_key(other)
+  expect parse("laptop,model,attempt,{one},{other}\n") fails :repeated_column(_)
+}
+
+test "no other character matches an apostrophe or a hyphen" {
+  keys = [name_key("A'1"), name_key("A-1")]
+  var matching: List<Text> = ["", ""]
+  for code in 0..0x10000 {
+    char = Char.of(u32(code)) else continue
+    if keys.find(name_key("A{char}1")) is some(at) { matching[at].push_char(char) }
+  }
+
+  expect matching == marks
+}
+
 test "a name can't control the terminal" {
   expect parse("laptop,model,attempt,a\u{1b}[2J\n").checks == ["a[2J"]
 }
