@@ -23,8 +23,8 @@ None.
 ## Other rules
 - Technicians supply a CSV file with a row for each attempt and a column for each check. "Latest" means
   the highest attempt number.
-- Case, extra spaces and invisible characters don't matter in headings, laptops and models. A model is
-  shown as it's first spelled. `007` and `7` are two laptops, as are `A-1` and `A1`.
+- Invisible characters don't matter in any name or heading. Two headings that match, such as "Wi-Fi" with
+  a hyphen and with a dash, are refused. A model is shown as it's first spelled.
 - `passed` and `failed` are accepted too, `skipped` and `not run` mean the same as a blank, and
   `not applicable` the same as `n/a`, in any case. Any other result is refused, as is a blank laptop,
   model or heading, even one that has invisible characters. Only the first mistake is reported.

@@ -40,13 +40,17 @@ Write `n/a` or `not applicable` for a check that the laptop's model doesn't have
 laptop from passing or being cleared. If a check couldn't run, leave it blank: the file is refused if a
 model's latest attempts have both `n/a` and a pass or a fail for one check, or if a row is all `n/a`.
 
+Case and extra spaces don't matter in the name of a laptop, model, school, check or fix, in either file or
+in an option. Nor do curly apostrophes (‘ and ’) in place of `'`, or dashes (U+2010 to U+2015, and U+2212)
+in place of a hyphen. But "St. Marys" isn't "St. Mary's", and `A1` isn't `A-1`.
+
 Laptops go by name and not by number, so `007` and `7` are two laptops. If a spreadsheet drops the
 zeros from some rows, an old attempt under the other name still counts.
 
 ## One school at a time
-The results may have one `school` column, anywhere. Case and extra spaces don't matter in a school's
-name. A laptop is at the school of its highest-numbered attempt that names one, so a retry may leave it
-blank. If no attempt names one, it counts for the district but for no school.
+The results may have one `school` column, anywhere. A laptop is at the school of its highest-numbered
+attempt that names one, so a retry may leave it blank. If no attempt names one, it counts for the
+district but for no school.
 
     laptop,school,model,attempt,Wi-Fi,Battery
     L1001,North High,Slate 11,1,fail,pass

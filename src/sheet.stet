@@ -50,11 +50,26 @@ fn without(name: Str, is_unwanted: fn(Char) -> Bool) -> Text {
 // A name as it's shown, with nothing that could control a terminal.
 pub fn tidy(cell: Str) -> Text { without(cell, char => char.is_unsafe_to_print()) }
 
+// Tablets and word processors turn apostrophes and hyphens into these as they're typed.
+table plain_mark(char: Char) -> Char {
+  '‘' or '’'                            => '\''
+  '\u{2010}'..='\u{2015}' or '\u{2212}' => '-'
+  else                                  => char
+}
+
+fn with_plain_marks(take name: Text) -> Text {
+  if name.is_ascii() { return name }
+
+  var plain = ""
+  for char in name.chars { plain.push_char(plain_mark(char)) }
+
+  plain
+}
+
 // Two names mean the same thing if they have the same key. It's empty if there's nothing to see.
 pub fn name_key(name: Str) -> Text {
-  unicode.name_key(
-    without(name, char => char.is_unsafe_to_print() or unicode.is_default_ignorable(char))
-  )
+  visible = without(name, char => char.is_unsafe_to_print() or unicode.is_default_ignorable(char))
+  unicode.name_key(with_plain_marks(visible))
 }
 
 // A model or a school goes by the name that's shown, so it can be asked for as shown or as written.
