@@ -86,6 +86,15 @@ test "a long name keeps its end, and is whole in the tooltip" {
     .contains(">Windows management en…cond stage<")
 }
 
+test "two checks that would be shortened alike are whole, in the grid and on the card" {
+  june = "Windows cumulative update June installed"
+  july = "Windows cumulative update July installed"
+  chart = chart_of("F. F. .F", checks: [june, july])
+  expect texts(part(chart, "{june}: 2 failed"))[1] == june
+  expect texts(part(chart, "{july}: 1 failed"))[1] == july
+  expect texts(part(chart, "Fix next: {june}"))[1] == june
+}
+
 test "dots follow their checks when the rows are reordered" {
   chart = chart_of("..F ..F F.F")  // The rows are C, A and B.
   expect attributes(part(chart, "A + C: 1 laptop"), "circle", "r") == ["7.5", "7.5", "4"]
