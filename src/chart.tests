@@ -249,6 +249,102 @@ test "the picture grows to hold 40 steps and their advice, whose long names are 
     < numbers(last_step, "rect", "x")[0]
 }
 
+// A name that's short, long, or spelled just as a long one is cut.
+type Name = short(Bool) | long(middle: Bool, end: Bool) | like_cut(end: Bool)
+
+fn Name.text(self, kind: Str) -> Text {
+  match self {
+    :short(end) => "{kind}{end}"
+    :long(middle, end) => "{kind}{"x".repeat(25)}{middle}{"x".repeat(10)}{end}"
+    :like_cut(end) => Name.long(true, end).cut(kind)
+  }
+}
+
+fn Name.cut(self, kind: Str) -> Text {
+  whole = @text(kind)
+  if self is :long(_, _) { "{whole[..21]}…{whole.last_bytes(10)}" } else { whole }
+}
+
+// Each different name, and the label that it should have.
+fn labeled(names: [Name], kind: Str) -> List<(Text, Text)> {
+  different = Set.of(names).keys()
+  different.map(name => {
+    is_shared = different.any(other => other != name and other.cut(kind) == name.cut(kind))
+    (name.text(kind), if is_shared { name.text(kind) } else { name.cut(kind) })
+  })
+}
+
+test "names are cut, unless two checks, two fixes or two models would then share a label" (
+  check_names: [Name; 3],
+  fix_names: [Name; 3],
+  model_names: [Name; 3],
+  are_alike: Bool,
+) {
+  checks = labeled(check_names, "c")
+  fixes = labeled(fix_names, if are_alike { "c" } else { "f" })
+  models = labeled(model_names, if are_alike { "c" } else { "m" })
+
+  // Each model has a bar, as far as there are checks, and only the first fix mends anything.
+  var words = ""
+  for at, (model, _) in models {
+    letters = if at < checks.size { ["F..", "FF.", "FFF"][at] } else { "..." }
+    words.add("{letters[..checks.size]}/{model} ")
+  }
+
+  var fix_words = "{fixes[0].0}=0"
+  for (fix, _) in fixes[1..] { fix_words.add(" {fix}=0/Wren") }
+
+  names = checks.map(check => check.0)
+  expect texts(part(chart_of(words, checks: names), "Fix next"))[1] == checks[0].1
+
+  chart = draw(report.build(names, fleet(words), 9, fix_list(fix_words)))
+  for (name, label) in checks { expect texts(part(chart, "{name}: "))[1] == label }
+
+  for (_, label) in models.first_items(checks.size) { expect texts(chart).has("{label} (1)") }
+
+  expect texts(part(chart, "Fix next"))[1] == fixes[0].1
+  expect texts(part(chart, "Fix 1, "))[1] == fixes[0].1
+  if fixes.size > 1 {
+    expect texts(part(chart, "Not needed")).join(" ")
+      == "Not needed: {fixes[1..].map(fix => fix.1).join(", ")}"
+  }
+
+  if checks.size > 1 and models.size > 1 {
+    expect texts(part(chart, "No fix for")).join(" ").contains(": {checks[1].1} (")
+  }
+}
+
+test "the picture grows to hold whole names" {
+  // A W is 0.944 of the font's size.
+  one = "W".repeat(each(33, 120))
+  other = one + "W"
+  length = 0.944 * F64(one.size)
+  checks = chart_of("F. .F", checks: [one, other])
+  expect numbers(part(checks, "{one}: 1 failed"), "text", "x")[1] + 13.0 * length
+    < numbers(part(checks, "{one}: 1 laptop"), "circle", "cx")[0] - 7.5
+
+  // The card doesn't fit a name by making it too small to read.
+  card = part(checks, "Fix next: {one}")
+  size = numbers(card, "text", "font-size")[1]
+  card_right = numbers(card, "rect", "x")[0] + numbers(card, "rect", "width")[0]
+  expect texts(card)[1] == one and size >= 13.0
+  expect numbers(card, "text", "x")[1] + size * length
+    < card_right
+    < numbers(checks, "svg", "width")[0]
+
+  // A model's label runs down and to the left, from under its bar.
+  models = chart_of("F../{one} .F./{other}")
+  dots = part(models, "A: 1 laptop")
+  reach = 12.0 * length * 0.71
+  expect numbers(dots, "circle", "cx")[0] - reach > 0.0
+  expect numbers(dots, "circle", "cy")[2] + 26.0 + reach < numbers(models, "svg", "height")[0]
+
+  // Advice can't be wrapped inside a word.
+  fixes = chart_with("a=0 {one}=1 {other}=1", "F..")
+  [frame] = areas(fixes, :fix_paper) else panic("there's one frame")
+  expect numbers(part(fixes, "Not needed"), "text", "x")[0] + 13.0 * length < frame.x + frame.width
+}
+
 test "the picture grows to hold a school's whole name, even with no failures" {
   school = "W".repeat(80)
   chart = draw(report.build(["A"], fleet(each("F F/Tern", ". ./Tern")), 9, school: school))
