@@ -19,6 +19,7 @@ None.
    from what later tickets changed for all results.
 10. When failures are exactly independent, and which checks run depends on no result, each gray bar equals
     its bar, however often a check fails.
+11. No two checks, no two fixes and no two models share a label in one picture.
 
 ## Other rules
 - Technicians supply a CSV file with a row for each attempt and a column for each check. "Latest" means
@@ -68,6 +69,8 @@ None.
 - `--model` also takes the failure rates from that model alone. A model that no laptop has is refused.
 - A remainder that's taller than the scale is drawn broken. A name over 32 columns wide loses its
   middle in the picture, and is whole in the tooltip.
+- It stays whole if it would then match another label of its kind, as names are matched. That goes by every
+  check, every listed fix and every charted laptop's model, drawn or not. The picture grows to hold it.
 - `n/a` adds no hatching and no ring. A check that applies to none of a bar's laptops gets a dash, and
   only then does the legend have "Doesn't apply". Otherwise the dot, and how dark a ring is, go by the
   laptops that it applies to. A check's tooltip says on how many it doesn't apply, if any.

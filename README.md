@@ -120,6 +120,8 @@ for a formula. Import the columns as text to avoid that.
 - **The rows are in the order to fix them.** Each is the fix that clears the most laptops, once those
   above it are done. A laptop is cleared when every check that applies would pass, so one that still
   needs a check run is counted separately.
+- **A long name** loses its middle, unless two checks, two fixes or two models would then look the same.
+  Those are shown whole.
 - **With `--fixes`,** the rows go by most failures, and the framed panel on the right names the steps. A
   step has nothing to do with the row beside it.
 
@@ -212,6 +214,7 @@ That each laptop has one result for each check, before anything is counted.
 - The commonest model, the order of bars of equal height, and the order of the rows with `--fixes`.
 - The work list's `run` and `school` columns, and tidying its names.
 - How dark a ring is, and when the legend has the dash.
+- That no two checks, fixes or models share a label, and that whole names fit.
 - Turning the numbers into SVG, text or CSV, the picture's layout, passing on the options, exit codes
   and saving.
 

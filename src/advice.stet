@@ -120,13 +120,18 @@ pub fn give(laptops: [Attempt], listed: [Fix], plan: [Step], check_count: Size) 
   }
 }
 
-// The lines that apply. `shown` says how to write the name of a fix or a check.
-pub fn Advice.lines(self, checks: [Text], shown: fn(Str) -> Text) -> List<Text> {
+// The lines that apply. `show_fix` and `show_check` say how to write each kind of name.
+pub fn Advice.lines(
+  self,
+  checks: [Text],
+  show_fix: fn(Str) -> Text,
+  show_check: fn(Str) -> Text,
+) -> List<Text> {
   var lines = List<Text>()
   if @alternative is some(best) {
     count = best.laptops.with_noun("laptop", "laptops")
     lines.push(
-      "Also consider: {shown(best.name)}, which alone would leave {count} with no known failure"
+      "Also consider: {show_fix(best.name)}, which alone would leave {count} with no known failure"
     )
   }
 
@@ -134,7 +139,7 @@ pub fn Advice.lines(self, checks: [Text], shown: fn(Str) -> Text) -> List<Text> 
     var counts = List<Text>()
     for check, count in @stuck_by_check {
       if count > 0 {
-        counts.push("{shown(checks[check])} ({count.with_commas()})")
+        counts.push("{show_check(checks[check])} ({count.with_commas()})")
       }
     }
 
@@ -142,7 +147,7 @@ pub fn Advice.lines(self, checks: [Text], shown: fn(Str) -> Text) -> List<Text> 
   }
 
   if not @not_needed.is_empty() {
-    lines.push("Not needed: {@not_needed.map(name => shown(name)).join(", ")}")
+    lines.push("Not needed: {@not_needed.map(name => show_fix(name)).join(", ")}")
   }
 
   lines

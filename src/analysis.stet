@@ -106,16 +106,9 @@ fn laptops_to_chart(results: Sheet, selection: Selection) -> List<Attempt> {
   laptops
 }
 
-fn models_of(laptops: [Attempt]) -> List<Text> {
-  var models = Set<Text>()
-  for laptop in laptops { models.add(laptop.model) }
-
-  models.keys()
-}
-
 fn listed_fixes(fixes_file: FixesFile?, checks: [Text], laptops: [Attempt]) -> List<Fix>? {
   claim if fixes_file is some(file) {
-    if fix_sheet.parse(file.contents, checks, models_of(laptops)) returns listed {
+    if fix_sheet.parse(file.contents, checks, attempts.models_of(laptops)) returns listed {
       succeeds and result == listed
     } else {
       fails
@@ -125,7 +118,7 @@ fn listed_fixes(fixes_file: FixesFile?, checks: [Text], laptops: [Attempt]) -> L
   }
 
   file = try fixes_file
-  fix_sheet.parse(file.contents, checks, models_of(laptops)) catch problem {
+  fix_sheet.parse(file.contents, checks, attempts.models_of(laptops)) catch problem {
     fail BadData { message: "{file.name}: {problem.message()}" }
   }
 }

@@ -53,6 +53,13 @@ pub fn Attempt.failures(self) -> List<Check> {
   checks
 }
 
+pub fn models_of(laptops: [Attempt]) -> List<Text> {
+  var models = Set<Text>()
+  for laptop in laptops { models.add(laptop.model) }
+
+  models.keys()
+}
+
 // On how many laptops one check had each outcome.
 pub data Tally { passed: Int, failed: Int, never_ran: Int, not_applicable: Int }
 

@@ -6,14 +6,14 @@ import ./chance { Comparison }
 import ./combinations { Combination }
 import ./fix_panel
 import ./layout {
-  Layout, bars_bottom, bars_top, grid_top, margin, model_label, row_height, row_middle, shorten,
-  subject, tally_width,
+  Layout, bars_bottom, bars_top, grid_top, margin, model_label, row_height, row_middle, subject,
+  tally_width,
 }
 import ./report { Report, count_laptops, expected_text }
 import ./svg { Area, Color, Style }
 
-fn title(report: Report) -> Text {
-  words = subject(report) else return "Which failures come together"
+fn title(report: Report, layout: Layout) -> Text {
+  words = subject(report, layout.labels) else return "Which failures come together"
   "Which failures come together: {words}"
 }
 
@@ -124,7 +124,7 @@ fn bar_column(report: Report, layout: Layout, column: Size) -> Html {
   )
   parts.push(counted_bar(layout, x, height, bar.laptops.size, bar.unchecked_count(), color))
   parts.push(dots(report, bar, x, color))
-  parts.push(svg.slanted_text(x, layout.grid_bottom + 12.0, model_label(bar)))
+  parts.push(svg.slanted_text(x, layout.grid_bottom + 12.0, model_label(bar, layout.labels)))
 
   (model, _) = bar.main_model()
   note = if comparison.is_above_chance { " (above chance)" } else { "" }
@@ -183,7 +183,7 @@ fn check_row(report: Report, layout: Layout, row: Size) -> Html {
     svg.text(left - 6.0, y, tally.failed.with_commas(), Style { color: :muted, anchor: :end }),
     svg.rectangle(area, :bar),
     svg.hatched(Area { ..area, x: left + failed, width: never_ran }, :other),
-    svg.text(layout.names_left, y, shorten(report.checks[check])),
+    svg.text(layout.names_left, y, layout.labels.check(report.checks[check])),
   ])
 }
 
@@ -232,9 +232,9 @@ fn legend(report: Report) -> Html {
   Html.join(parts)
 }
 
-fn heading(report: Report) -> Html {
+fn heading(report: Report, layout: Layout) -> Html {
   Html.join([
-    svg.text(margin, 42.0, title(report), Style { size: 24.0, is_bold: true }),
+    svg.text(margin, 42.0, title(report, layout), Style { size: 24.0, is_bold: true }),
     svg.text(margin, 72.0, report.totals(), Style { size: 14.0, color: :muted }),
   ])
 }
@@ -243,11 +243,14 @@ pub fn draw(report: Report) -> Text {
   layout = Layout(report)
   if report.failing == 0 {
     message = svg.text(margin, 116.0, "There are no failures to chart.", Style { size: 16.0 })
-    return svg.document(layout.width, 156.0, title(report), [heading(report), message])
+    return svg.document(layout.width, 156.0, title(report, layout), [
+      heading(report, layout),
+      message,
+    ])
   }
 
   var parts: List<Html> = [
-    heading(report),
+    heading(report, layout),
     grid(report, layout),
     legend(report),
     fix_panel.draw(report, layout),
@@ -255,5 +258,5 @@ pub fn draw(report: Report) -> Text {
   for column in 0..report.ranking.bars.size { parts.push(bar_column(report, layout, column)) }
 
   if not report.ranking.remainder.is_empty() { parts.push(remainder_column(report, layout)) }
-  svg.document(layout.width, layout.height, title(report), parts)
+  svg.document(layout.width, layout.height, title(report, layout), parts)
 }

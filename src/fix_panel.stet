@@ -1,9 +1,7 @@
 // The right of the chart: which fix is next, and how many laptops each one clears in turn.
 import markup
 import ./fixes { Step }
-import ./layout {
-  Layout, advice_gap, advice_line_height, card_top, counts_width, name_width, shorten,
-}
+import ./layout { Layout, advice_gap, advice_line_height, card_padding, card_top, counts_width }
 import ./report { Report, count_laptops }
 import ./svg { Area, Color, Style }
 
@@ -45,10 +43,10 @@ fn card_lines(report: Report) -> (Text, Text, Text) {
 
 fn card(report: Report, layout: Layout) -> Html {
   (whole_name, headline, note) = card_lines(report)
-  name = shorten(whole_name)
+  name = layout.labels.fix(whole_name)
   area = Area { x: layout.fixes_left, y: card_top, width: layout.fixes_width, height: 148.0 }
   x = area.x + 20.0
-  name_size = min(26.0, (area.width - 48.0) / max(name_width(report, name, 1.0), 1.0))
+  name_size = min(26.0, (area.width - card_padding) / max(layout.labels.width(name, 1.0), 1.0))
 
   svg.group("Fix next: {whole_name}", [
     svg.rectangle(area, :fix_glow),
@@ -88,7 +86,7 @@ fn steps(report: Report, layout: Layout) -> Html {
     ]
 
     if report.has_listed_fixes() {
-      name = shorten(step.fix.name)
+      name = layout.labels.fix(step.fix.name)
       shapes.insert(1, svg.text(layout.fixes_left + track_left, y, name, Style {
         ..style,
         anchor: :start,
@@ -127,7 +125,7 @@ fn captions(report: Report, layout: Layout) -> Html {
 // Each line has its names whole in a tooltip.
 fn advice(report: Report, layout: Layout) -> Html {
   var parts = List<Html>(), top = layout.advice_top
-  for at, line in report.advice_lines(name => name) {
+  for at, line in report.advice_lines(name => name, name => name) {
     var rows = List<Html>()
     for words in layout.advice[at] {
       rows.push(svg.text(layout.fixes_left, top + advice_line_height / 2.0, words))

@@ -1,8 +1,8 @@
 // Where each part of the chart goes. The bars are above the grid, which has the checks on its left
 // and the fixes on its right.
-import unicode
 import unicode/wrapping
 import ./combinations
+import ./labels { Labels }
 import ./report { Report }
 import ./svg { Area }
 
@@ -15,6 +15,10 @@ pub const row_height = 28.0
 pub const tally_width = 110.0
 pub const advice_line_height = 18.0
 pub const advice_gap = 8.0
+pub const card_padding = 48.0  // on both sides of the name together
+
+// How far a slanted label reaches, across or down, for each pixel of its length.
+const slant = 0.71
 
 // The panel of fixes is this wide up to "Still need a check run", besides any names.
 pub const counts_width = 320.0
@@ -27,6 +31,7 @@ const frame_padding = 20.0
 const listed_steps_top = grid_top - 2.5 * row_height
 
 pub data Layout {
+  labels: Labels,
   names_left: F64,
   grid_left: F64,
   column_width: F64,
@@ -44,72 +49,75 @@ pub data Layout {
   full_bar: F64,  // how many laptops a bar of full height stands for
 }
 
-// Long names are cut in the picture, and are whole in its tooltips. The end is kept, since that's
-// often where two of them differ.
-pub fn shorten(name: Str) -> Text {
-  if unicode.display_width(name) <= 32 { return name }
-  unicode.truncate(name, 22) + unicode.truncate_start(name, 10, ellipsis: "")
-}
-
 // What the title says is charted. A school's name is never cut, since nothing else in the picture
 // has it.
-pub fn subject(report: Report) -> Text? {
-  model = report.only_model else return report.school
-  school = report.school else return shorten(model)
-  "{shorten(model)} at {school}"
+pub fn subject(report: Report, labels: Labels) -> Text? {
+  [model] = report.models else return report.school
+  school = report.school else return labels.model(model)
+  "{labels.model(model)} at {school}"
 }
 
-pub fn model_label(bar: combinations.Combination) -> Text {
+pub fn model_label(bar: combinations.Combination, labels: Labels) -> Text {
   (model, count) = bar.main_model()
-  "{shorten(model)} ({count.with_commas()})"
+  "{labels.model(model)} ({count.with_commas()})"
 }
 
-// The picture without listed fixes keeps the narrower estimate that it was laid out with.
-pub fn name_width(report: Report, name: Str, size: F64) -> F64 {
-  if report.has_listed_fixes() {
-    svg.max_text_width(name, size)
-  } else {
-    svg.text_width(name, size)
-  }
+fn subject_width(report: Report, labels: Labels) -> F64 {
+  words = subject(report, labels) else return 0.0
+  if report.school is none { labels.width(words, 26.0) } else { svg.max_text_width(words, 24.0) }
 }
 
-fn widest(report: Report, labels: [Text], size: F64) -> F64 {
-  labels.map(label => name_width(report, label, size)).max() else 0.0
-}
-
-fn subject_width(report: Report) -> F64 {
-  words = subject(report) else return 0.0
-  if report.school is none {
-    name_width(report, words, 26.0)
-  } else {
-    svg.max_text_width(words, 24.0)
-  }
-}
-
-fn fix_names_width(report: Report) -> F64 {
+fn fix_names_width(report: Report, labels: Labels) -> F64 {
   if not report.has_listed_fixes() { return 0.0 }
-  max(widest(report, report.plan.map(step => shorten(step.fix.name)), 13.0), 100.0) + 12.0
+  max(labels.widest(report.plan.map(step => labels.fix(step.fix.name)), 13.0), 100.0) + 12.0
+}
+
+// How far right the grid has to begin, for the slanted labels under it to stay inside the margin.
+fn least_grid_left(footers: [Text], labels: Labels, column_width: F64) -> F64 {
+  var left = margin
+  for column, footer in footers {
+    left = max(left, margin + labels.width(footer, 12.0) * slant - F64(column) * column_width)
+  }
+
+  left
+}
+
+// How wide the panel has to be, for the card's name to be legible and each word of advice to fit.
+fn least_fixes_width(report: Report, labels: Labels, advice: [Text]) -> F64 {
+  next = report.plan.first_items(1).map(step => labels.fix(step.fix.name))
+  words = advice.flat_map(line => line.words().map(word => copy word))
+  max(labels.widest(next, 13.0) + card_padding, labels.widest(words, 13.0))
 }
 
 pub fn Layout.new(report: Report) -> Layout {
+  labels = Labels(report)
   bars = report.ranking.bars
-  var footers = bars.map(bar => model_label(bar))
+  var footers = bars.map(bar => model_label(bar, labels))
   if not report.ranking.remainder.is_empty() { footers.push(report.remainder_name()) }
 
   count_width = svg.text_width(report.failing.with_commas())
-  names_width = max(widest(report, report.checks.map(name => shorten(name)), 13.0), 100.0)
+  names_width = max(labels.widest(report.checks.map(name => labels.check(name)), 13.0), 100.0)
   names_left = margin + count_width + tally_width + 20.0
-  grid_left = names_left + names_width + 12.0
   column_width = max(count_width + 20.0, 46.0)
+  var grid_left = names_left + names_width + 12.0
+  if labels.has_long_name() {
+    grid_left = max(grid_left, least_grid_left(footers, labels, column_width))
+  }
+
   grid_right = grid_left + max(F64(footers.size), 3.0) * column_width
   grid_bottom = grid_top + F64(report.checks.size) * row_height
 
   is_framed = report.has_listed_fixes()
   padding = if is_framed { frame_padding } else { 0.0 }
   fixes_left = grid_right + padding + if is_framed { frame_gap } else { 24.0 }
-  fix_names = fix_names_width(report)
-  fixes_width = counts_width + fix_names + if is_framed { apply_to_width } else { 0.0 }
-  advice = report.advice_lines(name => shorten(name)).map(line => {
+  fix_names = fix_names_width(report, labels)
+  lines = report.advice_lines(name => labels.fix(name), name => labels.check(name))
+  var fixes_width = counts_width + fix_names + if is_framed { apply_to_width } else { 0.0 }
+  if labels.has_long_name() {
+    fixes_width = max(fixes_width, least_fixes_width(report, labels, lines))
+  }
+
+  advice = lines.map(line => {
     wrapping.at_spaces(line, fixes_width, word => svg.max_text_width(word))
   })
 
@@ -124,7 +132,7 @@ pub fn Layout.new(report: Report) -> Layout {
     height: panel_bottom - (card_top - padding),
   }
 
-  footers_bottom = grid_bottom + 14.0 + widest(report, footers, 12.0) * 0.71
+  footers_bottom = grid_bottom + 14.0 + labels.widest(footers, 12.0) * slant
 
   // The remainder has no say in the scale, or a long tail would flatten every other bar.
   var full_bar = 1.0
@@ -133,10 +141,11 @@ pub fn Layout.new(report: Report) -> Layout {
   }
 
   // This leaves room for a title that names the model or the school.
-  title_right = margin + 380.0 + subject_width(report)
+  title_right = margin + 380.0 + subject_width(report, labels)
   width = (max(panel.x + panel.width, title_right) + margin).ceil()
 
   Layout {
+    labels,
     names_left,
     grid_left,
     column_width,

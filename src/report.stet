@@ -6,8 +6,8 @@ import ./combinations { Combination, Ranking }
 import ./fixes { Fix, Step }
 
 pub data Report {
-  only_model: Text?,  // none unless every laptop is the same model
-  school: Text?,      // none unless one was asked for
+  models: List<Text>,  // each of the laptops' models, once
+  school: Text?,       // none unless one was asked for
   checks: List<Text>,
   tallies: List<Tally>,  // one for each check
   passed: Int,           // laptops on which every check that applies ran and passed
@@ -19,11 +19,6 @@ pub data Report {
   plan: List<Step>,
   advice: Advice?,    // none unless the technicians listed their own fixes
   rows: List<Check>,  // the checks in the order of the grid
-}
-
-fn only_model(laptops: [Attempt]) -> Text? {
-  first = try laptops.first()
-  if laptops.all(laptop => laptop.model == first.model) { first.model } else { none }
 }
 
 spec fn has_each_check_once(rows: [Check], check_count: Int) -> Bool {
@@ -73,9 +68,7 @@ pub fn build(
   claim result.passed == laptops.count(laptop => attempts.has_passed(laptop))
   claim result.failing == failing.size
   claim result.passed + result.unfinished + result.failing == laptops.size
-  claim if result.only_model is some(model) {
-    every laptop in laptops { laptop.model == model }
-  }
+  claim every laptop in laptops { result.models.has(laptop.model) }
 
   claim result.failing
     == combinations.laptop_count(result.ranking.bars)
@@ -134,7 +127,7 @@ pub fn build(
   }
 
   Report {
-    only_model: only_model(laptops),
+    models: attempts.models_of(laptops),
     school,
     checks,
     tallies,
@@ -175,8 +168,18 @@ pub fn expected_text(comparison: Comparison) -> Text {
 
 pub fn Report.has_listed_fixes(self) -> Bool { @advice is not none }
 
-// The lines that follow the plan. `shown` says how to write the name of a fix or a check.
-pub fn Report.advice_lines(self, shown: fn(Str) -> Text) -> List<Text> {
+// Every fix, whether or not it's in the plan.
+pub fn Report.fix_names(self) -> List<Text> {
+  given = @advice else return @checks
+  @plan.map(step => step.fix.name) + given.not_needed
+}
+
+// The lines that follow the plan. `show_fix` and `show_check` say how to write each kind of name.
+pub fn Report.advice_lines(
+  self,
+  show_fix: fn(Str) -> Text,
+  show_check: fn(Str) -> Text,
+) -> List<Text> {
   given = @advice else return []
-  given.lines(@checks, shown)
+  given.lines(@checks, show_fix, show_check)
 }

@@ -1,0 +1,61 @@
+// How the picture writes the names of checks, fixes and models, and how much room they need.
+import unicode
+import ./report { Report }
+import ./sheet
+import ./svg
+
+// The sets have the long names of each kind that are shown whole.
+pub type Labels { checks: Set<Text>, fixes: Set<Text>, models: Set<Text>, has_listed_fixes: Bool }
+
+// Long names are cut in the picture, and are whole in its tooltips. The end is kept, since that's
+// often where two of them differ.
+fn shorten(name: Str) -> Text {
+  if unicode.display_width(name) <= 32 { return name }
+  unicode.truncate(name, 22) + unicode.truncate_start(name, 10, ellipsis: "")
+}
+
+// The long names that couldn't be told from another, if they were cut.
+fn to_keep_whole(names: [Text]) -> Set<Text> {
+  var whole = Set<Text>()
+  for _, alike in names.group_by(name => sheet.name_key(shorten(name))) {
+    if alike.size > 1 { whole.extend(alike.filter(name => shorten(name) != name)) }
+  }
+
+  whole
+}
+
+pub fn Labels.new(report: Report) -> Labels {
+  Labels {
+    checks: to_keep_whole(report.checks),
+    fixes: to_keep_whole(report.fix_names()),
+    models: to_keep_whole(report.models),
+    has_listed_fixes: report.has_listed_fixes(),
+  }
+}
+
+fn label(name: Str, whole: Set<Text>) -> Text {
+  if whole.has(name) { name } else { shorten(name) }
+}
+
+pub fn Labels.check(self, name: Str) -> Text { label(name, @checks) }
+
+pub fn Labels.fix(self, name: Str) -> Text { label(name, @fixes) }
+
+pub fn Labels.model(self, name: Str) -> Text { label(name, @models) }
+
+pub fn Labels.has_long_name(self) -> Bool {
+  not (@checks.is_empty() and @fixes.is_empty() and @models.is_empty())
+}
+
+// With no listed fixes or long names, a picture keeps the narrower estimate it was laid out with.
+pub fn Labels.width(self, words: Str, size: F64) -> F64 {
+  if @has_listed_fixes or @has_long_name() {
+    svg.max_text_width(words, size)
+  } else {
+    svg.text_width(words, size)
+  }
+}
+
+pub fn Labels.widest(self, texts: [Text], size: F64) -> F64 {
+  texts.map(words => @width(words, size)).max() else 0.0
+}
