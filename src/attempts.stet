@@ -54,6 +54,8 @@ pub fn Attempt.failures(self) -> List<Check> {
 }
 
 pub fn models_of(laptops: [Attempt]) -> List<Text> {
+  claim every laptop in laptops { result.has(laptop.model) }
+
   var models = Set<Text>()
   for laptop in laptops { models.add(laptop.model) }
 
