@@ -15,8 +15,7 @@ None.
    checks fail together more often than chance would give.
 7. The work list has each laptop that hasn't passed exactly once, and agrees with every count in the plan.
 8. A school's chart, plan and work list count all of its laptops and no others.
-9. Results with no `school` column give the same text and work list as before there were schools, apart
-   from what later tickets changed for all results.
+9. Schools change nothing in the text or the work list of results with no `school` column.
 10. When failures are exactly independent, and which checks run depends on no result, each gray bar equals
     its bar, however often a check fails.
 11. No two checks, no two fixes and no two models share a label in one picture.

@@ -200,7 +200,7 @@ That each laptop has one result for each check, before anything is counted.
 - Finding the separator and stray quotes, matching and tidying names, giving a model one spelling so
   that `n/a` is compared across all its rows, each row's line number, and the wording of errors.
 - Giving a school one spelling, and naming it in the title.
-- That results with no `school` column give the same text and work list as they did before.
+- That schools change nothing in the text or the work list of results with no `school` column.
 - The count that chance would give, whether a combination's own checks fail together, and the test for
   luck, which between them decide the highlights. On fleets of four checks whose failures are exactly
   independent, nothing is highlighted, and that count equals each bar, however often a check fails, unless

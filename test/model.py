@@ -289,7 +289,8 @@ def messy_csv(rng, checks, rows):
     for laptop, model, attempt, outcomes in rows + rng.sample(rows, len(rows) // 4):
         spelling = respelled(model) if model in shown else model
         shown.add(model)
-        fixed = [respelled(f"lap {rng.choice('-–—−')}{laptop}"), spelling, rng.choice(["", " ", "0"]) + str(attempt)]
+        name = f"lap {rng.choice('-–—−')}{laptop}"
+        fixed = [respelled(name), spelling, rng.choice(["", " ", "0"]) + str(attempt)]
         lines.append(arranged(fixed, [respelled(rng.choice(words[each])) for each in outcomes]))
     for _ in range(rng.randint(0, 3)):
         lines.insert(rng.randint(0, len(lines)), [""] * rng.randint(0, 9))
