@@ -10,6 +10,7 @@ import ./layout {
   tally_width,
 }
 import ./report { Report, count_laptops, expected_text }
+import ./styles
 import ./svg { Area, Color, Style }
 
 fn title(report: Report, layout: Layout) -> Text {
@@ -87,7 +88,11 @@ fn counted_bar(
   Html.join([
     svg.rectangle(area, color),
     svg.hatched(Area { ..area, height: height * F64(unchecked) / F64(count) }, color),
-    svg.text(x, area.y - 10.0, count.with_commas(), Style { anchor: :middle, is_bold: true }),
+    svg.text(x, area.y - 10.0, count.with_commas(), Style {
+      ..styles.body,
+      anchor: :middle,
+      is_bold: true,
+    }),
   ])
 }
 
@@ -107,7 +112,7 @@ fn bar_column(report: Report, layout: Layout, column: Size) -> Html {
   var parts = List<Html>()
   if comparison.is_above_chance {
     band = Area { x: x - 14.0, y: grid_top, width: 28.0, height: layout.grid_bottom - grid_top }
-    style = Style { size: 12.0, color, anchor: :middle, is_bold: true }
+    style = Style { ..styles.caption, color, anchor: :middle }
     parts.push(svg.rectangle(band, :glow))
     parts.push(
       svg.text(x, bars_bottom - height - 26.0, ratio_text(bar.laptops.size, comparison), style)
@@ -124,7 +129,9 @@ fn bar_column(report: Report, layout: Layout, column: Size) -> Html {
   )
   parts.push(counted_bar(layout, x, height, bar.laptops.size, bar.unchecked_count(), color))
   parts.push(dots(report, bar, x, color))
-  parts.push(svg.slanted_text(x, layout.grid_bottom + 12.0, model_label(bar, layout.labels)))
+  parts.push(
+    svg.slanted_text(x, layout.grid_bottom + 12.0, model_label(bar, layout.labels), styles.footer)
+  )
 
   (model, _) = bar.main_model()
   note = if comparison.is_above_chance { " (above chance)" } else { "" }
@@ -142,8 +149,8 @@ fn remainder_column(report: Report, layout: Layout) -> Html {
   height = layout.bar_height(min(F64(count), layout.full_bar))
   var parts: List<Html> = [
     counted_bar(layout, x, height, count, unchecked, :other),
-    svg.text(x, row_middle(0), "Rest", Style { size: 12.0, color: :muted, anchor: :middle }),
-    svg.slanted_text(x, layout.grid_bottom + 12.0, report.remainder_name()),
+    svg.text(x, row_middle(0), "Rest", Style { ..styles.small, anchor: :middle }),
+    svg.slanted_text(x, layout.grid_bottom + 12.0, report.remainder_name(), styles.footer),
   ]
 
   // Two gaps show that the bar is too tall for the scale.
@@ -180,10 +187,10 @@ fn check_row(report: Report, layout: Layout, row: Size) -> Html {
   }
 
   svg.group(tooltip, [
-    svg.text(left - 6.0, y, tally.failed.with_commas(), Style { color: :muted, anchor: :end }),
+    svg.text(left - 6.0, y, tally.failed.with_commas(), Style { ..styles.muted, anchor: :end }),
     svg.rectangle(area, :bar),
     svg.hatched(Area { ..area, x: left + failed, width: never_ran }, :other),
-    svg.text(layout.names_left, y, layout.labels.check(report.checks[check])),
+    svg.text(layout.names_left, y, layout.labels.check(report.checks[check]), styles.body),
   ])
 }
 
@@ -197,9 +204,10 @@ fn grid(report: Report, layout: Layout) -> Html {
 
   for row in 0..report.rows.size { parts.push(check_row(report, layout, row)) }
 
-  caption = Style { size: 12.0, color: :muted, is_bold: true }
-  parts.push(svg.text(margin, grid_top - 14.0, "Laptops failing each check", caption))
-  parts.push(svg.text(margin, layout.grid_bottom + 22.0, "Commonest model in each bar", caption))
+  parts.push(svg.text(margin, grid_top - 14.0, "Laptops failing each check", styles.caption))
+  parts.push(
+    svg.text(margin, layout.grid_bottom + 22.0, "Commonest model in each bar", styles.caption)
+  )
   Html.join(parts)
 }
 
@@ -226,7 +234,7 @@ fn legend(report: Report) -> Html {
   for row, (symbol, meaning) in entries {
     y = bars_top - 10.0 + F64(row) * 24.0
     parts.push(svg.moved(margin, y - 7.0, symbol))
-    parts.push(svg.text(margin + 24.0, y, meaning, Style { size: 12.0, color: :muted }))
+    parts.push(svg.text(margin + 24.0, y, meaning, styles.small))
   }
 
   Html.join(parts)
@@ -234,15 +242,15 @@ fn legend(report: Report) -> Html {
 
 fn heading(report: Report, layout: Layout) -> Html {
   Html.join([
-    svg.text(margin, 42.0, title(report, layout), Style { size: 24.0, is_bold: true }),
-    svg.text(margin, 72.0, report.totals(), Style { size: 14.0, color: :muted }),
+    svg.text(margin, 42.0, title(report, layout), styles.title),
+    svg.text(margin, 72.0, report.totals(), styles.totals),
   ])
 }
 
 pub fn draw(report: Report) -> Text {
   layout = Layout(report)
   if report.failing == 0 {
-    message = svg.text(margin, 116.0, "There are no failures to chart.", Style { size: 16.0 })
+    message = svg.text(margin, 116.0, "There are no failures to chart.", styles.headline)
     return svg.document(layout.width, 156.0, title(report, layout), [
       heading(report, layout),
       message,

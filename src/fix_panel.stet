@@ -3,6 +3,7 @@ import markup
 import ./fixes { Step }
 import ./layout { Layout, advice_gap, advice_line_height, card_padding, card_top, counts_width }
 import ./report { Report, count_laptops }
+import ./styles
 import ./svg { Area, Color, Style }
 
 // The whole track stands for all the failing laptops. The names of listed fixes come before it.
@@ -46,15 +47,16 @@ fn card(report: Report, layout: Layout) -> Html {
   name = layout.labels.fix(whole_name)
   area = Area { x: layout.fixes_left, y: card_top, width: layout.fixes_width, height: 148.0 }
   x = area.x + 20.0
-  name_size = min(26.0, (area.width - card_padding) / max(layout.labels.width(name, 1.0), 1.0))
+  width_at_size_one = layout.ruler.names.width(name, Style { ..styles.card_name, size: 1.0 })
+  name_size = min(styles.card_name.size, (area.width - card_padding) / max(width_at_size_one, 1.0))
 
   svg.group("Fix next: {whole_name}", [
     svg.rectangle(area, :fix_glow),
     svg.rectangle(Area { ..area, width: 5.0 }, :fix),
-    svg.text(x, area.y + 26.0, "FIX NEXT", Style { size: 12.0, color: :fix, is_bold: true }),
-    svg.text(x, area.y + 58.0, name, Style { size: name_size, is_bold: true }),
-    svg.text(x, area.y + 96.0, headline, Style { size: 16.0 }),
-    svg.text(x, area.y + 121.0, note, Style { color: :muted }),
+    svg.text(x, area.y + 26.0, "FIX NEXT", Style { ..styles.caption, color: :fix }),
+    svg.text(x, area.y + 58.0, name, Style { ..styles.card_name, size: name_size }),
+    svg.text(x, area.y + 96.0, headline, styles.headline),
+    svg.text(x, area.y + 121.0, note, styles.muted),
   ])
 }
 
@@ -69,8 +71,8 @@ fn steps(report: Report, layout: Layout) -> Html {
     x = unchecked.x + unchecked.width
 
     color: Color = if row == 0 { :fix } else { :ink }
-    style = Style { color, anchor: :end, is_bold: row == 0 }
-    muted = Style { color: :muted, anchor: :end }
+    style = Style { ..styles.body, color, anchor: :end, is_bold: row == 0 }
+    muted = Style { ..styles.muted, anchor: :end }
     var tooltip = "Fix {row + 1}, {step.fix.name}: clears {count_laptops(step.clears)}, "
       + "and {unchecked_text(step)}"
     var shapes: List<Html> = [
@@ -105,11 +107,10 @@ fn steps(report: Report, layout: Layout) -> Html {
 fn captions(report: Report, layout: Layout) -> Html {
   left = layout.fixes_left + layout.fix_names_width
   y = layout.steps_top - 14.0
-  caption = Style { size: 12.0, color: :muted, is_bold: true }
-  over_numbers = Style { ..caption, anchor: :end }
+  over_numbers = Style { ..styles.caption, anchor: :end }
   order = if report.has_listed_fixes() { "Fix, in this order" } else { "Fixing each row in turn" }
   var parts: List<Html> = [
-    svg.text(layout.fixes_left, y, order, caption),
+    svg.text(layout.fixes_left, y, order, styles.caption),
     svg.text(left + clears_right, y, "Clears", over_numbers),
     svg.text(left + counts_width, y - 15.0, "Still need", over_numbers),
     svg.text(left + counts_width, y, "a check run", over_numbers),
@@ -128,7 +129,7 @@ fn advice(report: Report, layout: Layout) -> Html {
   for at, line in report.advice_lines(name => name, name => name) {
     var rows = List<Html>()
     for words in layout.advice[at] {
-      rows.push(svg.text(layout.fixes_left, top + advice_line_height / 2.0, words))
+      rows.push(svg.text(layout.fixes_left, top + advice_line_height / 2.0, words, styles.body))
       top += advice_line_height
     }
 

@@ -1,11 +1,10 @@
-// How the picture writes the names of checks, fixes and models, and how much room they need.
+// How the picture writes the names of checks, fixes and models.
 import unicode
 import ./report { Report }
 import ./sheet
-import ./svg
 
 // The sets have the long names of each kind that are shown whole.
-pub type Labels { checks: Set<Text>, fixes: Set<Text>, models: Set<Text>, has_listed_fixes: Bool }
+pub type Labels { checks: Set<Text>, fixes: Set<Text>, models: Set<Text> }
 
 // Long names are cut in the picture, and are whole in its tooltips. The end is kept, since that's
 // often where two of them differ.
@@ -29,7 +28,6 @@ pub fn Labels.new(report: Report) -> Labels {
     checks: to_keep_whole(report.checks),
     fixes: to_keep_whole(report.fix_names()),
     models: to_keep_whole(report.models),
-    has_listed_fixes: report.has_listed_fixes(),
   }
 }
 
@@ -43,19 +41,7 @@ pub fn Labels.fix(self, name: Str) -> Text { label(name, @fixes) }
 
 pub fn Labels.model(self, name: Str) -> Text { label(name, @models) }
 
-pub fn Labels.has_long_name(self) -> Bool {
+// Whether some name is long enough to cut, but is shown whole.
+pub fn Labels.keeps_a_name_whole(self) -> Bool {
   not (@checks.is_empty() and @fixes.is_empty() and @models.is_empty())
-}
-
-// With no listed fixes or long names, a picture keeps the narrower estimate it was laid out with.
-pub fn Labels.width(self, words: Str, size: F64) -> F64 {
-  if @has_listed_fixes or @has_long_name() {
-    svg.max_text_width(words, size)
-  } else {
-    svg.text_width(words, size)
-  }
-}
-
-pub fn Labels.widest(self, texts: [Text], size: F64) -> F64 {
-  texts.map(words => @width(words, size)).max() else 0.0
 }

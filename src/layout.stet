@@ -4,6 +4,8 @@ import unicode/wrapping
 import ./combinations
 import ./labels { Labels }
 import ./report { Report }
+import ./ruler { Estimate, Ruler }
+import ./styles
 import ./svg { Area }
 
 pub const margin = 32.0
@@ -32,6 +34,7 @@ const listed_steps_top = grid_top - 2.5 * row_height
 
 pub data Layout {
   labels: Labels,
+  ruler: Ruler,
   names_left: F64,
   grid_left: F64,
   column_width: F64,
@@ -62,46 +65,45 @@ pub fn model_label(bar: combinations.Combination, labels: Labels) -> Text {
   "{labels.model(model)} ({count.with_commas()})"
 }
 
-fn subject_width(report: Report, labels: Labels) -> F64 {
-  words = subject(report, labels) else return 0.0
-  if report.school is none { labels.width(words, 26.0) } else { svg.max_text_width(words, 24.0) }
-}
-
-fn fix_names_width(report: Report, labels: Labels) -> F64 {
+fn fix_names_width(report: Report, labels: Labels, ruler: Ruler) -> F64 {
   if not report.has_listed_fixes() { return 0.0 }
-  max(labels.widest(report.plan.map(step => labels.fix(step.fix.name)), 13.0), 100.0) + 12.0
+  max(ruler.names.widest(report.plan.map(step => labels.fix(step.fix.name)), styles.body), 100.0)
+    + 12.0
 }
 
 // How far right the grid has to begin, for the slanted labels under it to stay inside the margin.
-fn least_grid_left(footers: [Text], labels: Labels, column_width: F64) -> F64 {
+fn least_grid_left(footers: [Text], ruler: Ruler, column_width: F64) -> F64 {
   var left = margin
   for column, footer in footers {
-    left = max(left, margin + labels.width(footer, 12.0) * slant - F64(column) * column_width)
+    reach = ruler.names.width(footer, styles.footer) * slant
+    left = max(left, margin + reach - F64(column) * column_width)
   }
 
   left
 }
 
 // How wide the panel has to be, for the card's name to be legible and each word of advice to fit.
-fn least_fixes_width(report: Report, labels: Labels, advice: [Text]) -> F64 {
+fn least_fixes_width(report: Report, labels: Labels, ruler: Ruler, advice: [Text]) -> F64 {
   next = report.plan.first_items(1).map(step => labels.fix(step.fix.name))
   words = advice.flat_map(line => line.words().map(word => copy word))
-  max(labels.widest(next, 13.0) + card_padding, labels.widest(words, 13.0))
+  max(ruler.names.widest(next, styles.body) + card_padding, ruler.names.widest(words, styles.body))
 }
 
 pub fn Layout.new(report: Report) -> Layout {
   labels = Labels(report)
+  ruler = Ruler(report, labels)
   bars = report.ranking.bars
   var footers = bars.map(bar => model_label(bar, labels))
   if not report.ranking.remainder.is_empty() { footers.push(report.remainder_name()) }
 
-  count_width = svg.text_width(report.failing.with_commas())
-  names_width = max(labels.widest(report.checks.map(name => labels.check(name)), 13.0), 100.0)
+  count_width = Estimate.usual.width(report.failing.with_commas(), styles.body)
+  names_width =
+    max(ruler.names.widest(report.checks.map(name => labels.check(name)), styles.body), 100.0)
   names_left = margin + count_width + tally_width + 20.0
   column_width = max(count_width + 20.0, 46.0)
   var grid_left = names_left + names_width + 12.0
-  if labels.has_long_name() {
-    grid_left = max(grid_left, least_grid_left(footers, labels, column_width))
+  if labels.keeps_a_name_whole() {
+    grid_left = max(grid_left, least_grid_left(footers, ruler, column_width))
   }
 
   grid_right = grid_left + max(F64(footers.size), 3.0) * column_width
@@ -110,15 +112,15 @@ pub fn Layout.new(report: Report) -> Layout {
   is_framed = report.has_listed_fixes()
   padding = if is_framed { frame_padding } else { 0.0 }
   fixes_left = grid_right + padding + if is_framed { frame_gap } else { 24.0 }
-  fix_names = fix_names_width(report, labels)
+  fix_names = fix_names_width(report, labels, ruler)
   lines = report.advice_lines(name => labels.fix(name), name => labels.check(name))
   var fixes_width = counts_width + fix_names + if is_framed { apply_to_width } else { 0.0 }
-  if labels.has_long_name() {
-    fixes_width = max(fixes_width, least_fixes_width(report, labels, lines))
+  if labels.keeps_a_name_whole() {
+    fixes_width = max(fixes_width, least_fixes_width(report, labels, ruler, lines))
   }
 
   advice = lines.map(line => {
-    wrapping.at_spaces(line, fixes_width, word => svg.max_text_width(word))
+    wrapping.at_spaces(line, fixes_width, word => Estimate.generous.width(word, styles.body))
   })
 
   steps_top = if is_framed { listed_steps_top } else { grid_top }
@@ -132,7 +134,7 @@ pub fn Layout.new(report: Report) -> Layout {
     height: panel_bottom - (card_top - padding),
   }
 
-  footers_bottom = grid_bottom + 14.0 + labels.widest(footers, 12.0) * slant
+  footers_bottom = grid_bottom + 14.0 + ruler.names.widest(footers, styles.footer) * slant
 
   // The remainder has no say in the scale, or a long tail would flatten every other bar.
   var full_bar = 1.0
@@ -141,11 +143,12 @@ pub fn Layout.new(report: Report) -> Layout {
   }
 
   // This leaves room for a title that names the model or the school.
-  title_right = margin + 380.0 + subject_width(report, labels)
+  title_right = margin + 380.0 + ruler.subject_width(subject(report, labels) else "")
   width = (max(panel.x + panel.width, title_right) + margin).ceil()
 
   Layout {
     labels,
+    ruler,
     names_left,
     grid_left,
     column_width,

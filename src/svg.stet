@@ -1,6 +1,5 @@
 // The shapes and colors that the chart is made of. Lengths are in pixels.
 import markup
-import unicode
 
 pub table Color | hex: Str {
   ink           | "#1f2937"
@@ -20,32 +19,14 @@ pub table Color | hex: Str {
 
 pub type Anchor = start | middle | end
 
-pub data Style {
-  size: F64 = 13.0,
-  color: Color = :ink,
-  anchor: Anchor = :start,
-  is_bold: Bool = false,
-}
+pub data Style { size: F64, color: Color = :ink, anchor: Anchor = :start, is_bold: Bool = false }
 
 pub data Area { x: F64, y: F64, width: F64, height: F64 }
 
 fn px(length: F64) -> Text { "{length.round_to(2)}" }
 
-// An estimate that errs on the wide side, since the viewer chooses the font.
-pub fn text_width(words: Str, size: F64 = 13.0) -> F64 {
-  capitals = words.bytes.count(byte => byte is 'A'..='Z')
-  size * (0.58 * F64(unicode.display_width(words)) + 0.16 * F64(capitals))
-}
-
-// A wider estimate, which also holds for bold text and for a name that's all broad letters.
-pub fn max_text_width(words: Str, size: F64 = 13.0) -> F64 {
-  broad = words.char_list()
-    .count(char => char is 'M' | 'W' | 'm' | 'w' | '@' | '%' | '&' or Int(char) > 127)
-  1.07 * text_width(words, size) + 0.42 * size * F64(broad)
-}
-
 // `y` is the middle of the line.
-pub fn text(x: F64, y: F64, words: Str, style: Style = Style {}) -> Html {
+pub fn text(x: F64, y: F64, words: Str, style: Style) -> Html {
   weight = if style.is_bold { 700 } else { 400 }
   """
     <text x="{px(x)}" y="{px(y + style.size * 0.35)}" font-size="{px(style.size)}" font-weight="{weight}" text-anchor="{style.anchor.name}" fill="{style.color.hex}">{words}</text>
@@ -53,9 +34,9 @@ pub fn text(x: F64, y: F64, words: Str, style: Style = Style {}) -> Html {
     """
 }
 
-// Text that rises at 45 degrees, and ends at the point.
-pub fn slanted_text(x: F64, y: F64, words: Str) -> Html {
-  label = text(0.0, 0.0, words, Style { size: 12.0, color: :muted, anchor: :end })
+// Text that rises at 45 degrees, turned about the point.
+pub fn slanted_text(x: F64, y: F64, words: Str, style: Style) -> Html {
+  label = text(0.0, 0.0, words, style)
   "<g transform=\"translate({px(x)} {px(y)}) rotate(-45)\">{label}</g>\n"
 }
 
