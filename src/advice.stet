@@ -120,34 +120,53 @@ pub fn give(laptops: [Attempt], listed: [Fix], plan: [Step], check_count: Size) 
   }
 }
 
-// The lines that apply. `show_fix` and `show_check` say how to write each kind of name.
-pub fn Advice.lines(
-  self,
-  checks: [Text],
-  show_fix: fn(Str) -> Text,
-  show_check: fn(Str) -> Text,
-) -> List<Text> {
-  var lines = List<Text>()
-  if @alternative is some(best) {
-    count = best.laptops.with_noun("laptop", "laptops")
-    lines.push(
-      "Also consider: {show_fix(best.name)}, which alone would leave {count} with no known failure"
-    )
-  }
+// A line of advice keeps its names apart from its other words, since the picture may shorten them.
+pub type Piece = words(Text) | fix(Text) | check(Text)
+pub data Line { pieces: List<Piece> }
 
-  if @stuck > 0 {
-    var counts = List<Text>()
-    for check, count in @stuck_by_check {
-      if count > 0 {
-        counts.push("{show_check(checks[check])} ({count.with_commas()})")
-      }
+// The line with every name whole.
+pub fn Line.whole(self) -> Text {
+  @pieces
+    .map(piece => match piece {
+      :words(text) | :fix(text) | :check(text) => text
+    })
+    .join("")
+}
+
+fn also_consider(best: Alternative) -> Line {
+  count = best.laptops.with_noun("laptop", "laptops")
+  Line {
+    pieces: [
+      :words("Also consider: "),
+      :fix(best.name),
+      :words(", which alone would leave {count} with no known failure"),
+    ],
+  }
+}
+
+// A line that lists things after a heading.
+fn listing(heading: Str, items: [List<Piece>]) -> Line {
+  Line { pieces: [Piece.words("{heading}: ")] + items.join([Piece.words(", ")]) }
+}
+
+fn no_fix_for(given: Advice, checks: [Text]) -> Line {
+  var items = List<List<Piece>>()
+  for check, count in given.stuck_by_check {
+    if count > 0 {
+      items.push([:check(checks[check]), :words(" ({count.with_commas()})")])
     }
-
-    lines.push("No fix for {@stuck.with_noun("laptop", "laptops")}: {counts.join(", ")}")
   }
 
+  listing("No fix for {given.stuck.with_noun("laptop", "laptops")}", items)
+}
+
+// The lines that apply.
+pub fn Advice.lines(self, checks: [Text]) -> List<Line> {
+  var lines = List<Line>()
+  if @alternative is some(best) { lines.push(also_consider(best)) }
+  if @stuck > 0 { lines.push(no_fix_for(self, checks)) }
   if not @not_needed.is_empty() {
-    lines.push("Not needed: {@not_needed.map(name => show_fix(name)).join(", ")}")
+    lines.push(listing("Not needed", @not_needed.map(name => [:fix(name)])))
   }
 
   lines

@@ -4,7 +4,8 @@ fn lines_for(fix_words: Str, words: Str) -> List<Text> {
   laptops = fleet(words)
   listed = fix_list(fix_words)
   give(laptops, listed, fixes.plan(laptops, listed, 3), 3)
-    .lines(["A", "B", "C"], name => name, name => name)
+    .lines(["A", "B", "C"])
+    .map(line => line.whole())
 }
 
 test "there's nothing to add if every fix is used, and step 1 does the most" {

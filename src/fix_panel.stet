@@ -123,17 +123,16 @@ fn captions(report: Report, layout: Layout) -> Html {
   Html.join(parts)
 }
 
-// Each line has its names whole in a tooltip.
-fn advice(report: Report, layout: Layout) -> Html {
+fn advice(layout: Layout) -> Html {
   var parts = List<Html>(), top = layout.advice_top
-  for at, line in report.advice_lines(name => name, name => name) {
+  for paragraph in layout.advice {
     var rows = List<Html>()
-    for words in layout.advice[at] {
+    for words in paragraph.rows {
       rows.push(svg.text(layout.fixes_left, top + advice_line_height / 2.0, words, styles.body))
       top += advice_line_height
     }
 
-    parts.push(svg.group(line, rows))
+    parts.push(svg.group(paragraph.tooltip, rows))
     top += advice_gap
   }
 
@@ -148,6 +147,6 @@ pub fn draw(report: Report, layout: Layout) -> Html {
   if not report.plan.is_empty() { parts.push(captions(report, layout)) }
 
   parts.push(steps(report, layout))
-  parts.push(advice(report, layout))
+  parts.push(advice(layout))
   Html.join(parts)
 }

@@ -1,5 +1,6 @@
 // How the picture writes the names of checks, fixes and models.
 import unicode
+import ./advice { Line }
 import ./report { Report }
 import ./sheet
 
@@ -40,6 +41,16 @@ pub fn Labels.check(self, name: Str) -> Text { label(name, @checks) }
 pub fn Labels.fix(self, name: Str) -> Text { label(name, @fixes) }
 
 pub fn Labels.model(self, name: Str) -> Text { label(name, @models) }
+
+pub fn Labels.line(self, line: Line) -> Text {
+  line.pieces
+    .map(piece => match piece {
+      :words(text) => text
+      :fix(name) => @fix(name)
+      :check(name) => @check(name)
+    })
+    .join("")
+}
 
 // Whether some name is long enough to cut, but is shown whole.
 pub fn Labels.keeps_a_name_whole(self) -> Bool {

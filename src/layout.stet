@@ -32,6 +32,9 @@ const frame_gap = 40.0
 const frame_padding = 20.0
 const listed_steps_top = grid_top - 2.5 * row_height
 
+// A line of advice, wrapped to the panel's width. Its tooltip has its names whole.
+pub data Paragraph { rows: List<Text>, tooltip: Text }
+
 pub data Layout {
   labels: Labels,
   ruler: Ruler,
@@ -45,7 +48,7 @@ pub data Layout {
   frame: Area?,          // around the panel, if the fixes are listed
   steps_top: F64,
   advice_top: F64,
-  advice: List<List<Text>>,  // each line of advice, wrapped to the panel's width
+  advice: List<Paragraph>,
   grid_bottom: F64,
   width: F64,
   height: F64,
@@ -113,19 +116,28 @@ pub fn Layout.new(report: Report) -> Layout {
   padding = if is_framed { frame_padding } else { 0.0 }
   fixes_left = grid_right + padding + if is_framed { frame_gap } else { 24.0 }
   fix_names = fix_names_width(report, labels, ruler)
-  lines = report.advice_lines(name => labels.fix(name), name => labels.check(name))
+  lines = report.advice_lines()
   var fixes_width = counts_width + fix_names + if is_framed { apply_to_width } else { 0.0 }
   if labels.keeps_a_name_whole() {
-    fixes_width = max(fixes_width, least_fixes_width(report, labels, ruler, lines))
+    fixes_width = max(
+      fixes_width,
+      least_fixes_width(report, labels, ruler, lines.map(line => labels.line(line))),
+    )
   }
 
-  advice = lines.map(line => {
-    wrapping.at_spaces(line, fixes_width, word => Estimate.generous.width(word, styles.body))
+  advice = lines.map(line => Paragraph {
+    rows: wrapping.at_spaces(
+      labels.line(line),
+      fixes_width,
+      word => Estimate.generous.width(word, styles.body),
+    ),
+    tooltip: line.whole(),
   })
 
   steps_top = if is_framed { listed_steps_top } else { grid_top }
   advice_top = steps_top + F64(report.plan.size) * row_height + 14.0
-  fixes_bottom = advice_top + advice.sum(rows => F64(rows.size) * advice_line_height + advice_gap)
+  fixes_bottom =
+    advice_top + advice.sum(each => F64(each.rows.size) * advice_line_height + advice_gap)
   panel_bottom = fixes_bottom + padding / 2.0  // The last line has a gap of its own.
   panel = Area {
     x: fixes_left - padding,

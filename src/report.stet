@@ -174,12 +174,8 @@ pub fn Report.fix_names(self) -> List<Text> {
   @plan.map(step => step.fix.name) + given.not_needed
 }
 
-// The lines that follow the plan. `show_fix` and `show_check` say how to write each kind of name.
-pub fn Report.advice_lines(
-  self,
-  show_fix: fn(Str) -> Text,
-  show_check: fn(Str) -> Text,
-) -> List<Text> {
+// The lines that follow the plan.
+pub fn Report.advice_lines(self) -> List<advice.Line> {
   given = @advice else return []
-  given.lines(@checks, show_fix, show_check)
+  given.lines(@checks)
 }

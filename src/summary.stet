@@ -60,7 +60,7 @@ pub fn write(report: Report) -> Text {
   var blocks: List<Text> = ["{report.totals()}\n", combination_table(report)]
   if not report.plan.is_empty() { blocks.push(fix_table(report)) }
 
-  lines = report.advice_lines(name => name, name => name)
+  lines = report.advice_lines().map(line => line.whole())
   if not lines.is_empty() { blocks.push(lines.join("\n") + "\n") }
   blocks.join("\n")
 }
