@@ -83,7 +83,7 @@ fn counted_bar(
   unchecked: Int,
   color: Color,
 ) -> Html {
-  width = layout.column_width - 20.0
+  width = layout.grid.column_width - 20.0
   area = Area { x: x - width / 2.0, y: bars_bottom - height, width, height }
   Html.join([
     svg.rectangle(area, color),
@@ -105,13 +105,13 @@ fn ratio_text(observed: Int, comparison: Comparison) -> Text {
 fn bar_column(report: Report, layout: Layout, column: Size) -> Html {
   bar = report.ranking.bars[column]
   comparison = report.comparisons[column]
-  x = layout.column_middle(column)
+  x = layout.grid.column_middle(column)
   height = layout.bar_height(F64(bar.laptops.size))
   color: Color = if comparison.is_above_chance { :highlight } else { :bar }
 
   var parts = List<Html>()
   if comparison.is_above_chance {
-    band = Area { x: x - 14.0, y: grid_top, width: 28.0, height: layout.grid_bottom - grid_top }
+    band = Area { x: x - 14.0, y: grid_top, width: 28.0, height: layout.grid.bottom - grid_top }
     style = Style { ..styles.caption, color, anchor: :middle }
     parts.push(svg.rectangle(band, :glow))
     parts.push(
@@ -120,7 +120,7 @@ fn bar_column(report: Report, layout: Layout, column: Size) -> Html {
   }
 
   by_chance = layout.bar_height(comparison.expected)
-  beside = x + layout.column_width / 2.0 - 9.0
+  beside = x + layout.grid.column_width / 2.0 - 9.0
   parts.push(
     svg.rectangle(
       Area { x: beside, y: bars_bottom - by_chance, width: 6.0, height: by_chance },
@@ -130,7 +130,7 @@ fn bar_column(report: Report, layout: Layout, column: Size) -> Html {
   parts.push(counted_bar(layout, x, height, bar.laptops.size, bar.unchecked_count(), color))
   parts.push(dots(report, bar, x, color))
   parts.push(
-    svg.slanted_text(x, layout.grid_bottom + 12.0, model_label(bar, layout.labels), styles.footer)
+    svg.slanted_text(x, layout.grid.bottom + 12.0, model_label(bar, layout.labels), styles.footer)
   )
 
   (model, _) = bar.main_model()
@@ -145,18 +145,18 @@ fn remainder_column(report: Report, layout: Layout) -> Html {
   remainder = report.ranking.remainder
   count = combinations.laptop_count(remainder)
   unchecked = combinations.unchecked_count(remainder)
-  x = layout.column_middle(report.ranking.bars.size)
+  x = layout.grid.column_middle(report.ranking.bars.size)
   height = layout.bar_height(min(F64(count), layout.full_bar))
   var parts: List<Html> = [
     counted_bar(layout, x, height, count, unchecked, :other),
     svg.text(x, row_middle(0), "Rest", Style { ..styles.small, anchor: :middle }),
-    svg.slanted_text(x, layout.grid_bottom + 12.0, report.remainder_name(), styles.footer),
+    svg.slanted_text(x, layout.grid.bottom + 12.0, report.remainder_name(), styles.footer),
   ]
 
   // Two gaps show that the bar is too tall for the scale.
   if F64(count) > layout.full_bar {
     for depth in [40.0, 48.0] {
-      width = layout.column_width - 16.0
+      width = layout.grid.column_width - 16.0
       parts.push(
         svg.rectangle(Area { x: x - width / 2.0, y: bars_top + depth, width, height: 4.0 }, :paper)
       )
@@ -178,7 +178,7 @@ fn check_row(report: Report, layout: Layout, row: Size) -> Html {
     report.tallies.map(each => each.failed + each.never_ran).max() else panic("there's a check")
   failed = tally_width * F64(tally.failed) / F64(longest)
   never_ran = tally_width * F64(tally.never_ran) / F64(longest)
-  left = layout.names_left - 10.0 - tally_width
+  left = layout.grid.names_left - 10.0 - tally_width
   area = Area { x: left, y: y - 7.0, width: failed, height: 14.0 }
   var tooltip = "{report.checks[check]}: {tally.failed.with_commas()} failed, "
     + "{tally.never_ran.with_commas()} never ran, {tally.passed.with_commas()} passed"
@@ -187,17 +187,17 @@ fn check_row(report: Report, layout: Layout, row: Size) -> Html {
   }
 
   svg.group(tooltip, [
-    svg.text(left - 6.0, y, tally.failed.with_commas(), Style { ..styles.muted, anchor: :end }),
+    svg.text(left - 6.0, y, tally.failed.with_commas(), styles.count),
     svg.rectangle(area, :bar),
     svg.hatched(Area { ..area, x: left + failed, width: never_ran }, :other),
-    svg.text(layout.names_left, y, layout.labels.check(report.checks[check]), styles.body),
+    svg.text(layout.grid.names_left, y, layout.labels.check(report.checks[check]), styles.body),
   ])
 }
 
 fn grid(report: Report, layout: Layout) -> Html {
   var parts = List<Html>()
   for row in 0..report.rows.size by 2 {
-    width = layout.stripes_right - (margin - 8.0)
+    width = layout.stripes_right() - (margin - 8.0)
     y = row_middle(row) - row_height / 2.0
     parts.push(svg.rectangle(Area { x: margin - 8.0, y, width, height: row_height }, :stripe))
   }
@@ -206,7 +206,7 @@ fn grid(report: Report, layout: Layout) -> Html {
 
   parts.push(svg.text(margin, grid_top - 14.0, "Laptops failing each check", styles.caption))
   parts.push(
-    svg.text(margin, layout.grid_bottom + 22.0, "Commonest model in each bar", styles.caption)
+    svg.text(margin, layout.grid.bottom + 22.0, "Commonest model in each bar", styles.caption)
   )
   Html.join(parts)
 }

@@ -11,6 +11,7 @@ pub const card_name = Style { size: 26.0, is_bold: true }
 // Names, counts and advice.
 pub const body = Style { size: 13.0 }
 pub const muted = Style { ..body, color: :muted }
+pub const count = Style { ..muted, anchor: :end }
 
 pub const small = Style { size: 12.0, color: :muted }
 pub const caption = Style { ..small, is_bold: true }
