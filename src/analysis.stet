@@ -2,6 +2,7 @@
 import ./attempts { Attempt }
 import ./fix_sheet
 import ./fixes { Fix, Step }
+import ./naming
 import ./report { Report }
 import ./sheet { Sheet }
 import ./work
@@ -24,21 +25,21 @@ type Fleet {
 
 // Whether the row is of the model and at the school that were asked for, if any.
 spec fn is_wanted(row: Attempt, selection: Selection) -> Bool {
-  (if selection.model is some(name) { sheet.is_spelling_of(row.model, name) })
+  (if selection.model is some(name) { naming.is_spelling_of(row.model, name) })
     and if selection.school is some(name) {
-      row.school is some(school) and sheet.is_spelling_of(school, name)
+      row.school is some(school) and naming.is_spelling_of(school, name)
     }
 }
 
 fn keep_selected(edit laptops: List<Attempt>, selection: Selection) {
   claim laptops == (old laptops).filter(laptop => is_wanted(laptop, selection))
 
-  model_key = selection.model.map(name => sheet.model_key(name))
-  school_key = selection.school.map(name => sheet.model_key(name))
+  model_key = selection.model.map(name => naming.shown_key(name))
+  school_key = selection.school.map(name => naming.shown_key(name))
   laptops.retain(laptop => {
-    (model_key is none or sheet.name_key(laptop.model) == model_key)
+    (model_key is none or naming.name_key(laptop.model) == model_key)
       and (school_key is none
-        or (laptop.school is some(school) and sheet.name_key(school) == school_key))
+        or (laptop.school is some(school) and naming.name_key(school) == school_key))
   })
 }
 

@@ -1,7 +1,8 @@
 // Reads the technicians' CSV file of fixes, in which each row says one thing that a fix mends.
 import csv
+import ./csv_rows { hides_a_row, next_filled_row, separator_of }
 import ./fixes { Fix, Target }
-import ./sheet { has_key, hides_a_row, name_key, next_filled_row, tidy }
+import ./naming { has_key, name_key, shown_key, tidy }
 
 pub type Problem =
   | not_utf8
@@ -47,7 +48,7 @@ fn find_columns(headings: [Text]) -> Columns? {
 // Returns the model as the laptops spell it, or as it's written if none has it. Blank is none.
 fn read_model(cell: Str, spellings: Map<Text, Text>) -> Text? {
   if name_key(cell).is_empty() { return none }
-  spellings.get(sheet.model_key(cell)) else tidy(cell)
+  spellings.get(shown_key(cell)) else tidy(cell)
 }
 
 fn read_entry(
@@ -67,7 +68,7 @@ fn read_entry(
   // A row that names a model never becomes a fix for another, or for all.
   claim if succeeds {
     if result.target.model is some(model) {
-      has_key(model, sheet.model_key(row[columns.model]))
+      has_key(model, shown_key(row[columns.model]))
     } else {
       has_key(row[columns.model], "")
     }
@@ -89,7 +90,7 @@ fn read_entry(
 }
 
 fn read_entries(text: Str, checks: [Text], models: [Text]) -> List<Entry> {
-  var reader = csv.reader(text, sheet.separator_of(text, "fix"))
+  var reader = csv.reader(text, separator_of(text, "fix"))
   if not next_filled_row(edit reader) { fail Problem.wrong_headings(1) }
   columns = find_columns(reader.row) else fail Problem.wrong_headings(reader.line)
 

@@ -1,8 +1,8 @@
 // How the picture writes the names of checks, fixes and models.
 import unicode
 import ./advice { Line }
+import ./naming
 import ./report { Report }
-import ./sheet
 
 // The sets have the long names of each kind that are shown whole.
 pub type Labels { checks: Set<Text>, fixes: Set<Text>, models: Set<Text> }
@@ -17,7 +17,7 @@ fn shorten(name: Str) -> Text {
 // The long names that couldn't be told from another, if they were cut.
 fn to_keep_whole(names: [Text]) -> Set<Text> {
   var whole = Set<Text>()
-  for _, alike in names.group_by(name => sheet.name_key(shorten(name))) {
+  for _, alike in names.group_by(name => naming.name_key(shorten(name))) {
     if alike.size > 1 { whole.extend(alike.filter(name => shorten(name) != name)) }
   }
 

@@ -4,6 +4,11 @@ part sheet_rules
 import csv
 import unicode
 import ./attempts { Attempt, Outcome }
+import ./csv_rows {
+  are_rows_of, filled_rows, hides_a_row, is_well_formed, next_filled_row, separator_of,
+  without_empty_rows,
+}
+import ./naming { are_spellings, first_spelling, has_key, is_spelling_of, name_key, tidy }
 
 pub data Sheet { checks: List<Text>, has_school_column: Bool = false, attempts: List<Attempt> }
 
@@ -40,40 +45,6 @@ pub fn Problem.message(self) -> Text {
 
 // Where each thing is in a row.
 type Columns { laptop: Size, model: Size, attempt: Size, school: Size?, checks: List<Size> }
-
-// Puts a name on one line, with single spaces, and drops the unwanted characters from its words.
-fn without(name: Str, is_unwanted: fn(Char) -> Bool) -> Text {
-  kept = unicode.split_where(name, char => not char.is_space() and is_unwanted(char)).join("")
-  unicode.words(kept).join(" ")
-}
-
-// A name as it's shown, with nothing that could control a terminal.
-pub fn tidy(cell: Str) -> Text { without(cell, char => char.is_unsafe_to_print()) }
-
-// Tablets and word processors turn apostrophes and hyphens into these as they're typed.
-table plain_mark(char: Char) -> Char {
-  '‘' or '’'                            => '\''
-  '\u{2010}'..='\u{2015}' or '\u{2212}' => '-'
-  else                                  => char
-}
-
-fn with_plain_marks(take name: Text) -> Text {
-  if name.is_ascii() { return name }
-
-  var plain = ""
-  for char in name.chars { plain.push_char(plain_mark(char)) }
-
-  plain
-}
-
-// Two names mean the same thing if they have the same key. It's empty if there's nothing to see.
-pub fn name_key(name: Str) -> Text {
-  visible = without(name, char => char.is_unsafe_to_print() or unicode.is_default_ignorable(char))
-  unicode.name_key(with_plain_marks(visible))
-}
-
-// A model or a school goes by the name that's shown, so it can be asked for as shown or as written.
-pub fn model_key(name: Str) -> Text { name_key(tidy(name)) }
 
 // Any other word is refused, since guessing could turn a failure into a pass.
 table outcome_named(word: Str) -> Outcome? {
@@ -135,21 +106,6 @@ fn find_columns(headings: [Text]) -> Columns {
   Columns { laptop, model, attempt, school, checks }
 }
 
-// Two stray quotes in one column, such as ditto marks, make one cell of all that's between them.
-// That's valid CSV, but the cell then has a line break and a whole row's separators.
-pub fn hides_a_row(cell: Str, column_count: Int) -> Bool {
-  cell.has('\n') and cell.bytes.count(byte => byte is ',' | ';' | '\t' | '|') >= column_count - 1
-}
-
-// Returns the name as it was first spelled. `spellings` has each name so far, by its key.
-fn first_spelling(cell: Str, edit spellings: Map<Text, Text>) -> Text {
-  proved require are_spellings(spellings)
-  claim are_spellings(spellings) and is_spelling_of(result, cell)
-
-  spelling = tidy(cell)
-  spellings.get_or_insert(name_key(spelling), spelling)
-}
-
 fn read_attempt(
   row: [Text],
   line: Size,
@@ -202,50 +158,6 @@ fn read_attempt(
   // Such a laptop would count as passed, with nothing checked.
   if outcomes.all(outcome => outcome == :not_applicable) { fail Problem.nothing_applies(line) }
   Attempt { line, laptop, spelling: row[columns.laptop], model, school, number, outcomes }
-}
-
-// Moves to the next row that has anything in it, and returns false if there's none. A spreadsheet
-// saves an emptied row as a line of separators.
-pub fn next_filled_row(edit reader: csv.Reader) -> Bool {
-  proved require not reader.is_exact() and not reader.has_failed() and reader.names.size == 0
-  proved require reader.max_cells >= 1
-  spec separator = (old reader).separator_byte()
-  spec before = filled_rows((old reader).remaining(), separator)
-  claim reader.separator_byte() == separator and not reader.is_exact() and reader.names.size == 0
-  claim if succeeds {
-    not reader.has_failed() and reader.max_cells == (old reader).max_cells
-  }
-
-  claim if succeeds { result == (before.size > 0) }
-  claim is_well_formed(old reader) == (succeeds and (not result or is_well_formed(reader)))
-  claim if succeeds and result {
-    is_same_row(reader.row, before[0]) and filled_rows(reader.remaining(), separator) == before[1..]
-  }
-
-  while reader.next() {
-    invariant reader.separator_byte() == separator
-      and not reader.is_exact()
-      and reader.names.size == 0
-    invariant filled_rows(reader.remaining(), separator) == before
-    invariant is_well_formed(reader) == is_well_formed(old reader)
-
-    if not reader.row.all(cell => cell.is_blank()) { return true }
-  }
-
-  false
-}
-
-fn has_column(text: Str, separator: csv.Separator, column: Str) -> Bool {
-  var reader = csv.reader(text, separator)
-  has_headings = next_filled_row(edit reader) catch csv.ParseError(_) { false }
-  has_headings and reader.row.any(heading => name_key(heading) == column)
-}
-
-// Commas in names can mislead the guess, so the headings have to bear it out by having `column`.
-pub fn separator_of(text: Str, column: Str) -> csv.Separator {
-  guess = csv.guess_separator(text)
-  candidates: List<csv.Separator> = [guess, ',', ';', '\t', '|']
-  candidates.first_where(separator => has_column(text, separator, column)) else guess
 }
 
 fn read_rows(text: Str, separator: csv.Separator) -> Sheet {
@@ -316,7 +228,7 @@ pub fn parse(input: [u8]) -> Sheet {
   prove if csv.rows(text, separator) returns grid {
     are_rows_of(without_empty_rows(grid), text, separator)
   } by {
-    same_rows_are_empty(
+    csv_rows.same_rows_are_empty(
       csv.rows(text, separator),
       csv.table_of(csv.without_bom(text, true), separator),
     )

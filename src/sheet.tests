@@ -1,4 +1,5 @@
 import tasks
+import ./naming { marks, shown_key }
 
 const header = "laptop,model,attempt,Wi-Fi\n"
 
@@ -99,7 +100,7 @@ test "no invisible character changes a name, or makes one" {
     for name in ["{char}Tern 14", "Te{char}rn 14", "Tern {char} 14", "Tern 14 {char}"] {
       rows = parse(header + "Tern 14,Tern 14,1,fail\n{name},{name},2,pass\n").attempts
       expect (rows[1].laptop, rows[1].model) == (rows[0].laptop, rows[0].model)
-      expect model_key(name) == model_key("Tern 14")
+      expect shown_key(name) == shown_key("Tern 14")
       expect parse("laptop,model,attempt,Tern 14,{name}\n") fails :repeated_column(_)
     }
 
@@ -110,17 +111,6 @@ test "no invisible character changes a name, or makes one" {
   }
 }
 
-test "a visible character always makes another name" (char: Char) {
-  if char.is_space() or not unicode.is_printable(char) or unicode.is_default_ignorable(char) {
-    return
-  }
-
-  expect name_key("A1{char}") != name_key("A1")
-}
-
-// Every way to write an apostrophe, and then a hyphen.
-const marks: List<Text> = ["'‘’", "-\u{2010}\u{2011}\u{2012}\u{2013}\u{2014}\u{2015}\u{2212}"]
-
 test "each apostrophe or dash matches the others in every kind of name, which keeps its spelling" {
   same = each(marks).char_list()
   one = "É{each(same)}a"
@@ -130,19 +120,8 @@ test "each apostrophe or dash matches the others in every kind of name, which ke
   [first, second] = sheet.attempts else panic("there are two rows")
   expect (second.laptop, second.spelling) == (first.laptop, other)
   expect (second.model, second.school, sheet.checks) == (one, one, [one])
-  expect model_key(one) == model_key(other)
+  expect shown_key(one) == shown_key(other)
   expect parse("laptop,model,attempt,{one},{other}\n") fails :repeated_column(_)
-}
-
-test "no other character matches an apostrophe or a hyphen" {
-  keys = [name_key("A'1"), name_key("A-1")]
-  var matching: List<Text> = ["", ""]
-  for code in 0..0x10000 {
-    char = Char.of(u32(code)) else continue
-    if keys.find(name_key("A{char}1")) is some(at) { matching[at].push_char(char) }
-  }
-
-  expect matching == marks
 }
 
 test "a name can't control the terminal" {

@@ -1,19 +1,6 @@
 // What the cells of a file mean, for the claims in sheet.stet. None of this is run.
 part of sheet
 
-pub spec fn has_key(name: Str, key: [u8]) -> Bool {
-  name_key(name) returns _ and name_key(name) == key
-}
-
-spec fn are_spellings(spellings: Map<Text, Text>) -> Bool {
-  every key, spelling in spellings { has_key(spelling, key) }
-}
-
-// Whether `name` is a way to write the model or the school that's in the cell.
-pub spec fn is_spelling_of(name: Str, cell: Str) -> Bool {
-  model_key(cell) returns _ and has_key(name, model_key(cell))
-}
-
 spec fn is_check(heading: Str) -> Bool {
   not (has_key(heading, "laptop")
     or has_key(heading, "model")
@@ -121,21 +108,6 @@ spec fn is_read_from(attempt: Attempt, row: [Text], headings: [Text]) -> Bool {
     }
 }
 
-spec fn is_empty_row(row: [List<u8>]) -> Bool {
-  every cell in row {
-    every code in utf8_chars(cell) { is_blank_char(code) }
-  }
-}
-
-// The cells of each row that has anything in it, by the csv library's definition of the format.
-spec fn filled_rows(text: [u8], separator: u8) -> List<List<List<u8>>> {
-  csv.table_of(text, separator).filter(row => not is_empty_row(row))
-}
-
-spec fn is_same_row(row: [Text], cells: [List<u8>]) -> Bool {
-  row.size == cells.size and every at in 0..row.size { row[at] == cells[at] }
-}
-
 spec fn are_good_rows(rows: [List<Text>]) -> Bool {
   rows.size > 0
     and are_good_headings(rows[0])
@@ -151,48 +123,4 @@ spec fn is_sheet_of(sheet: Sheet, rows: [List<Text>]) -> Bool {
       tidy(rows[0][at]) returns _ and sheet.checks[check] == tidy(rows[0][at])
     })
     and every i, attempt in sheet.attempts { is_read_from(attempt, rows[i + 1], rows[0]) }
-}
-
-spec fn are_rows_of(rows: [List<Text>], text: [u8], separator: u8) -> Bool {
-  cells = filled_rows(csv.without_bom(text, true), separator)
-  rows.size == cells.size and every i in 0..rows.size { is_same_row(rows[i], cells[i]) }
-}
-
-// The claim lets these cells be passed to ordinary functions, whose strings have a limit.
-spec fn without_empty_rows(grid: [List<Text>]) -> List<List<Text>> {
-  decreases grid.size
-  claim every row in result {
-    every cell in row { cell.size <= Size.max_items() }
-  }
-
-  if grid.size == 0 { return [] }
-  row = grid[grid.size - 1]
-  earlier = without_empty_rows(grid[..grid.size - 1])
-  if any cell in row { not cell.is_blank() } { earlier + [row] } else { earlier }
-}
-
-// The same rows are empty, whether their cells are read as text or as bytes.
-proof fn same_rows_are_empty(grid: [List<Text>], cells: [List<List<u8>>]) {
-  require csv.has_same_cells(grid, cells)
-
-  spec kept = without_empty_rows(grid)
-  spec kept_cells = cells.filter(row => not is_empty_row(row))
-  claim kept.size == kept_cells.size
-    and every i in 0..kept.size { is_same_row(kept[i], kept_cells[i]) }
-
-  if grid.size > 0 {
-    last = grid.size - 1
-    same_rows_are_empty(grid[..last], cells[..last])
-    prove is_empty_row(cells[last]) == every cell in grid[last] { cell.is_blank() }
-  }
-}
-
-// Whether the reader has no error ahead of it.
-spec fn is_well_formed(reader: csv.Reader) -> Bool {
-  csv.is_table(reader.remaining(), reader.separator_byte(), reader.max_cells)
-}
-
-proof fn same_cells_make_one_row(one: [Text], other: [Text], cells: [List<u8>]) {
-  about is_same_row(one, cells), is_same_row(other, cells)
-  claim if is_same_row(one, cells) and is_same_row(other, cells) { one == other }
 }

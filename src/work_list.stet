@@ -2,7 +2,7 @@
 import csv
 import ./attempts { Attempt }
 import ./fixes { Step }
-import ./sheet
+import ./naming
 import ./work { Job }
 
 fn joined(names: [Text]) -> Text { names.join(" + ") }
@@ -17,7 +17,7 @@ fn never_run(laptop: Attempt, checks: [Text]) -> List<Text> {
 }
 
 fn names_of(laptop: Attempt, has_school_column: Bool) -> List<Text> {
-  var names: List<Text> = [sheet.tidy(laptop.spelling), laptop.model]
+  var names: List<Text> = [naming.tidy(laptop.spelling), laptop.model]
   if has_school_column { names.push(laptop.school else "") }
   names
 }
