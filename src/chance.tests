@@ -1,6 +1,6 @@
 import random
 import ./attempts { Outcome }
-import ./fleets { fleet }
+import ./fleets { fleet, laptop_with }
 
 fn baseline_of(laptops: [Attempt]) -> Baseline {
   Baseline(laptops, attempts.tally(laptops, laptops[0].outcomes.size))
@@ -44,15 +44,7 @@ test "a check that never ran doesn't lower its failure rate" {
 }
 
 test "for chance, a check that doesn't apply wasn't run" (rows: List<[Outcome; 3]>) {
-  laptops = rows.map(outcomes => Attempt {
-    line: 2,
-    laptop: "a",
-    spelling: "a",
-    model: "Slate",
-    number: 1,
-    outcomes,
-  })
-
+  laptops = rows.map(outcomes => laptop_with(outcomes))
   with_blanks = laptops.map(laptop => Attempt {
     ..laptop,
     outcomes: laptop.outcomes.map(each => if each == :not_applicable { :never_ran } else { each }),
@@ -147,7 +139,7 @@ fn independent_fleet(
     }
 
     model = if is_other_model { other_model } else { "Slate" }
-    Attempt { line, laptop: "{line}", spelling: "{line}", model, number: 1, outcomes }
+    laptop_with(outcomes, model, line)
   })
 }
 
@@ -195,7 +187,7 @@ fn fleet_with_stylus(seed: u64, percent_failing: Int, other_model: Str) -> List<
       if line < 100 { :never_ran } else { drawn(edit rng, percent_failing) },
     ]
     model = if line < 100 { other_model } else { "Slate" }
-    Attempt { line, laptop: "{line}", spelling: "{line}", model, number: 1, outcomes }
+    laptop_with(outcomes, model, line)
   })
 }
 
@@ -276,7 +268,7 @@ test "independent failures seldom get a highlight" {
         }
       })
 
-      Attempt { line, laptop: "{line}", spelling: "{line}", model: "Slate", number: 1, outcomes }
+      laptop_with(outcomes, line: line)
     })
 
     everything = combinations.rank(laptops, 0).remainder

@@ -1,4 +1,4 @@
-import ./fleets { fix_list, fleet }
+import ./fleets { fix_list, fleet, laptop_with }
 
 fn chart_of(words: Str, max_bars: Size = 9, checks: [Text] = ["A", "B", "C"]) -> Text {
   draw(report.build(checks, fleet(words), max_bars))
@@ -364,15 +364,7 @@ test "there's a picture even with no failures" {
 }
 
 test "every length is a number" (rows: List<[attempts.Outcome; 3]>, max_bars: Size) {
-  laptops = rows.map(outcomes => attempts.Attempt {
-    line: 2,
-    laptop: "a",
-    spelling: "a",
-    model: "Slate",
-    number: 1,
-    outcomes,
-  })
-
+  laptops = rows.map(outcomes => laptop_with(outcomes))
   chart = draw(report.build(["A", "B", "C"], laptops, max_bars)).lower_ascii()
   expect not chart.contains("nan") and not chart.contains("inf") and not chart.contains("=\"-")
 }

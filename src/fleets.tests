@@ -2,6 +2,11 @@
 import ./attempts { Attempt, Outcome }
 import ./fixes { Fix, Target }
 
+// A laptop that's named after its line.
+pub fn laptop_with(outcomes: [Outcome], model: Str = "Slate", line: Size = 2) -> Attempt {
+  Attempt { line, laptop: "{line}", spelling: "{line}", model, number: 1, outcomes }
+}
+
 // Each word is a laptop, with a letter for each check: F failed, . passed, ? never ran and -
 // doesn't apply. It's a Slate, unless another model follows a slash.
 pub fn fleet(words: Str) -> List<Attempt> {
@@ -16,15 +21,7 @@ pub fn fleet(words: Str) -> List<Attempt> {
       else => panic("not an outcome")
     })
 
-    line = laptops.size + 2
-    laptops.push(Attempt {
-      line,
-      laptop: "{line}",
-      spelling: "{line}",
-      model: model else "Slate",
-      number: 1,
-      outcomes,
-    })
+    laptops.push(laptop_with(outcomes, model else "Slate", line: laptops.size + 2))
   }
 
   laptops
