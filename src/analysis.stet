@@ -1,7 +1,9 @@
 // Joins the steps from the files' bytes to the report, or to the work list.
 import ./attempts { Attempt }
+import ./disputes
 import ./fix_sheet
 import ./fixes { Fix, Step }
+import ./latest
 import ./naming
 import ./report { Report }
 import ./sheet { Sheet }
@@ -56,14 +58,14 @@ fn Selection.no_match_message(self) -> Text? {
 fn laptops_to_chart(results: Sheet, selection: Selection) -> List<Attempt> {
   spec rows = results.attempts
   claim if succeeds {
-    result == attempts.latest(rows).filter(laptop => is_wanted(laptop, selection))
+    result == latest.laptops_in(rows).filter(laptop => is_wanted(laptop, selection))
   }
 
   // No laptop of that model and school is left out, and no other is let in. Any of its rows gives
   // its model, but only the last that names a school gives that.
   claim if succeeds {
     every row in rows {
-      if selection.school is none or attempts.gives_school(row, rows) {
+      if selection.school is none or latest.gives_school(row, rows) {
         is_wanted(row, selection) == any kept in result { kept.laptop == row.laptop }
       }
     }
@@ -72,30 +74,28 @@ fn laptops_to_chart(results: Sheet, selection: Selection) -> List<Attempt> {
   // A laptop that never names a school is at none.
   claim if succeeds and selection.school is not none {
     every kept in result {
-      any row in rows {
-        row.laptop == kept.laptop and attempts.gives_school(row, rows)
-      }
+      any row in rows { row.laptop == kept.laptop and latest.gives_school(row, rows) }
     }
   }
 
   // A dispute about n/a is refused whatever is selected, and only latest attempts make one.
-  claim if attempts.latest(rows) returns latest {
+  claim if latest.laptops_in(rows) returns everyone {
     succeeds
-      == (not attempts.has_dispute(latest)
+      == (not disputes.has_dispute(everyone)
         and (selection.school is none or results.has_school_column)
         and ((selection.model is none and selection.school is none)
-          or any laptop in latest { is_wanted(laptop, selection) }))
+          or any laptop in everyone { is_wanted(laptop, selection) }))
   }
 
   if selection.school is not none and not results.has_school_column {
     fail BadData { message: "the 'school' column is missing, so --school can't be used" }
   }
 
-  var laptops = attempts.latest(results.attempts) catch conflict {
+  var laptops = latest.laptops_in(results.attempts) catch conflict {
     fail BadData { message: conflict.message() }
   }
 
-  if attempts.find_dispute(laptops) is some(dispute) {
+  if disputes.find_dispute(laptops) is some(dispute) {
     fail BadData { message: dispute.message(results.checks) }
   }
 

@@ -9,8 +9,9 @@
 // 4. A bar is highlighted if it's too far above the count from 2 and 3 to be luck, and so is the
 //    count of laptops that failed all of its checks, whatever else they failed.
 import bitset { BitSet }
-import ./attempts { Attempt, Check, Outcome, Tally }
+import ./attempts { Attempt, Check, Outcome }
 import ./combinations { Combination }
+import ./tallies { Tally }
 
 // How often a fleet whose failures really are independent may get any highlight at all.
 const false_alarm_rate = 0.05

@@ -1,9 +1,10 @@
 import random
 import ./attempts { Outcome }
 import ./fleets { fleet, laptop_with }
+import ./tallies { tally }
 
 fn baseline_of(laptops: [Attempt]) -> Baseline {
-  Baseline(laptops, attempts.tally(laptops, laptops[0].outcomes.size))
+  Baseline(laptops, tally(laptops, laptops[0].outcomes.size))
 }
 
 fn comparison(words: Str, checks: List<Check>) -> Comparison {
@@ -196,7 +197,7 @@ test "a check that nearly always fails leaves the others near what their rates g
   other_model = each("Tern", "Slate")
   for seed in 0..40 {
     laptops = fleet_with_stylus(u64(seed), percent_failing, other_model)
-    tallies = attempts.tally(laptops, 4)
+    tallies = tally(laptops, 4)
     [first, second, third, _] = tallies.map(
       each => F64(each.failed) / F64(each.failed + each.passed)
     ) else panic("there are four checks")

@@ -1,9 +1,10 @@
 // Everything that's found out about the laptops, ready to be drawn or printed.
 import ./advice { Advice }
-import ./attempts { Attempt, Check, Tally, has_gap }
+import ./attempts { Attempt, Check, has_gap }
 import ./chance { Baseline, Comparison }
 import ./combinations { Combination, Ranking }
 import ./fixes { Fix, Step }
+import ./tallies { Tally, are_tallies_of, tally }
 
 pub data Report {
   models: List<Text>,  // each of the laptops' models, once
@@ -64,7 +65,7 @@ pub fn build(
   spec remainder = result.ranking.remainder
 
   claim result.checks == checks and result.school == school
-  claim result.tallies.size == checks.size and attempts.are_tallies_of(result.tallies, laptops)
+  claim result.tallies.size == checks.size and are_tallies_of(result.tallies, laptops)
   claim result.passed == laptops.count(laptop => attempts.has_passed(laptop))
   claim result.failing == failing.size
   claim result.passed + result.unfinished + result.failing == laptops.size
@@ -112,7 +113,7 @@ pub fn build(
     every i, step in result.plan { result.rows.get(i) == step.position }
   }
 
-  tallies = attempts.tally(laptops, checks.size)
+  tallies = tally(laptops, checks.size)
   ranking = combinations.rank(laptops, max_bars)
   baseline = Baseline(laptops, tallies)
   candidates = fixes.to_plan_with(listed, checks)
