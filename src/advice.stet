@@ -1,6 +1,7 @@
 // What there is to say about the technicians' fixes, besides the plan.
-import ./attempts { Attempt, Check }
+import ./attempts { Check }
 import ./fixes { Fix, Step, has_no_fix }
+import ./laptops { Laptop, has_gap }
 
 // A fix, and how many failing laptops it would leave with no known failure if it were the only one.
 pub data Alternative { name: Text, laptops: Int }
@@ -13,13 +14,13 @@ pub data Advice {
 }
 
 // How many laptops have a failure, and none that the fix doesn't mend.
-spec fn would_mend_alone(laptops: [Attempt], fix: Fix) -> Int {
+spec fn would_mend_alone(laptops: [Laptop], fix: Fix) -> Int {
   laptops.count(laptop => fixes.is_finished_by(laptop, fix, []))
 }
 
 spec fn is_right_alternative(
   alternative: Alternative?,
-  laptops: [Attempt],
+  laptops: [Laptop],
   listed: [Fix],
   plan: [Step],
 ) -> Bool {
@@ -38,11 +39,11 @@ spec fn is_right_alternative(
     }
 }
 
-pub spec fn is_stuck(laptop: Attempt, listed: [Fix]) -> Bool {
+pub spec fn is_stuck(laptop: Laptop, listed: [Fix]) -> Bool {
   any check in 0..laptop.outcomes.size { has_no_fix(laptop, check, listed) }
 }
 
-pub spec fn is_right(advice: Advice, laptops: [Attempt], listed: [Fix], plan: [Step]) -> Bool {
+pub spec fn is_right(advice: Advice, laptops: [Laptop], listed: [Fix], plan: [Step]) -> Bool {
   is_right_alternative(advice.alternative, laptops, listed, plan)
     and advice.stuck == laptops.count(laptop => is_stuck(laptop, listed))
     and (every check, count in advice.stuck_by_check {
@@ -64,7 +65,7 @@ spec fn names_outside(plan: [Step], listed: [Fix], count: Int) -> List<Text> {
   }
 }
 
-fn mends_alone(fix: Fix, laptop: Attempt) -> Bool {
+fn mends_alone(fix: Fix, laptop: Laptop) -> Bool {
   claim result == fixes.is_finished_by(laptop, fix, [])
 
   for check, outcome in laptop.outcomes {
@@ -74,7 +75,7 @@ fn mends_alone(fix: Fix, laptop: Attempt) -> Bool {
   laptop.outcomes.has(:failed)
 }
 
-fn find_alternative(laptops: [Attempt], listed: [Fix], plan: [Step]) -> Alternative? {
+fn find_alternative(laptops: [Laptop], listed: [Fix], plan: [Step]) -> Alternative? {
   claim is_right_alternative(result, laptops, listed, plan)
 
   counts = listed.map(fix => laptops.count(laptop => mends_alone(fix, laptop)))
@@ -84,13 +85,13 @@ fn find_alternative(laptops: [Attempt], listed: [Fix], plan: [Step]) -> Alternat
   Alternative { name: listed[best].name, laptops: counts[best] }
 }
 
-fn lacks_fix(laptop: Attempt, check: Check, listed: [Fix]) -> Bool {
+fn lacks_fix(laptop: Laptop, check: Check, listed: [Fix]) -> Bool {
   claim result == has_no_fix(laptop, check, listed)
 
   laptop.outcomes[check] == :failed and not listed.any(fix => fix.covers(laptop, check))
 }
 
-fn lacks_any_fix(laptop: Attempt, listed: [Fix]) -> Bool {
+fn lacks_any_fix(laptop: Laptop, listed: [Fix]) -> Bool {
   claim result == is_stuck(laptop, listed)
 
   laptop.failures().any(check => lacks_fix(laptop, check, listed))
@@ -107,7 +108,7 @@ fn not_needed(listed: [Fix], plan: [Step]) -> List<Text> {
   names
 }
 
-pub fn give(laptops: [Attempt], listed: [Fix], plan: [Step], check_count: Size) -> Advice {
+pub fn give(laptops: [Laptop], listed: [Fix], plan: [Step], check_count: Size) -> Advice {
   claim is_right(result, laptops, listed, plan) and result.stuck_by_check.size == check_count
 
   Advice {
@@ -172,11 +173,9 @@ pub fn Advice.lines(self, checks: [Text]) -> List<Line> {
   lines
 }
 
-pub proof fn each_failing_laptop_counts_once(laptops: [Attempt], listed: [Fix]) {
-  claim laptops.count(
-    laptop => fixes.can_be_mended(laptop, listed) and not attempts.has_gap(laptop)
-  )
-      + laptops.count(laptop => fixes.can_be_mended(laptop, listed) and attempts.has_gap(laptop))
+pub proof fn each_failing_laptop_counts_once(laptops: [Laptop], listed: [Fix]) {
+  claim laptops.count(laptop => fixes.can_be_mended(laptop, listed) and not has_gap(laptop))
+      + laptops.count(laptop => fixes.can_be_mended(laptop, listed) and has_gap(laptop))
       + laptops.count(laptop => is_stuck(laptop, listed))
     == laptops.count(laptop => laptop.outcomes.has(:failed))
 }

@@ -1,8 +1,8 @@
 // Joins the steps from the files' bytes to the report, or to the work list.
-import ./attempts { Attempt }
 import ./disputes
 import ./fix_sheet
 import ./fixes { Fix, Step }
+import ./laptops { Laptop, models_of }
 import ./latest
 import ./naming
 import ./report { Report }
@@ -21,20 +21,20 @@ pub data Selection { model: Text?, school: Text? }
 type Fleet {
   checks: List<Text>,
   has_school_column: Bool,
-  laptops: List<Attempt>,
+  laptops: List<Laptop>,
   listed: List<Fix>?,
 }
 
-// Whether the row is of the model and at the school that were asked for, if any.
-spec fn is_wanted(row: Attempt, selection: Selection) -> Bool {
-  (if selection.model is some(name) { naming.is_spelling_of(row.model, name) })
-    and if selection.school is some(name) {
-      row.school is some(school) and naming.is_spelling_of(school, name)
+// Whether these are the model and the school that were asked for, if any.
+spec fn is_wanted(model: Str, school: Text?, selection: Selection) -> Bool {
+  (if selection.model is some(asked) { naming.is_spelling_of(model, asked) })
+    and if selection.school is some(asked) {
+      school is some(name) and naming.is_spelling_of(name, asked)
     }
 }
 
-fn keep_selected(edit laptops: List<Attempt>, selection: Selection) {
-  claim laptops == (old laptops).filter(laptop => is_wanted(laptop, selection))
+fn keep_selected(edit laptops: List<Laptop>, selection: Selection) {
+  claim laptops == (old laptops).filter(laptop => is_wanted(laptop.model, laptop.school, selection))
 
   model_key = selection.model.map(name => naming.shown_key(name))
   school_key = selection.school.map(name => naming.shown_key(name))
@@ -55,10 +55,11 @@ fn Selection.no_match_message(self) -> Text? {
   }
 }
 
-fn laptops_to_chart(results: Sheet, selection: Selection) -> List<Attempt> {
+fn laptops_to_chart(results: Sheet, selection: Selection) -> List<Laptop> {
   spec rows = results.attempts
   claim if succeeds {
-    result == latest.laptops_in(rows).filter(laptop => is_wanted(laptop, selection))
+    result
+      == latest.laptops_in(rows).filter(laptop => is_wanted(laptop.model, laptop.school, selection))
   }
 
   // No laptop of that model and school is left out, and no other is let in. Any of its rows gives
@@ -66,7 +67,8 @@ fn laptops_to_chart(results: Sheet, selection: Selection) -> List<Attempt> {
   claim if succeeds {
     every row in rows {
       if selection.school is none or latest.gives_school(row, rows) {
-        is_wanted(row, selection) == any kept in result { kept.laptop == row.laptop }
+        is_wanted(row.model, row.school, selection)
+          == any kept in result { kept.key == row.laptop_key }
       }
     }
   }
@@ -74,7 +76,9 @@ fn laptops_to_chart(results: Sheet, selection: Selection) -> List<Attempt> {
   // A laptop that never names a school is at none.
   claim if succeeds and selection.school is not none {
     every kept in result {
-      any row in rows { row.laptop == kept.laptop and latest.gives_school(row, rows) }
+      any row in rows {
+        row.laptop_key == kept.key and latest.gives_school(row, rows)
+      }
     }
   }
 
@@ -84,7 +88,7 @@ fn laptops_to_chart(results: Sheet, selection: Selection) -> List<Attempt> {
       == (not disputes.has_dispute(everyone)
         and (selection.school is none or results.has_school_column)
         and ((selection.model is none and selection.school is none)
-          or any laptop in everyone { is_wanted(laptop, selection) }))
+          or any laptop in everyone { is_wanted(laptop.model, laptop.school, selection) }))
   }
 
   if selection.school is not none and not results.has_school_column {
@@ -107,9 +111,9 @@ fn laptops_to_chart(results: Sheet, selection: Selection) -> List<Attempt> {
   laptops
 }
 
-fn listed_fixes(fixes_file: FixesFile?, checks: [Text], laptops: [Attempt]) -> List<Fix>? {
+fn listed_fixes(fixes_file: FixesFile?, checks: [Text], laptops: [Laptop]) -> List<Fix>? {
   claim if fixes_file is some(file) {
-    if fix_sheet.parse(file.contents, checks, attempts.models_of(laptops)) returns listed {
+    if fix_sheet.parse(file.contents, checks, models_of(laptops)) returns listed {
       succeeds and result == listed
     } else {
       fails
@@ -119,7 +123,7 @@ fn listed_fixes(fixes_file: FixesFile?, checks: [Text], laptops: [Attempt]) -> L
   }
 
   file = try fixes_file
-  fix_sheet.parse(file.contents, checks, attempts.models_of(laptops)) catch problem {
+  fix_sheet.parse(file.contents, checks, models_of(laptops)) catch problem {
     fail BadData { message: "{file.name}: {problem.message()}" }
   }
 }

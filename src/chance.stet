@@ -9,8 +9,9 @@
 // 4. A bar is highlighted if it's too far above the count from 2 and 3 to be luck, and so is the
 //    count of laptops that failed all of its checks, whatever else they failed.
 import bitset { BitSet }
-import ./attempts { Attempt, Check, Outcome }
+import ./attempts { Check, Outcome }
 import ./combinations { Combination }
+import ./laptops { Laptop }
 import ./tallies { Tally }
 
 // How often a fleet whose failures really are independent may get any highlight at all.
@@ -39,7 +40,7 @@ pub type Baseline {
 
 pub data Comparison { expected: F64, is_above_chance: Bool }
 
-pub fn Baseline.new(laptops: [Attempt], tallies: [Tally]) -> Baseline {
+pub fn Baseline.new(laptops: [Laptop], tallies: [Tally]) -> Baseline {
   var results = tallies.map(_ => Results { ran: BitSet(), failed: BitSet(), could_run: BitSet() })
   var checks_by_model = Map<Text, BitSet>()
   for at, laptop in laptops {

@@ -3,7 +3,7 @@ import ./attempts { Outcome }
 import ./fleets { fleet, laptop_with }
 import ./tallies { tally }
 
-fn baseline_of(laptops: [Attempt]) -> Baseline {
+fn baseline_of(laptops: [Laptop]) -> Baseline {
   Baseline(laptops, tally(laptops, laptops[0].outcomes.size))
 }
 
@@ -14,7 +14,7 @@ fn comparison(words: Str, checks: List<Check>) -> Comparison {
   baseline_of(laptops).compare(combination)
 }
 
-fn comparisons(laptops: [Attempt]) -> List<Comparison> {
+fn comparisons(laptops: [Laptop]) -> List<Comparison> {
   combinations.rank(laptops, 0).remainder.map(each => baseline_of(laptops).compare(each))
 }
 
@@ -46,7 +46,7 @@ test "a check that never ran doesn't lower its failure rate" {
 
 test "for chance, a check that doesn't apply wasn't run" (rows: List<[Outcome; 3]>) {
   laptops = rows.map(outcomes => laptop_with(outcomes))
-  with_blanks = laptops.map(laptop => Attempt {
+  with_blanks = laptops.map(laptop => Laptop {
     ..laptop,
     outcomes: laptop.outcomes.map(each => if each == :not_applicable { :never_ran } else { each }),
   })
@@ -122,7 +122,7 @@ fn independent_fleet(
   copies: Size = 1,
   sides: Size = 3,
   other_model: Str = "Slate",
-) -> List<Attempt> {
+) -> List<Laptop> {
   per_model = sides.pow(4) * copies
   List.filled_by(2 * per_model, line => {
     is_other_model = line >= per_model
@@ -177,7 +177,7 @@ fn drawn(edit rng: random.Rng, percent_failing: Int) -> Outcome {
 }
 
 // Of 1,000 laptops, the first 100 don't run the last check. The second needs the first to pass.
-fn fleet_with_stylus(seed: u64, percent_failing: Int, other_model: Str) -> List<Attempt> {
+fn fleet_with_stylus(seed: u64, percent_failing: Int, other_model: Str) -> List<Laptop> {
   var rng = random.new(seed)
   List.filled_by(1000, line => {
     first = drawn(edit rng, 20)
@@ -223,7 +223,7 @@ test "a check that nearly always fails leaves the others near what their rates g
   }
 }
 
-fn highlights(laptops: [Attempt]) -> List<List<Check>> {
+fn highlights(laptops: [Laptop]) -> List<List<Check>> {
   baseline = baseline_of(laptops)
   everything = combinations.rank(laptops, 0).remainder
   found = everything.filter(each => baseline.compare(each).is_above_chance)

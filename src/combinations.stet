@@ -1,12 +1,13 @@
 // Sorts failing laptops into bars, by exactly which checks they failed.
-import ./attempts { Attempt, Check, has_gap }
+import ./attempts { Check }
+import ./laptops { Laptop, has_gap }
 
 // The laptops that failed these checks and no others. Some may have checks that never ran.
-pub type Combination { pub readonly checks: List<Check>, pub readonly laptops: List<Attempt> }
+pub type Combination { pub readonly checks: List<Check>, pub readonly laptops: List<Laptop> }
   claim @laptops.size > 0
   claim every laptop in @laptops { has_just_these_failures(laptop, @checks) }
 
-pub spec fn has_just_these_failures(laptop: Attempt, checks: [Check]) -> Bool {
+pub spec fn has_just_these_failures(laptop: Laptop, checks: [Check]) -> Bool {
   (every check in checks {
     check < laptop.outcomes.size and laptop.outcomes[check] == :failed
   })
@@ -55,7 +56,7 @@ pub fn Combination.main_model(self) -> (Text, Int) {
 }
 
 // Whether each failing laptop is in just one combination, which is the one that has its failures.
-pub spec fn is_partition(combinations: [Combination], failing: [Attempt]) -> Bool {
+pub spec fn is_partition(combinations: [Combination], failing: [Laptop]) -> Bool {
   (every laptop in failing {
     any each in combinations { each.checks == laptop.failures() }
   })
@@ -68,7 +69,7 @@ pub spec fn is_partition(combinations: [Combination], failing: [Attempt]) -> Boo
     })
 }
 
-fn group(failing: [Attempt]) -> List<Combination> {
+fn group(failing: [Laptop]) -> List<Combination> {
   claim is_partition(result, failing)
   claim result.sum(each => each.laptops.size) == failing.size
 
@@ -89,7 +90,7 @@ pub spec fn has_commonest_bars(ranking: Ranking, max_bars: Int) -> Bool {
 }
 
 // Ties go to the combination with fewer checks, and then to the one whose checks come first.
-pub fn rank(laptops: [Attempt], max_bars: Int) -> Ranking {
+pub fn rank(laptops: [Laptop], max_bars: Int) -> Ranking {
   require max_bars >= 0
   spec failing = laptops.filter(laptop => laptop.outcomes.has(:failed))
 

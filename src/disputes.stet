@@ -1,6 +1,7 @@
 // Finds a check that's n/a on one laptop, but ran on another of the same model. Some technicians
 // write N/A for "couldn't run", which would let a laptop pass unchecked.
-import ./attempts { Attempt, Check, two_lines }
+import ./attempts { Check, two_lines }
+import ./laptops { Laptop }
 
 // A model's check that's n/a on one line, and ran on another.
 pub data Dispute { check: Check, model: Text, excused_line: Size, ran_line: Size }
@@ -11,13 +12,13 @@ pub fn Dispute.message(self, checks: [Text]) -> Text {
 }
 
 // Whether `excused` has n/a for a check that ran on `other`, of the same model.
-pub spec fn is_disputed(excused: Attempt, other: Attempt, check: Int) -> Bool {
+pub spec fn is_disputed(excused: Laptop, other: Laptop, check: Int) -> Bool {
   excused.model == other.model
     and excused.outcomes.get(check) == :not_applicable
     and (other.outcomes.get(check) == :passed or other.outcomes.get(check) == :failed)
 }
 
-pub spec fn has_dispute(laptops: [Attempt]) -> Bool {
+pub spec fn has_dispute(laptops: [Laptop]) -> Bool {
   any excused in laptops {
     any other in laptops {
       any check in 0..excused.outcomes.size { is_disputed(excused, other, check) }
@@ -28,7 +29,7 @@ pub spec fn has_dispute(laptops: [Attempt]) -> Bool {
 // For each model, the checks that are n/a on any of its laptops, and the position of such a laptop.
 type Excuses = Map<Text, Map<Check, Size>>
 
-spec fn are_real(excuses: Excuses, laptops: [Attempt]) -> Bool {
+spec fn are_real(excuses: Excuses, laptops: [Laptop]) -> Bool {
   every model, checks in excuses {
     every check, at in checks {
       at < laptops.size
@@ -39,7 +40,7 @@ spec fn are_real(excuses: Excuses, laptops: [Attempt]) -> Bool {
 }
 
 // Whether there's an excuse for each n/a among the laptop's first `count` checks.
-spec fn covers(excuses: Excuses, laptop: Attempt, count: Int) -> Bool {
+spec fn covers(excuses: Excuses, laptop: Laptop, count: Int) -> Bool {
   every check in 0..count {
     if laptop.outcomes.get(check) == :not_applicable {
       excuses.has(laptop.model) and excuses[laptop.model].has(check)
@@ -47,7 +48,7 @@ spec fn covers(excuses: Excuses, laptop: Attempt, count: Int) -> Bool {
   }
 }
 
-fn find_excuses(laptops: [Attempt]) -> Excuses {
+fn find_excuses(laptops: [Laptop]) -> Excuses {
   claim are_real(result, laptops)
   claim every laptop in laptops { covers(result, laptop, laptop.outcomes.size) }
 
@@ -66,7 +67,7 @@ fn find_excuses(laptops: [Attempt]) -> Excuses {
   by_model
 }
 
-pub fn find_dispute(laptops: [Attempt]) -> Dispute? {
+pub fn find_dispute(laptops: [Laptop]) -> Dispute? {
   claim (result is not none) == has_dispute(laptops)
 
   // It names two laptops that really disagree.

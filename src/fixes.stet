@@ -1,7 +1,8 @@
 // Puts the fixes in order. A fix makes its checks pass where they failed, on the models it's for.
 part fixes_rules
 
-import ./attempts { Attempt, Check, has_gap }
+import ./attempts { Check }
+import ./laptops { Laptop, has_gap }
 
 // One check's failures on one model, or on all if that's none.
 pub data Target { check: Check, model: Text? }
@@ -31,7 +32,7 @@ pub fn to_plan_with(listed: List<Fix>?, checks: [Text]) -> List<Fix> {
 }
 
 // Whether the fix would mend the check, if it had failed on this laptop.
-pub fn Fix.covers(self, laptop: Attempt, check: Check) -> Bool {
+pub fn Fix.covers(self, laptop: Laptop, check: Check) -> Bool {
   claim result == is_for(self, laptop, check)
 
   @targets.any(target => {
@@ -60,7 +61,7 @@ fn fixes_that_list(check: Check, fixes: [Fix]) -> List<Size> {
 // Adds what each fix would do for one laptop, which has the failures `left`.
 fn add_scores(
   edit scores: [Score],
-  laptop: Attempt,
+  laptop: Laptop,
   left: [Check],
   fixes: [Fix],
   by_check: [List<Size>],
@@ -99,7 +100,7 @@ fn add_scores(
 }
 
 // Takes what the fix mends out of `left`, and returns whether that was anything.
-pub fn Fix.apply(self, laptop: Attempt, edit left: List<Check>) -> Bool {
+pub fn Fix.apply(self, laptop: Laptop, edit left: List<Check>) -> Bool {
   claim left == (old left).filter(check => not is_for(self, laptop, check))
   claim result == any check in old left { is_for(self, laptop, check) }
 
@@ -110,7 +111,7 @@ pub fn Fix.apply(self, laptop: Attempt, edit left: List<Check>) -> Bool {
 
 // `left` has each laptop's remaining failures, once `done` are done.
 fn score_each(
-  laptops: [Attempt],
+  laptops: [Laptop],
   left: [List<Check>],
   fixes: [Fix],
   by_check: [List<Size>],
@@ -138,7 +139,7 @@ fn score_each(
 // Applies the fix to every laptop, and returns on how many it mended something.
 fn apply_to_all(
   fix: Fix,
-  laptops: [Attempt],
+  laptops: [Laptop],
   edit left: [List<Check>],
   done: ProofOnly<List<Step>>,
 ) -> Int {
@@ -159,7 +160,7 @@ fn apply_to_all(
 
 // Takes the best step after `done`, or returns none if no fix mends anything.
 fn take_step(
-  laptops: [Attempt],
+  laptops: [Laptop],
   edit left: [List<Check>],
   fixes: [Fix],
   by_check: [List<Size>],
@@ -191,7 +192,7 @@ fn take_step(
 }
 
 // Each step is the best to take after those before it, until no fix mends anything more.
-pub fn plan(laptops: [Attempt], fixes: [Fix], check_count: Size) -> List<Step> {
+pub fn plan(laptops: [Laptop], fixes: [Fix], check_count: Size) -> List<Step> {
   require every laptop in laptops { laptop.outcomes.size == check_count }
   claim is_plan(result, laptops, fixes)
 

@@ -2,7 +2,7 @@
 part of fixes
 
 // Whether the fix lists the check, for the laptop's model or for all.
-pub spec fn is_for(fix: Fix, laptop: Attempt, check: Int) -> Bool {
+pub spec fn is_for(fix: Fix, laptop: Laptop, check: Int) -> Bool {
   any target in fix.targets {
     target.check == check and (target.model is none or target.model == laptop.model)
   }
@@ -18,17 +18,17 @@ pub spec fn are_one_for_each(fixes: [Fix], checks: [Text]) -> Bool {
 }
 
 // Whether the check failed on the laptop, and no step in `done` has mended it.
-pub spec fn is_left(laptop: Attempt, check: Int, done: [Step]) -> Bool {
+pub spec fn is_left(laptop: Laptop, check: Int, done: [Step]) -> Bool {
   laptop.outcomes.get(check) == :failed
     and every step in done { not is_for(step.fix, laptop, check) }
 }
 
-pub spec fn has_failure_left(laptop: Attempt, done: [Step]) -> Bool {
+pub spec fn has_failure_left(laptop: Laptop, done: [Step]) -> Bool {
   any check in 0..laptop.outcomes.size { is_left(laptop, check, done) }
 }
 
 // Whether taking `next` after `done` is what makes the laptop pass every check that applies.
-pub spec fn is_cleared_by(laptop: Attempt, next: Fix, done: [Step]) -> Bool {
+pub spec fn is_cleared_by(laptop: Laptop, next: Fix, done: [Step]) -> Bool {
   has_failure_left(laptop, done) and every check in 0..laptop.outcomes.size {
     laptop.outcomes[check] == :passed
       or laptop.outcomes[check] == :not_applicable
@@ -38,41 +38,41 @@ pub spec fn is_cleared_by(laptop: Attempt, next: Fix, done: [Step]) -> Bool {
 }
 
 // Whether `next` mends the last failure that the laptop is known to have, once `done` are done.
-pub spec fn is_finished_by(laptop: Attempt, next: Fix, done: [Step]) -> Bool {
+pub spec fn is_finished_by(laptop: Laptop, next: Fix, done: [Step]) -> Bool {
   has_failure_left(laptop, done) and every check in 0..laptop.outcomes.size {
     if is_left(laptop, check, done) { is_for(next, laptop, check) }
   }
 }
 
-pub spec fn is_helped_by(laptop: Attempt, next: Fix, done: [Step]) -> Bool {
+pub spec fn is_helped_by(laptop: Laptop, next: Fix, done: [Step]) -> Bool {
   any check in 0..laptop.outcomes.size {
     is_left(laptop, check, done) and is_for(next, laptop, check)
   }
 }
 
-pub spec fn would_clear(laptops: [Attempt], next: Fix, done: [Step]) -> Int {
+pub spec fn would_clear(laptops: [Laptop], next: Fix, done: [Step]) -> Int {
   laptops.count(laptop => is_cleared_by(laptop, next, done))
 }
 
-pub spec fn would_leave_unchecked(laptops: [Attempt], next: Fix, done: [Step]) -> Int {
+pub spec fn would_leave_unchecked(laptops: [Laptop], next: Fix, done: [Step]) -> Int {
   laptops.count(laptop => is_finished_by(laptop, next, done) and has_gap(laptop))
 }
 
-pub spec fn would_help(laptops: [Attempt], next: Fix, done: [Step]) -> Int {
+pub spec fn would_help(laptops: [Laptop], next: Fix, done: [Step]) -> Int {
   laptops.count(laptop => is_helped_by(laptop, next, done))
 }
 
-pub spec fn failures_left(laptop: Attempt, done: [Step]) -> List<Int> {
+pub spec fn failures_left(laptop: Laptop, done: [Step]) -> List<Int> {
   range_list(0, laptop.outcomes.size).filter(check => is_left(laptop, check, done))
 }
 
-pub spec fn would_mend(laptops: [Attempt], next: Fix, done: [Step]) -> Int {
+pub spec fn would_mend(laptops: [Laptop], next: Fix, done: [Step]) -> Int {
   laptops.sum(laptop => failures_left(laptop, done).count(check => is_for(next, laptop, check)))
 }
 
 // Whether the step is a listed fix that mends something, with the right counts, and no listed fix
 // would clear more, once `done` are done.
-pub spec fn is_best_next(step: Step, done: [Step], laptops: [Attempt], fixes: [Fix]) -> Bool {
+pub spec fn is_best_next(step: Step, done: [Step], laptops: [Laptop], fixes: [Fix]) -> Bool {
   step.position < fixes.size
     and step.fix == fixes[step.position]
     and step.clears == would_clear(laptops, step.fix, done)
@@ -83,7 +83,7 @@ pub spec fn is_best_next(step: Step, done: [Step], laptops: [Attempt], fixes: [F
 }
 
 // Whether the step wins every tie with another fix.
-pub spec fn wins_ties(step: Step, done: [Step], laptops: [Attempt], fixes: [Fix]) -> Bool {
+pub spec fn wins_ties(step: Step, done: [Step], laptops: [Laptop], fixes: [Fix]) -> Bool {
   every position, other in fixes {
     if would_clear(laptops, other, done) == step.clears {
       (would_leave_unchecked(laptops, other, done), would_mend(laptops, other, done), -position)
@@ -93,25 +93,25 @@ pub spec fn wins_ties(step: Step, done: [Step], laptops: [Attempt], fixes: [Fix]
 }
 
 // Whether no fix mends anything more.
-pub spec fn is_complete(done: [Step], laptops: [Attempt], fixes: [Fix]) -> Bool {
+pub spec fn is_complete(done: [Step], laptops: [Laptop], fixes: [Fix]) -> Bool {
   every laptop in laptops {
     every fix in fixes { not is_helped_by(laptop, fix, done) }
   }
 }
 
-pub spec fn is_plan(steps: [Step], laptops: [Attempt], fixes: [Fix]) -> Bool {
+pub spec fn is_plan(steps: [Step], laptops: [Laptop], fixes: [Fix]) -> Bool {
   (every i in 0..steps.size { is_best_next(steps[i], steps[..i], laptops, fixes) })
     and (every i in 0..steps.size { wins_ties(steps[i], steps[..i], laptops, fixes) })
     and is_complete(steps, laptops, fixes)
 }
 
 // Whether the check failed on the laptop, and there's no fix for that on its model.
-pub spec fn has_no_fix(laptop: Attempt, check: Int, fixes: [Fix]) -> Bool {
+pub spec fn has_no_fix(laptop: Laptop, check: Int, fixes: [Fix]) -> Bool {
   laptop.outcomes.get(check) == :failed and every fix in fixes { not is_for(fix, laptop, check) }
 }
 
 // Whether the laptop has a failure, and there's a fix for each one.
-pub spec fn can_be_mended(laptop: Attempt, fixes: [Fix]) -> Bool {
+pub spec fn can_be_mended(laptop: Laptop, fixes: [Fix]) -> Bool {
   laptop.outcomes.has(:failed)
     and every check in 0..laptop.outcomes.size { not has_no_fix(laptop, check, fixes) }
 }
@@ -132,7 +132,7 @@ spec fn is_index_of(by_check: [List<Size>], fixes: [Fix]) -> Bool {
 }
 
 // No laptop is credited to two of a plan's steps, and none is credited while a check never ran.
-pub proof fn credit_is_earned(laptop: Attempt, steps: [Step], first: Size, later: Size) {
+pub proof fn credit_is_earned(laptop: Laptop, steps: [Step], first: Size, later: Size) {
   require first < later < steps.size
 
   spec by_first = is_cleared_by(laptop, steps[first].fix, steps[..first])
@@ -141,12 +141,12 @@ pub proof fn credit_is_earned(laptop: Attempt, steps: [Step], first: Size, later
   claim if by_first or by_later { not laptop.outcomes.has(:never_ran) }
 }
 
-spec fn are_left(left: [List<Check>], laptops: [Attempt], done: [Step]) -> Bool {
+spec fn are_left(left: [List<Check>], laptops: [Laptop], done: [Step]) -> Bool {
   left.size == laptops.size
     and every i, laptop in laptops { left[i] == failures_left(laptop, done) }
 }
 
-spec fn is_score_of(score: Score, fix: Fix, laptops: [Attempt], done: [Step]) -> Bool {
+spec fn is_score_of(score: Score, fix: Fix, laptops: [Laptop], done: [Step]) -> Bool {
   score.clears == would_clear(laptops, fix, done)
     and score.unchecked == would_leave_unchecked(laptops, fix, done)
     and score.mends == would_mend(laptops, fix, done)
@@ -157,7 +157,7 @@ spec fn is_added(
   score: Score,
   before: Score,
   fix: Fix,
-  laptop: Attempt,
+  laptop: Laptop,
   left: [Check],
   count: Int,
 ) -> Bool {
@@ -169,7 +169,7 @@ spec fn is_added(
 }
 
 // What a fix does for a laptop, in terms of the list of its remaining failures.
-pub proof fn what_is_left(laptop: Attempt, fix: Fix, done: [Step]) {
+pub proof fn what_is_left(laptop: Laptop, fix: Fix, done: [Step]) {
   spec left = failures_left(laptop, done)
   claim has_failure_left(laptop, done) == (left.size > 0)
   claim is_helped_by(laptop, fix, done) == any check in left { is_for(fix, laptop, check) }
@@ -181,18 +181,18 @@ pub proof fn what_is_left(laptop: Attempt, fix: Fix, done: [Step]) {
   prove every check in 0..laptop.outcomes.size { left.has(check) == is_left(laptop, check, done) }
 }
 
-pub proof fn is_listed_if_left(laptop: Attempt, check: Int, done: [Step]) {
+pub proof fn is_listed_if_left(laptop: Laptop, check: Int, done: [Step]) {
   claim failures_left(laptop, done).has(check) == is_left(laptop, check, done)
 
   if 0 <= check < laptop.outcomes.size { prove range_list(0, laptop.outcomes.size)[check] == check }
 }
 
-proof fn none_done(laptop: Attempt) {
+proof fn none_done(laptop: Laptop) {
   claim failures_left(laptop, [])
     == range_list(0, laptop.outcomes.size).filter(check => laptop.outcomes[check] == :failed)
 }
 
-pub proof fn one_more_step(laptop: Attempt, done: [Step], step: Step) {
+pub proof fn one_more_step(laptop: Laptop, done: [Step], step: Step) {
   claim failures_left(laptop, done + [step])
     == failures_left(laptop, done).filter(check => not is_for(step.fix, laptop, check))
 
@@ -220,7 +220,7 @@ proof fn one_more_laptop(
   score: Score,
   before: Score,
   fix: Fix,
-  laptops: [Attempt],
+  laptops: [Laptop],
   at: Int,
   left: [Check],
   done: [Step],
@@ -234,14 +234,14 @@ proof fn one_more_laptop(
 }
 
 // A fix mends a failure just if it helps a laptop, and it can't finish one that it doesn't help.
-spec fn counts_are_consistent(laptops: [Attempt], fix: Fix, done: [Step]) -> Bool {
+spec fn counts_are_consistent(laptops: [Laptop], fix: Fix, done: [Step]) -> Bool {
   would_mend(laptops, fix, done) >= 0
     and (would_mend(laptops, fix, done) > 0) == (would_help(laptops, fix, done) > 0)
     and would_clear(laptops, fix, done) + would_leave_unchecked(laptops, fix, done)
       <= would_help(laptops, fix, done)
 }
 
-proof fn compare_counts(laptops: [Attempt], fix: Fix, done: [Step]) {
+proof fn compare_counts(laptops: [Laptop], fix: Fix, done: [Step]) {
   claim counts_are_consistent(laptops, fix, done)
 
   if laptops.size > 0 {
@@ -251,11 +251,11 @@ proof fn compare_counts(laptops: [Attempt], fix: Fix, done: [Step]) {
 }
 
 // Whether the laptop had a failure, and `done` has mended each one.
-spec fn is_mended(laptop: Attempt, done: [Step]) -> Bool {
+spec fn is_mended(laptop: Laptop, done: [Step]) -> Bool {
   laptop.outcomes.has(:failed) and not has_failure_left(laptop, done)
 }
 
-proof fn one_more_fix(laptops: [Attempt], done: [Step], step: Step) {
+proof fn one_more_fix(laptops: [Laptop], done: [Step], step: Step) {
   claim laptops.count(laptop => is_mended(laptop, done + [step]) and not has_gap(laptop))
     == laptops.count(laptop => is_mended(laptop, done) and not has_gap(laptop))
       + would_clear(laptops, step.fix, done)
@@ -265,7 +265,7 @@ proof fn one_more_fix(laptops: [Attempt], done: [Step], step: Step) {
 }
 
 // What a whole plan leaves is just the failures that have no fix.
-pub proof fn plan_leaves_no_fix(steps: [Step], laptops: [Attempt], fixes: [Fix]) {
+pub proof fn plan_leaves_no_fix(steps: [Step], laptops: [Laptop], fixes: [Fix]) {
   require is_plan(steps, laptops, fixes)
   claim every laptop in laptops {
     every check in 0..laptop.outcomes.size {
@@ -275,7 +275,7 @@ pub proof fn plan_leaves_no_fix(steps: [Step], laptops: [Attempt], fixes: [Fix])
 }
 
 // With a fix for each check, every failure has one.
-pub proof fn one_for_each_mends_all(laptops: [Attempt], fixes: [Fix], checks: [Text]) {
+pub proof fn one_for_each_mends_all(laptops: [Laptop], fixes: [Fix], checks: [Text]) {
   require are_one_for_each(fixes, checks)
   require every laptop in laptops { laptop.outcomes.size == checks.size }
 
@@ -289,7 +289,7 @@ pub proof fn one_for_each_mends_all(laptops: [Attempt], fixes: [Fix], checks: [T
 }
 
 // A fix that has been taken has nothing left to mend.
-pub proof fn no_fix_is_taken_twice(steps: [Step], laptops: [Attempt], fixes: [Fix]) {
+pub proof fn no_fix_is_taken_twice(steps: [Step], laptops: [Laptop], fixes: [Fix]) {
   require is_plan(steps, laptops, fixes)
   claim every i in 0..steps.size {
     every j in 0..i { steps[j].position != steps[i].position }

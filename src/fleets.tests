@@ -1,16 +1,17 @@
 // Short ways to write laptops and fixes in tests.
-import ./attempts { Attempt, Outcome }
+import ./attempts { Outcome }
 import ./fixes { Fix, Target }
+import ./laptops { Laptop }
 
 // A laptop that's named after its line.
-pub fn laptop_with(outcomes: [Outcome], model: Str = "Slate", line: Size = 2) -> Attempt {
-  Attempt { line, laptop: "{line}", spelling: "{line}", model, number: 1, outcomes }
+pub fn laptop_with(outcomes: [Outcome], model: Str = "Slate", line: Size = 2) -> Laptop {
+  Laptop { line, key: "{line}", name: "{line}", model, school: none, outcomes }
 }
 
 // Each word is a laptop, with a letter for each check: F failed, . passed, ? never ran and -
 // doesn't apply. It's a Slate, unless another model follows a slash.
-pub fn fleet(words: Str) -> List<Attempt> {
-  var laptops = List<Attempt>()
+pub fn fleet(words: Str) -> List<Laptop> {
+  var laptops = List<Laptop>()
   for word in words.words() {
     (letters, model) = word.cut('/')
     outcomes: List<Outcome> = letters.bytes.map(letter => match letter {

@@ -1,5 +1,6 @@
 // Keeps each laptop's latest attempt, and refuses rows that can't both be right.
 import ./attempts { Attempt, two_lines }
+import ./laptops { Laptop }
 
 // Two rows for one laptop that can't both be right, by their lines.
 pub type Conflict = models(Size, Size) | outcomes(Size, Size) | schools(Size, Size)
@@ -14,28 +15,43 @@ pub fn Conflict.message(self) -> Text {
 
 spec fn is_latest(candidate: Attempt, attempts: [Attempt]) -> Bool {
   every other in attempts {
-    other.laptop != candidate.laptop or other.number <= candidate.number
+    other.laptop_key != candidate.laptop_key or other.number <= candidate.number
   }
+}
+
+// Whether the laptop has all that the row says, apart from its school.
+spec fn is_taken_from(laptop: Laptop, row: Attempt) -> Bool {
+  (laptop.line, laptop.key, laptop.name) == (row.line, row.laptop_key, row.laptop_name)
+    and (laptop.model, laptop.outcomes) == (row.model, row.outcomes)
 }
 
 // Whether this row says where its laptop is: it names a school, and no later attempt does.
 pub spec fn gives_school(row: Attempt, attempts: [Attempt]) -> Bool {
   row.school is not none and every other in attempts {
-    other.laptop != row.laptop or other.number <= row.number or other.school is none
+    other.laptop_key != row.laptop_key or other.number <= row.number or other.school is none
   }
 }
 
 spec fn contradicts(one: Attempt, other: Attempt) -> Bool {
-  one.laptop == other.laptop
+  one.laptop_key == other.laptop_key
     and (one.model != other.model
       or (one.number == other.number and one.outcomes != other.outcomes))
+}
+
+// Whether some row contradicts its laptop's latest attempt.
+spec fn has_contradiction(attempts: [Attempt]) -> Bool {
+  any kept in attempts {
+    is_latest(kept, attempts) and any row in attempts { contradicts(row, kept) }
+  }
 }
 
 // Whether some attempt is at two schools, so that one name may stand for two laptops.
 spec fn has_school_clash(attempts: [Attempt]) -> Bool {
   any one in attempts {
     any other in attempts {
-      one.laptop == other.laptop and one.number == other.number and one.school != other.school
+      one.laptop_key == other.laptop_key
+        and one.number == other.number
+        and one.school != other.school
     }
   }
 }
@@ -43,56 +59,55 @@ spec fn has_school_clash(attempts: [Attempt]) -> Bool {
 // For each laptop, the position of the highest-numbered of its rows that `counts`, if any does.
 fn highest_numbered(attempts: [Attempt], counts: fn(Attempt) -> Bool) -> Map<Str, Size> {
   claim every laptop, at in result {
-    at < attempts.size and attempts[at].laptop == laptop and counts(attempts[at])
+    at < attempts.size and attempts[at].laptop_key == laptop and counts(attempts[at])
   }
 
   claim every row in attempts {
     if counts(row) {
-      result.get(row.laptop) is some(at) and attempts[at].number >= row.number
+      result.get(row.laptop_key) is some(at) and attempts[at].number >= row.number
     }
   }
 
   var by_laptop = Map<Str, Size>()
   for at, row in attempts {
     invariant every laptop, kept in by_laptop {
-      kept < at and attempts[kept].laptop == laptop and counts(attempts[kept])
+      kept < at and attempts[kept].laptop_key == laptop and counts(attempts[kept])
     }
 
     invariant every seen in attempts[..at] {
       if counts(seen) {
-        by_laptop.get(seen.laptop) is some(kept) and attempts[kept].number >= seen.number
+        by_laptop.get(seen.laptop_key) is some(kept) and attempts[kept].number >= seen.number
       }
     }
 
     if not counts(row) { continue }
-    edit kept = by_laptop.get_or_insert(row.laptop, at)
+    edit kept = by_laptop.get_or_insert(row.laptop_key, at)
     if row.number > attempts[kept].number { kept = at }
   }
 
   by_laptop
 }
 
-// Returns each laptop's latest attempt. A check that didn't run in it gets no outcome from an
-// earlier one, since the laptop has been reinstalled since. But a blank school does come from an
+// Returns each laptop as of its latest attempt. A check that didn't run in it gets no outcome from
+// an earlier one, since the laptop has been reinstalled since. But a blank school does come from an
 // earlier one, since technicians often leave it out of a retry.
-pub fn laptops_in(attempts: [Attempt]) -> List<Attempt> {
-  // Each laptop is there once, as one of its own rows apart from the school, and has no later row.
+pub fn laptops_in(attempts: [Attempt]) -> List<Laptop> {
+  // Each laptop is there once, and apart from its school is as one of its latest rows has it.
   claim if succeeds {
     every row in attempts {
-      any kept in result { kept.laptop == row.laptop }
+      any kept in result { kept.key == row.laptop_key }
     }
   }
 
   claim if succeeds {
     every i in 0..result.size {
-      every j in 0..i { result[i].laptop != result[j].laptop }
+      every j in 0..i { result[i].key != result[j].key }
     }
   }
 
   claim if succeeds {
     every kept in result {
-      is_latest(kept, attempts)
-        and any row in attempts { kept == Attempt { ..row, school: kept.school } }
+      any row in attempts { is_latest(row, attempts) and is_taken_from(kept, row) }
     }
   }
 
@@ -100,10 +115,10 @@ pub fn laptops_in(attempts: [Attempt]) -> List<Attempt> {
   claim if succeeds {
     every kept in result {
       if kept.school is none {
-        every row in attempts { row.laptop != kept.laptop or row.school is none }
+        every row in attempts { row.laptop_key != kept.key or row.school is none }
       } else {
         any row in attempts {
-          row.laptop == kept.laptop and row.school == kept.school and gives_school(row, attempts)
+          row.laptop_key == kept.key and row.school == kept.school and gives_school(row, attempts)
         }
       }
     }
@@ -111,48 +126,41 @@ pub fn laptops_in(attempts: [Attempt]) -> List<Attempt> {
 
   // It fails just when a row contradicts a latest one, or any attempt is at two schools. So the
   // order of the rows decides nothing.
-  claim if succeeds { not has_school_clash(attempts) }
-  claim if succeeds {
-    every kept in result {
-      every row in attempts { not contradicts(row, kept) }
-    }
-  }
-
-  claim if fails {
-    has_school_clash(attempts) or any kept in attempts {
-      is_latest(kept, attempts) and any row in attempts { contradicts(row, kept) }
-    }
-  }
+  claim fails == (has_contradiction(attempts) or has_school_clash(attempts))
 
   by_laptop = highest_numbered(attempts, _ => true)
   var first_rows = Map<(Str, u64), Size>()  // the position of each attempt's first row
   for at, row in attempts {
     invariant every key, first in first_rows {
-      first < at and attempts[first].laptop == key.0 and attempts[first].number == key.1
+      first < at and attempts[first].laptop_key == key.0 and attempts[first].number == key.1
     }
 
     invariant every seen in attempts[..at] {
-      first_rows.get((seen.laptop, seen.number)) is some(first)
+      first_rows.get((seen.laptop_key, seen.number)) is some(first)
         and attempts[first].school == seen.school
     }
 
     invariant every seen in attempts[..at] {
-      not contradicts(seen, attempts[by_laptop[seen.laptop]])
+      not contradicts(seen, attempts[by_laptop[seen.laptop_key]])
     }
 
-    kept = attempts[by_laptop[row.laptop]]
+    kept = attempts[by_laptop[row.laptop_key]]
     if row.model != kept.model { fail Conflict.models(row.line, kept.line) }
     if row.number == kept.number and row.outcomes != kept.outcomes {
       fail Conflict.outcomes(row.line, kept.line)
     }
 
-    first = attempts[first_rows.get_or_insert((row.laptop, row.number), at)]
+    first = attempts[first_rows.get_or_insert((row.laptop_key, row.number), at)]
     if row.school != first.school { fail Conflict.schools(row.line, first.line) }
   }
 
   with_school = highest_numbered(attempts, row => row.school is not none)
-  by_laptop.map((laptop, at) => Attempt {
-    ..attempts[at],
-    school: if with_school.get(laptop) is some(named) { attempts[named].school } else { none },
+  by_laptop.map((key, at) => Laptop {
+    line: attempts[at].line,
+    key,
+    name: attempts[at].laptop_name,
+    model: attempts[at].model,
+    school: if with_school.get(key) is some(named) { attempts[named].school } else { none },
+    outcomes: attempts[at].outcomes,
   })
 }

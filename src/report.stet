@@ -1,9 +1,10 @@
 // Everything that's found out about the laptops, ready to be drawn or printed.
 import ./advice { Advice }
-import ./attempts { Attempt, Check, has_gap }
+import ./attempts { Check }
 import ./chance { Baseline, Comparison }
 import ./combinations { Combination, Ranking }
 import ./fixes { Fix, Step }
+import ./laptops { Laptop, has_gap, has_passed, models_of }
 import ./tallies { Tally, are_tallies_of, tally }
 
 pub data Report {
@@ -53,7 +54,7 @@ fn rows_by_failures(tallies: [Tally]) -> List<Check> {
 
 pub fn build(
   checks: [Text],
-  laptops: [Attempt],
+  laptops: [Laptop],
   max_bars: Int,
   listed: List<Fix>? = none,
   school: Text? = none,
@@ -66,7 +67,7 @@ pub fn build(
 
   claim result.checks == checks and result.school == school
   claim result.tallies.size == checks.size and are_tallies_of(result.tallies, laptops)
-  claim result.passed == laptops.count(laptop => attempts.has_passed(laptop))
+  claim result.passed == laptops.count(laptop => has_passed(laptop))
   claim result.failing == failing.size
   claim result.passed + result.unfinished + result.failing == laptops.size
   claim every laptop in laptops { result.models.has(laptop.model) }
@@ -128,7 +129,7 @@ pub fn build(
   }
 
   Report {
-    models: attempts.models_of(laptops),
+    models: models_of(laptops),
     school,
     checks,
     tallies,

@@ -157,7 +157,15 @@ fn read_attempt(
 
   // Such a laptop would count as passed, with nothing checked.
   if outcomes.all(outcome => outcome == :not_applicable) { fail Problem.nothing_applies(line) }
-  Attempt { line, laptop, spelling: row[columns.laptop], model, school, number, outcomes }
+  Attempt {
+    line,
+    laptop_key: laptop,
+    laptop_name: row[columns.laptop],
+    model,
+    school,
+    number,
+    outcomes,
+  }
 }
 
 fn read_rows(text: Str, separator: csv.Separator) -> Sheet {

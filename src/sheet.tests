@@ -14,8 +14,8 @@ test "columns are found by name, in any order and case" {
     attempts: [
       Attempt {
         line: 2,
-        laptop: "a1",
-        spelling: "A1",
+        laptop_key: "a1",
+        laptop_name: "A1",
         model: "Slate 11",
         number: 2,
         outcomes: [:failed, :passed],
@@ -61,7 +61,7 @@ test "each word for a check that doesn't apply" {
 
 test "case and spacing don't make a second laptop or model" {
   rows = parse(header + "A1,Slate 11,1,pass\n a1 ,SLATE  11,2,pass\n").attempts
-  expect rows[0].laptop == rows[1].laptop
+  expect rows[0].laptop_key == rows[1].laptop_key
   expect rows[1].model == "Slate 11"
 }
 
@@ -99,7 +99,7 @@ test "no invisible character changes a name, or makes one" {
   for char in invisible_chars() {
     for name in ["{char}Tern 14", "Te{char}rn 14", "Tern {char} 14", "Tern 14 {char}"] {
       rows = parse(header + "Tern 14,Tern 14,1,fail\n{name},{name},2,pass\n").attempts
-      expect (rows[1].laptop, rows[1].model) == (rows[0].laptop, rows[0].model)
+      expect (rows[1].laptop_key, rows[1].model) == (rows[0].laptop_key, rows[0].model)
       expect shown_key(name) == shown_key("Tern 14")
       expect parse("laptop,model,attempt,Tern 14,{name}\n") fails :repeated_column(_)
     }
@@ -118,7 +118,7 @@ test "each apostrophe or dash matches the others in every kind of name, which ke
   rows = "{one},{one},{one},1,fail\n{other},{other},{other},2,pass\n"
   sheet = parse("laptop,model,school,attempt,{one}\n{rows}")
   [first, second] = sheet.attempts else panic("there are two rows")
-  expect (second.laptop, second.spelling) == (first.laptop, other)
+  expect (second.laptop_key, second.laptop_name) == (first.laptop_key, other)
   expect (second.model, second.school, sheet.checks) == (one, one, [one])
   expect shown_key(one) == shown_key(other)
   expect parse("laptop,model,attempt,{one},{other}\n") fails :repeated_column(_)
@@ -194,8 +194,8 @@ test "a name may have a line break and a separator in it" {
   expect parse(header + "\"A1\n\",\"Tern,\n14 inch\",1,fail\n").attempts == [
     Attempt {
       line: 2,
-      laptop: "a1",
-      spelling: "A1\n",
+      laptop_key: "a1",
+      laptop_name: "A1\n",
       model: "Tern, 14 inch",
       number: 1,
       outcomes: [:failed],

@@ -93,7 +93,7 @@ spec fn is_read_from(attempt: Attempt, row: [Text], headings: [Text]) -> Bool {
     and (every check, at in checks { means(row[at], attempt.outcomes[check]) })
     and (every at, heading in headings {
       if has_key(heading, "laptop") {
-        has_key(row[at], attempt.laptop) and attempt.spelling == row[at]
+        has_key(row[at], attempt.laptop_key) and attempt.laptop_name == row[at]
       }
     })
     and (every at, heading in headings {

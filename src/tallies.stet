@@ -1,14 +1,15 @@
 // Counts each check's outcomes.
-import ./attempts { Attempt, Outcome }
+import ./attempts { Outcome }
+import ./laptops { Laptop }
 
 // On how many laptops one check had each outcome.
 pub data Tally { passed: Int, failed: Int, never_ran: Int, not_applicable: Int }
 
-pub spec fn count_with_outcome(laptops: [Attempt], check: Int, outcome: Outcome) -> Int {
+pub spec fn count_with_outcome(laptops: [Laptop], check: Int, outcome: Outcome) -> Int {
   laptops.count(laptop => laptop.outcomes.get(check) == outcome)
 }
 
-pub spec fn are_tallies_of(tallies: [Tally], laptops: [Attempt]) -> Bool {
+pub spec fn are_tallies_of(tallies: [Tally], laptops: [Laptop]) -> Bool {
   every check, each in tallies {
     each.passed == count_with_outcome(laptops, check, :passed)
       and each.failed == count_with_outcome(laptops, check, :failed)
@@ -17,7 +18,7 @@ pub spec fn are_tallies_of(tallies: [Tally], laptops: [Attempt]) -> Bool {
   }
 }
 
-pub fn tally(laptops: [Attempt], check_count: Size) -> List<Tally> {
+pub fn tally(laptops: [Laptop], check_count: Size) -> List<Tally> {
   require every laptop in laptops { laptop.outcomes.size == check_count }
   claim result.size == check_count and are_tallies_of(result, laptops)
 

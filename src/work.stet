@@ -1,7 +1,8 @@
 // Says what each laptop needs, by following it through the plan.
 import ./advice { Advice }
-import ./attempts { Attempt, Check, has_gap, has_passed }
+import ./attempts { Check }
 import ./fixes { Fix, Step }
+import ./laptops { Laptop, has_gap, has_passed }
 
 // Where a laptop stands once the whole plan is done.
 pub table Verdict | words: Str {
@@ -12,7 +13,7 @@ pub table Verdict | words: Str {
 
 // A step is known by its position in the plan.
 pub data Job {
-  laptop: Attempt,
+  laptop: Laptop,
   last_step: Size?,  // the step that mends its last failure
   verdict: Verdict,
   apply: List<Size>,      // the steps that mend any of its remaining failures
@@ -34,7 +35,7 @@ pub spec fn follows_plan(job: Job, plan: [Step]) -> Bool {
 }
 
 proof fn next_step(
-  laptop: Attempt,
+  laptop: Laptop,
   plan: [Step],
   at: Int,
   fix: Fix,
@@ -51,7 +52,7 @@ proof fn next_step(
   fixes.one_more_step(laptop, plan[..at], plan[at])
 }
 
-fn job_for(laptop: Attempt, plan: [Step]) -> Job {
+fn job_for(laptop: Laptop, plan: [Step]) -> Job {
   claim result.laptop == laptop and follows_plan(result, plan)
 
   // Nobody is told that a laptop is cleared while anything could still be wrong with it.
@@ -96,7 +97,7 @@ fn job_for(laptop: Attempt, plan: [Step]) -> Job {
 }
 
 // Jobs go by step, with those that have none last, and then by their line in the file.
-pub fn list(laptops: [Attempt], plan: [Step]) -> List<Job> {
+pub fn list(laptops: [Laptop], plan: [Step]) -> List<Job> {
   claim is_permutation(
     result.map(job => job.laptop),
     laptops.filter(laptop => not has_passed(laptop)),
@@ -117,7 +118,7 @@ pub fn list(laptops: [Attempt], plan: [Step]) -> List<Job> {
 }
 
 // Counting the jobs gives each of a step's three counts.
-pub proof fn agrees_with_step(laptops: [Attempt], listed: [Fix], plan: [Step], i: Size) {
+pub proof fn agrees_with_step(laptops: [Laptop], listed: [Fix], plan: [Step], i: Size) {
   require fixes.is_plan(plan, laptops, listed) and i < plan.size
 
   spec jobs = list(laptops, plan)
@@ -149,7 +150,7 @@ pub proof fn agrees_with_step(laptops: [Attempt], listed: [Fix], plan: [Step], i
 
 // It gives the counts after "No fix for" too.
 pub proof fn agrees_with_advice(
-  laptops: [Attempt],
+  laptops: [Laptop],
   listed: [Fix],
   plan: [Step],
   given: Advice,
@@ -187,9 +188,9 @@ pub proof fn agrees_with_advice(
 
 proof fn same_count(
   jobs: [Job],
-  laptops: [Attempt],
+  laptops: [Laptop],
   of_job: fn(Job) -> Bool,
-  of_laptop: fn(Attempt) -> Bool,
+  of_laptop: fn(Laptop) -> Bool,
 ) {
   require is_permutation(
     jobs.map(job => job.laptop),

@@ -1,13 +1,13 @@
 // The jobs as a CSV file.
 import csv
-import ./attempts { Attempt }
 import ./fixes { Step }
+import ./laptops { Laptop }
 import ./naming
 import ./work { Job }
 
 fn joined(names: [Text]) -> Text { names.join(" + ") }
 
-fn never_run(laptop: Attempt, checks: [Text]) -> List<Text> {
+fn never_run(laptop: Laptop, checks: [Text]) -> List<Text> {
   var names = List<Text>()
   for check, outcome in laptop.outcomes {
     if outcome == :never_ran { names.push(checks[check]) }
@@ -16,8 +16,8 @@ fn never_run(laptop: Attempt, checks: [Text]) -> List<Text> {
   names
 }
 
-fn names_of(laptop: Attempt, has_school_column: Bool) -> List<Text> {
-  var names: List<Text> = [naming.tidy(laptop.spelling), laptop.model]
+fn names_of(laptop: Laptop, has_school_column: Bool) -> List<Text> {
+  var names: List<Text> = [naming.tidy(laptop.name), laptop.model]
   if has_school_column { names.push(laptop.school else "") }
   names
 }
