@@ -19,6 +19,15 @@ spec fn is_latest(candidate: Attempt, attempts: [Attempt]) -> Bool {
   }
 }
 
+spec fn are_latest_rows(positions: Map<Str, Size>, attempts: [Attempt]) -> Bool {
+  every row in attempts {
+    positions.get(row.laptop_key) is some(at)
+      and at < attempts.size
+      and attempts[at].laptop_key == row.laptop_key
+      and attempts[at].number >= row.number
+  }
+}
+
 // Whether the laptop has all that the row says, apart from its school.
 spec fn is_taken_from(laptop: Laptop, row: Attempt) -> Bool {
   (laptop.line, laptop.key, laptop.name) == (row.line, row.laptop_key, row.laptop_name)
@@ -58,8 +67,8 @@ spec fn has_school_clash(attempts: [Attempt]) -> Bool {
 
 // For each laptop, the position of the highest-numbered of its rows that `counts`, if any does.
 fn highest_numbered(attempts: [Attempt], counts: fn(Attempt) -> Bool) -> Map<Str, Size> {
-  claim every laptop, at in result {
-    at < attempts.size and attempts[at].laptop_key == laptop and counts(attempts[at])
+  claim every key, at in result {
+    at < attempts.size and attempts[at].laptop_key == key and counts(attempts[at])
   }
 
   claim every row in attempts {
@@ -70,8 +79,8 @@ fn highest_numbered(attempts: [Attempt], counts: fn(Attempt) -> Bool) -> Map<Str
 
   var by_laptop = Map<Str, Size>()
   for at, row in attempts {
-    invariant every laptop, kept in by_laptop {
-      kept < at and attempts[kept].laptop_key == laptop and counts(attempts[kept])
+    invariant every key, kept in by_laptop {
+      kept < at and attempts[kept].laptop_key == key and counts(attempts[kept])
     }
 
     invariant every seen in attempts[..at] {
@@ -86,6 +95,49 @@ fn highest_numbered(attempts: [Attempt], counts: fn(Attempt) -> Bool) -> Map<Str
   }
 
   by_laptop
+}
+
+// Fails at the first row that can't be right. `latest_rows` has the position of each laptop's
+// latest.
+fn refuse_conflicts(attempts: [Attempt], latest_rows: Map<Str, Size>) {
+  proved require are_latest_rows(latest_rows, attempts)
+  claim fails == (has_contradiction(attempts) or has_school_clash(attempts))
+
+  var first_rows = Map<(Str, u64), Size>()  // the position of each attempt's first row
+  for at, row in attempts {
+    invariant every key, first in first_rows {
+      first < at and attempts[first].laptop_key == key.0 and attempts[first].number == key.1
+    }
+
+    invariant every seen in attempts[..at] {
+      first_rows.get((seen.laptop_key, seen.number)) is some(first)
+        and attempts[first].school == seen.school
+    }
+
+    invariant every seen in attempts[..at] {
+      not contradicts(seen, attempts[latest_rows[seen.laptop_key]])
+    }
+
+    kept = attempts[latest_rows[row.laptop_key]]
+    if row.model != kept.model { fail Conflict.models(row.line, kept.line) }
+    if row.number == kept.number and row.outcomes != kept.outcomes {
+      fail Conflict.outcomes(row.line, kept.line)
+    }
+
+    first = attempts[first_rows.get_or_insert((row.laptop_key, row.number), at)]
+    if row.school != first.school { fail Conflict.schools(row.line, first.line) }
+  }
+}
+
+fn laptop_from(row: Attempt, take school: Text?) -> Laptop {
+  Laptop {
+    line: row.line,
+    key: row.laptop_key,
+    name: row.laptop_name,
+    model: row.model,
+    school,
+    outcomes: row.outcomes,
+  }
 }
 
 // Returns each laptop as of its latest attempt. A check that didn't run in it gets no outcome from
@@ -128,39 +180,12 @@ pub fn laptops_in(attempts: [Attempt]) -> List<Laptop> {
   // order of the rows decides nothing.
   claim fails == (has_contradiction(attempts) or has_school_clash(attempts))
 
-  by_laptop = highest_numbered(attempts, _ => true)
-  var first_rows = Map<(Str, u64), Size>()  // the position of each attempt's first row
-  for at, row in attempts {
-    invariant every key, first in first_rows {
-      first < at and attempts[first].laptop_key == key.0 and attempts[first].number == key.1
-    }
+  latest_rows = highest_numbered(attempts, _ => true)
+  refuse_conflicts(attempts, latest_rows)
 
-    invariant every seen in attempts[..at] {
-      first_rows.get((seen.laptop_key, seen.number)) is some(first)
-        and attempts[first].school == seen.school
-    }
-
-    invariant every seen in attempts[..at] {
-      not contradicts(seen, attempts[by_laptop[seen.laptop_key]])
-    }
-
-    kept = attempts[by_laptop[row.laptop_key]]
-    if row.model != kept.model { fail Conflict.models(row.line, kept.line) }
-    if row.number == kept.number and row.outcomes != kept.outcomes {
-      fail Conflict.outcomes(row.line, kept.line)
-    }
-
-    first = attempts[first_rows.get_or_insert((row.laptop_key, row.number), at)]
-    if row.school != first.school { fail Conflict.schools(row.line, first.line) }
-  }
-
-  with_school = highest_numbered(attempts, row => row.school is not none)
-  by_laptop.map((key, at) => Laptop {
-    line: attempts[at].line,
-    key,
-    name: attempts[at].laptop_name,
-    model: attempts[at].model,
-    school: if with_school.get(key) is some(named) { attempts[named].school } else { none },
-    outcomes: attempts[at].outcomes,
+  school_rows = highest_numbered(attempts, row => row.school is not none)
+  latest_rows.map((key, at) => {
+    school = if school_rows.get(key) is some(named) { attempts[named].school } else { none }
+    laptop_from(attempts[at], school)
   })
 }
