@@ -33,10 +33,12 @@ pub fn Laptop.status(self) -> Status {
 
 // The checks that failed, in order, so that the same failures always give the same list.
 pub fn Laptop.failures(self) -> List<Check> {
+  claim result == range_list(0, @outcomes.size).filter(check => @outcomes[check] == :failed)
+
+  // These follow from that, but combinations.group needs them spelled out, to prove that a
+  // combination's laptops have just its failures.
   claim every check in result { check < @outcomes.size and @outcomes[check] == :failed }
   claim every check in 0..@outcomes.size { @outcomes[check] != :failed or result.has(check) }
-  claim every i in 1..result.size { result[i - 1] < result[i] }
-  claim result == range_list(0, @outcomes.size).filter(check => @outcomes[check] == :failed)
 
   var checks = List<Check>()
   for check, outcome in @outcomes {
