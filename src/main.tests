@@ -21,6 +21,24 @@ fn with_tool(scene: fn()) {
   scenarios.run(main, autostart: false, files: [("in.csv", results)], scene)
 }
 
+// What a run gives when it refuses its input. The exit code is 2 for a bad command line.
+fn refused(message: Str, exit_code: u8 = 1) -> CommandResult {
+  CommandResult { exit_code, stderr: "together: {message}\n" }
+}
+
+// A file of results. Each group is a count of laptops, their model and their row of results.
+fn file_of(checks: Str, groups: [(Size, Str, Str)]) -> Text {
+  var input = "laptop,model,attempt,{checks}\n", id = 0
+  for (count, model, outcomes) in groups {
+    for _ in 0..count {
+      id += 1
+      input.add("L{id},{model},1,{outcomes}\n")
+    }
+  }
+
+  input
+}
+
 test "counts the combinations, and orders the fixes" with scenarios {
   expected = """
     8 laptops: 6 failing, 1 with no failure but a check that never ran, 1 passed
@@ -43,18 +61,11 @@ test "counts the combinations, and orders the fixes" with scenarios {
 }
 
 test "a combination above chance is named, even in the remainder" with scenarios {
-  var input = "laptop,model,attempt,Wi-Fi,Camera,Battery\n"
-  for id in 0..200 {
-    outcomes = if id < 5 {
-      "fail,fail,pass"
-    } else if id < 15 {
-      "pass,pass,fail"
-    } else {
-      "pass,pass,pass"
-    }
-
-    input.add("{id},Slate,1,{outcomes}\n")
-  }
+  input = file_of("Wi-Fi,Camera,Battery", [
+    (5, "Slate", "fail,fail,pass"),
+    (10, "Slate", "pass,pass,fail"),
+    (185, "Slate", "pass,pass,pass"),
+  ])
 
   with_tool(() => {
     expect run_command("- --text", input).stdout.contains("0.1  Wi-Fi + Camera (above chance)")
@@ -63,37 +74,23 @@ test "a combination above chance is named, even in the remainder" with scenarios
   })
 }
 
-// A file with this many laptops for each row of results. They're Terns if it has n/a, or else
-// Slates.
-fn file_of(checks: Str, groups: [(Size, Str)]) -> Text {
-  var input = "laptop,model,attempt,{checks}\n", id = 0
-  for (count, outcomes) in groups {
-    for _ in 0..count {
-      id += 1
-      input.add("L{id},{if outcomes.contains("n/a") { "Tern" } else { "Slate" }},1,{outcomes}\n")
-    }
-  }
-
-  input
-}
-
 test "a check that only runs if something failed doesn't make a highlight" with scenarios {
   input = file_of("Wi-Fi,Camera,Battery,Diagnostics", [
-    (4, "fail,fail,fail,fail"),
-    (4, "fail,fail,fail,pass"),
-    (12, "fail,fail,pass,fail"),
-    (12, "fail,fail,pass,pass"),
-    (12, "fail,pass,fail,fail"),
-    (12, "fail,pass,fail,pass"),
-    (36, "fail,pass,pass,fail"),
-    (36, "fail,pass,pass,pass"),
-    (12, "pass,fail,fail,fail"),
-    (12, "pass,fail,fail,pass"),
-    (36, "pass,fail,pass,fail"),
-    (36, "pass,fail,pass,pass"),
-    (36, "pass,pass,fail,fail"),
-    (36, "pass,pass,fail,pass"),
-    (216, "pass,pass,pass,"),
+    (4, "Slate", "fail,fail,fail,fail"),
+    (4, "Slate", "fail,fail,fail,pass"),
+    (12, "Slate", "fail,fail,pass,fail"),
+    (12, "Slate", "fail,fail,pass,pass"),
+    (12, "Slate", "fail,pass,fail,fail"),
+    (12, "Slate", "fail,pass,fail,pass"),
+    (36, "Slate", "fail,pass,pass,fail"),
+    (36, "Slate", "fail,pass,pass,pass"),
+    (12, "Slate", "pass,fail,fail,fail"),
+    (12, "Slate", "pass,fail,fail,pass"),
+    (36, "Slate", "pass,fail,pass,fail"),
+    (36, "Slate", "pass,fail,pass,pass"),
+    (36, "Slate", "pass,pass,fail,fail"),
+    (36, "Slate", "pass,pass,fail,pass"),
+    (216, "Slate", "pass,pass,pass,"),
   ])
 
   expected = """
@@ -130,17 +127,17 @@ test "a check that only runs if something failed doesn't make a highlight" with 
 
 test "stopping at the second failure doesn't make a highlight" with scenarios {
   input = file_of("Wi-Fi,Camera,Battery,Keyboard", [
-    (128, "fail,fail,,"),
-    (64, "fail,pass,fail,"),
-    (32, "fail,pass,pass,fail"),
-    (32, "fail,pass,pass,pass"),
-    (64, "pass,fail,fail,"),
-    (32, "pass,fail,pass,fail"),
-    (32, "pass,fail,pass,pass"),
-    (32, "pass,pass,fail,fail"),
-    (32, "pass,pass,fail,pass"),
-    (32, "pass,pass,pass,fail"),
-    (32, "pass,pass,pass,pass"),
+    (128, "Slate", "fail,fail,,"),
+    (64, "Slate", "fail,pass,fail,"),
+    (32, "Slate", "fail,pass,pass,fail"),
+    (32, "Slate", "fail,pass,pass,pass"),
+    (64, "Slate", "pass,fail,fail,"),
+    (32, "Slate", "pass,fail,pass,fail"),
+    (32, "Slate", "pass,fail,pass,pass"),
+    (32, "Slate", "pass,pass,fail,fail"),
+    (32, "Slate", "pass,pass,fail,pass"),
+    (32, "Slate", "pass,pass,pass,fail"),
+    (32, "Slate", "pass,pass,pass,pass"),
   ])
 
   expected = """
@@ -173,14 +170,14 @@ test "stopping at the second failure doesn't make a highlight" with scenarios {
 
 test "failures that come together don't get an unrelated pair highlighted" with scenarios {
   input = file_of("TPM,Encryption,Enrollment,Camera,Battery", [
-    (10, "fail,fail,fail,fail,fail"),
-    (10, "fail,fail,fail,fail,pass"),
-    (10, "fail,fail,fail,pass,fail"),
-    (10, "fail,fail,fail,pass,pass"),
-    (10, "pass,pass,pass,fail,fail"),
-    (10, "pass,pass,pass,fail,pass"),
-    (10, "pass,pass,pass,pass,fail"),
-    (10, "pass,pass,pass,pass,pass"),
+    (10, "Slate", "fail,fail,fail,fail,fail"),
+    (10, "Slate", "fail,fail,fail,fail,pass"),
+    (10, "Slate", "fail,fail,fail,pass,fail"),
+    (10, "Slate", "fail,fail,fail,pass,pass"),
+    (10, "Slate", "pass,pass,pass,fail,fail"),
+    (10, "Slate", "pass,pass,pass,fail,pass"),
+    (10, "Slate", "pass,pass,pass,pass,fail"),
+    (10, "Slate", "pass,pass,pass,pass,pass"),
   ])
 
   expected = """
@@ -212,10 +209,10 @@ test "failures that come together don't get an unrelated pair highlighted" with 
 
 test "a check that fails on all of one model doesn't add to another's chance" with scenarios {
   input = file_of("Camera,Stylus", [
-    (720, "pass,fail"),
-    (180, "fail,fail"),
-    (80, "pass,n/a"),
-    (20, "fail,n/a"),
+    (720, "Slate", "pass,fail"),
+    (180, "Slate", "fail,fail"),
+    (80, "Tern", "pass,n/a"),
+    (20, "Tern", "fail,n/a"),
   ])
 
   expected = """
@@ -242,10 +239,10 @@ test "a check that fails on all of one model doesn't add to another's chance" wi
 
 test "a check that fails on all of one model doesn't hide a pair on another" with scenarios {
   input = file_of("Wi-Fi,Bluetooth,Stylus", [
-    (810, "pass,pass,fail"),
-    (90, "fail,fail,fail"),
-    (90, "pass,pass,n/a"),
-    (10, "fail,fail,n/a"),
+    (810, "Slate", "pass,pass,fail"),
+    (90, "Slate", "fail,fail,fail"),
+    (90, "Tern", "pass,pass,n/a"),
+    (10, "Tern", "fail,fail,n/a"),
   ])
 
   expected = """
@@ -268,8 +265,12 @@ test "a check that fails on all of one model doesn't hide a pair on another" wit
 }
 
 test "a check that fails wherever it isn't blank doesn't add to another's chance" with scenarios {
-  input =
-    file_of("Stylus,Camera", [(72, "fail,pass"), (18, "fail,fail"), (8, ",pass"), (2, ",fail")])
+  input = file_of("Stylus,Camera", [
+    (72, "Slate", "fail,pass"),
+    (18, "Slate", "fail,fail"),
+    (8, "Slate", ",pass"),
+    (2, "Slate", ",fail"),
+  ])
 
   expected = """
     100 laptops: 92 failing, 8 with no failure but a check that never ran, 0 passed
@@ -353,8 +354,7 @@ test "--model counts one model, which has to exist" with scenarios {
     expect run_command("in.csv --model tern").stdout
       .contains(">Which failures come together: Tern<")
     expect run_command("in.csv").stdout.contains(">Which failures come together<")
-    expect run_command("in.csv --model Wren")
-      == CommandResult { exit_code: 1, stderr: "together: no laptop has the model 'Wren'\n" }
+    expect run_command("in.csv --model Wren") == refused("no laptop has the model 'Wren'")
   })
 }
 
@@ -379,10 +379,8 @@ test "an invisible character doesn't make a second laptop or model" with scenari
 test "a laptop can't pass with every check n/a" with scenarios {
   input = "laptop,model,attempt,Wi-Fi,Enrollment\nS1,Slate 11,1,fail,pass\nT1,Tern 14,1,n/a,n/a\n"
   with_tool(() => {
-    expect run_command("- --text", input) == CommandResult {
-      exit_code: 1,
-      stderr: "together: line 3: every check is n/a, but at least one must apply\n",
-    }
+    expect run_command("- --text", input)
+      == refused("line 3: every check is n/a, but at least one must apply")
   })
 }
 
@@ -393,11 +391,10 @@ test "n/a can't excuse a check that the same model ran, whatever --model says" w
     T1,Tern 14,1,fail,pass
     S2,Slate 11,1,pass,pass
     """
-  refusal = CommandResult {
-    exit_code: 1,
-    stderr: "together: lines 2 and 4 disagree about whether Enrollment applies to the model "
-      + "'Slate 11', so leave it blank if it couldn't run\n",
-  }
+  refusal = refused(
+    "lines 2 and 4 disagree about whether Enrollment applies to the model "
+      + "'Slate 11', so leave it blank if it couldn't run"
+  )
 
   with_tool(() => {
     expect run_command(each("- --text --model 'Tern 14'", "-", "- --model Wren"), input) == refusal
@@ -438,19 +435,14 @@ test "007 and 7 are two laptops" with scenarios {
 test "bad data exits with 1, and a bad command line with 2" with scenarios {
   with_tool(() => {
     expect run_command("-", input: "laptop,model,attempt,TPM\nA1,,1,pass\n")
-      == CommandResult { exit_code: 1, stderr: "together: line 2: the model is blank\n" }
-    expect run_command("-", input: "{results}\nB5,Tern,1,pass,pass,pass") == CommandResult {
-      exit_code: 1,
-      stderr: "together: lines 11 and 12 disagree about a laptop's latest attempt\n",
-    }
+      == refused("line 2: the model is blank")
+    expect run_command("-", input: "{results}\nB5,Tern,1,pass,pass,pass")
+      == refused("lines 11 and 12 disagree about a laptop's latest attempt")
 
-    expect run_command("-", input: "{results}\nB5,Slate,2,pass,pass,pass") == CommandResult {
-      exit_code: 1,
-      stderr: "together: lines 11 and 12 give one laptop two models\n",
-    }
+    expect run_command("-", input: "{results}\nB5,Slate,2,pass,pass,pass")
+      == refused("lines 11 and 12 give one laptop two models")
 
-    expect run_command("x")
-      == CommandResult { exit_code: 2, stderr: "together: \"x\": no such file or folder\n" }
+    expect run_command("x") == refused("\"x\": no such file or folder", exit_code: 2)
     expect run_command("in.csv --top 0").exit_code == 2
     expect run_command("").exit_code == 2
     expect run_command("--help").stdout.contains("(at least 1) (15 by default)")
@@ -472,8 +464,7 @@ test "--out saves the chart, and bad data leaves the old one" with scenarios {
 
 test "--out can't replace the input" with scenarios {
   with_tool(() => {
-    expect run_command("in.csv -o ./in.csv")
-      == CommandResult { exit_code: 2, stderr: "together: --out names the input file\n" }
+    expect run_command("in.csv -o ./in.csv") == refused("--out names the input file", exit_code: 2)
     expect read_file("in.csv") == results
   })
 }
@@ -627,18 +618,13 @@ const two_slates = """
 test "a mistake in the fixes names the file and the line" with scenarios {
   with_tool(() => {
     write_file("fixes.csv", "fix,check,model\nNew battery,Battery,\nDriver,WiFi,\n")
-    expect run_command("- --fixes fixes.csv", input: two_slates) == CommandResult {
-      exit_code: 1,
-      stderr: "together: fixes.csv: line 3: the results have no check named 'WiFi'\n",
-    }
+    expect run_command("- --fixes fixes.csv", input: two_slates)
+      == refused("fixes.csv: line 3: the results have no check named 'WiFi'")
 
-    expect run_command("in.csv --fixes -", input: "fix,check\n") == CommandResult {
-      exit_code: 1,
-      stderr: "together: standard input: line 1: the headings must be just fix, check and model\n",
-    }
+    expect run_command("in.csv --fixes -", input: "fix,check\n")
+      == refused("standard input: line 1: the headings must be just fix, check and model")
 
-    expect run_command("in.csv --fixes x")
-      == CommandResult { exit_code: 2, stderr: "together: \"x\": no such file or folder\n" }
+    expect run_command("in.csv --fixes x") == refused("\"x\": no such file or folder", exit_code: 2)
     expect run_command("- --fixes -", input: two_slates).exit_code == 2
   })
 }
@@ -648,7 +634,7 @@ test "--out can't replace the fixes" with scenarios {
   with_tool(() => {
     write_file("fixes.csv", listed)
     expect run_command("- --fixes fixes.csv {each("", "--list ")}-o fixes.csv", input: two_slates)
-      == CommandResult { exit_code: 2, stderr: "together: --out names the file of fixes\n" }
+      == refused("--out names the file of fixes", exit_code: 2)
     expect read_file("fixes.csv") == listed
   })
 }
@@ -727,10 +713,8 @@ test "with no failures, the work list has just the checks to run" with scenarios
 
 test "--list and --text don't go together" with scenarios {
   with_tool(() => {
-    expect run_command("- --list --text", input: two_slates) == CommandResult {
-      exit_code: 2,
-      stderr: "together: --list and --text can't be used together\n",
-    }
+    expect run_command("- --list --text", input: two_slates)
+      == refused("--list and --text can't be used together", exit_code: 2)
   })
 }
 
@@ -768,10 +752,7 @@ test "the district counts every laptop, even with a blank school" with scenarios
   with_tool(() => {
     expect run_command("- --text", input: district) == CommandResult { stdout: expected }
     expect run_command("- --text", input: "{district}\nL5,Elm,Slate 11,1,pass,pass,fail")
-      == CommandResult {
-        exit_code: 1,
-        stderr: "together: lines 6 and 14 disagree about a laptop's school\n",
-      }
+      == refused("lines 6 and 14 disagree about a laptop's school")
   })
 }
 
@@ -855,10 +836,6 @@ test "--school goes with --fixes, --list and --model" with scenarios {
     expect run_command("- --school 'North High' --model 'Slate 11' --list", input: district)
       == CommandResult { stdout: one_model }
   })
-}
-
-fn refused(message: Str) -> CommandResult {
-  CommandResult { exit_code: 1, stderr: "together: {message}\n" }
 }
 
 test "--school needs the column, and a laptop that's left" with scenarios {
