@@ -1,9 +1,10 @@
-// These tests run the real main on a simulated machine.
+// These tests run the real main on a simulated machine. So do those in scenes/, which has a file
+// for each topic and shares the helpers here.
 import server/scenarios {
   CommandResult, check_all_or_nothing, read_file, run_command, start_command, write_file,
 }
 
-const results = """
+pub const results = """
   laptop,model,attempt,Wi-Fi,Camera,Battery
   A1,Slate,2,fail,fail,pass
   A1,Slate,1,fail,fail,fail
@@ -17,26 +18,13 @@ const results = """
   B5,Tern,1,pass,fail,fail
   """
 
-fn with_tool(scene: fn()) {
+pub fn with_tool(scene: fn()) {
   scenarios.run(main, autostart: false, files: [("in.csv", results)], scene)
 }
 
 // What a run gives when it refuses its input. The exit code is 2 for a bad command line.
-fn refused(message: Str, exit_code: u8 = 1) -> CommandResult {
+pub fn refused(message: Str, exit_code: u8 = 1) -> CommandResult {
   CommandResult { exit_code, stderr: "together: {message}\n" }
-}
-
-// A file of results. Each group is a count of laptops, their model and their row of results.
-fn file_of(checks: Str, groups: [(Size, Str, Str)]) -> Text {
-  var input = "laptop,model,attempt,{checks}\n", id = 0
-  for (count, model, outcomes) in groups {
-    for _ in 0..count {
-      id += 1
-      input.add("L{id},{model},1,{outcomes}\n")
-    }
-  }
-
-  input
 }
 
 test "counts the combinations, and orders the fixes" with scenarios {
@@ -60,293 +48,6 @@ test "counts the combinations, and orders the fixes" with scenarios {
   })
 }
 
-test "a combination above chance is named, even in the remainder" with scenarios {
-  input = file_of("Wi-Fi,Camera,Battery", [
-    (5, "Slate", "fail,fail,pass"),
-    (10, "Slate", "pass,pass,fail"),
-    (185, "Slate", "pass,pass,pass"),
-  ])
-
-  with_tool(() => {
-    expect run_command("- --text", input).stdout.contains("0.1  Wi-Fi + Camera (above chance)")
-    expect run_command("- --top 1 --text", input).stdout
-      .contains("1 other combination, 1 above chance\n")
-  })
-}
-
-test "a check that only runs if something failed doesn't make a highlight" with scenarios {
-  input = file_of("Wi-Fi,Camera,Battery,Diagnostics", [
-    (4, "Slate", "fail,fail,fail,fail"),
-    (4, "Slate", "fail,fail,fail,pass"),
-    (12, "Slate", "fail,fail,pass,fail"),
-    (12, "Slate", "fail,fail,pass,pass"),
-    (12, "Slate", "fail,pass,fail,fail"),
-    (12, "Slate", "fail,pass,fail,pass"),
-    (36, "Slate", "fail,pass,pass,fail"),
-    (36, "Slate", "fail,pass,pass,pass"),
-    (12, "Slate", "pass,fail,fail,fail"),
-    (12, "Slate", "pass,fail,fail,pass"),
-    (36, "Slate", "pass,fail,pass,fail"),
-    (36, "Slate", "pass,fail,pass,pass"),
-    (36, "Slate", "pass,pass,fail,fail"),
-    (36, "Slate", "pass,pass,fail,pass"),
-    (216, "Slate", "pass,pass,pass,"),
-  ])
-
-  expected = """
-    512 laptops: 296 failing, 216 with no failure but a check that never ran, 0 passed
-
-    Laptops  Not fully checked  By chance  Failures                                Commonest model
-         36                  0       36.0  Wi-Fi                                   Slate (36)
-         36                  0       36.0  Camera                                  Slate (36)
-         36                  0       36.0  Battery                                 Slate (36)
-         36                  0       20.6  Wi-Fi + Diagnostics                     Slate (36)
-         36                  0       20.6  Camera + Diagnostics                    Slate (36)
-         36                  0       20.6  Battery + Diagnostics                   Slate (36)
-         12                  0       12.0  Wi-Fi + Camera                          Slate (12)
-         12                  0       12.0  Wi-Fi + Battery                         Slate (12)
-         12                  0       12.0  Camera + Battery                        Slate (12)
-         12                  0       15.7  Wi-Fi + Camera + Diagnostics            Slate (12)
-         12                  0       15.7  Wi-Fi + Battery + Diagnostics           Slate (12)
-         12                  0       15.7  Camera + Battery + Diagnostics          Slate (12)
-          4                  0        4.0  Wi-Fi + Camera + Battery                Slate (4)
-          4                  0       12.0  Wi-Fi + Camera + Battery + Diagnostics  Slate (4)
-
-    Clears  Still need a check run  Fix, in this order
-        36                       0  Wi-Fi
-        48                       0  Camera
-        84                       0  Diagnostics
-       128                       0  Battery
-
-    """
-  with_tool(() => {
-    expect run_command("- --text", input) == CommandResult { stdout: expected }
-    expect run_command("- --top 1 --text", input).stdout.contains(" 13 other combinations\n")
-  })
-}
-
-test "stopping at the second failure doesn't make a highlight" with scenarios {
-  input = file_of("Wi-Fi,Camera,Battery,Keyboard", [
-    (128, "Slate", "fail,fail,,"),
-    (64, "Slate", "fail,pass,fail,"),
-    (32, "Slate", "fail,pass,pass,fail"),
-    (32, "Slate", "fail,pass,pass,pass"),
-    (64, "Slate", "pass,fail,fail,"),
-    (32, "Slate", "pass,fail,pass,fail"),
-    (32, "Slate", "pass,fail,pass,pass"),
-    (32, "Slate", "pass,pass,fail,fail"),
-    (32, "Slate", "pass,pass,fail,pass"),
-    (32, "Slate", "pass,pass,pass,fail"),
-    (32, "Slate", "pass,pass,pass,pass"),
-  ])
-
-  expected = """
-    512 laptops: 480 failing, 0 with no failure but a check that never ran, 32 passed
-
-    Laptops  Not fully checked  By chance  Failures            Commonest model
-        128                128        128  Wi-Fi + Camera      Slate (128)
-         64                 64       42.7  Wi-Fi + Battery     Slate (64)
-         64                 64       42.7  Camera + Battery    Slate (64)
-         32                  0       32.0  Wi-Fi               Slate (32)
-         32                  0       32.0  Camera              Slate (32)
-         32                  0       42.7  Battery             Slate (32)
-         32                  0       54.0  Keyboard            Slate (32)
-         32                  0       18.0  Wi-Fi + Keyboard    Slate (32)
-         32                  0       18.0  Camera + Keyboard   Slate (32)
-         32                  0       18.0  Battery + Keyboard  Slate (32)
-
-    Clears  Still need a check run  Fix, in this order
-        32                       0  Wi-Fi
-        64                       0  Keyboard
-        64                     128  Camera
-        64                     128  Battery
-
-    """
-  with_tool(() => {
-    expect run_command("- --text", input) == CommandResult { stdout: expected }
-    expect run_command("- --top 1 --text", input).stdout.contains(" 9 other combinations\n")
-  })
-}
-
-test "failures that come together don't get an unrelated pair highlighted" with scenarios {
-  input = file_of("TPM,Encryption,Enrollment,Camera,Battery", [
-    (10, "Slate", "fail,fail,fail,fail,fail"),
-    (10, "Slate", "fail,fail,fail,fail,pass"),
-    (10, "Slate", "fail,fail,fail,pass,fail"),
-    (10, "Slate", "fail,fail,fail,pass,pass"),
-    (10, "Slate", "pass,pass,pass,fail,fail"),
-    (10, "Slate", "pass,pass,pass,fail,pass"),
-    (10, "Slate", "pass,pass,pass,pass,fail"),
-    (10, "Slate", "pass,pass,pass,pass,pass"),
-  ])
-
-  expected = """
-    80 laptops: 70 failing, 0 with no failure but a check that never ran, 10 passed
-
-    Laptops  Not fully checked  By chance  Failures                                                         Commonest model
-         10                  0        2.5  Camera                                                           Slate (10)
-         10                  0        2.5  Battery                                                          Slate (10)
-         10                  0        2.5  Camera + Battery                                                 Slate (10)
-         10                  0        2.5  TPM + Encryption + Enrollment (above chance)                     Slate (10)
-         10                  0        2.5  TPM + Encryption + Enrollment + Camera (above chance)            Slate (10)
-         10                  0        2.5  TPM + Encryption + Enrollment + Battery (above chance)           Slate (10)
-         10                  0        2.5  TPM + Encryption + Enrollment + Camera + Battery (above chance)  Slate (10)
-
-    Clears  Still need a check run  Fix, in this order
-        10                       0  Camera
-        20                       0  Battery
-         0                       0  TPM
-         0                       0  Encryption
-        40                       0  Enrollment
-
-    """
-  with_tool(() => {
-    expect run_command("- --text", input) == CommandResult { stdout: expected }
-    expect run_command("- --top 1 --text", input).stdout
-      .contains(" 6 other combinations, 4 above chance\n")
-  })
-}
-
-test "a check that fails on all of one model doesn't add to another's chance" with scenarios {
-  input = file_of("Camera,Stylus", [
-    (720, "Slate", "pass,fail"),
-    (180, "Slate", "fail,fail"),
-    (80, "Tern", "pass,n/a"),
-    (20, "Tern", "fail,n/a"),
-  ])
-
-  expected = """
-    1,000 laptops: 920 failing, 0 with no failure but a check that never ran, 80 passed
-
-    Laptops  Not fully checked  By chance  Failures         Commonest model
-        720                  0        720  Stylus           Slate (720)
-        180                  0        180  Camera + Stylus  Slate (180)
-         20                  0       20.0  Camera           Tern (20)
-
-    Clears  Still need a check run  Fix, in this order
-       720                       0  Stylus
-       200                       0  Camera
-
-    """
-  with_tool(() => {
-    expect run_command("- --text", input) == CommandResult { stdout: expected }
-
-    // 100 Terns and one Slate would get past Stylus, and a fifth of them would fail Camera.
-    one_passes = input.replace("L900,Slate,1,fail,fail", "L900,Slate,1,fail,pass")
-    expect run_command("- --text", one_passes).stdout.contains(" 20.2  Camera  ")
-  })
-}
-
-test "a check that fails on all of one model doesn't hide a pair on another" with scenarios {
-  input = file_of("Wi-Fi,Bluetooth,Stylus", [
-    (810, "Slate", "pass,pass,fail"),
-    (90, "Slate", "fail,fail,fail"),
-    (90, "Tern", "pass,pass,n/a"),
-    (10, "Tern", "fail,fail,n/a"),
-  ])
-
-  expected = """
-    1,000 laptops: 910 failing, 0 with no failure but a check that never ran, 90 passed
-
-    Laptops  Not fully checked  By chance  Failures                                   Commonest model
-        810                  0        729  Stylus                                     Slate (810)
-         90                  0        9.0  Wi-Fi + Bluetooth + Stylus (above chance)  Slate (90)
-         10                  0        1.0  Wi-Fi + Bluetooth (above chance)           Tern (10)
-
-    Clears  Still need a check run  Fix, in this order
-       810                       0  Stylus
-         0                       0  Wi-Fi
-       100                       0  Bluetooth
-
-    """
-  with_tool(() => {
-    expect run_command("- --text", input) == CommandResult { stdout: expected }
-  })
-}
-
-test "a check that fails wherever it isn't blank doesn't add to another's chance" with scenarios {
-  input = file_of("Stylus,Camera", [
-    (72, "Slate", "fail,pass"),
-    (18, "Slate", "fail,fail"),
-    (8, "Slate", ",pass"),
-    (2, "Slate", ",fail"),
-  ])
-
-  expected = """
-    100 laptops: 92 failing, 8 with no failure but a check that never ran, 0 passed
-
-    Laptops  Not fully checked  By chance  Failures         Commonest model
-         72                  0       72.0  Stylus           Slate (72)
-         18                  0       18.0  Stylus + Camera  Slate (18)
-          2                  2        2.0  Camera           Slate (2)
-
-    Clears  Still need a check run  Fix, in this order
-        72                       0  Stylus
-        18                       2  Camera
-
-    """
-  with_tool(() => {
-    expect run_command("- --text", input) == CommandResult { stdout: expected }
-  })
-}
-
-test "a model without a check can pass and be cleared" with scenarios {
-  input = """
-    laptop,model,attempt,Wi-Fi,Camera,Battery
-    T1,Tern 14,1,pass,n/a,fail
-    T2,Tern 14,1,pass,n/a,fail
-    T3,Tern 14,1,pass,n/a,fail
-    T4,Tern 14,1,pass,n/a,pass
-    S1,Slate 11,1,fail,pass,pass
-    S2,Slate 11,1,pass,pass,pass
-    S3,Slate 11,1,pass,fail,fail
-    S4,Slate 11,1,pass,pass,pass
-    """
-  expected = """
-    8 laptops: 5 failing, 0 with no failure but a check that never ran, 3 passed
-
-    Laptops  Not fully checked  By chance  Failures          Commonest model
-          3                  0        3.5  Battery           Tern 14 (3)
-          1                  0        0.4  Wi-Fi             Slate 11 (1)
-          1                  0        0.2  Camera + Battery  Slate 11 (1)
-
-    Clears  Still need a check run  Fix, in this order
-         3                       0  Battery
-         1                       0  Wi-Fi
-         1                       0  Camera
-
-    """
-  with_tool(() => {
-    expect run_command("- --text", input) == CommandResult { stdout: expected }
-  })
-}
-
-test "a blank still means never ran, on a model whose other laptops say n/a" with scenarios {
-  input = """
-    laptop,model,attempt,Wi-Fi,Camera,Battery
-    T1,Tern 14,1,fail,fail,fail
-    T1,Tern 14,2,pass,N/A,fail
-    T2,Tern 14,1,pass,,fail
-    T3,Tern 14,1,,n/a,fail
-    T4,Tern 14,1,pass,Not Applicable,pass
-    T5,Tern 14,1,pass,,pass
-    S1,Slate 11,1,fail,pass,pass
-    """
-  expected = """
-    5 laptops: 3 failing, 1 with no failure but a check that never ran, 1 passed
-
-    Laptops  Not fully checked  By chance  Failures  Commonest model
-          3                  2        3.0  Battery   Tern 14 (3)
-
-    Clears  Still need a check run  Fix, in this order
-         1                       2  Battery
-
-    """
-  with_tool(() => {
-    expect run_command("- --text --model 'tern 14'", input) == CommandResult { stdout: expected }
-  })
-}
-
 test "--model counts one model, which has to exist" with scenarios {
   with_tool(() => {
     expect run_command("in.csv --model TERN --text").stdout
@@ -355,80 +56,6 @@ test "--model counts one model, which has to exist" with scenarios {
       .contains(">Which failures come together: Tern<")
     expect run_command("in.csv").stdout.contains(">Which failures come together<")
     expect run_command("in.csv --model Wren") == refused("no laptop has the model 'Wren'")
-  })
-}
-
-test "--model finds a name that was pasted with a direction mark" with scenarios {
-  input = "laptop,model,attempt,TPM\nA1,Tern\u{200e},1,fail\nA2,Slate,1,pass\n"
-  with_tool(() => {
-    expect run_command("- --text --model {each("Tern\u{200e}", "tern")}", input).stdout
-      .starts_with("1 laptop: 1 failing")
-  })
-}
-
-test "an invisible character doesn't make a second laptop or model" with scenarios {
-  // A row that's appended from another file may begin with that file's byte-order mark.
-  input =
-    "laptop,model,attempt,TPM\nA1,Tern,1,fail\n\u{feff}A1,Tern,2,pass\nA2,Tern\u{200e},1,fail\n"
-  with_tool(() => {
-    expect run_command(each("- --text", "- --text --model Tern"), input).stdout
-      .starts_with("2 laptops: 1 failing")
-  })
-}
-
-test "a laptop can't pass with every check n/a" with scenarios {
-  input = "laptop,model,attempt,Wi-Fi,Enrollment\nS1,Slate 11,1,fail,pass\nT1,Tern 14,1,n/a,n/a\n"
-  with_tool(() => {
-    expect run_command("- --text", input)
-      == refused("line 3: every check is n/a, but at least one must apply")
-  })
-}
-
-test "n/a can't excuse a check that the same model ran, whatever --model says" with scenarios {
-  input = """
-    laptop,model,attempt,Wi-Fi,Enrollment
-    S1,Slate 11,1,fail,n/a
-    T1,Tern 14,1,fail,pass
-    S2,Slate 11,1,pass,pass
-    """
-  refusal = refused(
-    "lines 2 and 4 disagree about whether Enrollment applies to the model "
-      + "'Slate 11', so leave it blank if it couldn't run"
-  )
-
-  with_tool(() => {
-    expect run_command(each("- --text --model 'Tern 14'", "-", "- --model Wren"), input) == refusal
-  })
-}
-
-test "only latest attempts can dispute n/a, however the model is spelled" with scenarios {
-  input = "laptop,model,attempt,TPM,Camera\nA,Tern,1,pass,fail\nB,TERN ,1,pass,n/a\n"
-  with_tool(() => {
-    expect run_command("-", input).stderr
-      .starts_with("together: lines 2 and 3 disagree about whether")
-    retried = each("A,Tern,2,pass,n/a\n", "B,Tern,2,pass,pass\n", "A,Tern,2,pass,\n")
-    expect run_command("-", input + retried).exit_code == 0
-  })
-}
-
-test "007 and 7 are two laptops" with scenarios {
-  input = """
-    laptop,model,attempt,Wi-Fi,Enrollment
-    007,Slate 11,1,fail,pass
-    7,Slate 11,2,pass,pass
-    """
-  expected = """
-    2 laptops: 1 failing, 0 with no failure but a check that never ran, 1 passed
-
-    Laptops  Not fully checked  By chance  Failures  Commonest model
-          1                  0        1.0  Wi-Fi     Slate 11 (1)
-
-    Clears  Still need a check run  Fix, in this order
-         1                       0  Wi-Fi
-
-    """
-  with_tool(() => {
-    expect run_command("- --text", input) == CommandResult { stdout: expected }
   })
 }
 
@@ -917,60 +544,6 @@ test "one school's laptop can't hide another's of the same name" with scenarios 
   with_tool(() => {
     expect run_command(each("- --school North --list", "-"), input)
       == refused("lines 2 and 4 disagree about a laptop's school")
-  })
-}
-
-test "a curly apostrophe or a dash doesn't make a second name" with scenarios {
-  input = """
-    laptop,school,model,attempt,Wi-Fi,Battery
-    A-1,St. Mary's,Tern-14,1,fail,fail
-    A-2,St. Mary’s,Tern–14,1,fail,pass
-    A–1,St. Mary’s,Tern-14,2,pass,fail
-    A1,St. Mary's,Tern-14,1,fail,pass
-    A-3,St. Marys,Tern-14,1,fail,pass
-    A-4,St. Mary‘s,Tern‑14,1,pass,pass
-    """
-  listed = """
-    fix,check,model
-    Vendor's driver,Wi–Fi,Tern—14
-    New battery,Battery,
-    Vendor’s driver,Wi-Fi,Slate
-    """
-  work = """
-    laptop,model,school,step,outcome,apply,run,no fix
-    A-2,Tern-14,St. Mary's,1,cleared,Vendor's driver,,
-    A1,Tern-14,St. Mary's,1,cleared,Vendor's driver,,
-    A–1,Tern-14,St. Mary's,2,cleared,New battery,,
-
-    """
-  text = """
-    4 laptops: 3 failing, 0 with no failure but a check that never ran, 1 passed
-
-    Laptops  Not fully checked  By chance  Failures  Commonest model
-          2                  0        1.5  Wi-Fi     Tern-14 (2)
-          1                  0        0.5  Battery   Tern-14 (1)
-
-    Clears  Still need a check run  Apply to  Fix, in this order
-         2                       0         2  Vendor's driver
-         1                       0         1  New battery
-
-    """
-  with_tool(() => {
-    write_file("fixes.csv", listed)
-    expect run_command("- --school \"St. Mary's\" --fixes fixes.csv --list", input)
-      == CommandResult { stdout: work }
-    expect run_command("- --school 'st. mary’s' --model Tern−14 --fixes fixes.csv --text", input)
-      == CommandResult { stdout: text }
-  })
-}
-
-test "n/a can't excuse a check that the same model ran at another school" with scenarios {
-  input = "laptop,school,model,attempt,TPM,Camera\nA,Oak,Tern,1,pass,n/a\nB,Elm,Tern,1,pass,fail\n"
-  with_tool(() => {
-    expect run_command("- --school Oak", input) == refused(
-      "lines 2 and 3 disagree about whether Camera applies to the model 'Tern', "
-        + "so leave it blank if it couldn't run"
-    )
   })
 }
 
