@@ -48,6 +48,27 @@ test "counts the combinations, and orders the fixes" with scenarios {
   })
 }
 
+test "a retry with a blank has no failure, but hasn't passed" with scenarios {
+  input = """
+    laptop,model,attempt,Wi-Fi,Camera
+    A1,Tern 14,1,fail,fail
+    A1,Tern 14,2,pass,
+    A2,Tern 14,1,pass,pass
+    """
+  with_tool(() => {
+    expect run_command("- --text", input) == CommandResult {
+      stdout: "2 laptops: 0 failing, 1 with no failure but a check that never ran, 1 passed\n",
+    }
+  })
+}
+
+test "a repeated option keeps only its last value" with scenarios {
+  with_tool(() => {
+    expect run_command("in.csv --model Slate --model Tern") == run_command("in.csv --model Tern")
+    expect run_command("in.csv --top 1 --top 2") == run_command("in.csv --top 2")
+  })
+}
+
 test "--model counts one model, which has to exist" with scenarios {
   with_tool(() => {
     expect run_command("in.csv --model TERN --text").stdout

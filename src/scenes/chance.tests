@@ -29,6 +29,32 @@ test "a combination above chance is named, even in the remainder" with scenarios
   })
 }
 
+test "the remainder adds up its combinations, and those that aren't fully checked" with scenarios {
+  input = file_of("TPM,Encryption,Battery", [
+    (9, "Slate 11", "pass,pass,fail"),
+    (4, "Wren Flip", "fail,fail,pass"),
+    (1, "Wren Flip", "fail,pass,"),
+    (66, "Slate 11", "pass,pass,pass"),
+  ])
+
+  expected = """
+    80 laptops: 14 failing, 0 with no failure but a check that never ran, 66 passed
+
+    Laptops  Not fully checked  By chance  Failures                              Commonest model
+          9                  0        8.1  Battery                               Slate 11 (9)
+          5                  1             2 other combinations, 1 above chance
+
+    Clears  Still need a check run  Fix, in this order
+         9                       0  Battery
+         0                       1  TPM
+         4                       0  Encryption
+
+    """
+  with_tool(() => {
+    expect run_command("- --top 1 --text", input) == CommandResult { stdout: expected }
+  })
+}
+
 test "a check that only runs if something failed doesn't make a highlight" with scenarios {
   input = file_of("Wi-Fi,Camera,Battery,Diagnostics", [
     (4, "Slate", "fail,fail,fail,fail"),
@@ -238,6 +264,38 @@ test "a check that fails wherever it isn't blank doesn't add to another's chance
     Clears  Still need a check run  Fix, in this order
         72                       0  Stylus
         18                       2  Camera
+
+    """
+  with_tool(() => {
+    expect run_command("- --text", input) == CommandResult { stdout: expected }
+  })
+}
+
+test "a check that mostly fails, and waits on another, leaves each bar at its chance"
+    with scenarios {
+  input = file_of("Enrollment,Wi-Fi,Camera", [
+    (4, "Slate 11", ",fail,fail"),
+    (12, "Slate 11", ",fail,pass"),
+    (9, "Slate 11", "fail,pass,fail"),
+    (27, "Slate 11", "fail,pass,pass"),
+    (3, "Slate 11", "pass,pass,fail"),
+    (9, "Slate 11", "pass,pass,pass"),
+  ])
+
+  expected = """
+    64 laptops: 55 failing, 0 with no failure but a check that never ran, 9 passed
+
+    Laptops  Not fully checked  By chance  Failures             Commonest model
+         27                  0       27.0  Enrollment           Slate 11 (27)
+         12                 12       12.0  Wi-Fi                Slate 11 (12)
+          9                  0        9.0  Enrollment + Camera  Slate 11 (9)
+          4                  4        4.0  Wi-Fi + Camera       Slate 11 (4)
+          3                  0        3.0  Camera               Slate 11 (3)
+
+    Clears  Still need a check run  Fix, in this order
+        27                       0  Enrollment
+        12                       0  Camera
+         0                      16  Wi-Fi
 
     """
   with_tool(() => {

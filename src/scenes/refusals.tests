@@ -28,6 +28,27 @@ test "bad data exits with 1, and a bad command line with 2" with scenarios {
   })
 }
 
+test "two models are refused with the lower line first, even if it's the later attempt"
+    with scenarios {
+  input = """
+    laptop,model,attempt,Wi-Fi
+    A1,Tern 14,2,pass
+    A2,Tern 14,1,fail
+    A1,Slate 11,1,fail
+    """
+  with_tool(() => {
+    expect run_command("- --text", input) == refused("lines 2 and 4 give one laptop two models")
+  })
+}
+
+test "ditto marks can't take a laptop off the work list" with scenarios {
+  input = "laptop,model,attempt,Wi-Fi\nA1,Tern 14,1,fail\nA2,\",1,fail\nA3,\",1,pass\n"
+  with_tool(() => {
+    expect run_command("- --list", input)
+      == refused("line 3: the model has other rows inside it, so look for a stray quote")
+  })
+}
+
 test "a mistake in the fixes names the file and the line" with scenarios {
   with_tool(() => {
     write_file("fixes.csv", "fix,check,model\nNew battery,Battery,\nDriver,WiFi,\n")

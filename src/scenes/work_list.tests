@@ -74,3 +74,27 @@ test "with no failures, the work list has just the checks to run" with scenarios
       == "{headings}B,Tern,,needs a check run,,TPM + Camera,\n"
   })
 }
+
+test "a spreadsheet's messy export gets a plain work list" with scenarios {
+  rows = """
+    ;;;;
+    Wi-Fi;Attempt;LAPTOP;Camera;model
+    FAILED;0;A1;not run;Tern, 14
+    ;;;;
+    Passed;10;B2;Failed;Slate 11
+    failed;9;b2;passed;slate 11
+    fail;0;a1;skipped;Tern, 14
+    passed;1;C3;passed;Slate 11
+
+    """
+  expected = """
+    laptop,model,step,outcome,apply,run,no fix
+    B2,Slate 11,1,cleared,Camera,,
+    A1,"Tern, 14",2,needs a check run,Wi-Fi,Camera,
+
+    """
+  with_tool(() => {
+    expect run_command("- --list", input: "\u{feff}{rows.replace("\n", "\r\n")}")
+      == CommandResult { stdout: expected }
+  })
+}
