@@ -11,6 +11,7 @@ import re
 import subprocess
 import xml.etree.ElementTree as ElementTree
 from collections import Counter, defaultdict
+from dataclasses import dataclass
 from decimal import Decimal
 from fractions import Fraction
 from functools import reduce
@@ -23,8 +24,40 @@ ORANGE, GLOW, BLUE = "#c8500f", "#fbe3d1", "#3d5068"
 GREEN, FAINT, GRAY, HATCH = "#13795b", "#cfd5de", "#8793a3", "url(#hatch)"
 RAN = ("pass", "fail")
 
-# How often each case came up, so that a change to the fleets can't leave one untried.
-seen = Counter()
+# The fleets have to try each of these cases several times, so that a change can't leave one untried.
+CASES = [
+    "a hurdle that always waits",
+    "a hurdle that mostly waits",
+    "a hurdle that doesn't wait",
+    "a hurdle that waits on a hurdle",
+    "unlikely, but too few laptops",
+    "just above chance",
+    "not quite above chance",
+    "a tall bar whose checks just fail together",
+    "a tall bar whose checks don't quite",
+    "a tall bar whose checks don't at all",
+    "several above chance in the remainder",
+    "none above chance in the remainder",
+    "a highlighted bar",
+    "over 99 times as common",
+    "a ring that applies to part of its bar",
+    "a dash",
+    "n/a, but no dash",
+    "a stray n/a that's allowed",
+    "a row of n/a alone",
+    "a disputed n/a",
+    "a tie as far as check runs",
+    "a tie as far as failures mended",
+    "a tie as far as the order listed",
+    "an empty plan",
+    "Also consider",
+    "No fix for",
+    "Not needed",
+    "a laptop that has left the school",
+    "a retry with no school",
+    "no laptop left at the school",
+]
+seen = dict.fromkeys(CASES, 0)
 
 
 def make_fleet(rng, laptop_count, check_count):
@@ -262,6 +295,58 @@ def model_remainder_name(remainder, chance):
     return f"{name}, {hidden:,} above chance" if hidden else name
 
 
+@dataclass
+class Bar:
+    """What the model says about one combination."""
+
+    name: str
+    laptops: list
+    unchecked: int
+    expected: float
+    is_above: bool
+    main_model: str
+    model_label: str
+
+
+@dataclass
+class Remainder:
+    name: str
+    count: int
+    unchecked: int
+
+
+def model_bars(checks, latest, top):
+    """Returns the bars in order, and the remainder if there is one."""
+    members = defaultdict(list)
+    for row in latest:
+        if failures := where(row[3], "fail"):
+            members[failures].append(row)
+    counts = {failures: len(rows) for failures, rows in members.items()}
+    gaps = {failures: sum("" in row[3] for row in rows) for failures, rows in members.items()}
+    ranked = sorted(counts, key=lambda failures: (-counts[failures], len(failures), failures))
+    chance = model_chance(latest, counts)
+
+    def bar(failures):
+        expected, is_above = chance[failures]
+        models = Counter(row[1] for row in members[failures])
+        model, count = min(models.items(), key=lambda item: (-item[1], item[0]))
+        return Bar(
+            name=" + ".join(checks[at] for at in failures) + " (above chance)" * is_above,
+            laptops=[row[3] for row in members[failures]],
+            unchecked=gaps[failures],
+            expected=expected,
+            is_above=is_above,
+            main_model=model,
+            model_label=f"{model} ({count:,})",
+        )
+
+    bars, rest = [bar(failures) for failures in ranked[:top]], ranked[top:]
+    if not rest:
+        return bars, None
+    name = model_remainder_name(rest, chance)
+    return bars, Remainder(name, sum(map(counts.get, rest)), sum(map(gaps.get, rest)))
+
+
 def plain_csv(checks, rows):
     lines = [",".join(["laptop", "model", "attempt", *checks])]
     lines += [",".join([f"L{row[0]}", row[1], str(row[2]), *row[3]]) for row in rows]
@@ -332,6 +417,10 @@ def tooltip(group):
     return group.find(f"{SVG}title").text
 
 
+def titled_groups(chart):
+    return [group for group in chart.findall(f"{SVG}g") if group.find(f"{SVG}title") is not None]
+
+
 def laptops_text(count):
     return f"{count:,} laptop{'s' * (count != 1)}"
 
@@ -376,6 +465,7 @@ def compare_check_rows(rows, names, checks, laptops):
 def compare_fix_panel(card, steps, rows, plan, checks, failing):
     first, clears, gap = plan[0]
     failed = sum(each[first] == "fail" for each in failing)
+    assert texts(card)[1] == checks[first]
     assert texts(card)[2:] == [
         f"Clears {clears:,} of {len(failing):,} failing"
         if clears
@@ -384,6 +474,7 @@ def compare_fix_panel(card, steps, rows, plan, checks, failing):
         if gap
         else f"It failed on {laptops_text(failed)} in all",
     ]
+    assert [texts(step)[1:] for step in steps] == [[f"{n:,}" for n in each[1:]] for each in plan]
     for number, ((at, clears, gap), step, row) in enumerate(zip(plan, steps, rows), 1):
         assert level(step) == level(row)
         assert tooltip(step) == (
@@ -394,117 +485,136 @@ def compare_fix_panel(card, steps, rows, plan, checks, failing):
         assert_length(step, HATCH, "width", 150 * gap / len(failing))
 
 
-def compare(checks, rows, top, text=None, only_model=None):
-    text = text or plain_csv(checks, rows)
-    options = ["--top", str(top)] + (["--model", only_model.upper()] if only_model else [])
-    latest = [row for row in latest_rows(rows) if only_model in (None, row[1])]
-    laptops = [row[3] for row in latest]
-    models = defaultdict(Counter)
-    for _, model, _, outcomes in latest:
-        models[where(outcomes, "fail")][model] += 1
-
-    failing = [each for each in laptops if "fail" in each]
+def compare_totals(totals, laptops):
+    failing = sum("fail" in each for each in laptops)
     passed = sum(set(each) - {"n/a"} == {"pass"} for each in laptops)
-    counts = Counter(where(each, "fail") for each in failing)
-    gaps = Counter(where(each, "fail") for each in failing if "" in each)
-    ranked = sorted(counts, key=lambda failures: (-counts[failures], len(failures), failures))
-    columns = [[failures] for failures in ranked[:top]] + ([ranked[top:]] if ranked[top:] else [])
-    plan = model_plan(laptops, len(checks))
-    chance = model_chance(latest, counts)
-
-    totals, *tables = run(text, *options, "--text").split("\n\n")
     numbers = [int(number) for number in re.findall(r"\d+", totals.replace(",", ""))]
-    assert numbers == [len(laptops), len(failing), len(laptops) - len(failing) - passed, passed]
-    chart = ElementTree.fromstring(run(text, *options))
-    assert texts(chart)[1] == totals.strip()
-    if not failing:
-        assert not tables
-        return
+    assert numbers == [len(laptops), failing, len(laptops) - failing - passed, passed]
 
-    bars, fixes = map(table, tables)
-    assert [bar[:2] for bar in bars] == [
-        [f"{sum(tally[each] for each in column):,}" for tally in (counts, gaps)]
-        for column in columns
-    ]
-    assert fixes == [[f"{clears:,}", f"{gap:,}", checks[at]] for at, clears, gap in plan]
 
-    # The picture is read as a person would: a dot belongs to the name that's level with it.
-    groups = [group for group in chart.findall(f"{SVG}g") if group.find(f"{SVG}title") is not None]
-    names = [checks.index(texts(group)[-1]) for group in groups[: len(checks)]]
-    drawn = groups[-len(columns) :]
-    assert names[: len(plan)] == [at for at, _, _ in plan]
-    assert texts(groups[len(checks)])[1] == checks[plan[0][0]]
-    steps = groups[len(checks) + 1 : -len(columns)]
-    assert [texts(group)[1:] for group in steps] == [fix[:2] for fix in fixes]
-    assert all(bar[0] in texts(group) for bar, group in zip(bars, drawn))
-    compare_check_rows(groups, names, checks, laptops)
-    compare_fix_panel(groups[len(checks)], steps, groups, plan, checks, failing)
-
-    scale = 240 / max(max(counts[failures], chance[failures][0]) for failures in ranked[:top])
-    if ranked[top:]:
-        name = model_remainder_name(ranked[top:], chance)
-        assert bars[-1][2:] == [name]
-        assert name in [text.text for text in drawn[-1].iter(f"{SVG}text")]
-        count, gap = (sum(tally[each] for each in ranked[top:]) for tally in (counts, gaps))
-        assert tooltip(drawn[-1]) == f"{name}: {laptops_text(count)}, {gap:,} not fully checked"
-        height = min(count * scale, 240)
-        assert_length(drawn[-1], GRAY, "height", height)
-        assert_length(drawn[-1], HATCH, "height", height * gap / count)
-
-    has_dash = False
-    for failures, bar, group in zip(ranked[:top], bars, drawn):
-        expected, is_above = chance[failures]
-        seen["a highlighted bar"] += is_above
-        name = " + ".join(checks[at] for at in failures) + " (above chance)" * is_above
-        assert bar[3] == name
-        model, count = min(models[failures].items(), key=lambda item: (-item[1], item[0]))
-        assert bar[4] == group.find(f"{SVG}g/{SVG}text").text == f"{model} ({count:,})"
-        assert tooltip(group) == (
-            f"{name}: {laptops_text(counts[failures])}, {bar[1]} not fully checked, "
-            f"{bar[2]} by chance, most often {model}"
-        )
-        assert_length(group, ORANGE if is_above else BLUE, "height", counts[failures] * scale)
-        assert_length(group, HATCH, "height", gaps[failures] * scale)
-        assert_length(group, FAINT, "height", expected * scale)
-        fills = {shape.get("fill") for shape in group.iter()}
-        assert fills & {ORANGE, GLOW, BLUE} == ({ORANGE, GLOW} if is_above else {BLUE})
-
-        ratios = [text for text in texts(group) if text.endswith("×")]
-        assert len(ratios) == is_above
-        if is_above:
-            ratio = counts[failures] / expected
-            assert (ratios[0] == ">99×") == (ratio >= 99.5)
-            assert ratio >= 99.5 or is_rounded(ratios[0].removesuffix("×"), ratio)
-            assert ratio >= 99.5 or float(ratios[0].removesuffix("×")) > 1
-            seen["over 99 times as common"] += ratio >= 99.5
-
-        if bar[2] == "<0.1":
-            assert expected < 0.1 + 1e-9
+def compare_bar_table(lines, bars, remainder):
+    for line, bar in zip(lines[: len(bars)], bars, strict=True):
+        count, unchecked, by_chance, name, model = line
+        assert (count, unchecked) == (f"{len(bar.laptops):,}", f"{bar.unchecked:,}")
+        assert (name, model) == (bar.name, bar.model_label)
+        if by_chance == "<0.1":
+            assert bar.expected < 0.1 + 1e-9
         else:
-            assert is_rounded(bar[2], expected)
+            assert is_rounded(by_chance, bar.expected)
 
-        members = [each for each in failing if where(each, "fail") == failures]
-        dashes = group.findall(f"{SVG}rect[@fill='{GRAY}']")
-        dots = sorted(group.findall(f"{SVG}circle") + dashes, key=middle)
-        assert list(map(middle, dots)) == list(map(level, groups[: len(checks)]))
-        for at, dot in zip(names, dots, strict=True):
-            applying = [each[at] for each in members if each[at] != "n/a"]
-            assert (dot in dashes) == (not applying)
-            if not applying:
-                has_dash = True
-                continue
+    assert lines[len(bars) :] == (
+        [[f"{remainder.count:,}", f"{remainder.unchecked:,}", remainder.name]] if remainder else []
+    )
 
-            outcomes = set(applying)
-            radius = "7.5" if outcomes == {"fail"} else "4" if outcomes == {"pass"} else "6"
-            assert dot.get("r") == radius
-            if radius == "6":
-                share = applying.count("") / len(applying)
-                seen["a ring that applies to part of its bar"] += len(applying) < len(members)
-                assert abs(float(dot.get("stroke-opacity")) - (0.3 + 0.7 * share**0.5)) < 0.006
 
+def compare_bar(group, bar, by_chance, scale):
+    """`by_chance` is the count by chance, as the text rounds it."""
+    count = len(bar.laptops)
+    assert f"{count:,}" in texts(group)
+    assert group.find(f"{SVG}g/{SVG}text").text == bar.model_label
+    assert tooltip(group) == (
+        f"{bar.name}: {laptops_text(count)}, {bar.unchecked:,} not fully checked, "
+        f"{by_chance} by chance, most often {bar.main_model}"
+    )
+    assert_length(group, ORANGE if bar.is_above else BLUE, "height", count * scale)
+    assert_length(group, HATCH, "height", bar.unchecked * scale)
+    assert_length(group, FAINT, "height", bar.expected * scale)
+
+
+def compare_highlight(group, bar):
+    seen["a highlighted bar"] += bar.is_above
+    fills = {shape.get("fill") for shape in group.iter()}
+    assert fills & {ORANGE, GLOW, BLUE} == ({ORANGE, GLOW} if bar.is_above else {BLUE})
+
+    ratios = [text for text in texts(group) if text.endswith("×")]
+    assert len(ratios) == bar.is_above
+    if bar.is_above:
+        ratio = len(bar.laptops) / bar.expected
+        assert (ratios[0] == ">99×") == (ratio >= 99.5)
+        assert ratio >= 99.5 or is_rounded(ratios[0].removesuffix("×"), ratio)
+        assert ratio >= 99.5 or float(ratios[0].removesuffix("×")) > 1
+        seen["over 99 times as common"] += ratio >= 99.5
+
+
+def compare_dots(group, bar, rows, names):
+    """The picture is read as a person would: a dot belongs to the name that's level with it."""
+    dashes = group.findall(f"{SVG}rect[@fill='{GRAY}']")
+    dots = sorted(group.findall(f"{SVG}circle") + dashes, key=middle)
+    assert list(map(middle, dots)) == list(map(level, rows))
+    for at, dot in zip(names, dots, strict=True):
+        applying = [each[at] for each in bar.laptops if each[at] != "n/a"]
+        assert (dot in dashes) == (not applying)
+        if not applying:
+            continue
+
+        outcomes = set(applying)
+        radius = "7.5" if outcomes == {"fail"} else "4" if outcomes == {"pass"} else "6"
+        assert dot.get("r") == radius
+        if radius == "6":
+            share = applying.count("") / len(applying)
+            seen["a ring that applies to part of its bar"] += len(applying) < len(bar.laptops)
+            assert abs(float(dot.get("stroke-opacity")) - (0.3 + 0.7 * share**0.5)) < 0.006
+
+
+def compare_remainder(group, remainder, scale):
+    name, count, gap = remainder.name, remainder.count, remainder.unchecked
+    assert f"{count:,}" in texts(group)
+    assert name in [text.text for text in group.iter(f"{SVG}text")]
+    assert tooltip(group) == f"{name}: {laptops_text(count)}, {gap:,} not fully checked"
+    height = min(count * scale, 240)
+    assert_length(group, GRAY, "height", height)
+    assert_length(group, HATCH, "height", height * gap / count)
+
+
+def compare_legend(chart, bars, laptops):
+    has_dash = any(set(column) == {"n/a"} for bar in bars for column in zip(*bar.laptops))
     assert ("Doesn't apply" in texts(chart)) == has_dash
     seen["a dash"] += has_dash
     seen["n/a, but no dash"] += not has_dash and any("n/a" in each for each in laptops)
+
+
+def compare_picture(chart, checks, laptops, plan, bars, remainder, bar_lines):
+    groups = titled_groups(chart)
+    first_column = len(groups) - len(bars) - bool(remainder)
+    rows, columns = groups[: len(checks)], groups[first_column:]
+    card, *steps = groups[len(checks) : first_column]
+
+    names = [checks.index(texts(row)[-1]) for row in rows]
+    assert names[: len(plan)] == [at for at, _, _ in plan]
+    compare_check_rows(rows, names, checks, laptops)
+    compare_fix_panel(card, steps, rows, plan, checks, [each for each in laptops if "fail" in each])
+    compare_legend(chart, bars, laptops)
+
+    scale = 240 / max(max(len(bar.laptops), bar.expected) for bar in bars)
+    for group, bar, line in zip(columns, bars, bar_lines):
+        compare_bar(group, bar, line[2], scale)
+        compare_highlight(group, bar)
+        compare_dots(group, bar, rows, names)
+    if remainder:
+        compare_remainder(columns[-1], remainder, scale)
+
+
+def compare(checks, rows, top, text=None, only_model=None):
+    text = text or plain_csv(checks, rows)
+    options = ["--top", str(top)] + (["--model", only_model.upper()] if only_model else [])
+    totals, *tables = run(text, *options, "--text").split("\n\n")
+    chart = ElementTree.fromstring(run(text, *options))
+
+    latest = [row for row in latest_rows(rows) if only_model in (None, row[1])]
+    laptops = [row[3] for row in latest]
+    bars, remainder = model_bars(checks, latest, top)
+    plan = model_plan(laptops, len(checks))
+
+    compare_totals(totals, laptops)
+    assert texts(chart)[1] == totals.strip()
+    if not bars:
+        assert not tables
+        return
+
+    bar_lines, fix_lines = map(table, tables)
+    compare_bar_table(bar_lines, bars, remainder)
+    assert fix_lines == [[f"{clears:,}", f"{gap:,}", checks[at]] for at, clears, gap in plan]
+    compare_picture(chart, checks, laptops, plan, bars, remainder, bar_lines)
 
 
 def make_fixes(rng, checks, count, models):
@@ -647,7 +757,7 @@ def compare_own_fixes(rng, checks, rows, fix_rows, only_model=None):
     assert not advice or blocks[-1].splitlines() == advice
 
     chart = ElementTree.fromstring(run(text, *options))
-    groups = [group for group in chart.findall(f"{SVG}g") if group.find(f"{SVG}title") is not None]
+    groups = titled_groups(chart)
     laptops = [row[3] for row in latest]
     failed = Counter(at for each in laptops for at in where(each, "fail"))
     compare_check_rows(groups, sorted(range(len(checks)), key=lambda at: -failed[at]), checks, laptops)
@@ -849,4 +959,5 @@ rng = random.Random(1)
 compare(*lacking_checks(rng, *make_troubled_fleet(rng, 50_000, 8)), top=15)
 
 print(seen)
-assert len(seen) == 30 and min(seen.values()) >= 5, seen
+untried = {case: count for case, count in seen.items() if count < 5}
+assert not untried, f"these cases came up fewer than 5 times: {untried}"
