@@ -121,58 +121,6 @@ pub fn give(laptops: [Laptop], listed: [Fix], plan: [Step], check_count: Size) -
   }
 }
 
-// A line of advice keeps its names apart from its other words, since the picture may shorten them.
-pub type Piece = words(Text) | fix(Text) | check(Text)
-pub data Line { pieces: List<Piece> }
-
-// The line with every name whole.
-pub fn Line.whole(self) -> Text {
-  @pieces
-    .map(piece => match piece {
-      :words(text) | :fix(text) | :check(text) => text
-    })
-    .join("")
-}
-
-fn also_consider(best: Alternative) -> Line {
-  count = best.laptops.with_noun("laptop", "laptops")
-  Line {
-    pieces: [
-      :words("Also consider: "),
-      :fix(best.name),
-      :words(", which alone would leave {count} with no known failure"),
-    ],
-  }
-}
-
-// A line that lists things after a heading.
-fn listing(heading: Str, items: [List<Piece>]) -> Line {
-  Line { pieces: [Piece.words("{heading}: ")] + items.join([Piece.words(", ")]) }
-}
-
-fn no_fix_for(given: Advice, checks: [Text]) -> Line {
-  var items = List<List<Piece>>()
-  for check, count in given.stuck_by_check {
-    if count > 0 {
-      items.push([:check(checks[check]), :words(" ({count.with_commas()})")])
-    }
-  }
-
-  listing("No fix for {given.stuck.with_noun("laptop", "laptops")}", items)
-}
-
-// The lines that apply.
-pub fn Advice.lines(self, checks: [Text]) -> List<Line> {
-  var lines = List<Line>()
-  if @alternative is some(best) { lines.push(also_consider(best)) }
-  if @stuck > 0 { lines.push(no_fix_for(self, checks)) }
-  if not @not_needed.is_empty() {
-    lines.push(listing("Not needed", @not_needed.map(name => [:fix(name)])))
-  }
-
-  lines
-}
-
 pub proof fn each_failing_laptop_counts_once(laptops: [Laptop], listed: [Fix]) {
   claim laptops.count(laptop => fixes.can_be_mended(laptop, listed) and not has_gap(laptop))
       + laptops.count(laptop => fixes.can_be_mended(laptop, listed) and has_gap(laptop))

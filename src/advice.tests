@@ -1,11 +1,10 @@
 import ./fleets { fix_list, fleet }
+import ./report
+import ./wording
 
 fn lines_for(fix_words: Str, words: Str) -> List<Text> {
-  laptops = fleet(words)
-  listed = fix_list(fix_words)
-  give(laptops, listed, fixes.plan(laptops, listed, 3), 3)
-    .lines(["A", "B", "C"])
-    .map(line => line.whole())
+  findings = report.build(["A", "B", "C"], fleet(words), 9, fix_list(fix_words))
+  wording.advice_lines(findings).map(line => line.whole())
 }
 
 test "there's nothing to add if every fix is used, and step 1 does the most" {

@@ -9,9 +9,10 @@ import ./layout {
   Layout, bars_bottom, bars_top, grid_top, margin, model_label, row_height, row_middle, subject,
   tally_width,
 }
-import ./report { Report, count_laptops, expected_text }
+import ./report { Report }
 import ./styles
 import ./svg { Area, Color, Style }
+import ./wording { count_laptops }
 
 fn title(report: Report, layout: Layout) -> Text {
   words = subject(report, layout.labels) else return "Which failures come together"
@@ -134,10 +135,9 @@ fn bar_column(report: Report, layout: Layout, column: Size) -> Html {
   )
 
   (model, _) = bar.main_model()
-  note = if comparison.is_above_chance { " (above chance)" } else { "" }
-  tooltip = "{report.name_of(bar)}{note}: {count_laptops(bar.laptops.size)}, "
+  tooltip = "{wording.bar_name(report, column)}: {count_laptops(bar.laptops.size)}, "
     + "{bar.unchecked_count().with_commas()} not fully checked, "
-    + "{expected_text(comparison)} by chance, most often {model}"
+    + "{wording.count_by_chance(comparison)} by chance, most often {model}"
   svg.group(tooltip, parts)
 }
 
@@ -145,12 +145,13 @@ fn remainder_column(report: Report, layout: Layout) -> Html {
   remainder = report.ranking.remainder
   count = combinations.laptop_count(remainder)
   unchecked = combinations.unchecked_count(remainder)
+  name = wording.remainder_name(report)
   x = layout.grid.column_middle(report.ranking.bars.size)
   height = layout.bar_height(min(F64(count), layout.full_bar))
   var parts: List<Html> = [
     counted_bar(layout, x, height, count, unchecked, :other),
     svg.text(x, row_middle(0), "Rest", Style { ..styles.small, anchor: :middle }),
-    svg.slanted_text(x, layout.grid.bottom + 12.0, report.remainder_name(), styles.footer),
+    svg.slanted_text(x, layout.grid.bottom + 12.0, name, styles.footer),
   ]
 
   // Two gaps show that the bar is too tall for the scale.
@@ -163,10 +164,7 @@ fn remainder_column(report: Report, layout: Layout) -> Html {
     }
   }
 
-  svg.group(
-    "{report.remainder_name()}: {count_laptops(count)}, {unchecked.with_commas()} not fully checked",
-    parts,
-  )
+  svg.group("{name}: {count_laptops(count)}, {unchecked.with_commas()} not fully checked", parts)
 }
 
 // A check's name, and a bar of the laptops where it failed or never ran.
@@ -243,7 +241,7 @@ fn legend(report: Report) -> Html {
 fn heading(report: Report, layout: Layout) -> Html {
   Html.join([
     svg.text(margin, 42.0, title(report, layout), styles.title),
-    svg.text(margin, 72.0, report.totals(), styles.totals),
+    svg.text(margin, 72.0, wording.totals(report), styles.totals),
   ])
 }
 

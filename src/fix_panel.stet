@@ -5,9 +5,10 @@ import ./labels { Labels }
 import ./layout {
   Frame, Layout, Panel, advice_gap, advice_line_height, card_padding, card_top, counts_width,
 }
-import ./report { Report, count_laptops }
+import ./report { Report }
 import ./styles
 import ./svg { Area, Style }
+import ./wording { count_laptops }
 
 // The whole track stands for all the failing laptops. The names of listed fixes come before it.
 const track_left = 28.0

@@ -1,8 +1,8 @@
 // How the picture writes the names of checks, fixes and models.
 import unicode
-import ./advice { Line }
 import ./naming
 import ./report { Report }
+import ./wording { Line }
 
 // The sets have the long names of each kind that are shown whole.
 pub type Labels { checks: Set<Text>, fixes: Set<Text>, models: Set<Text> }

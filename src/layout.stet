@@ -3,13 +3,13 @@
 part panel_layout
 
 import unicode/wrapping
-import ./advice { Line }
 import ./combinations
 import ./labels { Labels }
 import ./report { Report }
 import ./ruler { Estimate, Ruler }
 import ./styles
 import ./svg { Area }
+import ./wording { Line }
 
 pub const margin = 32.0
 pub const bars_top = 136.0
@@ -68,7 +68,7 @@ pub fn Layout.new(report: Report) -> Layout {
 
 fn place_grid(report: Report, labels: Labels, ruler: Ruler) -> Grid {
   var footers = report.ranking.bars.map(bar => model_label(bar, labels))
-  if not report.ranking.remainder.is_empty() { footers.push(report.remainder_name()) }
+  if not report.ranking.remainder.is_empty() { footers.push(wording.remainder_name(report)) }
 
   count_width = Estimate.usual.width(report.failing.with_commas(), styles.body)
   column_width = max(count_width + 20.0, 46.0)
@@ -124,7 +124,7 @@ pub fn subject(report: Report, labels: Labels) -> Text? {
 
 pub fn model_label(bar: combinations.Combination, labels: Labels) -> Text {
   (model, count) = bar.main_model()
-  "{labels.model(model)} ({count.with_commas()})"
+  wording.model_with_count(labels.model(model), count)
 }
 
 // A stripe leads from a check to the step beside it, so it stops short of a frame.

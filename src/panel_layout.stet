@@ -48,7 +48,7 @@ fn panel_beside_rows(report: Report, labels: Labels, ruler: Ruler, grid: Grid) -
 // its name and an "Apply to", and the advice follows them.
 fn framed_panel(report: Report, labels: Labels, ruler: Ruler, grid: Grid) -> Panel {
   left = grid.right + frame_padding + 40.0
-  lines = report.advice_lines()
+  lines = wording.advice_lines(report)
   names_width = names_column_width(report.plan.map(step => labels.fix(step.fix.name)), ruler) + 12.0
   width = max(
     counts_width + names_width + apply_to_width,

@@ -145,39 +145,10 @@ pub fn build(
   }
 }
 
-pub fn count_laptops(count: Int) -> Text { count.with_noun("laptop", "laptops") }
-
-pub fn Report.totals(self) -> Text {
-  "{count_laptops(@passed + @unfinished + @failing)}: {@failing.with_commas()} failing, "
-    + "{@unfinished.with_commas()} with no failure but a check that never ran, "
-    + "{@passed.with_commas()} passed"
-}
-
-pub fn Report.name_of(self, combination: Combination) -> Text {
-  combination.checks.map(check => @checks[check]).join(" + ")
-}
-
-pub fn Report.remainder_name(self) -> Text {
-  name = @ranking.remainder.size.with_noun("other combination", "other combinations")
-  if @hidden_highlights == 0 { return name }
-  "{name}, {@hidden_highlights.with_commas()} above chance"
-}
-
-pub fn expected_text(comparison: Comparison) -> Text {
-  if comparison.expected < 0.1 { return "<0.1" }
-  comparison.expected.to_fixed(if comparison.expected < 99.95 { 1 } else { 0 })
-}
-
 pub fn Report.has_listed_fixes(self) -> Bool { @advice is not none }
 
 // Every fix, whether or not it's in the plan.
 pub fn Report.fix_names(self) -> List<Text> {
   given = @advice else return @checks
   @plan.map(step => step.fix.name) + given.not_needed
-}
-
-// The lines that follow the plan.
-pub fn Report.advice_lines(self) -> List<advice.Line> {
-  given = @advice else return []
-  given.lines(@checks)
 }
