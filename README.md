@@ -1,15 +1,47 @@
 # Which Failures Come Together
 
-`together` charts laptop setup checks. It keeps each laptop's latest attempt, and draws an SVG with a
-ranked bar for each exact combination of failures, over a grid of dots that names the checks. It
-highlights combinations that are more common than chance, and shows which fix to take next. It can also
-list which laptop needs what.
+You've reinstalled a district's laptops for the new school year, and half of them fail some setup check.
+A count for each check doesn't say where to begin, because many laptops fail several at once, and mending
+one failure may not get any of those out the door.
+
+`together` reads your results, keeps each laptop's latest attempt, and counts each exact combination of
+failures. It points out the combinations that are more common than chance, which may have one cause, and
+says which fix would clear the most laptops next. Build it and try it on the sample results:
 
     stet build -o tmp/together
+    tmp/together examples/summer.csv --top 5 --text
+
+The second command prints:
+
+    300 laptops: 143 failing, 8 with no failure but a check that never ran, 149 passed
+
+    Laptops  Not fully checked  By chance  Failures                                           Commonest model
+         36                  1       25.9  Battery                                            Slate 11 (30)
+         21                  9        2.5  Wi-Fi + Bluetooth (above chance)                   Tern 14 (18)
+         20                  1        0.3  TPM + Disk encryption + Enrollment (above chance)  Wren Flip (16)
+         12                  1       21.2  Enrollment                                         Tern 14 (6)
+          7                  1        1.6  Battery + Keyboard                                 Slate 11 (7)
+         47                  5             23 other combinations
+
+    Clears  Still need a check run  Fix, in this order
+        35                       1  Battery
+        11                       2  Enrollment
+        11                       1  Keyboard
+         8                       0  Camera
+         8                       1  Wi-Fi
+        18                      12  Bluetooth
+         3                       0  Disk encryption
+        31                       1  TPM
+
+So Wi-Fi and Bluetooth alone failed on 21 laptops, where chance would give 2.5, and most of those are
+Terns. Batteries come first all the same, since replacing them clears 35 laptops.
+
+Leave out `--text` to get this as an SVG chart, or use `--list` to see which laptop needs what:
+
     tmp/together examples/summer.csv -o tmp/chart.svg
-    tmp/together examples/summer.csv --model "Tern 14" --top 5 --text
     tmp/together examples/summer.csv --fixes examples/fixes.csv --list -o tmp/work.csv
 
+## Options
 | Option | Meaning |
 |-|-|
 | `-o FILE` | Save to FILE, in place of printing. |
@@ -20,16 +52,19 @@ list which laptop needs what.
 | `--fixes FILE` | Plan with the fixes in FILE, in place of one for each check. |
 | `--list` | Give a CSV work list, in place of the chart. It can't go with `--text`. |
 
-It exits with 1 for bad data, 2 for a bad command line or a file that can't be read, and 3 if the
-output can't be written.
+A repeated option keeps only its last value, with no warning. So `--school North --school Oak` counts only
+Oak, and only the last `--fixes` file is read.
+
+The program exits with 1 for bad data, 2 for a bad command line or a file that can't be read, and 3 if
+the output can't be written.
 
 `-o` refuses to replace the results or the fixes, but replaces any other file. It can't tell where a pipe
 comes from, so `cat results.csv | together - -o results.csv` loses the results.
 
 ## The input
-A CSV file, or `-` for standard input, with a row for each attempt. Every column but `laptop`,
-`model`, `attempt` and `school` is a check. A result is `pass` or `fail`, or is blank if the check never
-ran.
+The results are a CSV file, or `-` for standard input, with a row for each attempt. A laptop's latest
+attempt is the one with the highest number. Every column but `laptop`, `model`, `attempt` and `school` is
+a check. A result is `pass` or `fail`, or is blank if the check never ran.
 
     laptop,model,attempt,Wi-Fi,Camera,Battery
     L1001,Slate 11,1,fail,fail,fail
@@ -46,6 +81,9 @@ in place of a hyphen. But "St. Marys" isn't "St. Mary's", and `A1` isn't `A-1`.
 
 Laptops go by name and not by number, so `007` and `7` are two laptops. If a spreadsheet drops the
 zeros from some rows, an old attempt under the other name still counts.
+
+Stray quotes that join rows into one cell are refused, except in a heading. A quote that opens there and
+closes further down hides the rows between, with no warning.
 
 ## One school at a time
 The results may have one `school` column, anywhere. A laptop is at the school of its highest-numbered
@@ -101,22 +139,10 @@ for a formula. Import the columns as text to avoid that.
   on which some check never ran, and a dashed ring shows which check. A dash is a check that applies
   to none of the bar's laptops. Hover for the numbers.
 - **The thin gray bar** beside it is what chance would give, if each check failed independently. It
-  allows for a check that can't run because another failed, and for one that fails nearly wherever it
-  runs. It can be off where checks run by how many others failed, as when checking stops at the second
-  failure, or where what a check waits on differs from model to model.
-- **A blank doesn't say why a check didn't run,** so the gray bar goes by a rule. A check is taken to be
-  skipped as it was on the bar's own laptops. But if it fails over two thirds of the time, it's taken to run
-  just where it did, unless its blanks go with another check's result. With few laptops, that link can be
-  missed or be luck. A small bar's gray one can also be too tall if several checks skip the same laptops,
-  and each fails just under two thirds of the time.
+  allows for a check that can't run because another failed, and for one that fails nearly wherever it runs.
 - **An orange bar** is too far above that to be luck, and says how many times as common it is. Its own
   checks also fail together too often to be luck, among the laptops that ran them all and whatever else
   those failed. So a bar can be well above its gray one and not be orange.
-- **The two comparisons have a limit.** Three unrelated checks can still be orange, if the last runs by
-  how many others failed and those others share a cause. Say that Diagnostics only runs after two
-  failures, and TPM and Encryption fail together. Then among the laptops that ran Diagnostics, Camera and
-  Battery do fail together, so Camera + Battery + Diagnostics passes both comparisons. That happened in 6
-  of 10 such fleets of 5,000 laptops. "Stop at the third failure" can do it too.
 - **The rows are in the order to fix them.** Each is the fix that clears the most laptops, once those
   above it are done. A laptop is cleared when every check that applies would pass, so one that still
   needs a check run is counted separately.
@@ -125,103 +151,65 @@ for a formula. Import the columns as text to avoid that.
 - **With `--fixes`,** the rows go by most failures, and the framed panel on the right names the steps. A
   step has nothing to do with the row beside it.
 
+## The limits of chance
+A blank doesn't say why a check didn't run, so the gray bar goes by a rule. A check is taken to be skipped
+as it was on the bar's own laptops. But if it fails over two thirds of the time, it's taken to run just
+where it did, unless its blanks go with another check's result. With few laptops, that link can be missed
+or be luck.
+
+- A gray bar can be off where checks run by how many others failed, as when checking stops at the second
+  failure, or where what a check waits on differs from model to model.
+- A small bar's gray one can be too tall if several checks skip the same laptops, and each fails just
+  under two thirds of the time.
+- An unrelated check can be orange along with a related pair.
+- Three unrelated checks can be orange, if the last runs by how many others failed and those others share
+  a cause. Say that Diagnostics only runs after two failures, and TPM and Encryption fail together. Then
+  Camera + Battery + Diagnostics can be orange, as it was in 6 of 10 such fleets of 5,000 laptops.
+  Stopping at the third failure can do it too.
+
 ## What's proved
 The proofs run from the bytes of the results to the counts, the plan and the work list, for any run that
-finishes. They don't rule out a crash, and they stop short of drawing or printing the answers. Chance and
-reading the file of fixes are only partly proved.
+finishes. They don't rule out a crash, and they stop short of drawing or printing the answers. They all
+rely on names being matched rightly, which is only tested.
 
-Every rule below relies on names being matched rightly, which is only tested: which names are blank, which
-are the same, and that each model and school gets one spelling in all its rows and fixes.
+- **Reading.** Each row that isn't empty becomes one attempt, with each cell under its own heading, and
+  only `pass` or `passed` is a pass. Each laptop is kept once, with its latest results and the last school
+  that it names. `--model` and `--school` keep just the laptops that they ask for.
+- **Refusing.** The results are refused just when the file, its headings or a row makes no sense, a
+  laptop's rows conflict, a model has `n/a` for a check that it ran, or the options find no laptop.
+- **Counting.** Each failing laptop is in exactly one bar or the remainder, and the bars are the commonest
+  combinations, in order. The totals, each check's counts and "Not fully checked" are exact, and each dot
+  gets the right kind of mark. A laptop has passed just when every check that applies ran and passed.
+- **The plan.** No other fix would clear more at any step, and ties go as NOTES.md says. A step clears a
+  laptop only when no failure or check to run remains. The plan ends just when no fix mends anything more,
+  and its counts are exact, as are the fixes and counts in the three lines after it.
+- **The work list.** It has each laptop that hasn't passed exactly once, in the order of the steps, and
+  agrees with every count in the plan.
+- **Your own fixes.** A fix mends just what was read from its rows, and a row that names a model is never
+  taken for another, or for all.
+- **Highlights.** A highlight has at least two checks and three laptops, and is at least one laptop above
+  the count that was worked out for chance. The remainder counts its combinations by the same test.
 
-**Reading the results** (src/sheet.stet, src/attempts.stet and src/analysis.stet)
-- Each row under the headings becomes one attempt, unless it's empty. Each cell stays with its own
-  heading. A blank result is "never ran", only `pass` or `passed` is a pass, and only `n/a` or
-  `not applicable` is a check that doesn't apply. The `school` column isn't a check, and a row has no
-  school just when that's blank or missing.
-- A UTF-8 CSV file is read just when its headings and cells all make sense, and no row is all `n/a`.
-- Each laptop is kept once, with the results of its highest-numbered attempt. It's at the school of the
-  highest-numbered attempt that names one, and at none only if none does.
-- The file is refused if a laptop has two models, if two rows for its latest attempt differ in their
-  results, or if two rows for any one attempt differ in their school.
-- If a model's latest attempts have both `n/a` and a pass or a fail for one check, the file is refused,
-  whatever `--model` and `--school` say. The two rows that it finds really do disagree about that check.
-- `--model` and `--school` keep every laptop that's of that model and at that school, and no
-  other. The chart, the plan and the work list are made from just those. The two options are refused
-  just when no laptop is left, or `--school` has no column.
-- Nothing else in the results gets them refused.
-
-Finding the separator, and spotting rows that stray quotes have joined, are only tested.
-
-**Reading the fixes** (src/fix_sheet.stet)
-- A row that's accepted is for the model that it names, and for all only if that's blank.
-- A fix mends just what was read from its rows. That every fix in the file reaches the plan is only tested.
-
-**Counting** (src/report.stet)
-- Each failing laptop is in exactly one bar or the remainder, with just the laptops that have the same
-  failures. The bars are the commonest combinations, in order, and there are as many as `--top` allows.
-- A laptop is counted as passed just when every check that applies ran and passed. The other totals
-  and each check's counts are exact too.
-- "Not fully checked" counts exactly the laptops in a bar or the remainder on which a check never ran.
-- A dot is marked as failed just when its check failed on every laptop in the bar, with a ring just when
-  it never ran on one, and with a dash just when it applies to none. It's marked as passed just when it
-  applies to some, and passed on all of those.
-
-**The plan** (src/fixes.stet and src/advice.stet)
-- Each step is one of the fixes, and mends something. No other fix would clear more at any step, ties go
-  as NOTES.md says, and the plan ends just when no fix mends anything more.
-- A step clears exactly the laptops that it leaves with every failure mended by a fix for their model,
-  and no check that never ran. "Still need a check run" counts exactly the others whose last known
-  failure it mends. "Apply to" is exact too.
-- Each failing laptop is counted once among "Clears", "Still need a check run" and "No fix for". Without
-  `--fixes`, every failure has a fix.
-- "Also consider", "No fix for" and "Not needed" have the fixes and the counts that NOTES.md says.
-- The grid has one row for each check. Without `--fixes`, the rows are in the order of the steps.
-
-**The work list** (src/work.stet)
-- It has each laptop that hasn't passed exactly once, in the order of the steps. That a step's laptops
-  keep the file's order is only tested.
-- Its `step`, `outcome`, `apply` and `no fix` follow the plan. A laptop is `cleared` only if every check
-  that applies ran, and each failure is mended by a fix for its model in its own `apply`.
-- Counting its rows gives each step's three counts, and those of "No fix for".
-
-**Highlights** (src/chance.stet)
-- Each bar gets its own comparison with chance. The remainder's count is of the combinations that
-  would be highlighted if they had a bar.
-- A highlighted combination has at least two checks and three laptops, and is at least one laptop
-  above the count that was worked out for chance.
-
-These don't say that the count for chance is right, that a highlight's own checks fail together, or
-that anything is ever highlighted.
-
-## What's checked at run time
-That each laptop has one result for each check, before anything is counted.
+That each laptop has one result for each check is checked on every run, before anything is counted.
 
 ## What's only tested
-- Finding the separator and stray quotes, matching and tidying names, giving a model one spelling so
-  that `n/a` is compared across all its rows, each row's line number, and the wording of errors.
-- Giving a school one spelling, and naming it in the title.
-- That schools change nothing in the text or the work list of results with no `school` column.
-- The count that chance would give, whether a combination's own checks fail together, and the test for
-  luck, which between them decide the highlights. On fleets of four checks whose failures are exactly
-  independent, nothing is highlighted, and that count equals each bar, however often a check fails, unless
-  checks run by how many failed. Where some share a cause and every check runs, no combination of unrelated
-  ones is highlighted, though an unrelated check can be highlighted along with a related pair. On random
-  fleets where one check fails 80% to 100% of the time, the others' counts are near what their rates give.
-- That for chance, `n/a` is a check that wasn't run.
-- In the file of fixes: that every row is read and every fix is kept, which rows are refused, finding a
-  row's check among the results' checks, giving its model the laptops' spelling or all models if it's
-  blank, and each fix's spelling and place in the list.
-- The commonest model, the order of bars of equal height, and the order of the rows with `--fixes`.
-- The work list's `run` and `school` columns, and tidying its names.
-- How dark a ring is, and when the legend has the dash.
-- That no two checks, fixes or models share a label, and that whole names fit.
-- Turning the numbers into SVG, text or CSV, the picture's layout, passing on the options, exit codes
-  and saving.
+- **Chance** is tested: the count that it would give, whether a combination's checks fail together, and
+  the test for luck. No proof says that these are right, or that anything is ever highlighted. On fleets
+  of four exactly independent checks, nothing is highlighted, and each gray bar equals its bar unless
+  checks run by how many failed.
+- **Names** are tested: which are blank, which are the same, and that each model and school gets one
+  spelling in all its rows and fixes.
+- **The rest of reading** is tested: finding the separator and stray quotes, line numbers and messages.
+  So is the rest of the file of fixes, including which rows are refused, finding a row's check and model,
+  and that every fix reaches the plan with its spelling and place.
+- **What's shown** is tested: the SVG, text and CSV, the picture's layout, and that no two names share a
+  label. So are the commonest model, the order of equal bars, the order of the rows with `--fixes`, and the
+  work list's `run` and `school` columns and its order within a step.
+- **The command** is tested: passing on the options, exit codes and saving.
 
-test/model.py compares the built program's text and picture with a separate model, on about 1,900
-fleets of up to 50,000 laptops. It checks the numbers, the highlights, the bars' lengths and hatching,
-the dots, the tooltips and the refusals of `n/a`. Some fleets have failures that come together, checking
-that stops early, a check that nearly always fails or models that lack one, and some files are written
-messily. For chance it follows the same rule as the program. On 300 fleets it checks the plan with a file
-of fixes, the lines after it and the whole work list. On 200 it checks that a school gets the same text,
-picture and work as from a file of just its own laptops.
+Besides the tests in src/, test/model.py compares the built program's text, picture and work list with a
+separate model, on about 1,900 fleets of up to 50,000 laptops. For chance, it follows the same rule as the
+program. To run all of the proofs and tests:
+
+    stet prove --thorough
+    stet test --thorough --scripts
