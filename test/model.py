@@ -354,7 +354,7 @@ def plain_csv(checks, rows):
 
 
 def messy_csv(rng, checks, rows):
-    """The same facts, in any of the ways that NOTES.md allows them to be written."""
+    """The same facts, in any of the ways that README.md and NOTES.md allow."""
     words = {"pass": ["pass", "passed"], "fail": ["fail", "failed"], "": ["", "skipped", "not run"]}
     words["n/a"] = ["n/a", "not applicable"]
     places = [rng.randint(0, len(checks) + done) for done in range(3)]
