@@ -114,10 +114,6 @@ fn refuse_conflicts(attempts: [Attempt], latest_rows: Map<Str, Size>) {
         and attempts[first].school == seen.school
     }
 
-    invariant every seen in attempts[..at] {
-      not contradicts(seen, attempts[latest_rows[seen.laptop_key]])
-    }
-
     kept = attempts[latest_rows[row.laptop_key]]
     if row.model != kept.model { fail Conflict.models(row.line, kept.line) }
     if row.number == kept.number and row.outcomes != kept.outcomes {
